@@ -1,0 +1,31 @@
+// Every place that water can be has a number, which is its line in the ledger.
+import ./layout { Column, GardenId, Layer, PlotId }
+
+// The cells of rock come first, so a cell's id is its store too.
+const first_soil = layout.cell_count
+const first_pond = first_soil + layout.columns * layout.soil_layers
+
+// What a well has just drawn waits in the spout until it's shared out or thrown away.
+pub const spout = first_pond + layout.plot_count
+
+// The sea, the air and the gardens keep all that has ever gone to them.
+pub const sea = spout + 1
+pub const air = sea + 1
+pub const first_cistern = air + 1
+pub const first_garden = first_cistern + layout.plot_count
+pub const count = first_garden + layout.garden_count
+
+pub type Store = Int where 0 <= it < count
+
+// Any water may enter an open store. Cisterns and gardens aren't open.
+pub type OpenStore = Int where 0 <= it < first_cistern
+
+pub fn soil(column: Column, layer: Layer) -> OpenStore {
+  first_soil + column * layout.soil_layers + layer
+}
+
+pub fn pond(plot: PlotId) -> OpenStore { first_pond + plot }
+
+pub fn cistern(plot: PlotId) -> Store { first_cistern + plot }
+
+pub fn garden(id: GardenId) -> Store { first_garden + id }
