@@ -1,0 +1,26 @@
+// Rain soaks down through the soil to the lens, unless the sun takes it back first.
+import ./layout { Column, cell, soil_layers }
+import ./ledger { Ledger }
+import ./stores
+import ./water
+
+// The litres that the sun and the palms take from the top of each column in a day.
+const evaporation = 70
+
+// Each layer passes on this part of its water in a day, so a shower takes weeks to sink.
+const drainage = 7
+
+pub fn soak(edit ledger: Ledger, column: Column) {
+  ledger.seep(stores.soil(column, 0), stores.air, min(evaporation, fresh_part(ledger, column)), 0)
+  for layer in reverse 0..soil_layers {
+    from = stores.soil(column, layer)
+    below = if layer + 1 < soil_layers { stores.soil(column, layer + 1) } else { cell(column, 0) }
+    _ = ledger.pour(from, below, ledger.held[from].litres.ceil_div(drainage))
+  }
+}
+
+// Only fresh water evaporates, and it stops when what's left is as salty as the sea.
+fn fresh_part(ledger: Ledger, column: Column) -> Size {
+  topsoil = ledger.held[stores.soil(column, 0)]
+  topsoil.litres - topsoil.salt.ceil_div(water.sea_salinity)
+}
