@@ -1,38 +1,87 @@
 // The whole island, a day at a time.
 import ./aquifer { Aquifer }
-import ./layout { GardenId, garden_count, holding_width }
+import ./garden { Crop, Garden, Ration }
+import ./layout { GardenId, PlotId, garden_count, holding_width, plot_count }
 import ./ledger { Ledger }
 import ./lens
+import ./pipes { Rations }
+import ./plots { Plot, Plots }
 import ./soil
 import ./stores
-import ./weather { Millimetres }
+import ./weather { Millimetres, days_a_year }
+import ./well { Depth, Rate, Well }
 
 // A column has 40 square metres of ground, so it gets 40 litres for each millimetre of rain.
 const soaking_litres = 24
 const running_litres = 16
 
+// `harvests` has the baskets of each year that's over, and `baskets` has this year's so far.
 pub type Island {
   pub readonly day: Int = 0,
   pub readonly ledger: Ledger,
   pub readonly aquifer: Aquifer,
+  pub readonly plots: Plots = [Plot.empty; plot_count],
+  pub readonly gardens: List<Garden>,
+  pub readonly harvests: List<Int> = [],
+  pub readonly baskets: Int = 0,
 }
 
 // An island on which nothing has been built.
-pub fn Island.new() -> Island { Island { ledger: lens.opening_ledger(), aquifer: Aquifer() } }
+pub fn Island.new() -> Island {
+  Island {
+    ledger: lens.opening_ledger(),
+    aquifer: Aquifer(),
+    gardens: Crop.all.map(crop => Garden(crop)),
+  }
+}
+
+// ## Building
+
+pub fn Island.build(edit self, id: PlotId, plot: Plot) {
+  if @plots[id] == :empty { plots.rebuild(edit @plots, id, plot) }
+}
+
+pub fn Island.sink_well(edit self, plot: PlotId, depth: Depth) {
+  @build(plot, :well(Well(depth, 0)))
+}
+
+pub fn Island.set_depth(edit self, plot: PlotId, depth: Depth) {
+  if edit @plots[plot] is :well(well) { well.depth = depth }
+}
+
+pub fn Island.set_rate(edit self, plot: PlotId, rate: Rate) {
+  if edit @plots[plot] is :well(well) { well.rate = rate }
+}
+
+pub fn Island.clear(edit self, plot: PlotId) { plots.rebuild(edit @plots, plot, :empty) }
+
+// ## Time
 
 pub fn Island.pass_day(edit self) {
   rain = weather.rainfall(@day)
-  for holding in 0..garden_count { @rain_on(holding, rain) }
+  var rations: Rations = [Ration {}; garden_count]
+  for holding in 0..garden_count { rations[holding].rainwater = @rain_on(holding, rain) }
+  pipes.run_wells(edit @ledger, edit @plots, edit rations)
   @aquifer.flow(edit @ledger)
+  for id, ration in rations {
+    if @gardens[id].grow(ration) { @baskets += 1 }
+  }
+
   @day += 1
+  if @day % days_a_year == 0 { @harvests.push(replace(edit @baskets, 0)) }
 }
 
-fn Island.rain_on(edit self, holding: GardenId, rain: Millimetres) {
+// Returns the litres that the holding's garden got.
+fn Island.rain_on(edit self, holding: GardenId, rain: Millimetres) -> Int {
   first = layout.west_shore + holding * holding_width
   for column in first..first + holding_width {
     @ledger.rain_on(stores.soil(column, 0), rain * soaking_litres)
     soil.soak(edit @ledger, column)
   }
 
-  @ledger.rain_on(stores.sea, rain * running_litres * holding_width)
+  runoff = rain * running_litres * holding_width
+  caught = min(runoff, Crop.all[holding].thirst)
+  @ledger.rain_on(stores.garden(holding), caught)
+  @ledger.rain_on(stores.sea, runoff - caught)
+  caught
 }

@@ -13,3 +13,36 @@ test "a dry year thins the lens, and a wet one thickens it" {
   expect after_dry < before * 9 / 10
   expect lens.sweet_litres(island.ledger) > after_dry * 11 / 10
 }
+
+fn Island.is_shut(self, plot: PlotId) -> Bool { @plots[plot] is :well(well) and well.is_shut }
+
+test "one deep well for the whole island turns salty, ruins the gardens, and later recovers" {
+  set_time_limit(120s)
+  var island = Island()
+  island.sink_well(4, 12)
+  while not island.is_shut(4) and island.day < 360 { island.pass_day() }
+  expect 30 < island.day < 360
+
+  island.run_to(island.day + 40)
+  expect island.gardens.all(garden => garden.scorch > 0.5 and garden.vigour < 0.5)
+
+  while island.is_shut(4) and island.day < 720 { island.pass_day() }
+  expect island.day < 720
+}
+
+test "five shallow wells give the same water, and a full harvest" {
+  var island = Island()
+  for plot in [1, 3, 4, 6, 8] { island.sink_well(plot, 4) }
+  island.run_to(360)
+  expect island.harvests == [40] and island.baskets == 0
+}
+
+test "a plot that's taken can't be built on until it's cleared" {
+  var island = Island()
+  island.sink_well(4, 12)
+  island.sink_well(4, 3)
+  expect island.plots[4] == :well(Well(12, 7000))
+  island.clear(4)
+  island.sink_well(4, 3)
+  expect island.plots[4] == :well(Well(3, 7000))
+}
