@@ -6,6 +6,7 @@ import ./ledger { Ledger }
 import ./lens
 import ./pipes { Rations }
 import ./plots { Plot, Plots }
+import ./runoff
 import ./soil
 import ./stores
 import ./weather { Millimetres, days_a_year }
@@ -53,7 +54,11 @@ pub fn Island.set_rate(edit self, plot: PlotId, rate: Rate) {
   if edit @plots[plot] is :well(well) { well.rate = rate }
 }
 
-pub fn Island.clear(edit self, plot: PlotId) { plots.rebuild(edit @plots, plot, :empty) }
+pub fn Island.clear(edit self, plot: PlotId) {
+  plots.rebuild(edit @plots, plot, :empty)
+  @ledger.empty_into_sea(stores.cistern(plot))
+  @ledger.empty_into_sea(stores.pond(plot))
+}
 
 // ## Time
 
@@ -79,9 +84,5 @@ fn Island.rain_on(edit self, holding: GardenId, rain: Millimetres) -> Int {
     soil.soak(edit @ledger, column)
   }
 
-  runoff = rain * running_litres * holding_width
-  caught = min(runoff, Crop.all[holding].thirst)
-  @ledger.rain_on(stores.garden(holding), caught)
-  @ledger.rain_on(stores.sea, runoff - caught)
-  caught
+  runoff.collect(edit @ledger, @plots, holding, rain * running_litres * holding_width)
 }

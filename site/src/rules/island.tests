@@ -46,3 +46,30 @@ test "a plot that's taken can't be built on until it's cleared" {
   island.sink_well(4, 3)
   expect island.plots[4] == :well(Well(3, 7000))
 }
+
+// The sweet water that's left after a year, with a well and one of these beside each garden.
+fn lens_with(helper: Plot) -> Int {
+  var island = Island()
+  for plot in [1, 3, 4, 6, 8] { island.sink_well(plot, 4) }
+  for plot in 0..plot_count { island.build(plot, helper) }
+  island.run_to(360)
+  lens.sweet_litres(island.ledger)
+}
+
+test "cisterns and ponds both leave more sweet water in the lens" {
+  set_time_limit(120s)
+  bare = lens_with(:empty)
+  expect lens_with(:cistern) > bare + 500_000
+  expect lens_with(:pond) > bare + 500_000
+}
+
+test "the water in a cistern or a pond that's removed goes to the sea" {
+  (plot, store) = each((Plot.cistern, Int(stores.cistern(3))), (Plot.pond, Int(stores.pond(3))))
+  var island = Island()
+  island.build(3, plot)
+  island.run_to(40)
+  (held, sea) = (island.ledger.held[store].litres, island.ledger.held[stores.sea].litres)
+  island.clear(3)
+  expect held > 0 and island.ledger.held[store].litres == 0
+  expect island.ledger.held[stores.sea].litres == sea + held
+}

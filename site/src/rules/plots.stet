@@ -3,7 +3,7 @@ import ./garden { Crop }
 import ./layout { GardenId, PlotId, garden_count, plot_count }
 import ./well { Rate, Well }
 
-pub type Plot = empty | well(Well)
+pub type Plot = empty | well(Well) | cistern | pond
 
 pub type Plots = [Plot; plot_count]
 

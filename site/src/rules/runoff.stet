@@ -1,0 +1,54 @@
+// The rain that doesn't soak in. It waters a holding's garden first, and then fills its cisterns
+// and its ponds. What they can't hold is lost to the sea.
+import ./garden { Crop }
+import ./layout { GardenId, PlotId, plot_column }
+import ./ledger { Ledger }
+import ./plots { Plots }
+import ./stores { Store }
+
+pub const cistern_litres = 240_000
+pub const pond_litres = 120_000
+
+// A pond soaks into three columns, each of which takes up to this many litres a day.
+const seepage = 700
+
+// Deals with a day's runoff, and returns the litres of rainwater that the garden got.
+pub fn collect(edit ledger: Ledger, plots: Plots, holding: GardenId, litres: Size) -> Int {
+  thirst = Crop.all[holding].thirst
+  var watered = min(litres, thirst), rest: Size = litres - watered
+  ledger.rain_on(stores.garden(holding), watered)
+
+  own_plots: [PlotId; 2] = [2 * holding, 2 * holding + 1]
+  for id in own_plots.filter(id => plots[id] == :cistern) {
+    rest -= top_up(edit ledger, stores.cistern(id), cistern_litres, rest)
+
+    // A cistern gives no more than half of what the garden wants, so that it lasts the dry season.
+    watered += ledger.irrigate(
+      stores.cistern(id),
+      holding,
+      min(thirst - watered, thirst / 2),
+    ).litres
+  }
+
+  for id in own_plots.filter(id => plots[id] == :pond) {
+    rest -= top_up(edit ledger, stores.pond(id), pond_litres, rest)
+    soak_away(edit ledger, id)
+  }
+
+  ledger.rain_on(stores.sea, rest)
+  watered
+}
+
+// Returns how much of what's offered there was room for.
+fn top_up(edit ledger: Ledger, store: Store, capacity: Size, offered: Size) -> Size {
+  litres = min(offered, capacity - ledger.held[store].litres)
+  ledger.rain_on(store, litres)
+  litres
+}
+
+// A pond's floor is under the topsoil, where the sun can't reach.
+fn soak_away(edit ledger: Ledger, pond: PlotId) {
+  for column in plot_column(pond) - 1..=plot_column(pond) + 1 {
+    _ = ledger.pour(stores.pond(pond), stores.soil(column, 1), seepage)
+  }
+}
