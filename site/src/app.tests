@@ -1,0 +1,32 @@
+import test_tabs { open_tab, wait }
+import ./viewer { draw, hue_at, open_island }
+
+with test_tabs
+
+test "the first screen has sky, sea and soil, and a lens that floats on brine" {
+  set_time_limit(120s)
+  tab = open_island()
+  draw(tab)
+  expect hue_at(tab, 2.0, -15.0) == :blue
+  expect hue_at(tab, -2.0, 9.0) == :blue
+  expect hue_at(tab, 62.0, -4.4) == :orange
+  expect hue_at(tab, 62.0, 20.0) == :aqua
+  expect hue_at(tab, 62.0, 26.5) == :pink
+  expect hue_at(tab, 62.0, 29.5) == :violet
+  expect hue_at(tab, 14.0, 20.0) == :violet
+}
+
+test "a cone of brine rises under the deep well" {
+  set_time_limit(120s)
+  tab = open_island()
+  wait(33s)
+  draw(tab)
+  expect hue_at(tab, 46.5, 18.0) is :orange | :red
+  for x in [38.0, 55.0] { expect hue_at(tab, x, 18.0) == :aqua }
+}
+
+test "a browser with no GPU is told so" {
+  tab = open_tab("/")
+  wait(100ms)
+  expect tab.is_visible("This page needs a browser with WebGPU.")
+}

@@ -1,0 +1,28 @@
+// The state of the game, and all the ways in which the page changes it.
+import ./rules/island { Island }
+
+const days_a_second = 6.0
+
+pub var island = opening_island()
+
+// How much of the next day has gone by.
+var part_day = 0.0
+
+// One well is deep and overworked, and the other is shallow and gentle, so that someone who only
+// watches sees the difference within the first year.
+fn opening_island() -> Island {
+  var opening = Island()
+  opening.sink_well(4, 11)
+  opening.sink_well(8, 3)
+  opening
+}
+
+pub fn today() -> F32 { F32(F64(@island.day) + @part_day) }
+
+pub fn advance(seconds: F64) {
+  @part_day += seconds * days_a_second
+  while @part_day >= 1.0 {
+    @part_day -= 1.0
+    @island.pass_day()
+  }
+}

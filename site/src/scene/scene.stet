@@ -1,0 +1,56 @@
+// Draws the island. The scene only reads the rules' state, and keeps nothing on the GPU between
+// frames, so losing the GPU loses none of the game.
+import browser
+import graphics
+import shading { Rgb, Vec2, black, transparent }
+import ../rules/island { Island }
+import ./air { Air }
+import ./field { Field, GpuField }
+import ./ground
+import ./sea
+import ./sky
+import ./stage
+
+// `day` has a fraction, and `time` is in seconds.
+pub type Scene { field: Field, day: F32 = 0, time: F64 = 0.0 }
+
+pub fn Scene.new(island: Island) -> Scene { Scene { field: Field(island), day: F32(island.day) } }
+
+pub fn Scene.follow(edit self, island: Island, day: F32, seconds: F64) {
+  days = day - @day
+  @day = day
+  @time += seconds
+  @field.ease_toward(Field(island), min(days, 1))
+}
+
+pub fn Scene.draw(self, canvas: HTMLCanvasElement) {
+  frame = graphics.Frame.new(canvas)
+  camera = stage.camera(F32(frame.width) / F32(frame.height))
+  air = Air(@day, F32(@time), camera.size.y / F32(frame.height))
+  field = @field.upload()
+  frame.render_to_screen(black, (edit pass) => {
+    pass.camera = camera
+    pass.fill(pixel => backdrop(pixel.position_2d(), field, air))
+    if air.rain > 0 {
+      pass.fill_with_alpha(:alpha, pixel => {
+        at = pixel.position_2d()
+        if at.y < min(stage.surface(at.x), 0) { sky.rain(at, air) } else { transparent }
+      })
+    }
+  })
+}
+
+// The layers go from far to near, and each is skipped where it can't show.
+fn backdrop(at: Vec2, field: GpuField, air: Air) -> Rgb {
+  land = air.cover(stage.surface(at.x) - at.y)
+  var color = black
+  if land < 1 {
+    if at.y < sky.horizon + 1 { color = sky.color(at, air) }
+    if at.y > sky.horizon - 1 {
+      color = color.mix(sea.distant_color(at, air), air.cover(sky.horizon - at.y))
+      color = color.mix(sea.color(at, air), air.cover(sea.level(at.x, air) - at.y))
+    }
+  }
+
+  if land > 0 { color.mix(ground.color(at, field, air), land) } else { color }
+}

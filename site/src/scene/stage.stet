@@ -1,0 +1,40 @@
+// The picture's geometry. x is in columns, and y runs down from sea level in units of the same
+// size.
+import shading { Camera2d, Vec2, abs, noise, sin, smoothstep, vec2 }
+import ../rules/layout { PlotId, columns, plot_column }
+
+// A metre of depth is drawn this tall. The water table stands only a few hands above the sea, so
+// its height is stretched further.
+pub const metre: F32 = 1.4
+pub const water_table_metre: F32 = 4
+
+pub const middle: F32 = F32(columns / 2)
+
+// From the middle of the island to the water's edge.
+pub const half_width: F32 = 42
+
+// Shows the whole island in a window of any shape. `aspect` is the width over the height.
+pub fn camera(aspect: F32) -> Camera2d {
+  height = max(64, 112 / aspect)
+  Camera2d {
+    top_left: vec2(middle - height * aspect / 2, height * -0.43),
+    size: vec2(height * aspect, height),
+  }
+}
+
+pub fn offshore(x: F32) -> F32 { abs(x - middle) - half_width }
+
+// The top of the ground: grass, then beach, then the sea floor.
+pub fn surface(x: F32) -> F32 {
+  out = offshore(x)
+  if out > 0 {
+    return out * (0.5 + out * 0.075) + (noise(vec2(x * 0.6, 0)) - 0.5) * min(out * 0.25, 1.5)
+  }
+
+  inland = 1 - max(1 + out / 5.5, 0).powi(2)
+  -inland * (4.2 + 1.3 * smoothstep(0, -half_width, out) + 0.12 * sin(x * 0.4))
+}
+
+pub fn ground_at(x: F32) -> Vec2 { vec2(x, surface(x)) }
+
+pub fn plot_place(plot: PlotId) -> Vec2 { ground_at(F32(plot_column(plot)) + 0.5) }

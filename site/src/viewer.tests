@@ -1,0 +1,53 @@
+// Helpers for tests that open the page and look at it.
+import test_tabs { BrowserTab, css, open_blank_tab, wait }
+
+// At this size, one of the picture's units is ten pixels.
+pub fn open_island() -> BrowserTab {
+  tab = open_blank_tab()
+  tab.add_gpu()
+  tab.resize(1120, 700)
+  tab.set_gpu_drawing(false)
+  tab.visit("/")
+  tab.set_frame_rate(4)
+  tab
+}
+
+fn pixel(x: F64, y: F64) -> (F64, F64) { (40.0 + x * 10.0, 301.0 + y * 10.0) }
+
+// Drawing in software is slow, so it's only done when there's something to look at.
+pub fn draw(tab: BrowserTab) {
+  tab.set_gpu_drawing(true)
+  wait(500ms)
+  tab.set_gpu_drawing(false)
+}
+
+pub type Hue = red | orange | yellow | green | aqua | blue | violet | pink | white | gray
+
+// What a person would call the color in column x, at y units below the sea. A metre is 1.4 units.
+pub fn hue_at(tab: BrowserTab, x: F64, y: F64) -> Hue {
+  color = tab.color_at(css("canvas"), pixel(x, y).0, pixel(x, y).1)
+  (r, g, b) = (Int(color.r), Int(color.g), Int(color.b))
+  (most, least) = (max(r, max(g, b)), min(r, min(g, b)))
+  if least > 225 { return :white }
+  if most - least < 30 { return :gray }
+  (base, lean) = if most == r {
+    (0, g - b)
+  } else if most == g {
+    (120, b - r)
+  } else {
+    (240, r - g)
+  }
+
+  hue_of((base + 60 * lean / (most - least)).floor_mod(360))
+}
+
+table hue_of(degrees: Int) -> Hue {
+  12..=39   => :orange
+  40..=69   => :yellow
+  70..=159  => :green
+  160..=194 => :aqua
+  195..=234 => :blue
+  235..=289 => :violet
+  290..=349 => :pink
+  else      => :red
+}
