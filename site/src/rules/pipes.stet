@@ -13,7 +13,7 @@ pub fn run_wells(edit ledger: Ledger, edit plots: Plots, edit rations: Rations) 
     gardens = gardens_of(plots, id)
     spared = share_of(plots, id, garden => rations[garden].rainwater)
     if edit plots[id] is :well(well) {
-      well.reopen_if_fresh(ledger, plot_column(id))
+      well.rest(ledger, plot_column(id))
       well.pump(edit ledger, plot_column(id), spared)
       share_out(edit ledger, gardens, edit rations)
     }

@@ -7,6 +7,7 @@ import ./water { Water }
 pub const min_depth = 2
 pub const max_depth = 22
 pub const max_rate = 8000
+const rest_days = 75
 
 // In metres below sea level.
 pub type Depth = Int where min_depth <= it <= max_depth
@@ -19,6 +20,7 @@ pub type Well {
   pub depth: Depth,
   pub rate: Rate,
   pub readonly is_shut: Bool = false,
+  pub readonly days_to_rest: Size = 0,
   pub readonly drawn: Water = Water.fresh(0),
 }
 
@@ -78,14 +80,15 @@ pub fn Well.pump(edit self, edit ledger: Ledger, column: Column, spared: Size) {
   _ = ledger.pour(cells.1, spout, litres / 2)
   @drawn = ledger.held[spout]
   if not @drawn.is_sweet() {
-    @is_shut = true
+    (@is_shut, @days_to_rest) = (true, rest_days)
     ledger.empty_into_sea(spout)
   }
 }
 
-// A shut well waits until its water is down to half the limit. At the limit itself, it would shut
-// again at once.
-pub fn Well.reopen_if_fresh(edit self, ledger: Ledger, column: Column) {
+// The tip of a cone sinks within days, but comes back as fast. So a shut well rests for a season,
+// and then waits until its water is down to half the limit.
+pub fn Well.rest(edit self, ledger: Ledger, column: Column) {
+  @days_to_rest = max(@days_to_rest - 1, 0)
   foot = @water_at_foot(ledger, column)
-  if 2 * foot.salt <= water.salt_limit * foot.litres { @is_shut = false }
+  if @days_to_rest == 0 and 2 * foot.salt <= water.salt_limit * foot.litres { @is_shut = false }
 }
