@@ -35,7 +35,7 @@ task play {
     game.advance(seconds)
     scene.follow(game.island, game.today(), seconds)
     graphics.resize_to_display(canvas, most_pixels: 3_000_000)
-    scene.draw(canvas)
+    scene.draw(canvas, game.island)
   }
 }
 

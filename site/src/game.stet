@@ -14,6 +14,9 @@ fn opening_island() -> Island {
   var opening = Island()
   opening.sink_well(4, 11)
   opening.sink_well(8, 3)
+  opening.set_rate(4, 8000)
+  opening.build(7, :cistern)
+  opening.build(2, :pond)
   opening
 }
 

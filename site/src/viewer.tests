@@ -51,3 +51,9 @@ table hue_of(degrees: Int) -> Hue {
   290..=349 => :pink
   else      => :red
 }
+
+// From 0 to 255.
+pub fn brightness_at(tab: BrowserTab, x: F64, y: F64) -> Int {
+  color = tab.color_at(css("canvas"), pixel(x, y).0, pixel(x, y).1)
+  (Int(color.r) + color.g + color.b) / 3
+}

@@ -4,15 +4,23 @@ import browser
 import graphics
 import shading { Rgb, Vec2, black, transparent }
 import ../rules/island { Island }
+import ../rules/layout { plot_count }
 import ./air { Air }
 import ./field { Field, GpuField }
 import ./ground
 import ./sea
+import ./sketch { Sketch }
 import ./sky
 import ./stage
+import ./works
 
 // `day` has a fraction, and `time` is in seconds.
-pub type Scene { field: Field, day: F32 = 0, time: F64 = 0.0 }
+pub type Scene {
+  field: Field,
+  turns: List<F32> = List.filled(plot_count, 0),
+  day: F32 = 0,
+  time: F64 = 0.0,
+}
 
 pub fn Scene.new(island: Island) -> Scene { Scene { field: Field(island), day: F32(island.day) } }
 
@@ -21,16 +29,27 @@ pub fn Scene.follow(edit self, island: Island, day: F32, seconds: F64) {
   @day = day
   @time += seconds
   @field.ease_toward(Field(island), min(days, 1))
+
+  // The harder a well is pumped, the faster its sails turn.
+  for id, plot in island.plots {
+    if days > 0 and plot is :well(well) {
+      @turns[id] += F32(well.drawn.litres).sqrt() / 110 * F32(seconds)
+    }
+  }
 }
 
-pub fn Scene.draw(self, canvas: HTMLCanvasElement) {
+pub fn Scene.draw(self, canvas: HTMLCanvasElement, island: Island) {
   frame = graphics.Frame.new(canvas)
   camera = stage.camera(F32(frame.width) / F32(frame.height))
   air = Air(@day, F32(@time), camera.size.y / F32(frame.height))
   field = @field.upload()
+  var sketch = Sketch()
+  works.sketch_all(edit sketch, island, @turns, air)
+
   frame.render_to_screen(black, (edit pass) => {
     pass.camera = camera
     pass.fill(pixel => backdrop(pixel.position_2d(), field, air))
+    sketch.draw(edit pass, air)
     if air.rain > 0 {
       pass.fill_with_alpha(:alpha, pixel => {
         at = pixel.position_2d()
