@@ -14,13 +14,14 @@ test "the first screen has sky, sea and soil, and a lens that floats on brine" {
   expect hue_at(tab, 62.0, 26.5) == :pink
   expect hue_at(tab, 62.0, 29.5) == :violet
   expect hue_at(tab, 14.0, 20.0) == :violet
+  expect hue_at(tab, 19.1, -7.2) == :green
 
   // The deep well's intake is dark iron, and its shaft ends at 11 metres.
   expect hue_at(tab, 46.05, 14.0) == :blue
   expect hue_at(tab, 46.5, 16.0) == :aqua
 }
 
-test "a cone of brine rises under the deep well, and turns it red" {
+test "a cone of brine rises under the deep well, shuts it, and crusts only its own gardens" {
   set_time_limit(120s)
   tab = open_island()
   wait(26s)
@@ -28,6 +29,8 @@ test "a cone of brine rises under the deep well, and turns it red" {
   expect hue_at(tab, 46.5, 18.5) == :pink
   for x in [38.0, 55.0] { expect hue_at(tab, x, 18.0) == :aqua }
   expect hue_at(tab, 46.05, 14.0) == :red
+  expect hue_at(tab, 50.0, -5.5) == :white
+  expect hue_at(tab, 66.0, -5.0) == :orange
 }
 
 test "a browser with no GPU is told so" {

@@ -6,6 +6,7 @@ import shading { Rgb, Vec2, black, transparent }
 import ../rules/island { Island }
 import ../rules/layout { plot_count }
 import ./air { Air }
+import ./crops
 import ./field { Field, GpuField }
 import ./ground
 import ./sea
@@ -44,6 +45,7 @@ pub fn Scene.draw(self, canvas: HTMLCanvasElement, island: Island) {
   air = Air(@day, F32(@time), camera.size.y / F32(frame.height))
   field = @field.upload()
   var sketch = Sketch()
+  crops.sketch_all(edit sketch, island.gardens, air)
   works.sketch_all(edit sketch, island, @turns, air)
 
   frame.render_to_screen(black, (edit pass) => {

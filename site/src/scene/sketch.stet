@@ -17,6 +17,7 @@ pub type Sketch { shapes: List<Shape> = [], pub origin: Vec2 = Vec2.zero(), pub 
 pub fn Sketch.new() -> Sketch { Sketch {} }
 
 fn Sketch.add(edit self, form: Form, from: Vec2, to: Vec2, start: F32, end: F32, color: Rgb) {
+  if max(start, end) <= 0 { return }
   @shapes.push(Shape {
     form,
     from: @origin + from,
