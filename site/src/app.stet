@@ -2,6 +2,10 @@
 import browser
 import gpu
 import graphics
+import widgets/tooltips
+import ./controls/hand
+import ./controls/markers { Markers }
+import ./controls/toolbox { Toolbox }
 import ./game
 import ./scene/scene { Scene }
 
@@ -35,19 +39,34 @@ task play {
     game.advance(seconds)
     scene.follow(game.island, game.today(), seconds)
     graphics.resize_to_display(canvas, most_pixels: 3_000_000)
-    scene.draw(canvas, game.island)
+    hand.fit(F32(canvas.width) / F32(max(canvas.height, 1)))
+    scene.draw(canvas, game.island, hand.plan)
   }
 }
 
 view Page() {
-  <main>
-    <canvas
-      role="img"
-      aria-label="A cut through a low island, where a lens of fresh water floats on brine under five gardens."
-      on.mount={@screen = element}
-    ></canvas>
+  <main class="dark">
+    <div class="window">
+      <div class="stage">
+        <canvas
+          role="img"
+          aria-label="A cut through a low island, where a lens of fresh water floats on brine under five gardens."
+          on.mount={@screen = element}
+          on.pointerdown={hand.press(event)}
+          on.pointermove={hand.move(event)}
+          on.pointerup={hand.release()}
+          on.pointercancel={hand.leave()}
+          on.pointerleave={hand.leave()}
+        ></canvas>
+        <Markers/>
+      </div>
+    </div>
+    <div class="dock">
+      <Toolbox/>
+    </div>
     if @has_gpu == false {
       <p class="no-gpu" role="alert">"This page needs a browser with WebGPU."</p>
     }
+    <tooltips.Tooltips/>
   </main>
 }

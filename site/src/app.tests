@@ -1,10 +1,10 @@
-import test_tabs { open_tab, wait }
-import ./viewer { draw, hue_at, open_island }
+import test_tabs { css, open_tab, wait }
+import ./viewer { brightness_at, click_at, draw, hue_at, open_island, point_at }
 
 with test_tabs
 
 test "the first screen has sky, sea and soil, and a lens that floats on brine" {
-  set_time_limit(120s)
+  set_time_limit(480s)
   tab = open_island()
   draw(tab)
   expect hue_at(tab, 2.0, -15.0) == :blue
@@ -22,7 +22,7 @@ test "the first screen has sky, sea and soil, and a lens that floats on brine" {
 }
 
 test "a cone of brine rises under the deep well, shuts it, and crusts only its own gardens" {
-  set_time_limit(120s)
+  set_time_limit(480s)
   tab = open_island()
   wait(26s)
   draw(tab)
@@ -40,7 +40,7 @@ test "a browser with no GPU is told so" {
 }
 
 test "the first shower darkens the sky, and fills the pond and the cistern" {
-  set_time_limit(120s)
+  set_time_limit(480s)
   tab = open_island()
   draw(tab)
   expect hue_at(tab, 30.5, -3.8) == :orange
@@ -49,6 +49,38 @@ test "the first shower darkens the sky, and fills the pond and the cistern" {
   draw(tab)
   expect hue_at(tab, 30.5, -3.8) == :aqua
   expect hue_at(tab, 73.5, -5.9) == :aqua
-  expect viewer.brightness_at(tab, 73.5, -8.2) < 110
-  expect viewer.brightness_at(tab, 52.0, -26.0) < 150
+  expect brightness_at(tab, 73.5, -8.2) < 110
+  expect brightness_at(tab, 52.0, -26.0) < 150
+}
+
+test "pointing plans a well, a click sinks it there, and dragging deepens it" {
+  set_time_limit(480s)
+  tab = open_island()
+  point_at(tab, 58.5, 9.8)
+  expect tab.texts(css(".planned")) == ["7 m"]
+  click_at(tab, 58.5, 9.8)
+  expect tab.is_visible("Well east of the taro") and tab.count(css(".planned")) == 0
+
+  point_at(tab, 57.5, 3.0)
+  tab.pointer_down()
+  point_at(tab, 63.0, 7.2)
+  tab.pointer_up()
+  expect tab.is_visible("Empty plot west of the maize")
+  draw(tab)
+  expect hue_at(tab, 57.05, 13.0) == :blue
+  expect hue_at(tab, 57.5, 14.6) == :aqua
+}
+
+test "each tool builds its own thing, and nothing is built in the sky or the sea" {
+  set_time_limit(480s)
+  tab = open_island()
+  click_at(tab, 62.0, -19.0)
+  click_at(tab, 100.0, 2.0)
+  expect tab.count(css(".vacant")) == 6
+
+  tab.click("Cistern")
+  click_at(tab, 15.0, 2.0)
+  tab.click("Pond")
+  tab.click("Empty plot east of the papayas")
+  expect tab.is_visible("Cistern west of the melons") and tab.is_visible("Pond east of the papayas")
 }

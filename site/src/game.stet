@@ -1,5 +1,8 @@
 // The state of the game, and all the ways in which the page changes it.
 import ./rules/island { Island }
+import ./rules/layout { PlotId }
+import ./rules/plots { Plot }
+import ./rules/well { Depth }
 
 const days_a_second = 6.0
 
@@ -29,3 +32,7 @@ pub fn advance(seconds: F64) {
     @island.pass_day()
   }
 }
+
+pub fn build(id: PlotId, plot: Plot) { @island.build(id, plot) }
+
+pub fn set_depth(id: PlotId, depth: Depth) { @island.set_depth(id, depth) }

@@ -57,3 +57,13 @@ pub fn brightness_at(tab: BrowserTab, x: F64, y: F64) -> Int {
   color = tab.color_at(css("canvas"), pixel(x, y).0, pixel(x, y).1)
   (Int(color.r) + color.g + color.b) / 3
 }
+
+pub fn point_at(tab: BrowserTab, x: F64, y: F64) {
+  tab.point_at(css("canvas"), pixel(x, y).0, pixel(x, y).1)
+}
+
+pub fn click_at(tab: BrowserTab, x: F64, y: F64) {
+  point_at(tab, x, y)
+  tab.pointer_down()
+  tab.pointer_up()
+}

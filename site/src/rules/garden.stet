@@ -3,11 +3,11 @@ import ./water { Water, salt_limit }
 
 // From west to east. `thirst` is in litres a day.
 pub table Crop | label: Str | thirst: Size {
-  melon        | "Melons"   | 1000
-  banana       | "Bananas"  | 1600
-  taro         | "Taro"     | 2000
-  maize        | "Maize"    | 1400
-  papaya       | "Papayas"  | 1000
+  melon        | "melons"   | 1000
+  banana       | "bananas"  | 1600
+  taro         | "taro"     | 2000
+  maize        | "maize"    | 1400
+  papaya       | "papayas"  | 1000
 }
 
 const days_to_ripen = 45.0

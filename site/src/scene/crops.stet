@@ -20,8 +20,8 @@ data Plant { size: F32, droop: F32, fruit: F32, sway: F32, green: Rgb }
 
 table plant_count(crop: Crop) -> Int {
   :banana or :papaya => 3
-  :melon or :taro => 4
-  :maize => 6
+  :melon or :taro    => 4
+  :maize             => 6
 }
 
 pub fn sketch_all(edit sketch: Sketch, gardens: [Garden], air: Air) {
@@ -56,7 +56,8 @@ fn Plant.new(garden: Garden, luck: F32, air: Air) -> Plant {
   }
 }
 
-// The way that a stem or a leaf points. When the plant is healthy, that's `lean` radians from upright.
+// The way that a stem or a leaf points. When the plant is healthy, that's `lean` radians from
+// upright.
 fn Plant.reach(self, lean: F32, length: F32) -> Vec2 {
   angle = mix(lean, sign(lean) * 2.7, @droop * 0.85) + @sway
   vec2(sin(angle), -cos(angle)) * (length * @size)
@@ -76,7 +77,10 @@ fn bed(edit sketch: Sketch, middle: F32, scorch: F32) {
 
 fn melon(edit sketch: Sketch, plant: Plant) {
   top = vec2(0, -3.9)
-  for side in [F32(-0.8), F32(0.8)] { sketch.line(vec2(side, 0), top - vec2(side * 0.15, 0.4), 0.06, timber) }
+  for side in [F32(-0.8), F32(0.8)] {
+    sketch.line(vec2(side, 0), top - vec2(side * 0.15, 0.4), 0.06, timber)
+  }
+
   for leaf in 0..10 {
     lean = (1.4 - F32(leaf) * 0.08) * F32(leaf % 2 * 2 - 1)
     node = top * (F32(leaf + 1) / 12 * plant.size)
@@ -124,7 +128,10 @@ fn maize(edit sketch: Sketch, plant: Plant) {
     sketch.leaf(node, node + plant.reach(F32(leaf % 2 * 2 - 1) * 0.85, 1.5), 0.17, plant.green)
   }
 
-  for lean in [F32(-0.5), 0.05, 0.5] { sketch.line(top, top + plant.reach(lean, 0.65), 0.05, bleached) }
+  for lean in [F32(-0.5), 0.05, 0.5] {
+    sketch.line(top, top + plant.reach(lean, 0.65), 0.05, bleached)
+  }
+
   cob = vec2(0.35, -0.75) * plant.fruit
   sketch.limb(top / 2, top / 2 + cob, 0.24 * plant.fruit, 0.17 * plant.fruit, gold)
 }
@@ -135,7 +142,9 @@ fn papaya(edit sketch: Sketch, plant: Plant) {
   for lean in [F32(-1.4), 1.4, -0.5, 0.5] {
     hand = crown + plant.reach(lean, 1)
     sketch.line(crown, hand, 0.04, plant.green)
-    for finger in -2..=2 { sketch.leaf(hand, hand + plant.reach(lean + F32(finger) * 0.75, 0.85), 0.17, plant.green) }
+    for finger in -2..=2 {
+      sketch.leaf(hand, hand + plant.reach(lean + F32(finger) * 0.75, 0.85), 0.17, plant.green)
+    }
   }
 
   skin = lush.mix(orange, plant.fruit)

@@ -4,7 +4,8 @@ import browser
 import graphics
 import shading { Rgb, Vec2, black, transparent }
 import ../rules/island { Island }
-import ../rules/layout { plot_count }
+import ../rules/layout { PlotId, plot_count }
+import ../rules/plots { Plot }
 import ./air { Air }
 import ./crops
 import ./field { Field, GpuField }
@@ -39,7 +40,8 @@ pub fn Scene.follow(edit self, island: Island, day: F32, seconds: F64) {
   }
 }
 
-pub fn Scene.draw(self, canvas: HTMLCanvasElement, island: Island) {
+// `plan` is what a click would build, which is drawn faintly.
+pub fn Scene.draw(self, canvas: HTMLCanvasElement, island: Island, plan: (PlotId, Plot)?) {
   frame = graphics.Frame.new(canvas)
   camera = stage.camera(F32(frame.width) / F32(frame.height))
   air = Air(@day, F32(@time), camera.size.y / F32(frame.height))
@@ -47,6 +49,10 @@ pub fn Scene.draw(self, canvas: HTMLCanvasElement, island: Island) {
   var sketch = Sketch()
   crops.sketch_all(edit sketch, island.gardens, air)
   works.sketch_all(edit sketch, island, @turns, air)
+  if plan is some((id, plot)) {
+    sketch.opacity = 0.45
+    works.sketch_plot(edit sketch, id, plot, island.ledger, 0, air)
+  }
 
   frame.render_to_screen(black, (edit pass) => {
     pass.camera = camera

@@ -38,3 +38,12 @@ pub fn surface(x: F32) -> F32 {
 pub fn ground_at(x: F32) -> Vec2 { vec2(x, surface(x)) }
 
 pub fn plot_place(plot: PlotId) -> Vec2 { ground_at(F32(plot_column(plot)) + 0.5) }
+
+// The plot that's above or below a place. There's none for the open sky or the sea.
+pub fn plot_near(at: Vec2) -> PlotId? {
+  if at.y < -16 or offshore(at.x) > 0 { return none }
+  ((at.x - F32(layout.west_shore)) / F32(layout.holding_width / 2)).to_int_clamped(
+    0,
+    layout.plot_count - 1,
+  )
+}

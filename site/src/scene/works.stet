@@ -2,9 +2,10 @@
 import math { tau }
 import shading { Rgb, Vec2, abs, direction, fract, mix, saturate, sign, sin, srgb, vec2, white }
 import ../rules/island { Island }
-import ../rules/layout
-import ../rules/plots
-import ../rules/runoff
+import ../rules/layout { PlotId }
+import ../rules/ledger { Ledger }
+import ../rules/plots { Plot }
+import ../rules/runoff { cistern_litres, pond_litres }
 import ../rules/stores
 import ../rules/water { salt_limit }
 import ../rules/well { Well }
@@ -26,23 +27,28 @@ pub fn sketch_all(edit sketch: Sketch, island: Island, turns: [F32], air: Air) {
   }
 
   for id, plot in island.plots {
-    sketch.origin = stage.plot_place(id)
-    match plot {
-      :empty => {}
-      :well(well) => {
-        shaft(edit sketch, well, turns[id])
-        wind_pump(edit sketch, well.is_shut, turns[id])
-      }
-      :cistern => cistern(
-        edit sketch,
-        F32(island.ledger.held[stores.cistern(id)].litres) / F32(runoff.cistern_litres),
-      )
-      :pond => pond(
-        edit sketch,
-        F32(island.ledger.held[stores.pond(id)].litres) / F32(runoff.pond_litres),
-        air,
-      )
+    sketch_plot(edit sketch, id, plot, island.ledger, turns[id], air)
+  }
+}
+
+pub fn sketch_plot(
+  edit sketch: Sketch,
+  id: PlotId,
+  plot: Plot,
+  ledger: Ledger,
+  turn: F32,
+  air: Air,
+) {
+  sketch.origin = stage.plot_place(id)
+  match plot {
+    :empty => {}
+    :well(well) => {
+      shaft(edit sketch, well, turn)
+      wind_pump(edit sketch, well.is_shut, turn)
     }
+    :cistern =>
+      cistern(edit sketch, F32(ledger.held[stores.cistern(id)].litres) / F32(cistern_litres))
+    :pond => pond(edit sketch, F32(ledger.held[stores.pond(id)].litres) / F32(pond_litres), air)
   }
 }
 
@@ -55,7 +61,7 @@ fn water_color(well: Well) -> Rgb {
   }
 }
 
-pub fn shaft(edit sketch: Sketch, well: Well, turn: F32) {
+fn shaft(edit sketch: Sketch, well: Well, turn: F32) {
   foot = F32(well.depth) * metre - sketch.origin.y
   intake = foot - 2 * metre
   sketch.plank(Vec2.zero(), vec2(0, intake), 0.36, 0.36, iron)
@@ -77,7 +83,7 @@ pub fn shaft(edit sketch: Sketch, well: Well, turn: F32) {
   }
 }
 
-pub fn wind_pump(edit sketch: Sketch, is_shut: Bool, turn: F32) {
+fn wind_pump(edit sketch: Sketch, is_shut: Bool, turn: F32) {
   hub = vec2(0, -7.6)
   for side in [F32(-1), F32(1)] {
     leg = vec2(side * 1.15, 0.1)
@@ -105,7 +111,7 @@ pub fn wind_pump(edit sketch: Sketch, is_shut: Bool, turn: F32) {
 }
 
 // `fullness` runs from 0 to 1, here and for a pond.
-pub fn cistern(edit sketch: Sketch, fullness: F32) {
+fn cistern(edit sketch: Sketch, fullness: F32) {
   sketch.plank(vec2(0, 0.5), vec2(0, -0.4), 1.85, 1.75, stone)
   sketch.plank(vec2(0, -0.4), vec2(0, -4.2), 1.55, 1.55, clay)
   for y in [F32(-1.2), F32(-3.4)] { sketch.line(vec2(-1.55, y), vec2(1.55, y), 0.09, iron) }
@@ -120,7 +126,7 @@ pub fn cistern(edit sketch: Sketch, fullness: F32) {
   sketch.line(vec2(-2.1, -5.1), vec2(2.1, -5.1), 0.1, iron)
 }
 
-pub fn pond(edit sketch: Sketch, fullness: F32, air: Air) {
+fn pond(edit sketch: Sketch, fullness: F32, air: Air) {
   for reed in 0..6 {
     root = vec2(F32(reed) * 0.28 + (if reed < 4 { -1.7 } else { 0.2 }), 0)
     tip = root + vec2(

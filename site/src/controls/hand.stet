@@ -1,0 +1,89 @@
+// What the player is holding, pointing at and has selected.
+import shading { Vec2, vec2 }
+import ../game
+import ../rules/layout { PlotId }
+import ../rules/plots { Plot }
+import ../rules/well { Depth, Well, max_depth, min_depth }
+import ../scene/stage { metre }
+
+pub table Tool | label: Str | purpose: Str {
+  well         | "Well"     | "Pumps from the lens to the nearest gardens"
+  cistern      | "Cistern"  | "Saves rain for the garden beside it, so that its pump can ease off"
+  pond         | "Pond"     | "Soaks runoff into the lens before it's lost to the sea"
+}
+
+fn Tool.builds(self, depth: Depth) -> Plot {
+  match self {
+    :well => :well(Well(depth, 0))
+    :cistern => :cistern
+    :pond => :pond
+  }
+}
+
+// While a well is dragged, `to_foot` is how far its foot was below the pointer at first.
+type Grip = open | placing | dragging(well: PlotId, to_foot: F32)
+
+pub var tool = Tool.well
+pub var selected: PlotId? = none
+pub var camera = stage.camera(1.6)
+var pointer: Vec2? = none
+var grip = Grip.open
+
+pub live plan = planned(@pointer, @tool, @grip, game.island.plots)
+
+// What would be built if the pointer were let go now.
+fn planned(pointer: Vec2?, tool: Tool, grip: Grip, built: [Plot]) -> (PlotId, Plot)? {
+  at = try pointer
+  id = try stage.plot_near(at)
+  if built[id] != :empty or grip is :dragging(..) { return none }
+  (id, tool.builds(depth_at(at.y)))
+}
+
+fn depth_at(y: F32) -> Depth { (y / metre).round().to_int_clamped(min_depth, max_depth) }
+
+// `aspect` is the canvas's width over its height.
+pub fn fit(aspect: F32) {
+  if @camera != stage.camera(aspect) { @camera = stage.camera(aspect) }
+}
+
+pub fn pick_up(chosen: Tool) { @tool = chosen }
+
+pub fn deselect() { @selected = none }
+
+// Selects a plot, and builds on it first if it's empty. This needs no pointer.
+pub fn use_on(id: PlotId) {
+  game.build(id, @tool.builds(4))
+  @selected = id
+}
+
+fn place_of(event: PointerEvent) -> Vec2 {
+  across = vec2(F32(event.x / max(event.width, 1.0)), F32(event.y / max(event.height, 1.0)))
+  @camera.top_left + across * @camera.size
+}
+
+pub fn press(event: PointerEvent) {
+  if event.button != 0 { return }
+  at = place_of(event)
+  (@pointer, @grip, @selected) = (at, :placing, stage.plot_near(at))
+  if @selected is some(id) and game.island.plots[id] is :well(well) {
+    @grip = :dragging(id, F32(well.depth) * metre - at.y)
+  }
+}
+
+pub fn move(event: PointerEvent) {
+  at = place_of(event)
+  @pointer = at
+  if @grip is :dragging(id, to_foot) { game.set_depth(id, depth_at(at.y + to_foot)) }
+}
+
+// Building waits until now, so that a finger that only scrolls the picture builds nothing.
+pub fn release() {
+  if @grip == :placing and @plan is some((id, plot)) {
+    game.build(id, plot)
+    @selected = id
+  }
+
+  @grip = :open
+}
+
+pub fn leave() { (@pointer, @grip) = (none, :open) }

@@ -1,0 +1,72 @@
+// Labels that are pinned to places in the picture: a button over each plot, and a scale of depth.
+import icons { Icon }
+import shading { Vec2, vec2 }
+import ../game
+import ../rules/garden { Crop }
+import ../rules/layout { PlotId, garden_beside, plot_count }
+import ../rules/plots { Plot }
+import ../scene/stage { metre }
+import ./hand
+
+pub view Markers() {
+  for depth in [5, 10, 15, 20] {
+    <Pinned at={vec2(6, F32(depth) * metre)}><span class="depth-mark">"{depth} m"</span></Pinned>
+  }
+  for id in 0..plot_count { <PlotButton id={id}/> }
+  if hand.plan is some((id, :well(well))) {
+    <Pinned at={vec2(stage.plot_place(id).x + 3.2, F32(well.depth) * metre - 1)}>
+      <span class="tag planned">"{well.depth} m"</span>
+    </Pinned>
+  }
+}
+
+view Pinned(at: Vec2, children: view()) {
+  live percent = (at - hand.camera.top_left) / hand.camera.size * 100
+
+  <div class="pinned" style.left="{F64(@percent.x)}%" style.top="{F64(@percent.y)}%">
+    children()
+  </div>
+}
+
+view PlotButton(id: PlotId) {
+  live plot = game.island.plots[id]
+
+  <Pinned at={stage.plot_place(id) - vec2(0, button_height(@plot))}>
+    <button
+      class="plain tag"
+      class.vacant={@plot == :empty}
+      class.salty={@plot is :well(well) and well.is_shut}
+      aria-label={name_of(id, @plot)}
+      aria-pressed={hand.selected == id}
+      on.click={hand.use_on(id)}
+    >
+      match @plot {
+        :empty => <Icon name={icons.plus}/>
+        :well(well) if well.is_shut => "Salt!"
+        :well(well) if well.drawn.litres == 0 => "Idle"
+        :well(well) => "{well.drawn.salinity().to_fixed(1)} g/L"
+        :cistern => <Icon name={icons.cylinder}/>
+        :pond => <Icon name={icons.droplets}/>
+      }
+    </button>
+  </Pinned>
+}
+
+table button_height(plot: Plot) -> F32 {
+  :empty   => 1.6
+  :well(_) => 11.2
+  :cistern => 6.6
+  :pond    => 4
+}
+
+table kind_of(plot: Plot) -> Str {
+  :empty   => "Empty plot"
+  :well(_) => "Well"
+  :cistern => "Cistern"
+  :pond    => "Pond"
+}
+
+pub fn name_of(id: PlotId, plot: Plot) -> Text {
+  side = if id % 2 == 0 { "west" } else { "east" }
+  "{kind_of(plot)} {side} of the {Crop.all[garden_beside(id)].label}"
+}
