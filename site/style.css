@@ -41,3 +41,19 @@ button.tag { pointer-events: auto; cursor: pointer; }
 .toolbox button { display: grid; justify-items: center; justify-content: center; gap: 2px; width: 58px; padding: 8px 0; border-radius: 10px; font-size: 12px; }
 .toolbox svg { width: 22px; height: 22px; }
 .toolbox button[aria-pressed="true"] { color: var(--night); background: var(--sweet); }
+
+.inspector { flex: 0 1 560px; display: grid; gap: 2px; padding: 8px 14px 10px; font-size: 13px; }
+.inspector header { display: flex; align-items: center; }
+.inspector h2 { flex: 1; margin: 0; font-size: 16px; }
+.inspector p { margin: 0; max-width: none; }
+.hint { text-align: center; }
+.report { color: var(--sun); }
+.report.salty { color: var(--salty); }
+.sliders { display: grid; grid-template-columns: 3fr 2fr auto; gap: 14px; align-items: center; }
+.sliders label { gap: 0; font-size: 13px; white-space: nowrap; }
+.sliders input { width: 100%; min-height: 20px; margin: 0; }
+.legend {
+  display: grid; grid-template-columns: 1fr auto 1fr; margin-top: 4px; padding-top: 10px; font-size: 11px;
+  background: linear-gradient(90deg, #22b6d6, #86f0e6 35%, #cdeadf 49%, white 50%, #ffb199 51%, #d4549a 72%, #45308c) top / 100% 7px no-repeat;
+}
+.legend :last-child { text-align: end; }

@@ -4,6 +4,7 @@ import gpu
 import graphics
 import widgets/tooltips
 import ./controls/hand
+import ./controls/inspector { Inspector }
 import ./controls/markers { Markers }
 import ./controls/toolbox { Toolbox }
 import ./game
@@ -63,6 +64,7 @@ view Page() {
     </div>
     <div class="dock">
       <Toolbox/>
+      <Inspector/>
     </div>
     if @has_gpu == false {
       <p class="no-gpu" role="alert">"This page needs a browser with WebGPU."</p>

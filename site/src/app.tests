@@ -31,6 +31,9 @@ test "a cone of brine rises under the deep well, shuts it, and crusts only its o
   expect hue_at(tab, 46.05, 14.0) == :red
   expect hue_at(tab, 50.0, -5.5) == :white
   expect hue_at(tab, 66.0, -5.0) == :orange
+
+  tab.click("Well west of the taro")
+  expect tab.texts(css(".salty")) == ["Salt!", "Shut off by salt. It rests for 70 more days."]
 }
 
 test "a browser with no GPU is told so" {
@@ -66,6 +69,7 @@ test "pointing plans a well, a click sinks it there, and dragging deepens it" {
   point_at(tab, 63.0, 7.2)
   tab.pointer_up()
   expect tab.is_visible("Empty plot west of the maize")
+  expect tab.value("Depth") == "10"
   draw(tab)
   expect hue_at(tab, 57.05, 13.0) == :blue
   expect hue_at(tab, 57.5, 14.6) == :aqua
@@ -83,4 +87,26 @@ test "each tool builds its own thing, and nothing is built in the sky or the sea
   tab.click("Pond")
   tab.click("Empty plot east of the papayas")
   expect tab.is_visible("Cistern west of the melons") and tab.is_visible("Pond east of the papayas")
+}
+
+test "a well's panel sets its pump and depth, and says what's wrong" {
+  set_time_limit(480s)
+  tab = open_island()
+  tab.click("Well west of the taro")
+  expect tab.texts(css(".sliders b")) == ["8,000 L a day", "11 m"]
+  expect tab.is_visible("Its gardens (melons, bananas, taro) want 4,600 L a day.")
+  expect tab.is_visible("It spills 3,400 L a day into the sea.")
+  tab.type("Pump", "4000")
+  expect tab.is_visible("Its gardens are 600 L a day short in dry weather.")
+  tab.click("Match gardens")
+  wait(1s)
+  expect tab.is_visible("It's giving its gardens all that they want.")
+  tab.type("Depth", "3")
+  expect tab.is_visible("At this depth it can give only 2,000 L a day.")
+
+  tab.click("Remove")
+  tab.click("Well west of the papayas")
+  expect tab.texts(css(".sliders b")) == ["7,000 L a day", "3 m"]
+  tab.click("Cistern east of the maize")
+  expect tab.is_visible("It holds 0 of 240,000 L.")
 }

@@ -2,7 +2,7 @@
 import ./rules/island { Island }
 import ./rules/layout { PlotId }
 import ./rules/plots { Plot }
-import ./rules/well { Depth }
+import ./rules/well { Depth, Rate }
 
 const days_a_second = 6.0
 
@@ -36,3 +36,7 @@ pub fn advance(seconds: F64) {
 pub fn build(id: PlotId, plot: Plot) { @island.build(id, plot) }
 
 pub fn set_depth(id: PlotId, depth: Depth) { @island.set_depth(id, depth) }
+
+pub fn set_rate(id: PlotId, rate: Rate) { @island.set_rate(id, rate) }
+
+pub fn clear(id: PlotId) { @island.clear(id) }

@@ -1,0 +1,127 @@
+// The panel for the selected plot, which is where a well's pump and depth are set.
+import icons { Icon }
+import ../game
+import ../rules/garden { Crop }
+import ../rules/layout { PlotId }
+import ../rules/plots { demand_on, gardens_of }
+import ../rules/runoff { cistern_litres, pond_litres }
+import ../rules/stores { Store }
+import ../rules/water { salt_limit }
+import ../rules/well { Rate, Well, max_depth, max_rate, min_depth }
+import ./hand { Tool }
+import ./markers
+
+pub view Inspector() {
+  <section class="panel inspector" aria-label="Selected plot">
+    if hand.selected is some(id) and game.island.plots[id] != :empty {
+      <Details key={id} id={id}/>
+    } else {
+      <p class="hint">
+        match hand.tool {
+          :well => "Click under a + to sink a well to that depth, or click a well to set its pump."
+          else => "Click a + to build. {hand.tool.purpose}."
+        }
+      </p>
+      <div class="legend">
+        <span>"Sweet"</span><span>"Salt limit, {salt_limit} g/L"</span><span>"Brine"</span>
+      </div>
+    }
+  </section>
+}
+
+view Details(id: PlotId) {
+  live plot = game.island.plots[id]
+
+  <header>
+    <h2>{markers.name_of(id, @plot)}</h2>
+    <button
+      class="ghost small"
+      on.click={
+        game.clear(id)
+        hand.deselect()
+      }
+    >
+      "Remove"
+    </button>
+    <button class="ghost small icon" aria-label="Deselect" on.click={hand.deselect()}>
+      <Icon name={icons.x}/>
+    </button>
+  </header>
+  match @plot {
+    :well(well) => <WellControls id={id} well={well}/>
+    :cistern => <Level tool={:cistern} store={stores.cistern(id)} capacity={cistern_litres}/>
+    :pond => <Level tool={:pond} store={stores.pond(id)} capacity={pond_litres}/>
+    :empty => {}
+  }
+}
+
+view Level(tool: Tool, store: Store, capacity: Int) {
+  <p class="report">
+    "It holds {game.island.ledger.held[store].litres.with_commas()} of {capacity.with_commas()} L."
+  </p>
+  <p class="muted">"{tool.purpose}."</p>
+}
+
+view WellControls(id: PlotId, well: Well) {
+  live demand = demand_on(game.island.plots, id)
+  live crops = gardens_of(game.island.plots, id).map(garden => Crop.all[garden].label).join(", ")
+
+  <div class="sliders">
+    <label>
+      <span>"Pump " <b>"{well.rate.with_commas()} L a day"</b></span>
+      <input
+        type="range"
+        aria-label="Pump"
+        min="0"
+        max="{max_rate}"
+        step="100"
+        value={well.rate}
+        on.input={game.set_rate(id, value)}
+      />
+    </label>
+    <label>
+      <span>"Depth " <b>"{well.depth} m"</b></span>
+      <input
+        type="range"
+        aria-label="Depth"
+        min="{min_depth}"
+        max="{max_depth}"
+        value={well.depth}
+        on.input={game.set_depth(id, value)}
+      />
+    </label>
+    <button class="small" disabled={well.rate == @demand} on.click={game.set_rate(id, @demand)}>
+      "Match gardens"
+    </button>
+  </div>
+  <p class="muted demand">"Its gardens ({@crops}) want {@demand.with_commas()} L a day."</p>
+  <p class="report" class.salty={well.is_shut}>{report(well, @demand)}</p>
+}
+
+// The one thing about a well that most needs the player's attention.
+fn report(well: Well, demand: Rate) -> Text {
+  gives = min(well.rate, well.capacity())
+  if well.days_to_rest > 0 {
+    return "Shut off by salt. It rests for {well.days_to_rest.with_noun("more day", "more days")}."
+  }
+
+  if well.is_shut { return "Shut off until its water clears. Try raising it." }
+  if well.drawn.salinity() > 0.5 { return "Salt is rising. Ease the pump, or raise the well." }
+  if gives > demand {
+    return "It spills {(gives - demand).with_commas()} L a day into the sea."
+  }
+
+  if well.capacity() < demand {
+    return "At this depth it can give only {well.capacity().with_commas()} L a day."
+  }
+
+  if gives < demand {
+    return "Its gardens are {(demand - gives).with_commas()} L a day short in dry weather."
+  }
+
+  if well.drawn.litres < gives {
+    return "Rainwater has eased it to {well.drawn.litres.with_commas()} L a day."
+  }
+
+  "It's giving its gardens all that they want."
+}
