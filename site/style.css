@@ -57,3 +57,32 @@ button.tag { pointer-events: auto; cursor: pointer; }
   background: linear-gradient(90deg, #22b6d6, #86f0e6 35%, #cdeadf 49%, white 50%, #ffb199 51%, #d4549a 72%, #45308c) top / 100% 7px no-repeat;
 }
 .legend :last-child { text-align: end; }
+
+.masthead { position: absolute; inset: 12px 12px auto; display: flex; gap: 10px; align-items: start; pointer-events: none; }
+.almanac { margin-inline-end: auto; padding: 8px 12px 10px; }
+.almanac h1 { margin: 0; font-size: 20px; }
+.date { margin: 0 0 4px; font-size: 13px; }
+.forecast { display: flex; gap: 4px; margin: 0; padding: 0; font-size: 12px; }
+.forecast li {
+  display: flex; gap: 4px; align-items: center; margin: 0; padding: 2px 8px; border-radius: 8px;
+  background: linear-gradient(#ffffff30, #ffffff30) no-repeat #ffffff14;
+}
+.forecast li:first-child { box-shadow: inset 0 0 0 1px currentColor; }
+.year-wet { color: var(--sweet); }
+.year-dry { color: var(--sun); }
+.year-drought { color: #ffab7a; }
+.score { display: flex; gap: 0 18px; margin: 0; padding: 8px 14px; white-space: nowrap; }
+.score div { display: block; }
+.score dt { font-size: 11px; color: #d0daf0; }
+.score dd { margin: 0; font-size: 22px; font-weight: 600; line-height: 1.2; }
+.score small { font-size: 12px; font-weight: 400; color: #d0daf0; }
+
+@media (max-width: 860px) {
+  .dock { flex-wrap: wrap; gap: 6px 0; }
+  .inspector { order: -1; flex-basis: 100%; }
+  .toolbox { padding: 4px; }
+  .toolbox button { width: 52px; }
+  .sliders { grid-template-columns: 3fr 2fr; gap: 4px 14px; }
+  .masthead { flex-wrap: wrap; gap: 6px; }
+  .almanac h1, .score dd { font-size: 16px; }
+}

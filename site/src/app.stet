@@ -3,6 +3,7 @@ import browser
 import gpu
 import graphics
 import widgets/tooltips
+import ./controls/almanac { Almanac, Score, SpeedButtons }
 import ./controls/hand
 import ./controls/inspector { Inspector }
 import ./controls/markers { Markers }
@@ -62,9 +63,11 @@ view Page() {
         <Markers/>
       </div>
     </div>
+    <div class="masthead"><Almanac/><Score/></div>
     <div class="dock">
       <Toolbox/>
       <Inspector/>
+      <div class="panel toolbox" role="group" aria-label="Time"><SpeedButtons/></div>
     </div>
     if @has_gpu == false {
       <p class="no-gpu" role="alert">"This page needs a browser with WebGPU."</p>

@@ -110,3 +110,25 @@ test "a well's panel sets its pump and depth, and says what's wrong" {
   tab.click("Cistern east of the maize")
   expect tab.is_visible("It holds 0 of 240,000 L.")
 }
+
+test "time can be stopped and hurried, and the almanac follows it" {
+  set_time_limit(480s)
+  tab = open_island()
+  tab.click("Pause")
+  wait(20s)
+  expect tab.texts(css(".date")) == ["Year 1, rainy season"]
+  expect tab.texts(css(".forecast li")) == ["Ordinary", "Ordinary", "Dry"]
+  expect tab.texts(css(".score dd")) == ["7.1 million L", "0 of 40"]
+
+  // With the deep well mended, the first year's harvest is a full one.
+  tab.click("Well west of the taro")
+  tab.click("Match gardens")
+  tab.type("Depth", "6")
+  tab.click("Hurry")
+  wait(5s)
+  expect tab.texts(css(".date")) == ["Year 1, dry season"]
+  wait(10250ms)
+  expect tab.texts(css(".date")) == ["Year 2, rainy season"]
+  expect tab.texts(css(".forecast li")) == ["Ordinary", "Dry", "Wet"]
+  expect tab.texts(css(".score dd")).get(2) == "40"
+}

@@ -4,9 +4,14 @@ import ./rules/layout { PlotId }
 import ./rules/plots { Plot }
 import ./rules/well { Depth, Rate }
 
-const days_a_second = 6.0
+pub table Speed | label: Str | days_a_second: F64 {
+  paused        | "Pause"    | 0.0
+  steady        | "Play"     | 6.0
+  fast          | "Hurry"    | 24.0
+}
 
 pub var island = opening_island()
+pub var speed = Speed.steady
 
 // How much of the next day has gone by.
 var part_day = 0.0
@@ -26,12 +31,14 @@ fn opening_island() -> Island {
 pub fn today() -> F32 { F32(F64(@island.day) + @part_day) }
 
 pub fn advance(seconds: F64) {
-  @part_day += seconds * days_a_second
+  @part_day += seconds * @speed.days_a_second
   while @part_day >= 1.0 {
     @part_day -= 1.0
     @island.pass_day()
   }
 }
+
+pub fn set_speed(chosen: Speed) { @speed = chosen }
 
 pub fn build(id: PlotId, plot: Plot) { @island.build(id, plot) }
 

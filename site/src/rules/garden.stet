@@ -10,7 +10,7 @@ pub table Crop | label: Str | thirst: Size {
   papaya       | "papayas"  | 1000
 }
 
-const days_to_ripen = 45.0
+pub const days_to_ripen = 45
 
 // `vigour`, `scorch` and `ripeness` all run from 0 to 1.
 pub type Garden {
@@ -44,7 +44,7 @@ pub fn Garden.grow(edit self, ration: Ration) -> Bool {
 
   @scorch += (saltiness - @scorch) / 10.0
   @vigour += (F64(ration.litres()) / thirst * (1.0 - 0.4 * @scorch) - @vigour) / 20.0
-  @ripeness += @vigour * @vigour / days_to_ripen
+  @ripeness += @vigour * @vigour / F64(days_to_ripen)
   if @ripeness < 1.0 { return false }
   @ripeness -= 1.0
   true

@@ -16,6 +16,9 @@ import ./well { Depth, Rate, Well }
 const soaking_litres = 24
 const running_litres = 16
 
+// The baskets of a year in which no garden wants for anything.
+pub const full_harvest = garden_count * days_a_year / garden.days_to_ripen
+
 // `harvests` has the baskets of each year that's over, and `baskets` has this year's so far.
 pub type Island {
   pub readonly day: Int = 0,

@@ -1,0 +1,63 @@
+// The date, the forecast and the score, and the buttons that set how fast time goes.
+import icons { Icon }
+import ../game { Speed }
+import ../rules/island { full_harvest }
+import ../rules/lens
+import ../rules/weather { Year, days_a_year }
+
+pub view Almanac() {
+  live year = game.island.day / days_a_year
+
+  <header class="panel almanac">
+    <h1>"The Island's Sweet Water"</h1>
+    <p class="date">
+      "Year {@year + 1}, {if weather.season(F32(game.island.day)) > 0 { "rainy" } else { "dry" }} season"
+    </p>
+    <ol class="forecast" aria-label="This year and the next two">
+      for ahead in 0..3 {
+        kind = weather.year(@year + ahead)
+        gone = if ahead == 0 { game.island.day % days_a_year * 100 / days_a_year } else { 0 }
+        <li class="year-{kind.name}" style.background-size="{gone}% 100%">
+          <YearIcon kind={kind}/>{kind.label}
+        </li>
+      }
+    </ol>
+  </header>
+}
+
+view YearIcon(kind: Year) {
+  match kind {
+    :wet => <Icon name={icons.cloud_rain}/>
+    :ordinary => <Icon name={icons.cloud_sun}/>
+    :dry => <Icon name={icons.sun}/>
+    :drought => <Icon name={icons.flame}/>
+  }
+}
+
+pub view Score() {
+  live millions = F64(lens.sweet_litres(game.island.ledger)) / 1e6
+
+  <dl class="panel score">
+    <div><dt>"Sweet water"</dt><dd>"{@millions.to_fixed(1)}" <small>" million L"</small></dd></div>
+    <div>
+      <dt>"Baskets this year"</dt>
+      <dd>"{game.island.baskets}" <small>" of {full_harvest}"</small></dd>
+    </div>
+    if game.island.harvests.last() is some(baskets) {
+      <div><dt>"Last year"</dt><dd>"{baskets}"</dd></div>
+    }
+  </dl>
+}
+
+pub view SpeedButtons() {
+  for speed in Speed.all {
+    <button class="plain" aria-pressed={game.speed == speed} on.click={game.set_speed(speed)}>
+      match speed {
+        :paused => <Icon name={icons.pause}/>
+        :steady => <Icon name={icons.play}/>
+        :fast => <Icon name={icons.fast_forward}/>
+      }
+      {speed.label}
+    </button>
+  }
+}
