@@ -8,6 +8,7 @@ import ../rules/layout { PlotId, plot_count }
 import ../rules/plots { Plot }
 import ./air { Air }
 import ./crops
+import ./currents { Currents }
 import ./field { Field, GpuField }
 import ./ground
 import ./sea
@@ -19,6 +20,7 @@ import ./works
 // `day` has a fraction, and `time` is in seconds.
 pub type Scene {
   field: Field,
+  currents: Currents = Currents(),
   turns: List<F32> = List.filled(plot_count, 0),
   day: F32 = 0,
   time: F64 = 0.0,
@@ -31,6 +33,7 @@ pub fn Scene.follow(edit self, island: Island, day: F32, seconds: F64) {
   @day = day
   @time += seconds
   @field.ease_toward(Field(island), min(days, 1))
+  @currents.drift(island.aquifer, days)
 
   // The harder a well is pumped, the faster its sails turn.
   for id, plot in island.plots {
@@ -47,6 +50,7 @@ pub fn Scene.draw(self, canvas: HTMLCanvasElement, island: Island, plan: (PlotId
   air = Air(@day, F32(@time), camera.size.y / F32(frame.height))
   field = @field.upload()
   var sketch = Sketch()
+  @currents.sketch_all(edit sketch)
   crops.sketch_all(edit sketch, island.gardens, air)
   works.sketch_all(edit sketch, island, @turns, air)
   if plan is some((id, plot)) {
