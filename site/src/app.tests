@@ -21,6 +21,18 @@ test "the first screen has sky, sea and soil, and a lens that floats on brine" {
   expect hue_at(tab, 46.5, 16.0) == :aqua
 }
 
+test "there's a palm, a hut, a gardener, a canoe, a turtle, fish and coral" {
+  set_time_limit(480s)
+  tab = open_island()
+  draw(tab)
+  places = [
+    (14.5, -16.2), (59.5, -10.6), (20.4, -5.9), (102.6, -3.3), (-2.3, 7.9), (-1.3, 2.85),
+    (101.4, 8.8),
+  ]
+  expect places.map(((x, y)) => hue_at(tab, x, y))
+    == [:aqua, :orange, :red, :orange, :green, :yellow, :violet]
+}
+
 test "a cone of brine rises under the deep well, shuts it, and crusts only its own gardens" {
   set_time_limit(480s)
   tab = open_island()
@@ -71,8 +83,8 @@ test "pointing plans a well, a click sinks it there, and dragging deepens it" {
   expect tab.is_visible("Empty plot west of the maize")
   expect tab.value("Depth") == "10"
   draw(tab)
-  expect hue_at(tab, 57.05, 13.0) == :blue
-  expect hue_at(tab, 57.5, 14.6) == :aqua
+  expect brightness_at(tab, 57.05, 13.0) < 90
+  expect brightness_at(tab, 57.5, 14.6) > 130
 }
 
 test "each tool builds its own thing, and nothing is built in the sky or the sea" {

@@ -2,7 +2,7 @@
 // wells and leaking out at the shores.
 import math { pi }
 import random { Rng }
-import shading { Vec2, fract, mix, sin, vec2, white }
+import shading { Vec2, fract, mix, sin, smoothstep, vec2, white }
 import ../rules/aquifer { Aquifer, cell_litres }
 import ../rules/layout { nearest_cell }
 import ./sketch { Sketch }
@@ -32,7 +32,7 @@ pub fn Currents.new() -> Currents {
 fn anywhere(edit luck: Rng) -> Vec2 {
   vec2(
     mix(F32(layout.west_shore), F32(layout.east_shore), F32(luck.float())),
-    F32(luck.float()) * 24 * metre,
+    F32(luck.float()) * 20 * metre,
   )
 }
 
@@ -64,12 +64,12 @@ pub fn Currents.sketch_all(self, edit sketch: Sketch) {
   sketch.origin = Vec2.zero()
   for streak in @streaks {
     speed = streak.velocity.length()
-    sketch.opacity = sin(streak.age * pi) * min(speed * 6, 0.7) * (1 - streak.at.y / 40).powi(2)
+    sketch.opacity = sin(streak.age * pi) * min(speed * 12, 0.9) * smoothstep(31, 10, streak.at.y)
     sketch.limb(
-      streak.at - streak.velocity * (7 / (1 + speed * 4)),
+      streak.at - streak.velocity * (14 / (1 + speed * 5)),
       streak.at,
       0.02,
-      0.13,
+      0.11,
       white * 1.3,
     )
   }

@@ -12,8 +12,8 @@ const straw = srgb(0xcdb25a)
 const loam = srgb(0x8d5f3c)
 const sand = srgb(0xf3dca6)
 const wet_tint = srgb(0x9db4b8)
-const shallow_sweet = srgb(0x86f0e6)
-const deep_sweet = srgb(0x22b6d6)
+const shallow_sweet = srgb(0x6fe6e2)
+const deep_sweet = srgb(0x16aed0)
 const tainted = srgb(0xcdeadf)
 const brackish = srgb(0xffb199)
 const salty = srgb(0xd4549a)
@@ -26,7 +26,7 @@ pub fn color(at: Vec2, field: GpuField, air: Air) -> Rgb {
   (stone, shade) = rubble(at * vec2(0.62, 0.8))
 
   dry = soil_color(at, soil, air) * (1 + stone * (shade - 0.6) * 0.25 * smoothstep(1, 3, under))
-  soaked = water_color(at, field, air) * (1 + stone * (shade * 0.24 - 0.27))
+  soaked = water_color(at, field, air) * (1 + stone * (shade * 0.17 - 0.2))
   var mixed = dry.mix(soaked, air.cover(soil.table - at.y))
   mixed = mixed.mix(white, air.cover(abs(at.y - soil.table) - 0.05) * 0.7)
 

@@ -15,6 +15,8 @@ import ./sea
 import ./sketch { Sketch }
 import ./sky
 import ./stage
+import ./village
+import ./wildlife
 import ./works
 
 // `day` has a fraction, and `time` is in seconds.
@@ -49,15 +51,7 @@ pub fn Scene.draw(self, canvas: HTMLCanvasElement, island: Island, plan: (PlotId
   camera = stage.camera(F32(frame.width) / F32(frame.height))
   air = Air(@day, F32(@time), camera.size.y / F32(frame.height))
   field = @field.upload()
-  var sketch = Sketch()
-  @currents.sketch_all(edit sketch)
-  crops.sketch_all(edit sketch, island.gardens, air)
-  works.sketch_all(edit sketch, island, @turns, air)
-  if plan is some((id, plot)) {
-    sketch.opacity = 0.45
-    works.sketch_plot(edit sketch, id, plot, island.ledger, 0, air)
-  }
-
+  sketch = @sketch(island, plan, air)
   frame.render_to_screen(black, (edit pass) => {
     pass.camera = camera
     pass.fill(pixel => backdrop(pixel.position_2d(), field, air))
@@ -69,6 +63,22 @@ pub fn Scene.draw(self, canvas: HTMLCanvasElement, island: Island, plan: (PlotId
       })
     }
   })
+}
+
+fn Scene.sketch(self, island: Island, plan: (PlotId, Plot)?, air: Air) -> Sketch {
+  var sketch = Sketch()
+  @currents.sketch_all(edit sketch)
+  wildlife.sketch_all(edit sketch, air)
+  village.sketch_backdrop(edit sketch, air)
+  crops.sketch_all(edit sketch, island.gardens, air)
+  works.sketch_all(edit sketch, island, @turns, air)
+  village.sketch_gardeners(edit sketch, island.gardens, air)
+  if plan is some((id, plot)) {
+    sketch.opacity = 0.45
+    works.sketch_plot(edit sketch, id, plot, island.ledger, 0, air)
+  }
+
+  sketch
 }
 
 // The layers go from far to near, and each is skipped where it can't show.

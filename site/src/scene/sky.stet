@@ -41,7 +41,7 @@ fn with_clouds(behind: Rgb, at: Vec2, air: Air) -> Rgb {
   )
 
   drifted = vec2(at.x * 0.055 - air.time * 0.05, at.y * 0.13)
-  cover = 0.27 + air.cloud * 0.17 + air.rain * 0.3 - smoothstep(-21, -9, at.y) * 0.7
+  cover = 0.33 + air.cloud * 0.14 + air.rain * 0.28 - smoothstep(-19, -8, at.y) * 0.7
   thickness = billows(drifted) + cover - 1
   sunlit = saturate(0.6 + (billows(drifted) - billows(drifted + vec2(0.08, -0.2))) * 5)
   bright = cloud_shade.mix(white, sunlit)
