@@ -69,6 +69,7 @@ button.tag { pointer-events: auto; cursor: pointer; }
 }
 .forecast li:first-child { box-shadow: inset 0 0 0 1px currentColor; }
 .year-wet { color: var(--sweet); }
+.year-stormy { color: var(--salty); }
 .year-dry { color: var(--sun); }
 .year-drought { color: #ffab7a; }
 .score { display: flex; gap: 0 18px; margin: 0; padding: 8px 14px; white-space: nowrap; }

@@ -144,3 +144,17 @@ test "time can be stopped and hurried, and the almanac follows it" {
   expect tab.texts(css(".forecast li")) == ["Ordinary", "Dry", "Wet"]
   expect tab.texts(css(".score dd")).get(2) == "40"
 }
+
+test "in the fifth year the sea breaks over the west end, and its salt sinks through the lens" {
+  set_time_limit(600s)
+  tab = open_island()
+  tab.click("Hurry")
+  wait(72500ms)
+  draw(tab)
+  expect hue_at(tab, 20.0, -5.0) == :blue
+  expect hue_at(tab, 82.0, -4.7) == :orange
+  wait(2500ms)
+  draw(tab)
+  expect hue_at(tab, 35.3, 7.0) is :orange | :red
+  expect hue_at(tab, 68.7, 7.0) == :aqua
+}

@@ -28,6 +28,7 @@ pub view Almanac() {
 view YearIcon(kind: Year) {
   match kind {
     :wet => <Icon name={icons.cloud_rain}/>
+    :stormy => <Icon name={icons.cloud_lightning}/>
     :ordinary => <Icon name={icons.cloud_sun}/>
     :dry => <Icon name={icons.sun}/>
     :drought => <Icon name={icons.flame}/>

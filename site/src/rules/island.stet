@@ -66,6 +66,7 @@ pub fn Island.clear(edit self, plot: PlotId) {
 // ## Time
 
 pub fn Island.pass_day(edit self) {
+  if weather.storm(F32(@day)) > 0.8 { soil.flood(edit @ledger) }
   rain = weather.rainfall(@day)
   var rations: Rations = [Ration {}; garden_count]
   for holding in 0..garden_count { rations[holding].rainwater = @rain_on(holding, rain) }

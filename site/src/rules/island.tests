@@ -73,3 +73,14 @@ test "the water in a cistern or a pond that's removed goes to the sea" {
   expect held > 0 and island.ledger.held[store].litres == 0
   expect island.ledger.held[stores.sea].litres == sea + held
 }
+
+test "a storm salts the top of the lens in the west, and the rain flushes it away" {
+  set_time_limit(120s)
+  var island = Island()
+  island.run_to(4 * 360 + 290)
+  expect lens.sweet_depth(island.ledger, 27) > 10
+  island.run_to(4 * 360 + 340)
+  expect lens.sweet_depth(island.ledger, 27) == 0 and lens.sweet_depth(island.ledger, 76) > 10
+  island.run_to(6 * 360)
+  expect lens.sweet_depth(island.ledger, 27) > 5
+}

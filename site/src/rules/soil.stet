@@ -24,3 +24,14 @@ fn fresh_part(ledger: Ledger, column: Column) -> Size {
   topsoil = ledger.held[stores.soil(column, 0)]
   topsoil.litres - topsoil.salt.ceil_div(water.sea_salinity)
 }
+
+// How many columns a storm's waves reach, from the west shore.
+pub const flood_reach = 24
+
+// A day of waves over the land. Most of the seawater sinks in where it gathers in hollows.
+pub fn flood(edit ledger: Ledger) {
+  for inland in 0..flood_reach {
+    litres = if inland % 7 is 1 | 2 { 420 } else { 50 }
+    ledger.let_in_sea(stores.soil(layout.west_shore + inland, 0), litres)
+  }
+}

@@ -2,7 +2,7 @@ test "each kind of year is as wet as its name says" {
   for number in 0..100 {
     total = List.filled_by(days_a_year, day => Int(rainfall(number * days_a_year + day))).sum()
     expect match year(number) {
-      :wet => total > 2200
+      :wet | :stormy => total > 2200
       :ordinary => 1500 < total < 3000
       :dry => 500 < total < 1500
       :drought => total < 500

@@ -5,7 +5,15 @@ import ../rules/weather
 
 // `time` is in seconds, and `pixel` is the size of one in the picture's units. The rest run from 0
 // to 1.
-pub data Air { time: F32, pixel: F32, cloud: F32, rain: F32, parched: F32, rainbow: F32 }
+pub data Air {
+  time: F32,
+  pixel: F32,
+  cloud: F32,
+  rain: F32,
+  storm: F32,
+  parched: F32,
+  rainbow: F32,
+}
 
 pub fn Air.new(day: F32, time: F32, pixel: F32) -> Air {
   // The grass remembers the last three months.
@@ -16,6 +24,7 @@ pub fn Air.new(day: F32, time: F32, pixel: F32) -> Air {
     pixel,
     cloud: weather.cloudiness(day),
     rain,
+    storm: weather.storm(day),
     parched: smoothstep(0.5, 0.05, lately),
     rainbow: saturate(weather.raininess(day - 12) * 1.5 - rain * 2),
   }

@@ -64,7 +64,8 @@ pub fn Currents.sketch_all(self, edit sketch: Sketch) {
   sketch.origin = Vec2.zero()
   for streak in @streaks {
     speed = streak.velocity.length()
-    sketch.opacity = sin(streak.age * pi) * min(speed * 12, 0.9) * smoothstep(31, 10, streak.at.y)
+    in_view = smoothstep(31, 10, streak.at.y) * smoothstep(-1.5, -4, stage.offshore(streak.at.x))
+    sketch.opacity = sin(streak.age * pi) * min(speed * 12, 0.75) * in_view
     sketch.limb(
       streak.at - streak.velocity * (14 / (1 + speed * 5)),
       streak.at,

@@ -2,7 +2,7 @@
 // frames, so losing the GPU loses none of the game.
 import browser
 import graphics
-import shading { Rgb, Vec2, black, transparent }
+import shading { Rgb, Rgba, Vec2, black, transparent }
 import ../rules/island { Island }
 import ../rules/layout { PlotId, plot_count }
 import ../rules/plots { Plot }
@@ -56,11 +56,8 @@ pub fn Scene.draw(self, canvas: HTMLCanvasElement, island: Island, plan: (PlotId
     pass.camera = camera
     pass.fill(pixel => backdrop(pixel.position_2d(), field, air))
     sketch.draw(edit pass, air)
-    if air.rain > 0 {
-      pass.fill_with_alpha(:alpha, pixel => {
-        at = pixel.position_2d()
-        if at.y < min(stage.surface(at.x), 0) { sky.rain(at, air) } else { transparent }
-      })
+    if air.rain > 0 or air.storm > 0 {
+      pass.fill_with_alpha(:alpha, pixel => foul_weather(pixel.position_2d(), air))
     }
   })
 }
@@ -87,11 +84,15 @@ fn backdrop(at: Vec2, field: GpuField, air: Air) -> Rgb {
   var color = black
   if land < 1 {
     if at.y < sky.horizon + 1 { color = sky.color(at, air) }
-    if at.y > sky.horizon - 1 {
-      color = color.mix(sea.distant_color(at, air), air.cover(sky.horizon - at.y))
-      color = color.mix(sea.color(at, air), air.cover(sea.level(at.x, air) - at.y))
-    }
+    (far, near) = (air.cover(sky.horizon - at.y), air.cover(sea.level(at.x, air) - at.y))
+    if far > 0 and near < 1 { color = color.mix(sea.distant_color(at, air), far) }
+    if near > 0 { color = color.mix(sea.color(at, air), near) }
   }
 
   if land > 0 { color.mix(ground.color(at, field, air), land) } else { color }
+}
+
+fn foul_weather(at: Vec2, air: Air) -> Rgba {
+  if at.y > stage.surface(at.x) { return transparent }
+  if at.y < sea.level(at.x, air) - air.pixel { sky.rain(at, air) } else { sea.flood(at, air) }
 }

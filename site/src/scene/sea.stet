@@ -1,5 +1,7 @@
 // The sea: its surface out to the horizon, and a cut through it in front.
-import shading { Rgb, Vec2, abs, exp, noise, saturate, sin, smoothstep, srgb, vec2, white }
+import shading { Rgb, Rgba, Vec2, abs, exp, noise, saturate, sin, smoothstep, srgb, vec2, white }
+import ../rules/layout
+import ../rules/soil
 import ./air { Air }
 import ./sky { horizon }
 import ./stage
@@ -11,8 +13,18 @@ const deep = srgb(0x171f5c)
 // The y of the waves.
 pub fn level(x: F32, air: Air) -> F32 {
   out = stage.offshore(x)
-  (sin(out * 0.9 + air.time * 1.6) * 0.16 + sin(out * 2.1 + air.time * 2.3) * 0.06)
-    * (1 + air.rain * 1.5)
+  swell = sin(out * 0.9 + air.time * 1.6) * 0.16 + sin(out * 2.1 + air.time * 2.3) * 0.06
+
+  // A storm heaps the sea up, and rolls it over the west end of the island.
+  flood_edge = F32(layout.west_shore + soil.flood_reach)
+  breakers = 1 - abs(sin(x * 0.3 - air.time * 2.2))
+  surge = air.storm * smoothstep(flood_edge + 14, flood_edge - 5, x) * (5.8 + breakers * 1.8)
+  swell * (1 + air.rain * 1.5) - surge
+}
+
+// The part of a storm's surge that's over the land, where what it covers shows through.
+pub fn flood(at: Vec2, air: Air) -> Rgba {
+  color(at, air).with_alpha(air.cover(level(at.x, air) - at.y) * min(air.storm * 2, 0.8) * smoothstep(2, 0, at.y))
 }
 
 pub fn distant_color(at: Vec2, air: Air) -> Rgb {
