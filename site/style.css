@@ -78,6 +78,13 @@ button.tag { pointer-events: auto; cursor: pointer; }
 .score dd { margin: 0; font-size: 22px; font-weight: 600; line-height: 1.2; }
 .score small { font-size: 12px; font-weight: 400; color: #d0daf0; }
 
+.books { padding: 0 4px; }
+.books button { width: 48px; }
+.book { width: 32rem; font-size: 14px; background: #151a40; pointer-events: auto; }
+.book header { display: flex; align-items: center; justify-content: space-between; }
+.account :is(th, td) { height: auto; padding-block: 3px; background: none; }
+.account tbody tr:last-child { font-weight: 600; color: var(--sweet); }
+
 @media (max-width: 860px) {
   .dock { flex-wrap: wrap; gap: 6px 0; }
   .inspector { order: -1; flex-basis: 100%; }

@@ -4,8 +4,10 @@ import gpu
 import graphics
 import widgets/tooltips
 import ./controls/almanac { Almanac, Score, SpeedButtons }
+import ./controls/books { Books }
 import ./controls/hand
 import ./controls/inspector { Inspector }
+import ./controls/keys
 import ./controls/markers { Markers }
 import ./controls/toolbox { Toolbox }
 import ./game
@@ -47,7 +49,7 @@ task play {
 }
 
 view Page() {
-  <main class="dark">
+  <main class="dark" on.keydown={keys.press(event)}>
     <div class="window">
       <div class="stage">
         <canvas
@@ -63,7 +65,7 @@ view Page() {
         <Markers/>
       </div>
     </div>
-    <div class="masthead"><Almanac/><Score/></div>
+    <div class="masthead"><Almanac/><Score/><Books/></div>
     <div class="dock">
       <Toolbox/>
       <Inspector/>

@@ -158,3 +158,46 @@ test "in the fifth year the sea breaks over the west end, and its salt sinks thr
   expect hue_at(tab, 35.3, 7.0) is :orange | :red
   expect hue_at(tab, 68.7, 7.0) == :aqua
 }
+
+test "the ledger's two totals agree, and its lines are the right ones" {
+  set_time_limit(480s)
+  tab = open_island()
+  tab.click("Ledger")
+
+  // The first three days are dry. One well gives its gardens 4,600 litres a day, and one 2,000.
+  wait(600ms)
+  expect ledger_line(tab, "Given to gardens")[0].0 == "19,800"
+  expect ledger_line(tab, "In cisterns") == [("0", "0")]
+
+  wait(6s)
+  totals = ledger_line(tab, "Total")
+  expect totals.size == 2 and totals[0] == totals[1]
+  for name in ["In the soil", "In ponds", "In cisterns", "Dried by the sun"] {
+    (litres, salt) = ledger_line(tab, name)[0]
+    expect litres != "0" and salt == "0"
+  }
+}
+
+// The water and the salt of each line that has this name.
+fn ledger_line(tab: test_tabs.BrowserTab, name: Str) -> List<(Text, Text)> {
+  var found = List<(Text, Text)>()
+  cells = tab.texts(css(".account tbody tr > *"))
+  for line in cells.chunks(3) {
+    if line[0] == name { found.push((line[1], line[2])) }
+  }
+
+  found
+}
+
+test "the guide lists the keys, and they work" {
+  set_time_limit(480s)
+  tab = open_island()
+  for key in ["3", "p"] { tab.press(key) }
+  expect tab.texts(css("[aria-pressed=true]")) == ["Pond", "Pause"]
+  tab.press("p")
+  expect tab.texts(css("[aria-pressed=true]")) == ["Pond", "Play"]
+  tab.click("Guide")
+  expect tab.is_visible("Pause or play")
+  tab.click("Close")
+  expect not tab.is_visible("Pause or play")
+}

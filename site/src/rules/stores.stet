@@ -2,8 +2,8 @@
 import ./layout { Column, GardenId, Layer, PlotId }
 
 // The cells of rock come first, so a cell's id is its store too.
-const first_soil = layout.cell_count
-const first_pond = first_soil + layout.columns * layout.soil_layers
+pub const first_soil = layout.cell_count
+pub const first_pond = first_soil + layout.columns * layout.soil_layers
 
 // What a well has just drawn waits in the spout until it's shared out or thrown away.
 pub const spout = first_pond + layout.plot_count

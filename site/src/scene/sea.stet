@@ -24,7 +24,9 @@ pub fn level(x: F32, air: Air) -> F32 {
 
 // The part of a storm's surge that's over the land, where what it covers shows through.
 pub fn flood(at: Vec2, air: Air) -> Rgba {
-  color(at, air).with_alpha(air.cover(level(at.x, air) - at.y) * min(air.storm * 2, 0.8) * smoothstep(2, 0, at.y))
+  color(at, air).with_alpha(
+    air.cover(level(at.x, air) - at.y) * min(air.storm * 2, 0.8) * smoothstep(2, 0, at.y)
+  )
 }
 
 pub fn distant_color(at: Vec2, air: Air) -> Rgb {

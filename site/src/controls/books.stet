@@ -1,0 +1,54 @@
+// The two things that there are to read, and the buttons that open them.
+import icons { Icon }
+import widgets/dialog
+import widgets/shortcuts
+import ../rules/island { full_harvest }
+import ../rules/water { salt_limit }
+import ./accounts { Accounts }
+import ./keys
+
+table Book | title: Str {
+  ledger   | "Water ledger"
+  guide    | "How to play"
+}
+
+pub view Books() {
+  var open: Book? = none
+
+  <div class="panel toolbox books">
+    <button class="plain" on.click={@open = :ledger}><Icon name={icons.scale}/>"Ledger"</button>
+    <button class="plain" on.click={@open = :guide}><Icon name={icons.book_open}/>"Guide"</button>
+  </div>
+  if @open is some(book) {
+    <dialog.Dialog class="book" aria-label={book.title} on.close={@open = none}>
+      <header>
+        <h2>{book.title}</h2>
+        <button class="ghost icon" aria-label="Close" on.click={@open = none}>
+          <Icon name={icons.x}/>
+        </button>
+      </header>
+      match book {
+        :ledger => <Accounts/>
+        :guide => <Guide/>
+      }
+    </dialog.Dialog>
+  }
+}
+
+view Guide() {
+  <p>
+    "Rain gathers under the island in a lens that floats on seawater. "
+    "Keep all five gardens watered from it, and they give {full_harvest} baskets a year."
+  </p>
+  <ul>
+    <li>
+      "Each garden drinks from its nearest well. Drag a well up or down, or click it to set its pump."
+    </li>
+    <li>
+      "A deep well can give more, but hard pumping lifts a cone of brine. Past {salt_limit} grams a litre, the well shuts off."
+    </li>
+    <li>"Cisterns save rain so that pumps can ease off, and ponds soak it into the lens."</li>
+    <li>"Watch the forecast. Dry years thin the lens, and storms wash salt over the west end."</li>
+  </ul>
+  <shortcuts.Sheet commands={keys.commands}/>
+}
