@@ -84,6 +84,8 @@ button.tag { pointer-events: auto; cursor: pointer; }
 .book header { display: flex; align-items: center; justify-content: space-between; }
 .account :is(th, td) { height: auto; padding-block: 3px; background: none; }
 .account tbody tr:last-child { font-weight: 600; color: var(--sweet); }
+.toasts { --toasts-inset: auto 12px 100px auto; }
+.toast { font-size: 13px; background: #151a40; }
 
 @media (max-width: 860px) {
   .dock { flex-wrap: wrap; gap: 6px 0; }
@@ -91,6 +93,7 @@ button.tag { pointer-events: auto; cursor: pointer; }
   .toolbox { padding: 4px; }
   .toolbox button { width: 52px; }
   .sliders { grid-template-columns: 3fr 2fr; gap: 4px 14px; }
+  .toasts { --toasts-inset: 12px 12px auto auto; }
   .masthead { flex-wrap: wrap; gap: 6px; }
   .almanac h1, .score dd { font-size: 16px; }
 }

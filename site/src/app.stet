@@ -9,6 +9,7 @@ import ./controls/hand
 import ./controls/inspector { Inspector }
 import ./controls/keys
 import ./controls/markers { Markers }
+import ./controls/news { News }
 import ./controls/toolbox { Toolbox }
 import ./game
 import ./scene/scene { Scene }
@@ -74,6 +75,7 @@ view Page() {
     if @has_gpu == false {
       <p class="no-gpu" role="alert">"This page needs a browser with WebGPU."</p>
     }
+    <News/>
     <tooltips.Tooltips/>
   </main>
 }

@@ -44,6 +44,7 @@ test "a cone of brine rises under the deep well, shuts it, and crusts only its o
   expect hue_at(tab, 50.0, -5.5) == :white
   expect hue_at(tab, 66.0, -5.0) == :orange
 
+  expect tab.is_visible("Well west of the taro shut off by salt.")
   tab.click("Well west of the taro")
   expect tab.texts(css(".salty")) == ["Salt!", "Shut off by salt. It rests for 70 more days."]
 }
@@ -143,6 +144,7 @@ test "time can be stopped and hurried, and the almanac follows it" {
   expect tab.texts(css(".date")) == ["Year 2, rainy season"]
   expect tab.texts(css(".forecast li")) == ["Ordinary", "Dry", "Wet"]
   expect tab.texts(css(".score dd")).get(2) == "40"
+  expect tab.is_visible("Year 1 gave a full harvest!")
 }
 
 test "in the fifth year the sea breaks over the west end, and its salt sinks through the lens" {
