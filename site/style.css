@@ -17,7 +17,7 @@ main { position: fixed; inset: 0; color: white; background: var(--night); font-v
 
 /* In a tall window, the island keeps its size and scrolls sideways. */
 .window { position: absolute; inset: 0; overflow: auto hidden; container-type: size; }
-.stage { position: relative; height: 100%; width: max(100%, 140cqh); user-select: none; }
+.stage { position: relative; height: 100%; width: max(100%, 110cqh); user-select: none; }
 canvas { display: block; width: 100%; height: 100%; touch-action: pan-x; cursor: crosshair; }
 
 /* Labels in the picture */
@@ -87,7 +87,11 @@ button.tag { pointer-events: auto; cursor: pointer; }
 .toasts { --toasts-inset: auto 12px 100px auto; }
 .toast { font-size: 13px; background: #151a40; }
 
-@media (max-width: 860px) {
+@media (max-height: 480px) {
+  .panel { zoom: 0.7; }
+}
+
+@media (max-width: 860px) and (min-height: 481px) {
   .dock { flex-wrap: wrap; gap: 6px 0; }
   .inspector { order: -1; flex-basis: 100%; }
   .toolbox { padding: 4px; }
@@ -95,5 +99,8 @@ button.tag { pointer-events: auto; cursor: pointer; }
   .sliders { grid-template-columns: 3fr 2fr; gap: 4px 14px; }
   .toasts { --toasts-inset: 12px 12px auto auto; }
   .masthead { flex-wrap: wrap; gap: 6px; }
+  .score { order: 1; }
+  .books { padding: 0; }
+  .books button { width: 46px; }
   .almanac h1, .score dd { font-size: 16px; }
 }

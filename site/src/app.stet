@@ -51,7 +51,10 @@ task play {
 
 view Page() {
   <main class="dark" on.keydown={keys.press(event)}>
-    <div class="window">
+    <div
+      class="window"
+      on.mount={element.scroll_left = F64(element.scroll_width - element.client_width) / 2.0}
+    >
       <div class="stage">
         <canvas
           role="img"

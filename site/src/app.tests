@@ -203,3 +203,13 @@ test "the guide lists the keys, and they work" {
   tab.click("Close")
   expect not tab.is_visible("Pause or play")
 }
+
+test "a phone opens on the middle of the island, with every panel on the screen" {
+  tab = test_tabs.open_blank_tab()
+  tab.resize(390, 800)
+  tab.visit("/")
+  for name in [".almanac", ".score", ".books", ".dock", "[aria-label='Well west of the taro']"] {
+    box = tab.bounding_box(css(name))
+    expect 0.0 <= box.x and box.x + box.width <= 390.0
+  }
+}
