@@ -12,7 +12,7 @@ const dust = srgb(0xffe0a3)
 const storm = srgb(0x46597a)
 const cloud_shade = srgb(0xb4cdea)
 const far_land = srgb(0x5c9cae)
-const sun = vec2(76, -22.5)
+const sun = vec2(63, -22.5)
 
 pub fn color(at: Vec2, air: Air) -> Rgb {
   low = exp((at.y - horizon) / (11 + air.parched * 12))
