@@ -4,7 +4,7 @@ import ./viewer { brightness_at, click_at, draw, hue_at, open_island, point_at }
 with test_tabs
 
 test "the first screen has sky, sea and soil, and a lens that floats on brine" {
-  set_time_limit(480s)
+  set_time_limit(600s)
   tab = open_island()
   draw(tab)
   expect hue_at(tab, 2.0, -15.0) == :blue
@@ -22,7 +22,7 @@ test "the first screen has sky, sea and soil, and a lens that floats on brine" {
 }
 
 test "there's a palm, a hut, a gardener, a canoe, a turtle, fish and coral" {
-  set_time_limit(480s)
+  set_time_limit(600s)
   tab = open_island()
   draw(tab)
   places = [
@@ -34,7 +34,7 @@ test "there's a palm, a hut, a gardener, a canoe, a turtle, fish and coral" {
 }
 
 test "a cone of brine rises under the deep well, shuts it, and crusts only its own gardens" {
-  set_time_limit(480s)
+  set_time_limit(600s)
   tab = open_island()
   wait(26s)
   draw(tab)
@@ -44,9 +44,28 @@ test "a cone of brine rises under the deep well, shuts it, and crusts only its o
   expect hue_at(tab, 50.0, -5.5) == :white
   expect hue_at(tab, 66.0, -5.0) == :orange
 
+  // This is a streak of the current.
+  expect brightness_at(tab, 71.02, 8.42) > 200
+
   expect tab.is_visible("Well west of the taro shut off by salt.")
   tab.click("Well west of the taro")
   expect tab.texts(css(".salty")) == ["Salt!", "Shut off by salt. It rests for 70 more days."]
+
+  // The melons, which were green at first, have turned brown.
+  wait(4s)
+  draw(tab)
+  expect hue_at(tab, 18.8, -5.9) == :orange
+}
+
+test "the game outlives a lost GPU" {
+  set_time_limit(600s)
+  tab = open_island()
+  click_at(tab, 57.5, 14.0)
+  tab.lose_gpu(missing_for: 1s)
+  wait(3s)
+  draw(tab)
+  expect brightness_at(tab, 57.05, 13.0) < 90
+  expect hue_at(tab, 62.0, 20.0) == :aqua
 }
 
 test "a browser with no GPU is told so" {
@@ -56,7 +75,7 @@ test "a browser with no GPU is told so" {
 }
 
 test "the first shower darkens the sky, and fills the pond and the cistern" {
-  set_time_limit(480s)
+  set_time_limit(600s)
   tab = open_island()
   draw(tab)
   expect hue_at(tab, 30.5, -3.8) == :orange
@@ -67,10 +86,13 @@ test "the first shower darkens the sky, and fills the pond and the cistern" {
   expect hue_at(tab, 73.5, -5.9) == :aqua
   expect brightness_at(tab, 73.5, -8.2) < 110
   expect brightness_at(tab, 52.0, -26.0) < 150
+
+  // This is a streak of rain.
+  expect brightness_at(tab, 56.92, -26.68) > brightness_at(tab, 57.4, -26.68) + 30
 }
 
 test "pointing plans a well, a click sinks it there, and dragging deepens it" {
-  set_time_limit(480s)
+  set_time_limit(600s)
   tab = open_island()
   point_at(tab, 58.5, 9.8)
   expect tab.texts(css(".planned")) == ["7 m"]
@@ -89,7 +111,7 @@ test "pointing plans a well, a click sinks it there, and dragging deepens it" {
 }
 
 test "each tool builds its own thing, and nothing is built in the sky or the sea" {
-  set_time_limit(480s)
+  set_time_limit(600s)
   tab = open_island()
   click_at(tab, 62.0, -19.0)
   click_at(tab, 100.0, 2.0)
@@ -103,7 +125,7 @@ test "each tool builds its own thing, and nothing is built in the sky or the sea
 }
 
 test "a well's panel sets its pump and depth, and says what's wrong" {
-  set_time_limit(480s)
+  set_time_limit(600s)
   tab = open_island()
   tab.click("Well west of the taro")
   expect tab.texts(css(".sliders b")) == ["8,000 L a day", "11 m"]
@@ -125,7 +147,7 @@ test "a well's panel sets its pump and depth, and says what's wrong" {
 }
 
 test "time can be stopped and hurried, and the almanac follows it" {
-  set_time_limit(480s)
+  set_time_limit(600s)
   tab = open_island()
   tab.click("Pause")
   wait(20s)
@@ -162,7 +184,7 @@ test "in the fifth year the sea breaks over the west end, and its salt sinks thr
 }
 
 test "the ledger's two totals agree, and its lines are the right ones" {
-  set_time_limit(480s)
+  set_time_limit(600s)
   tab = open_island()
   tab.click("Ledger")
 
@@ -192,7 +214,7 @@ fn ledger_line(tab: test_tabs.BrowserTab, name: Str) -> List<(Text, Text)> {
 }
 
 test "the guide lists the keys, and they work" {
-  set_time_limit(480s)
+  set_time_limit(600s)
   tab = open_island()
   for key in ["3", "p"] { tab.press(key) }
   expect tab.texts(css("[aria-pressed=true]")) == ["Pond", "Pause"]

@@ -84,3 +84,45 @@ test "a storm salts the top of the lens in the west, and the rain flushes it awa
   island.run_to(6 * 360)
   expect lens.sweet_depth(island.ledger, 27) > 5
 }
+
+type Move = sink(PlotId, Depth, Rate) | cistern(PlotId) | pond(PlotId) | clear(PlotId) | wait
+type Moves = List<Move> where it.size <= 20
+
+test "whatever the player does, all of the rain is counted and the spout is left empty" (
+  moves: Moves,
+) {
+  set_time_limit(240s)
+
+  // It's pouring on day 30, and dry three weeks later.
+  var island = Island { ..Island(), day: 30 }, fallen = island.ledger.rain
+  for move in moves {
+    match move {
+      :sink(id, depth, rate) => island.build(id, :well(Well(depth, rate)))
+      :cistern(id) => island.build(id, :cistern)
+      :pond(id) => island.build(id, :pond)
+      :clear(id) => island.clear(id)
+      :wait => island.day += 10
+    }
+
+    // The land is 320 metres by 10.
+    fallen += weather.rainfall(island.day) * 3200
+    island.pass_day()
+    expect island.ledger.rain == fallen
+    expect island.ledger.held[stores.spout].litres == 0
+  }
+}
+
+test "ten wells at full rate cost some of the harvest, but never outrun the cells" {
+  set_time_limit(120s)
+  var island = Island()
+  depth: Depth = each(2, 9, 22)
+  for id in 0..plot_count { island.build(id, :well(Well(depth, 8000))) }
+  for _ in 0..3 * 360 {
+    island.pass_day()
+    for flows in [island.aquifer.eastward, island.aquifer.downward] {
+      expect flows.all(litres => litres.abs() < F64(aquifer.cell_litres))
+    }
+  }
+
+  expect island.harvests[2] < full_harvest
+}
