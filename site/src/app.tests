@@ -19,6 +19,9 @@ test "the first screen has sky, sea and soil, and a lens that floats on brine" {
   // The deep well's intake is dark iron, and its shaft ends at 11 metres.
   expect hue_at(tab, 46.05, 14.0) == :blue
   expect hue_at(tab, 46.5, 16.0) == :aqua
+
+  // The hub of its wind pump is dark against the sky.
+  expect brightness_at(tab, 46.5, -13.0) < 90
 }
 
 test "there's a palm, a hut, a gardener, a canoe, a turtle, fish and coral" {
@@ -96,6 +99,8 @@ test "pointing plans a well, a click sinks it there, and dragging deepens it" {
   tab = open_island()
   point_at(tab, 58.5, 9.8)
   expect tab.texts(css(".planned")) == ["7 m"]
+  draw(tab)
+  expect brightness_at(tab, 57.5, 5.0) < brightness_at(tab, 59.0, 5.0) - 20
   click_at(tab, 58.5, 9.8)
   expect tab.is_visible("Well east of the taro") and tab.count(css(".planned")) == 0
 
