@@ -1,6 +1,6 @@
 // Carries each day's water from the wells to the gardens.
 import ./garden { Crop, Ration }
-import ./layout { GardenId, garden_count, plot_column, plot_count }
+import ./layout { GardenId, PlotId, garden_count, plot_column, plot_count }
 import ./ledger { Ledger }
 import ./plots { Plots, gardens_of, share_of, wells_of }
 import ./stores { spout }
@@ -10,31 +10,50 @@ pub type Rations = [Ration; garden_count]
 // Each pump eases off by as much as rainwater has already given its gardens.
 pub fn run_wells(edit ledger: Ledger, edit plots: Plots, edit rations: Rations) {
   for id in 0..plot_count {
-    gardens = gardens_of(plots, id)
     spared = share_of(plots, id, garden => rations[garden].rainwater)
     if edit plots[id] is :well(well) {
       well.rest(ledger, plot_column(id))
       well.pump(edit ledger, plot_column(id), spared)
-      share_out(edit ledger, gardens, edit rations)
+      share_out(edit ledger, plots, id, edit rations)
     }
   }
 
   for id in 0..garden_count { rations[id].is_cut_off = is_cut_off(plots, id) }
 }
 
-// Shares what's in the spout in proportion to what the gardens lack. Any more spills into the sea.
-fn share_out(edit ledger: Ledger, gardens: [GardenId], edit rations: Rations) {
+// Empties the spout. A well first gives each of its gardens its own part, or else one that has two
+// wells would take its neighbours' water. Then it makes up for the other well, and spills the rest.
+fn share_out(edit ledger: Ledger, plots: Plots, well: PlotId, edit rations: Rations) {
   proved require ledger.held[spout].is_sweet()
 
-  var unmet = gardens.sum(id => lack(rations, id))
+  gardens = gardens_of(plots, well)
+  deal(edit ledger, gardens, edit rations, id => wells_of(plots, id).size)
+  deal(edit ledger, gardens, edit rations, _ => 1)
+  ledger.empty_into_sea(spout)
+}
+
+// Gives each garden one of the parts into which its need is split, or the same fraction of each.
+fn deal(
+  edit ledger: Ledger,
+  gardens: [GardenId],
+  edit rations: Rations,
+  parts: fn(GardenId) -> Size,
+) {
+  proved require ledger.held[spout].is_sweet()
+  claim ledger.held[spout].is_sweet()
+
+  var unmet = gardens.sum(id => one_part(rations, id, parts(id)))
   for id in gardens {
-    wanted = lack(rations, id)
+    wanted = one_part(rations, id, parts(id))
     share = min(wanted, ledger.held[spout].litres * wanted / max(unmet, 1))
     rations[id].pumped.add(ledger.irrigate(spout, id, share))
     unmet -= wanted
   }
+}
 
-  ledger.empty_into_sea(spout)
+// A part of what rainwater left a garden wanting, but no more than it still lacks.
+fn one_part(rations: Rations, id: GardenId, parts: Size) -> Size {
+  min((Crop.all[id].thirst - rations[id].rainwater).ceil_div(parts), lack(rations, id))
 }
 
 fn lack(rations: Rations, id: GardenId) -> Size { Crop.all[id].thirst - rations[id].litres() }

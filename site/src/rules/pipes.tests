@@ -21,3 +21,63 @@ test "a shortage is shared by thirst, and a surplus is spilled" {
 test "the pump eases off by what the rain has given" {
   expect deliveries(7000, rain_on_taro: 1500) == ([1000, 1600, 500, 1400, 1000], 0)
 }
+
+// Deep wells on these plots, each set to what its gardens want, as a new one is.
+fn matched_wells(ids: [layout.PlotId]) -> Plots {
+  var built: Plots = [Plot.empty; plot_count]
+  for id in ids {
+    if built[id] == :empty { plots.rebuild(edit built, id, :well(Well(9, 0))) }
+  }
+
+  built
+}
+
+// In litres: what each well drew, what each garden got from the wells, and what went to the sea.
+data Flows { drawn: List<Int>, given: List<Int>, spilled: Int }
+
+// A day's pumping from ground that has no salt, after the gardens have had this much rainwater.
+fn flows(take built: Plots, rainwater: [Int] = [0, 0, 0, 0, 0]) -> Flows {
+  var ledger = Ledger(), rations: Rations = [Ration {}; garden_count]
+  for id in 0..layout.cell_count { ledger.rain_on(id, 6000) }
+  for id, litres in rainwater { rations[id].rainwater = litres }
+  run_wells(edit ledger, edit built, edit rations)
+  Flows {
+    drawn: built.filter_map(plot => if plot is :well(found) { found.drawn.litres } else { none }),
+    given: rations.map(ration => ration.pumped.litres),
+    spilled: ledger.held[stores.sea].litres,
+  }
+}
+
+test "two wells that share a garden are each spared half of its rainwater" {
+  expect flows(matched_wells([4, 5]), rainwater: [0, 0, 1200, 0, 0]).drawn == [3000, 2800]
+
+  // The odd litre spares neither, so that the garden isn't left short.
+  expect flows(matched_wells([4, 5]), rainwater: [0, 0, 1201, 0, 0]).drawn == [3000, 2800]
+}
+
+test "a garden that has two wells doesn't take its neighbours' water" {
+  expect flows(matched_wells([4, 5]))
+    == Flows { drawn: [3600, 3400], given: [1000, 1600, 2000, 1400, 1000], spilled: 0 }
+}
+
+test "a well makes up for the other that shares its garden, but not for that one's other gardens" {
+  var built = matched_wells([])
+  (built[4], built[5]) = (:well(Well(9, 1800)), :well(Well(9, 5000)))
+  expect flows(built)
+    == Flows { drawn: [1800, 5000], given: [500, 800, 2000, 1400, 1000], spilled: 1100 }
+}
+
+test "wherever the wells are, pumps that match their gardens leave none of them thirsty" {
+  set_time_limit(120s)
+  rainwater = each([0, 0, 0, 0, 0], [1000, 801, 1, 1399, 333])
+  for chosen in 1..(1 << plot_count) {
+    ids = List.filled_by(plot_count, id => PlotId(id)).filter(id => ((chosen >> id) & 1) == 1)
+    found = flows(matched_wells(ids), rainwater: rainwater)
+    for id, thirst in [1000, 1600, 2000, 1400, 1000] {
+      expect rainwater[id] + found.given[id] == thirst
+    }
+
+    // Two wells may both draw a garden's odd litre.
+    expect found.spilled <= rainwater.count(litres => litres % 2 == 1)
+  }
+}
