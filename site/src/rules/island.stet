@@ -29,6 +29,21 @@ pub type Island {
   pub readonly harvests: List<Int> = [],
   pub readonly baskets: Int = 0,
 }
+  // An island keeps one ledger for good.
+  claim every method { @ledger.follows(old @ledger) }
+  // A player's move takes no time, brings in no water, and leaves the ground and the gardens alone.
+  claim every pub method except [pass_day] {
+    @day == old @day
+      and @ledger.rain == old @ledger.rain
+      and @ledger.seawater == old @ledger.seawater
+      and every store in 0..stores.count {
+        is_tank(store) or store == stores.sea or @ledger.held[store] == (old @ledger).held[store]
+      }
+  }
+
+spec fn is_tank(store: Int) -> Bool {
+  stores.first_pond <= store < stores.spout or stores.first_cistern <= store < stores.first_garden
+}
 
 // An island on which nothing has been built.
 pub fn Island.new() -> Island {
@@ -84,6 +99,8 @@ pub fn Island.pass_day(edit self) {
 fn Island.rain_on(edit self, holding: GardenId, rain: Millimetres) -> Int {
   first = layout.west_shore + holding * holding_width
   for column in first..first + holding_width {
+    invariant @ledger.follows(old @ledger)
+
     @ledger.rain_on(stores.soil(column, 0), rain * soaking_litres)
     soil.soak(edit @ledger, column)
   }

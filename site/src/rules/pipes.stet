@@ -9,7 +9,11 @@ pub type Rations = [Ration; garden_count]
 
 // Each pump eases off by as much as rainwater has already given its gardens.
 pub fn run_wells(edit ledger: Ledger, edit plots: Plots, edit rations: Rations) {
+  claim ledger.follows(old ledger)
+
   for id in 0..plot_count {
+    invariant ledger.follows(old ledger)
+
     spared = share_of(plots, id, garden => rations[garden].rainwater)
     if edit plots[id] is :well(well) {
       well.rest(ledger, plot_column(id))
@@ -25,6 +29,7 @@ pub fn run_wells(edit ledger: Ledger, edit plots: Plots, edit rations: Rations) 
 // wells would take its neighbours' water. Then it makes up for the other well, and spills the rest.
 fn share_out(edit ledger: Ledger, plots: Plots, well: PlotId, edit rations: Rations) {
   proved require ledger.held[spout].is_sweet()
+  claim ledger.follows(old ledger)
 
   gardens = gardens_of(plots, well)
   deal(edit ledger, gardens, edit rations, id => wells_of(plots, id).size)
@@ -41,9 +46,12 @@ fn deal(
 ) {
   proved require ledger.held[spout].is_sweet()
   claim ledger.held[spout].is_sweet()
+  claim ledger.follows(old ledger)
 
   var unmet = gardens.sum(id => one_part(rations, id, parts(id)))
   for id in gardens {
+    invariant ledger.follows(old ledger)
+
     wanted = one_part(rations, id, parts(id))
     share = min(wanted, ledger.held[spout].litres * wanted / max(unmet, 1))
     rations[id].pumped.add(ledger.irrigate(spout, id, share))

@@ -14,12 +14,16 @@ const seepage = 700
 
 // Deals with a day's runoff, and returns the litres of rainwater that the garden got.
 pub fn collect(edit ledger: Ledger, plots: Plots, holding: GardenId, litres: Size) -> Int {
+  claim ledger.follows(old ledger)
+
   thirst = Crop.all[holding].thirst
   var watered = min(litres, thirst), rest: Size = litres - watered
   ledger.rain_on(stores.garden(holding), watered)
 
   own_plots: [PlotId; 2] = [2 * holding, 2 * holding + 1]
   for id in own_plots.filter(id => plots[id] == :cistern) {
+    invariant ledger.follows(old ledger)
+
     rest -= top_up(edit ledger, stores.cistern(id), cistern_litres, rest)
 
     // A cistern gives no more than half of what the garden wants, so that it lasts the dry season.
@@ -31,6 +35,8 @@ pub fn collect(edit ledger: Ledger, plots: Plots, holding: GardenId, litres: Siz
   }
 
   for id in own_plots.filter(id => plots[id] == :pond) {
+    invariant ledger.follows(old ledger)
+
     rest -= top_up(edit ledger, stores.pond(id), pond_litres, rest)
     soak_away(edit ledger, id)
   }
@@ -48,7 +54,11 @@ fn top_up(edit ledger: Ledger, store: Store, capacity: Size, offered: Size) -> S
 
 // A pond's floor is under the topsoil, where the sun can't reach.
 fn soak_away(edit ledger: Ledger, pond: PlotId) {
+  claim ledger.follows(old ledger)
+
   for column in plot_column(pond) - 1..=plot_column(pond) + 1 {
+    invariant ledger.follows(old ledger)
+
     _ = ledger.pour(stores.pond(pond), stores.soil(column, 1), seepage)
   }
 }

@@ -20,6 +20,10 @@ pub type Store = Int where 0 <= it < count
 // Any water may enter an open store. Cisterns and gardens aren't open.
 pub type OpenStore = Int where 0 <= it < first_cistern
 
+// Water may be taken only from a store that's on the island, and not from the sea, the air or a
+// garden.
+pub type Source = Store where it < sea or first_cistern <= it < first_garden
+
 pub fn soil(column: Column, layer: Layer) -> OpenStore {
   first_soil + column * layout.soil_layers + layer
 }
