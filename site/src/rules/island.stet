@@ -40,6 +40,10 @@ pub type Island {
         is_tank(store) or store == stores.sea or @ledger.held[store] == (old @ledger).held[store]
       }
   }
+  // Short of clearing its plot, no move shuts or opens a well, or changes its rest.
+  claim every method except [pass_day, clear] {
+    every id, was in old @plots { was == :empty or @plots[id].is_adjusted_from(was) }
+  }
 
 spec fn is_tank(store: Int) -> Bool {
   stores.first_pond <= store < stores.spout or stores.first_cistern <= store < stores.first_garden
@@ -73,6 +77,10 @@ pub fn Island.set_rate(edit self, plot: PlotId, rate: Rate) {
 }
 
 pub fn Island.clear(edit self, plot: PlotId) {
+  claim every id, was in old @plots {
+    @plots[id].is_adjusted_from(if id == plot { :empty } else { was })
+  }
+
   plots.rebuild(edit @plots, plot, :empty)
   @ledger.empty_into_sea(stores.cistern(plot))
   @ledger.empty_into_sea(stores.pond(plot))
@@ -81,6 +89,15 @@ pub fn Island.clear(edit self, plot: PlotId) {
 // ## Time
 
 pub fn Island.pass_day(edit self) {
+  // An open well shuts exactly when what it drew that day is over the limit.
+  claim every id, plot in old @plots {
+    if plot is :well(was) and not was.is_shut {
+      @plots[id] is :well(well) and well.is_shut == (well.drawn.salt > 2 * well.drawn.litres)
+    }
+  }
+
+  claim every id, was in old @plots { @plots[id].is_day_after(was) }
+
   if weather.storm(F32(@day)) > 0.8 { soil.flood(edit @ledger) }
   rain = weather.rainfall(@day)
   var rations: Rations = [Ration {}; garden_count]
@@ -97,6 +114,8 @@ pub fn Island.pass_day(edit self) {
 
 // Returns the litres that the holding's garden got.
 fn Island.rain_on(edit self, holding: GardenId, rain: Millimetres) -> Int {
+  claim @plots == old @plots
+
   first = layout.west_shore + holding * holding_width
   for column in first..first + holding_width {
     invariant @ledger.follows(old @ledger)

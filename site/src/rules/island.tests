@@ -126,3 +126,29 @@ test "ten wells at full rate cost some of the harvest, but never outrun the cell
 
   expect island.harvests[2] < full_harvest
 }
+
+test "a well whose pump is off stays open in brine, and shuts on the day that it's turned on" {
+  var island = Island()
+  island.sink_well(4, 22)
+  island.set_rate(4, 0)
+  island.run_to(3)
+  expect island.plots[4] == :well(Well(22, 0))
+
+  island.set_rate(4, 100)
+  island.pass_day()
+  expect island.is_shut(4)
+}
+
+test "a shut well has its whole rest, even if it's raised, eased and given a neighbour" {
+  var island = Island()
+  island.sink_well(4, 22)
+  island.pass_day()
+  island.set_depth(4, 3)
+  island.set_rate(4, 500)
+  island.sink_well(5, 3)
+  island.clear(5)
+  island.run_to(75)
+  expect island.plots[4] is :well(well) and well.is_shut and (well.depth, well.rate) == (3, 500)
+  island.pass_day()
+  expect not island.is_shut(4)
+}

@@ -9,9 +9,12 @@ pub type Rations = [Ration; garden_count]
 
 // Each pump eases off by as much as rainwater has already given its gardens.
 pub fn run_wells(edit ledger: Ledger, edit plots: Plots, edit rations: Rations) {
+  claim every id in 0..plot_count { plots[id].is_day_after((old plots)[id]) }
   claim ledger.follows(old ledger)
 
   for id in 0..plot_count {
+    invariant every done in 0..id { plots[done].is_day_after((old plots)[done]) }
+    invariant every later in id..plot_count { plots[later] == (old plots)[later] }
     invariant ledger.follows(old ledger)
 
     spared = share_of(plots, id, garden => rations[garden].rainwater)

@@ -7,6 +7,19 @@ pub type Plot = empty | well(Well) | cistern | pond
 
 pub type Plots = [Plot; plot_count]
 
+// Says that the same thing stands here, though a well's depth and pump may have been set.
+pub spec fn Plot.is_adjusted_from(self, was: Plot) -> Bool {
+  if self is :well(now) and was is :well(before) {
+    now.is_adjusted_from(before)
+  } else {
+    self == was
+  }
+}
+
+pub spec fn Plot.is_day_after(self, was: Plot) -> Bool {
+  if self is :well(now) and was is :well(before) { now.is_day_after(before) } else { self == was }
+}
+
 // The two plots beside a garden are equally near to it.
 fn distance(plot: PlotId, garden: GardenId) -> Int { (2 * plot - (4 * garden + 1)).abs() }
 
@@ -43,6 +56,10 @@ pub fn demand_on(plots: Plots, well: PlotId) -> Rate {
 // Changing a plot can move gardens from one well to another. A pump that was set to just what its
 // gardens wanted follows them, and so does a new one. Any other stays as the player set it.
 pub fn rebuild(edit plots: Plots, changed: PlotId, plot: Plot) {
+  claim every id in 0..plot_count {
+    plots[id].is_adjusted_from(if id == changed { plot } else { (old plots)[id] })
+  }
+
   demands = List.filled_by(plot_count, id => demand_on(plots, id))
   plots[changed] = plot
   for id in 0..plot_count {

@@ -23,13 +23,43 @@ pub type Well {
   pub readonly days_to_rest: Size = 0,
   pub readonly drawn: Water = Water.fresh(0),
 }
+  // A well that's resting is shut.
+  claim @is_shut or @days_to_rest == 0
+
+// Says that this is the same well, though its depth and its pump may have been set.
+pub spec fn Well.is_adjusted_from(self, was: Well) -> Bool {
+  @is_shut == was.is_shut and @days_to_rest == was.days_to_rest and @drawn == was.drawn
+}
+
+// All that a day may do to a well. A draw that's over the limit shuts it for 75 days, and nothing
+// else does. A shut well draws nothing, and its rest gets a day shorter.
+pub spec fn Well.is_day_after(self, was: Well) -> Bool {
+  @depth == was.depth
+    and @rate == was.rate
+    and @drawn.litres <= min(@rate, 1000 * (@depth - 1))
+    and if @drawn.salt > 2 * @drawn.litres {
+      was.days_to_rest <= 1 and @is_shut and @days_to_rest == 75
+    } else {
+      @days_to_rest == max(was.days_to_rest - 1, 0)
+        and if @is_shut { was.is_shut and @drawn.litres == 0 }
+    }
+}
 
 pub fn Well.new(depth: Depth, rate: Rate) -> Well { Well { depth, rate } }
 
 // A deeper well is nearer to the salt, but it can give more.
-pub fn Well.capacity(self) -> Rate { min((@depth - 1) * 1000, max_rate) }
+pub fn Well.capacity(self) -> Rate {
+  claim result == min(1000 * (@depth - 1), 8000)
+
+  min((@depth - 1) * 1000, max_rate)
+}
+
+// The lower of its two cells. The other is the one before it, which is just above.
+pub spec fn Well.foot(self, column: Column) -> CellId { column * layout.rows + @depth - 1 }
 
 fn Well.cells(self, column: Column) -> (CellId, CellId) {
+  claim result.0 == @foot(column) - 1 and result.1 == @foot(column)
+
   (cell(column, @depth - 2), cell(column, @depth - 1))
 }
 
@@ -88,6 +118,15 @@ pub fn Well.pump(edit self, edit ledger: Ledger, column: Column, spared: Size) {
 // The tip of a cone sinks within days, but comes back as fast. So a shut well rests for a season,
 // and then waits until its water is down to half the limit.
 pub fn Well.rest(edit self, ledger: Ledger, column: Column) {
+  spec upper = ledger.held[old @foot(column) - 1]
+  spec lower = ledger.held[old @foot(column)]
+  spec is_clear = upper.salt + lower.salt <= upper.litres + lower.litres
+
+  // Resting never shuts a well, and opens one just when its rest is over and its water is clear.
+  claim @is_shut == (old @is_shut and not (@days_to_rest == 0 and is_clear))
+  claim @days_to_rest == max(old @days_to_rest - 1, 0)
+  claim @depth == old @depth and @rate == old @rate and @drawn == old @drawn
+
   @days_to_rest = max(@days_to_rest - 1, 0)
   foot = @water_at_foot(ledger, column)
   if @days_to_rest == 0 and 2 * foot.salt <= water.salt_limit * foot.litres { @is_shut = false }
