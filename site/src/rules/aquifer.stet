@@ -86,11 +86,13 @@ fn balance_of_flows(faces: [Face], is_sea: [Bool]) -> Matrix {
 // Lets the groundwater flow for a day. Rain and wells take part just by leaving cells too full or
 // too empty.
 pub fn Aquifer.flow(edit self, edit ledger: Ledger) {
+  claim ledger.is_same_outside(old ledger, [:rock, :sea])
   claim ledger.follows(old ledger)
 
   salinity = @salinities(ledger)
   heads = @solver.solve(@surpluses(ledger, salinity))
   for face in @faces {
+    invariant ledger.is_same_outside(old ledger, [:rock, :sea])
     invariant ledger.follows(old ledger)
 
     litres = face.conductance() * (heads[face.first] - heads[face.second]) - face.lift(salinity)
@@ -132,6 +134,7 @@ pub fn Aquifer.salinities(self, ledger: Ledger) -> List<F64> {
 
 // A negative flow runs from the second cell to the first.
 fn carry(edit ledger: Ledger, face: Face, flow: F64, salinity: [F64], is_sea: [Bool]) {
+  claim ledger.is_same_outside(old ledger, [:rock, :sea])
   claim ledger.follows(old ledger)
 
   (behind, from, to) = if flow > 0.0 {

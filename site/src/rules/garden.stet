@@ -32,6 +32,8 @@ pub fn Ration.litres(self) -> Int { @rainwater + @pumped.litres }
 
 // Grows for a day, and returns whether a basket was picked.
 pub fn Garden.grow(edit self, ration: Ration) -> Bool {
+  proved require 0 <= ration.rainwater and ration.rainwater + ration.pumped.litres <= @crop.thirst
+
   thirst = F64(@crop.thirst)
 
   // Salt shows in the leaves well before the limit. The crust that's left when a well shuts stays

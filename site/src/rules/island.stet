@@ -29,6 +29,11 @@ pub type Island {
   pub readonly harvests: List<Int> = [],
   pub readonly baskets: Int = 0,
 }
+  // Every cistern and pond is within its size, and one that's removed leaves no water behind.
+  claim runoff.tanks_fit(@ledger, @plots)
+  // The gardens are in the order of their crops.
+  claim @gardens.size == garden_count
+    and every id, garden in @gardens { garden.crop == Crop.all[id] }
   // An island keeps one ledger for good.
   claim every method { @ledger.follows(old @ledger) }
   // A player's move takes no time, brings in no water, and leaves the ground and the gardens alone.
@@ -36,18 +41,12 @@ pub type Island {
     @day == old @day
       and @ledger.rain == old @ledger.rain
       and @ledger.seawater == old @ledger.seawater
-      and every store in 0..stores.count {
-        is_tank(store) or store == stores.sea or @ledger.held[store] == (old @ledger).held[store]
-      }
+      and @ledger.is_same_outside(old @ledger, [:cisterns, :ponds, :sea])
   }
   // Short of clearing its plot, no move shuts or opens a well, or changes its rest.
   claim every method except [pass_day, clear] {
     every id, was in old @plots { was == :empty or @plots[id].is_adjusted_from(was) }
   }
-
-spec fn is_tank(store: Int) -> Bool {
-  stores.first_pond <= store < stores.spout or stores.first_cistern <= store < stores.first_garden
-}
 
 // An island on which nothing has been built.
 pub fn Island.new() -> Island {
@@ -101,7 +100,13 @@ pub fn Island.pass_day(edit self) {
   if weather.storm(F32(@day)) > 0.8 { soil.flood(edit @ledger) }
   rain = weather.rainfall(@day)
   var rations: Rations = [Ration {}; garden_count]
-  for holding in 0..garden_count { rations[holding].rainwater = @rain_on(holding, rain) }
+  for holding in 0..garden_count {
+    invariant pipes.are_within_thirst(rations)
+    invariant every ration in rations { ration.pumped.litres == 0 }
+
+    rations[holding].rainwater = @rain_on(holding, rain)
+  }
+
   pipes.run_wells(edit @ledger, edit @plots, edit rations)
   @aquifer.flow(edit @ledger)
   for id, ration in rations {
@@ -115,9 +120,11 @@ pub fn Island.pass_day(edit self) {
 // Returns the litres that the holding's garden got.
 fn Island.rain_on(edit self, holding: GardenId, rain: Millimetres) -> Int {
   claim @plots == old @plots
+  claim 0 <= result <= Crop.all[holding].thirst
 
   first = layout.west_shore + holding * holding_width
   for column in first..first + holding_width {
+    invariant @ledger.is_same_outside(old @ledger, [:soil, :air, :rock])
     invariant @ledger.follows(old @ledger)
 
     @ledger.rain_on(stores.soil(column, 0), rain * soaking_litres)

@@ -1,7 +1,7 @@
 // The count of all the island's water and salt. Other modules decide what should move, by any means
 // that they like, but only these methods can move it.
 import ./layout { GardenId }
-import ./stores { OpenStore, Source, Store }
+import ./stores { OpenStore, Place, Source, Store }
 import ./water { Water, sea_salinity }
 
 // `rain` and `seawater` are all the litres that have ever come in.
@@ -47,6 +47,12 @@ spec fn Ledger.has_moved(self, earlier: Ledger, from: Int, to: Int, moved: Water
     } else {
       now.litres == was.litres - moved.litres and now.salt == was.salt - moved.salt
     }
+  }
+}
+
+pub spec fn Ledger.is_same_outside(self, earlier: Ledger, changed: [Place]) -> Bool {
+  every store in 0..stores.count {
+    changed.has(stores.place_of(store)) or @held[store] == earlier.held[store]
   }
 }
 

@@ -7,12 +7,23 @@ import ./stores { spout }
 
 pub type Rations = [Ration; garden_count]
 
+pub spec fn are_within_thirst(rations: Rations) -> Bool {
+  every id, ration in rations {
+    0 <= ration.rainwater and ration.rainwater + ration.pumped.litres <= Crop.all[id].thirst
+  }
+}
+
 // Each pump eases off by as much as rainwater has already given its gardens.
 pub fn run_wells(edit ledger: Ledger, edit plots: Plots, edit rations: Rations) {
+  proved require are_within_thirst(rations)
+  claim are_within_thirst(rations)
+  claim ledger.is_same_outside(old ledger, [:rock, :spout, :gardens, :sea])
   claim every id in 0..plot_count { plots[id].is_day_after((old plots)[id]) }
   claim ledger.follows(old ledger)
 
   for id in 0..plot_count {
+    invariant are_within_thirst(rations)
+    invariant ledger.is_same_outside(old ledger, [:rock, :spout, :gardens, :sea])
     invariant every done in 0..id { plots[done].is_day_after((old plots)[done]) }
     invariant every later in id..plot_count { plots[later] == (old plots)[later] }
     invariant ledger.follows(old ledger)
@@ -32,6 +43,9 @@ pub fn run_wells(edit ledger: Ledger, edit plots: Plots, edit rations: Rations) 
 // wells would take its neighbours' water. Then it makes up for the other well, and spills the rest.
 fn share_out(edit ledger: Ledger, plots: Plots, well: PlotId, edit rations: Rations) {
   proved require ledger.held[spout].is_sweet()
+  proved require are_within_thirst(rations)
+  claim are_within_thirst(rations)
+  claim ledger.is_same_outside(old ledger, [:spout, :gardens, :sea])
   claim ledger.follows(old ledger)
 
   gardens = gardens_of(plots, well)
@@ -48,11 +62,16 @@ fn deal(
   parts: fn(GardenId) -> Size,
 ) {
   proved require ledger.held[spout].is_sweet()
+  proved require are_within_thirst(rations)
+  claim are_within_thirst(rations)
+  claim ledger.is_same_outside(old ledger, [:spout, :gardens])
   claim ledger.held[spout].is_sweet()
   claim ledger.follows(old ledger)
 
   var unmet = gardens.sum(id => one_part(rations, id, parts(id)))
   for id in gardens {
+    invariant are_within_thirst(rations)
+    invariant ledger.is_same_outside(old ledger, [:spout, :gardens])
     invariant ledger.follows(old ledger)
 
     wanted = one_part(rations, id, parts(id))
@@ -64,10 +83,16 @@ fn deal(
 
 // A part of what rainwater left a garden wanting, but no more than it still lacks.
 fn one_part(rations: Rations, id: GardenId, parts: Size) -> Size {
+  proved require are_within_thirst(rations)
+
   min((Crop.all[id].thirst - rations[id].rainwater).ceil_div(parts), lack(rations, id))
 }
 
-fn lack(rations: Rations, id: GardenId) -> Size { Crop.all[id].thirst - rations[id].litres() }
+fn lack(rations: Rations, id: GardenId) -> Size {
+  proved require are_within_thirst(rations)
+
+  Crop.all[id].thirst - rations[id].litres()
+}
 
 fn is_cut_off(plots: Plots, garden: GardenId) -> Bool {
   wells = wells_of(plots, garden)

@@ -12,8 +12,19 @@ pub const pond_litres = 120_000
 // A pond soaks into three columns, each of which takes up to this many litres a day.
 const seepage = 700
 
+// No cistern or pond holds more than its size, and no water is kept where there isn't one.
+pub spec fn tanks_fit(ledger: Ledger, plots: Plots) -> Bool {
+  every id, plot in plots {
+    ledger.held[stores.cistern(id)].litres <= (if plot == :cistern { 240_000 } else { 0 })
+      and ledger.held[stores.pond(id)].litres <= (if plot == :pond { 120_000 } else { 0 })
+  }
+}
+
 // Deals with a day's runoff, and returns the litres of rainwater that the garden got.
 pub fn collect(edit ledger: Ledger, plots: Plots, holding: GardenId, litres: Size) -> Int {
+  proved require tanks_fit(ledger, plots)
+  claim tanks_fit(ledger, plots)
+  claim min(litres, Crop.all[holding].thirst) <= result <= Crop.all[holding].thirst
   claim ledger.follows(old ledger)
 
   thirst = Crop.all[holding].thirst
@@ -22,6 +33,7 @@ pub fn collect(edit ledger: Ledger, plots: Plots, holding: GardenId, litres: Siz
 
   own_plots: [PlotId; 2] = [2 * holding, 2 * holding + 1]
   for id in own_plots.filter(id => plots[id] == :cistern) {
+    invariant tanks_fit(ledger, plots) and min(litres, thirst) <= watered <= thirst
     invariant ledger.follows(old ledger)
 
     rest -= top_up(edit ledger, stores.cistern(id), cistern_litres, rest)
@@ -35,6 +47,7 @@ pub fn collect(edit ledger: Ledger, plots: Plots, holding: GardenId, litres: Siz
   }
 
   for id in own_plots.filter(id => plots[id] == :pond) {
+    invariant tanks_fit(ledger, plots)
     invariant ledger.follows(old ledger)
 
     rest -= top_up(edit ledger, stores.pond(id), pond_litres, rest)
@@ -47,6 +60,8 @@ pub fn collect(edit ledger: Ledger, plots: Plots, holding: GardenId, litres: Siz
 
 // Returns how much of what's offered there was room for.
 fn top_up(edit ledger: Ledger, store: Store, capacity: Size, offered: Size) -> Size {
+  proved require ledger.held[store].litres <= capacity
+
   litres = min(offered, capacity - ledger.held[store].litres)
   ledger.rain_on(store, litres)
   litres
@@ -54,9 +69,19 @@ fn top_up(edit ledger: Ledger, store: Store, capacity: Size, offered: Size) -> S
 
 // A pond's floor is under the topsoil, where the sun can't reach.
 fn soak_away(edit ledger: Ledger, pond: PlotId) {
+  claim ledger.is_same_outside(old ledger, [:ponds, :soil])
+  claim every id in 0..layout.plot_count {
+    ledger.held[stores.pond(id)].litres <= (old ledger).held[stores.pond(id)].litres
+  }
+
   claim ledger.follows(old ledger)
 
   for column in plot_column(pond) - 1..=plot_column(pond) + 1 {
+    invariant ledger.is_same_outside(old ledger, [:ponds, :soil])
+    invariant every id in 0..layout.plot_count {
+      ledger.held[stores.pond(id)].litres <= (old ledger).held[stores.pond(id)].litres
+    }
+
     invariant ledger.follows(old ledger)
 
     _ = ledger.pour(stores.pond(pond), stores.soil(column, 1), seepage)

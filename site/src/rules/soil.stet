@@ -11,10 +11,12 @@ const evaporation = 70
 const drainage = 7
 
 pub fn soak(edit ledger: Ledger, column: Column) {
+  claim ledger.is_same_outside(old ledger, [:soil, :air, :rock])
   claim ledger.follows(old ledger)
 
   ledger.seep(stores.soil(column, 0), stores.air, min(evaporation, fresh_part(ledger, column)), 0)
   for layer in reverse 0..soil_layers {
+    invariant ledger.is_same_outside(old ledger, [:soil, :air, :rock])
     invariant ledger.follows(old ledger)
 
     from = stores.soil(column, layer)
@@ -34,9 +36,11 @@ pub const flood_reach = 24
 
 // A day of waves over the land. Most of the seawater sinks in where it gathers in hollows.
 pub fn flood(edit ledger: Ledger) {
+  claim ledger.is_same_outside(old ledger, [:soil])
   claim ledger.follows(old ledger)
 
   for inland in 0..flood_reach {
+    invariant ledger.is_same_outside(old ledger, [:soil])
     invariant ledger.follows(old ledger)
 
     litres = if inland % 7 is 1 | 2 { 420 } else { 50 }

@@ -24,6 +24,18 @@ pub type OpenStore = Int where 0 <= it < first_cistern
 // garden.
 pub type Source = Store where it < sea or first_cistern <= it < first_garden
 
+pub type Place = rock | soil | ponds | spout | sea | air | cisterns | gardens
+
+pub spec fn place_of(store: Int) -> Place {
+  if store < first_soil { return :rock }
+  if store < first_pond { return :soil }
+  if store < spout { return :ponds }
+  if store == spout { return :spout }
+  if store == sea { return :sea }
+  if store == air { return :air }
+  if store < first_garden { :cisterns } else { :gardens }
+}
+
 pub fn soil(column: Column, layer: Layer) -> OpenStore {
   first_soil + column * layout.soil_layers + layer
 }
