@@ -30,9 +30,13 @@ pub data Ration { rainwater: Int = 0, pumped: Water = Water.fresh(0), is_cut_off
 
 pub fn Ration.litres(self) -> Int { @rainwater + @pumped.litres }
 
+pub spec fn Ration.is_within_thirst(self, crop: Crop) -> Bool {
+  0 <= @rainwater and @rainwater + @pumped.litres <= crop.thirst
+}
+
 // Grows for a day, and returns whether a basket was picked.
 pub fn Garden.grow(edit self, ration: Ration) -> Bool {
-  proved require 0 <= ration.rainwater and ration.rainwater + ration.pumped.litres <= @crop.thirst
+  proved require ration.is_within_thirst(@crop)
 
   thirst = F64(@crop.thirst)
 
@@ -50,4 +54,12 @@ pub fn Garden.grow(edit self, ration: Ration) -> Bool {
   if @ripeness < 1.0 { return false }
   @ripeness -= 1.0
   true
+}
+
+pub spec fn Garden.grown_on(self, ration: Ration) -> Garden {
+  require ration.is_within_thirst(@crop)
+
+  var garden = self
+  _ = garden.grow(ration)
+  garden
 }

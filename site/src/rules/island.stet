@@ -44,7 +44,7 @@ pub type Island {
       and @ledger.is_same_outside(old @ledger, [:cisterns, :ponds, :sea])
   }
   // Short of clearing its plot, no move shuts or opens a well, or changes its rest.
-  claim every method except [pass_day, clear] {
+  claim every pub method except [pass_day, clear] {
     every id, was in old @plots { was == :empty or @plots[id].is_adjusted_from(was) }
   }
 
@@ -97,29 +97,61 @@ pub fn Island.pass_day(edit self) {
 
   claim every id, was in old @plots { @plots[id].is_day_after(was) }
 
+  // Each garden grows once, on just the water and the salt that the ledger gave it that day.
+  claim every id, was in old @gardens {
+    any ration: Ration {
+      ration.is_within_thirst(was.crop)
+        and is_entered(ration, id, @ledger, old @ledger)
+        and identical(@gardens[id], was.grown_on(ration))
+    }
+  }
+
+  rations = @move_water()
+  @grow_gardens(rations)
+  @day += 1
+  if @day % days_a_year == 0 { @harvests.push(replace(edit @baskets, 0)) }
+}
+
+spec fn is_entered(ration: Ration, garden: GardenId, evening: Ledger, morning: Ledger) -> Bool {
+  ration.rainwater + ration.pumped.litres == evening.litres_given(garden, morning)
+    and ration.pumped.salt == evening.salt_given(garden, morning)
+}
+
+// Returns what each garden got.
+fn Island.move_water(edit self) -> Rations {
+  claim every id, was in old @plots { @plots[id].is_day_after(was) }
+  claim every id, ration in result { is_entered(ration, id, @ledger, old @ledger) }
+  claim pipes.are_within_thirst(result)
+
   if weather.storm(F32(@day)) > 0.8 { soil.flood(edit @ledger) }
   rain = weather.rainfall(@day)
   var rations: Rations = [Ration {}; garden_count]
   for holding in 0..garden_count {
     invariant pipes.are_within_thirst(rations)
-    invariant every ration in rations { ration.pumped.litres == 0 }
+    invariant every id, ration in rations { is_entered(ration, id, @ledger, old @ledger) }
+    invariant every later in holding..garden_count { rations[later] == Ration {} }
 
     rations[holding].rainwater = @rain_on(holding, rain)
   }
 
   pipes.run_wells(edit @ledger, edit @plots, edit rations)
   @aquifer.flow(edit @ledger)
+  rations
+}
+
+fn Island.grow_gardens(edit self, rations: Rations) {
+  proved require pipes.are_within_thirst(rations)
+  claim every id, was in old @gardens { identical(@gardens[id], was.grown_on(rations[id])) }
+
   for id, ration in rations {
     if @gardens[id].grow(ration) { @baskets += 1 }
   }
-
-  @day += 1
-  if @day % days_a_year == 0 { @harvests.push(replace(edit @baskets, 0)) }
 }
 
 // Returns the litres that the holding's garden got.
 fn Island.rain_on(edit self, holding: GardenId, rain: Millimetres) -> Int {
   claim @plots == old @plots
+  claim runoff.has_watered(@ledger, old @ledger, holding, result)
   claim 0 <= result <= Crop.all[holding].thirst
 
   first = layout.west_shore + holding * holding_width

@@ -50,6 +50,14 @@ spec fn Ledger.has_moved(self, earlier: Ledger, from: Int, to: Int, moved: Water
   }
 }
 
+pub spec fn Ledger.litres_given(self, garden: GardenId, since: Ledger) -> Int {
+  @held[stores.garden(garden)].litres - since.held[stores.garden(garden)].litres
+}
+
+pub spec fn Ledger.salt_given(self, garden: GardenId, since: Ledger) -> Int {
+  @held[stores.garden(garden)].salt - since.held[stores.garden(garden)].salt
+}
+
 pub spec fn Ledger.is_same_outside(self, earlier: Ledger, changed: [Place]) -> Bool {
   every store in 0..stores.count {
     changed.has(stores.place_of(store)) or @held[store] == earlier.held[store]

@@ -8,21 +8,28 @@ import ./stores { spout }
 pub type Rations = [Ration; garden_count]
 
 pub spec fn are_within_thirst(rations: Rations) -> Bool {
-  every id, ration in rations {
-    0 <= ration.rainwater and ration.rainwater + ration.pumped.litres <= Crop.all[id].thirst
+  every id, ration in rations { ration.is_within_thirst(Crop.all[id]) }
+}
+
+// Says that each ration's pumped water has grown by just what its garden's line in the ledger has.
+pub spec fn are_in_step(rations: Rations, were: Rations, ledger: Ledger, earlier: Ledger) -> Bool {
+  every id in 0..garden_count {
+    rations[id].rainwater == were[id].rainwater
+      and rations[id].pumped.litres - were[id].pumped.litres == ledger.litres_given(id, earlier)
+      and rations[id].pumped.salt - were[id].pumped.salt == ledger.salt_given(id, earlier)
   }
 }
 
 // Each pump eases off by as much as rainwater has already given its gardens.
 pub fn run_wells(edit ledger: Ledger, edit plots: Plots, edit rations: Rations) {
   proved require are_within_thirst(rations)
-  claim are_within_thirst(rations)
+  claim are_within_thirst(rations) and are_in_step(rations, old rations, ledger, old ledger)
   claim ledger.is_same_outside(old ledger, [:rock, :spout, :gardens, :sea])
   claim every id in 0..plot_count { plots[id].is_day_after((old plots)[id]) }
   claim ledger.follows(old ledger)
 
   for id in 0..plot_count {
-    invariant are_within_thirst(rations)
+    invariant are_within_thirst(rations) and are_in_step(rations, old rations, ledger, old ledger)
     invariant ledger.is_same_outside(old ledger, [:rock, :spout, :gardens, :sea])
     invariant every done in 0..id { plots[done].is_day_after((old plots)[done]) }
     invariant every later in id..plot_count { plots[later] == (old plots)[later] }
@@ -44,7 +51,7 @@ pub fn run_wells(edit ledger: Ledger, edit plots: Plots, edit rations: Rations) 
 fn share_out(edit ledger: Ledger, plots: Plots, well: PlotId, edit rations: Rations) {
   proved require ledger.held[spout].is_sweet()
   proved require are_within_thirst(rations)
-  claim are_within_thirst(rations)
+  claim are_within_thirst(rations) and are_in_step(rations, old rations, ledger, old ledger)
   claim ledger.is_same_outside(old ledger, [:spout, :gardens, :sea])
   claim ledger.follows(old ledger)
 
@@ -63,14 +70,14 @@ fn deal(
 ) {
   proved require ledger.held[spout].is_sweet()
   proved require are_within_thirst(rations)
-  claim are_within_thirst(rations)
+  claim are_within_thirst(rations) and are_in_step(rations, old rations, ledger, old ledger)
   claim ledger.is_same_outside(old ledger, [:spout, :gardens])
   claim ledger.held[spout].is_sweet()
   claim ledger.follows(old ledger)
 
   var unmet = gardens.sum(id => one_part(rations, id, parts(id)))
   for id in gardens {
-    invariant are_within_thirst(rations)
+    invariant are_within_thirst(rations) and are_in_step(rations, old rations, ledger, old ledger)
     invariant ledger.is_same_outside(old ledger, [:spout, :gardens])
     invariant ledger.follows(old ledger)
 

@@ -20,10 +20,19 @@ pub spec fn tanks_fit(ledger: Ledger, plots: Plots) -> Bool {
   }
 }
 
+// Says that one garden has had this much rainwater since an earlier ledger, and the others nothing.
+pub spec fn has_watered(ledger: Ledger, earlier: Ledger, garden: GardenId, litres: Int) -> Bool {
+  every id in 0..layout.garden_count {
+    ledger.litres_given(id, earlier) == (if id == garden { litres } else { 0 })
+      and ledger.salt_given(id, earlier) == 0
+  }
+}
+
 // Deals with a day's runoff, and returns the litres of rainwater that the garden got.
 pub fn collect(edit ledger: Ledger, plots: Plots, holding: GardenId, litres: Size) -> Int {
   proved require tanks_fit(ledger, plots)
   claim tanks_fit(ledger, plots)
+  claim has_watered(ledger, old ledger, holding, result)
   claim min(litres, Crop.all[holding].thirst) <= result <= Crop.all[holding].thirst
   claim ledger.follows(old ledger)
 
@@ -33,6 +42,7 @@ pub fn collect(edit ledger: Ledger, plots: Plots, holding: GardenId, litres: Siz
 
   own_plots: [PlotId; 2] = [2 * holding, 2 * holding + 1]
   for id in own_plots.filter(id => plots[id] == :cistern) {
+    invariant has_watered(ledger, old ledger, holding, watered)
     invariant tanks_fit(ledger, plots) and min(litres, thirst) <= watered <= thirst
     invariant ledger.follows(old ledger)
 
@@ -47,6 +57,7 @@ pub fn collect(edit ledger: Ledger, plots: Plots, holding: GardenId, litres: Siz
   }
 
   for id in own_plots.filter(id => plots[id] == :pond) {
+    invariant has_watered(ledger, old ledger, holding, watered)
     invariant tanks_fit(ledger, plots)
     invariant ledger.follows(old ledger)
 
