@@ -81,3 +81,22 @@ test "wherever the wells are, pumps that match their gardens leave none of them 
     expect found.spilled <= rainwater.count(litres => litres % 2 == 1)
   }
 }
+
+test "a garden is cut off only if it has a well, and all of its wells are shut" {
+  (depths, expected) = each(
+    ([0, 0], [false, false, false, false, false]),
+    ([22, 3], [true, true, false, false, false]),
+    ([3, 22], [false, false, false, true, true]),
+    ([22, 22], [true, true, true, true, true]),
+  )
+
+  // The wells are on either side of the taro. At 22 metres there's only brine, and 0 is no well.
+  var ledger = lens.opening_ledger(), built = matched_wells([])
+  var rations: Rations = [Ration {}; garden_count]
+  for side, depth in depths {
+    if depth > 0 { built[4 + side] = :well(Well(depth, 1000)) }
+  }
+
+  run_wells(edit ledger, edit built, edit rations)
+  expect rations.map(ration => ration.is_cut_off) == expected
+}

@@ -23,20 +23,76 @@ pub spec fn Plot.is_day_after(self, was: Plot) -> Bool {
 // The two plots beside a garden are equally near to it.
 fn distance(plot: PlotId, garden: GardenId) -> Int { (2 * plot - (4 * garden + 1)).abs() }
 
+spec fn plots_between(plot: Int, garden: Int) -> Int {
+  if plot <= 2 * garden { 2 * garden - plot } else { plot - (2 * garden + 1) }
+}
+
+// Says that there's a well on this plot, and none that's nearer to the garden.
+pub spec fn is_piped(plots: Plots, well: Int, garden: Int) -> Bool {
+  opaque
+
+  0 <= well < plot_count and plots[well] is :well(_) and every other, plot in plots {
+    if plot is :well(_) { plots_between(well, garden) <= plots_between(other, garden) }
+  }
+}
+
+pub spec fn wells_piped_to(plots: Plots, garden: Int) -> [Int] {
+  claim every id in 0..plot_count { result.has(id) == is_piped(plots, id, garden) }
+
+  range_list(0, plot_count).filter(id => is_piped(plots, id, garden))
+}
+
+// A garden's amount is split equally among the wells that it's piped to.
+pub spec fn part_of(plots: Plots, well: Int, garden: Int, amount: Int) -> Int {
+  wells = wells_piped_to(plots, garden)
+  if wells.has(well) { amount / wells.size } else { 0 }
+}
+
 // A garden is piped to the nearest well, even if it's shut, or to both if two are equally near.
 pub fn wells_of(plots: Plots, garden: GardenId) -> List<PlotId> {
+  claim result == wells_piped_to(plots, garden)
+
   var wells = List<PlotId>()
   for id, plot in plots {
+    invariant wells == range_list(0, id).filter(other => plots[other] is :well(_))
+
     if plot is :well(_) { wells.push(id) }
   }
 
   nearest = wells.map(id => distance(id, garden)).min()
+  prove every id in 0..plot_count { wells.has(id) == (plots[id] is :well(_)) }
+  prove every id in wells { nearest is some(least) and least <= distance(id, garden) }
+  prove every id in wells {
+    (distance(id, garden) == nearest) == is_piped(plots, id, garden)
+  }
+
+  proof picks_the_piped(plots, garden, wells, nearest, plot_count)
   wells.filter(id => distance(id, garden) == nearest)
 }
 
+// By induction on the plots before `end`, whose wells are `wells`.
+proof fn picks_the_piped(plots: Plots, garden: GardenId, wells: [PlotId], nearest: Int?, end: Int) {
+  require 0 <= end <= plot_count and wells == range_list(0, end).filter(id => plots[id] is :well(_))
+  require every id in wells {
+    (distance(id, garden) == nearest) == is_piped(plots, id, garden)
+  }
+
+  decreases end
+  claim wells.filter(id => distance(id, garden) == nearest)
+    == range_list(0, end).filter(id => is_piped(plots, id, garden))
+
+  if end == 0 { return }
+  earlier = if plots[end - 1] is :well(_) { wells[..wells.size - 1] } else { wells }
+  picks_the_piped(plots, garden, earlier, nearest, end - 1)
+}
+
 pub fn gardens_of(plots: Plots, well: PlotId) -> List<GardenId> {
+  claim result == range_list(0, garden_count).filter(id => is_piped(plots, well, id))
+
   var gardens = List<GardenId>()
   for id in 0..garden_count {
+    invariant gardens == range_list(0, id).filter(other => is_piped(plots, well, other))
+
     if wells_of(plots, id).has(well) { gardens.push(id) }
   }
 
@@ -45,11 +101,21 @@ pub fn gardens_of(plots: Plots, well: PlotId) -> List<GardenId> {
 
 // A well's part of some amount that each garden has. Two wells that share a garden get half each.
 pub fn share_of(plots: Plots, well: PlotId, amount: fn(GardenId) -> Int) -> Int {
+  claim result == range_list(0, garden_count).sum(id => part_of(plots, well, id, amount(id)))
+
+  proof filter_sum(
+    range_list(0, garden_count),
+    id => is_piped(plots, well, id),
+    id => part_of(plots, well, id, amount(id)),
+  )
   gardens_of(plots, well).sum(id => amount(id) / wells_of(plots, id).size)
 }
 
 // The litres that a well's gardens want from it on a day with no rainwater.
 pub fn demand_on(plots: Plots, well: PlotId) -> Rate {
+  claim result
+    == range_list(0, garden_count).sum(id => part_of(plots, well, id, Crop.all[id].thirst))
+
   share_of(plots, well, id => Crop.all[id].thirst)
 }
 
