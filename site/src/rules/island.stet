@@ -97,6 +97,10 @@ pub fn Island.pass_day(edit self) {
 
   claim every id, was in old @plots { @plots[id].is_day_after(was) }
 
+  // The wells are run once, and so is the groundwater.
+  claim pipes.run_wells.calls.size == 1 and Aquifer.flow.calls.size == 1
+  claim never uses Well.pump except [pipes.run_wells]
+
   // Each garden grows once, on just the water and the salt that the ledger gave it that day.
   claim every id, was in old @gardens {
     any ration: Ration {

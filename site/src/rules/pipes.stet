@@ -2,7 +2,7 @@
 import ./garden { Crop, Ration }
 import ./layout { GardenId, PlotId, garden_count, plot_column, plot_count }
 import ./ledger { Ledger }
-import ./plots { Plots, gardens_of, share_of, wells_of }
+import ./plots { Plot, Plots, gardens_of, part_of, share_of, wells_of }
 import ./stores { spout }
 
 pub type Rations = [Ration; garden_count]
@@ -20,30 +20,93 @@ pub spec fn are_in_step(rations: Rations, were: Rations, ledger: Ledger, earlier
   }
 }
 
+spec fn spared_by_rain(plots: Plots, well: PlotId, rations: Rations) -> Int {
+  opaque
+
+  range_list(0, garden_count).sum(id => part_of(plots, well, id, rations[id].rainwater))
+}
+
+// Says that any well on this plot has been run just once, on the cells of its own column.
+spec fn has_run(
+  plot: Plot,
+  was: Plot,
+  id: PlotId,
+  spared: Int,
+  ledger: Ledger,
+  earlier: Ledger,
+) -> Bool {
+  :well(before) = was else return plot == was
+  column = plot_column(id)
+  plot is :well(well)
+    and well.has_run(before, spared, before.intake(earlier, column), before.intake(ledger, column))
+}
+
+spec fn draws_from(plot: Plot, id: PlotId, cell: Int) -> Bool {
+  plot is :well(well) and well.foot(plot_column(id)) - 1 <= cell <= well.foot(plot_column(id))
+}
+
 // Each pump eases off by as much as rainwater has already given its gardens.
 pub fn run_wells(edit ledger: Ledger, edit plots: Plots, edit rations: Rations) {
   proved require are_within_thirst(rations)
   claim are_within_thirst(rations) and are_in_step(rations, old rations, ledger, old ledger)
   claim ledger.is_same_outside(old ledger, [:rock, :spout, :gardens, :sea])
-  claim every id in 0..plot_count { plots[id].is_day_after((old plots)[id]) }
   claim ledger.follows(old ledger)
 
+  // Each well is run once, and no other cell is touched.
+  claim every id, was in old plots {
+    has_run(plots[id], was, id, spared_by_rain(old plots, id, old rations), ledger, old ledger)
+  }
+
+  claim every cell in 0..layout.cell_count {
+    ledger.held[cell] == (old ledger).held[cell]
+      or any id, was in old plots { draws_from(was, id, cell) }
+  }
+
+  spared = List.filled_by(plot_count, id => rain_for(plots, id, rations))
   for id in 0..plot_count {
     invariant are_within_thirst(rations) and are_in_step(rations, old rations, ledger, old ledger)
     invariant ledger.is_same_outside(old ledger, [:rock, :spout, :gardens, :sea])
-    invariant every done in 0..id { plots[done].is_day_after((old plots)[done]) }
-    invariant every later in id..plot_count { plots[later] == (old plots)[later] }
     invariant ledger.follows(old ledger)
-
-    spared = share_of(plots, id, garden => rations[garden].rainwater)
-    if edit plots[id] is :well(well) {
-      well.rest(ledger, plot_column(id))
-      well.pump(edit ledger, plot_column(id), spared)
-      share_out(edit ledger, plots, id, edit rations)
+    invariant every later in id..plot_count { plots[later] == (old plots)[later] }
+    invariant every done in 0..id {
+      has_run(plots[done], (old plots)[done], done, spared[done], ledger, old ledger)
     }
+
+    invariant every cell in 0..layout.cell_count {
+      ledger.held[cell] == (old ledger).held[cell]
+        or any done in 0..id { draws_from((old plots)[done], done, cell) }
+    }
+
+    draw(edit ledger, edit plots[id], id, spared[id])
+    if plots[id] is :well(_) { share_out(edit ledger, plots, id, edit rations) }
   }
 
   for id in 0..garden_count { rations[id].is_cut_off = is_cut_off(plots, id) }
+}
+
+fn rain_for(plots: Plots, well: PlotId, rations: Rations) -> Int {
+  claim result == spared_by_rain(plots, well, rations)
+
+  share_of(plots, well, id => rations[id].rainwater)
+}
+
+// If the plot has a well, this leaves a day's water from it in the spout.
+fn draw(edit ledger: Ledger, edit plot: Plot, id: PlotId, spared: Size) {
+  claim has_run(plot, old plot, id, spared, ledger, old ledger)
+  claim every store in 0..stores.count {
+    store == spout
+      or store == stores.sea
+      or draws_from(old plot, id, store)
+      or ledger.held[store] == (old ledger).held[store]
+  }
+
+  claim if plot is :well(_) { ledger.held[spout].is_sweet() }
+  claim ledger.follows(old ledger)
+
+  if edit plot is :well(well) {
+    well.rest(ledger, plot_column(id))
+    well.pump(edit ledger, plot_column(id), spared)
+  }
 }
 
 // Empties the spout. A well first gives each of its gardens its own part, or else one that has two

@@ -63,6 +63,29 @@ fn Well.cells(self, column: Column) -> (CellId, CellId) {
   (cell(column, @depth - 2), cell(column, @depth - 1))
 }
 
+pub spec fn Well.intake(self, ledger: Ledger, column: Column) -> (Water, Water) {
+  (ledger.held[@foot(column) - 1], ledger.held[@foot(column)])
+}
+
+// Says that this well has been run for just one day, given its two cells before and after.
+pub spec fn Well.has_run(
+  self,
+  was: Well,
+  spared: Int,
+  before: (Water, Water),
+  left: (Water, Water),
+) -> Bool {
+  (litres, salt) = (before.0.litres + before.1.litres, before.0.salt + before.1.salt)
+  is_open = not was.is_shut or (was.days_to_rest <= 1 and salt <= litres)
+  wanted = if is_open { min(max(was.rate - spared, 0), was.capacity()) } else { 0 }
+  @is_day_after(was)
+    and @is_shut == (not is_open or @drawn.salt > 2 * @drawn.litres)
+    and @drawn.litres + left.0.litres + left.1.litres == litres
+    and @drawn.salt + left.0.salt + left.1.salt == salt
+    and @drawn.litres <= wanted
+    and if 2 * min(before.0.litres, before.1.litres) >= wanted { @drawn.litres == wanted }
+}
+
 // All the water that's in its two cells.
 pub fn Well.water_at_foot(self, ledger: Ledger, column: Column) -> Water {
   (upper, lower) = @cells(column)
