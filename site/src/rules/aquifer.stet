@@ -87,13 +87,13 @@ fn balance_of_flows(faces: [Face], is_sea: [Bool]) -> Matrix {
 // too empty.
 pub fn Aquifer.flow(edit self, edit ledger: Ledger) {
   claim ledger.is_same_outside(old ledger, [:rock, :sea])
-  claim ledger.follows(old ledger)
+  claim ledger.follows(old ledger) and ledger.rain == old ledger.rain
 
   salinity = @salinities(ledger)
   heads = @solver.solve(@surpluses(ledger, salinity))
   for face in @faces {
     invariant ledger.is_same_outside(old ledger, [:rock, :sea])
-    invariant ledger.follows(old ledger)
+    invariant ledger.follows(old ledger) and ledger.rain == old ledger.rain
 
     litres = face.conductance() * (heads[face.first] - heads[face.second]) - face.lift(salinity)
     carry(edit ledger, face, litres, salinity, @is_sea)
@@ -135,7 +135,7 @@ pub fn Aquifer.salinities(self, ledger: Ledger) -> List<F64> {
 // A negative flow runs from the second cell to the first.
 fn carry(edit ledger: Ledger, face: Face, flow: F64, salinity: [F64], is_sea: [Bool]) {
   claim ledger.is_same_outside(old ledger, [:rock, :sea])
-  claim ledger.follows(old ledger)
+  claim ledger.follows(old ledger) and ledger.rain == old ledger.rain
 
   (behind, from, to) = if flow > 0.0 {
     (face.before, face.first, face.second)

@@ -31,21 +31,22 @@ pub type Island {
 }
   // Every cistern and pond is within its size, and one that's removed leaves no water behind.
   claim runoff.tanks_fit(@ledger, @plots)
+  // No water waits in the spout overnight, and the sun takes no salt.
+  claim @ledger.held[stores.spout].litres == 0 and @ledger.held[stores.air].salt == 0
   // The gardens are in the order of their crops.
   claim @gardens.size == garden_count
     and every id, garden in @gardens { garden.crop == Crop.all[id] }
   // An island keeps one ledger for good.
   claim every method { @ledger.follows(old @ledger) }
-  // A player's move takes no time, brings in no water, and leaves the ground and the gardens alone.
+  // A player's move takes no time, brings in no water, and leaves the gardens alone.
   claim every pub method except [pass_day] {
-    @day == old @day
-      and @ledger.rain == old @ledger.rain
-      and @ledger.seawater == old @ledger.seawater
-      and @ledger.is_same_outside(old @ledger, [:cisterns, :ponds, :sea])
+    (@day, @ledger.rain, @ledger.seawater) == old (@day, @ledger.rain, @ledger.seawater)
+      and identical((@gardens, @baskets, @harvests), old (@gardens, @baskets, @harvests))
   }
-  // Short of clearing its plot, no move shuts or opens a well, or changes its rest.
+  // Short of clearing a plot, it moves no water, shuts or opens no well, and changes no rest.
   claim every pub method except [pass_day, clear] {
-    every id, was in old @plots { was == :empty or @plots[id].is_adjusted_from(was) }
+    @ledger == old @ledger
+      and every id, was in old @plots { was == :empty or @plots[id].is_adjusted_from(was) }
   }
 
 // An island on which nothing has been built.
@@ -80,6 +81,14 @@ pub fn Island.clear(edit self, plot: PlotId) {
     @plots[id].is_adjusted_from(if id == plot { :empty } else { was })
   }
 
+  // The only water that moves is this plot's, which goes to the sea.
+  claim every store, was in old @ledger.held {
+    store == stores.cistern(plot)
+      or store == stores.pond(plot)
+      or store == stores.sea
+      or @ledger.held[store] == was
+  }
+
   plots.rebuild(edit @plots, plot, :empty)
   @ledger.empty_into_sea(stores.cistern(plot))
   @ledger.empty_into_sea(stores.pond(plot))
@@ -96,6 +105,10 @@ pub fn Island.pass_day(edit self) {
   }
 
   claim every id, was in old @plots { @plots[id].is_day_after(was) }
+
+  // The ledger takes in just the rain that falls on the land, which is 320 metres by 10.
+  claim @ledger.rain == old @ledger.rain + 3200 * weather.rainfall(old @day)
+    and @day == old @day + 1
 
   // The wells are run once, and so is the groundwater.
   claim pipes.run_wells.calls.size == 1 and Aquifer.flow.calls.size == 1
@@ -126,11 +139,13 @@ fn Island.move_water(edit self) -> Rations {
   claim every id, was in old @plots { @plots[id].is_day_after(was) }
   claim every id, ration in result { is_entered(ration, id, @ledger, old @ledger) }
   claim pipes.are_within_thirst(result)
+  claim @ledger.rain == old @ledger.rain + 3200 * weather.rainfall(old @day) and @day == old @day
 
   if weather.storm(F32(@day)) > 0.8 { soil.flood(edit @ledger) }
   rain = weather.rainfall(@day)
   var rations: Rations = [Ration {}; garden_count]
   for holding in 0..garden_count {
+    invariant @ledger.rain == old @ledger.rain + 640 * rain * holding
     invariant pipes.are_within_thirst(rations)
     invariant every id, ration in rations { is_entered(ration, id, @ledger, old @ledger) }
     invariant every later in holding..garden_count { rations[later] == Ration {} }
@@ -155,6 +170,7 @@ fn Island.grow_gardens(edit self, rations: Rations) {
 // Returns the litres that the holding's garden got.
 fn Island.rain_on(edit self, holding: GardenId, rain: Millimetres) -> Int {
   claim @plots == old @plots
+  claim @ledger.rain == old @ledger.rain + 640 * rain
   claim runoff.has_watered(@ledger, old @ledger, holding, result)
   claim 0 <= result <= Crop.all[holding].thirst
 
@@ -162,6 +178,8 @@ fn Island.rain_on(edit self, holding: GardenId, rain: Millimetres) -> Int {
   for column in first..first + holding_width {
     invariant @ledger.is_same_outside(old @ledger, [:soil, :air, :rock])
     invariant @ledger.follows(old @ledger)
+    invariant @ledger.rain == old @ledger.rain + rain * soaking_litres * (column - first)
+    invariant @ledger.held[stores.air].salt == 0
 
     @ledger.rain_on(stores.soil(column, 0), rain * soaking_litres)
     soil.soak(edit @ledger, column)

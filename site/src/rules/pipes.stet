@@ -47,10 +47,12 @@ spec fn draws_from(plot: Plot, id: PlotId, cell: Int) -> Bool {
 
 // Each pump eases off by as much as rainwater has already given its gardens.
 pub fn run_wells(edit ledger: Ledger, edit plots: Plots, edit rations: Rations) {
+  proved require ledger.held[spout].litres == 0
   proved require are_within_thirst(rations)
   claim are_within_thirst(rations) and are_in_step(rations, old rations, ledger, old ledger)
   claim ledger.is_same_outside(old ledger, [:rock, :spout, :gardens, :sea])
-  claim ledger.follows(old ledger)
+  claim ledger.follows(old ledger) and ledger.rain == old ledger.rain
+  claim ledger.held[spout].litres == 0
 
   // Each well is run once, and no other cell is touched.
   claim every id, was in old plots {
@@ -66,7 +68,8 @@ pub fn run_wells(edit ledger: Ledger, edit plots: Plots, edit rations: Rations) 
   for id in 0..plot_count {
     invariant are_within_thirst(rations) and are_in_step(rations, old rations, ledger, old ledger)
     invariant ledger.is_same_outside(old ledger, [:rock, :spout, :gardens, :sea])
-    invariant ledger.follows(old ledger)
+    invariant ledger.follows(old ledger) and ledger.rain == old ledger.rain
+    invariant ledger.held[spout].litres == 0
     invariant every later in id..plot_count { plots[later] == (old plots)[later] }
     invariant every done in 0..id {
       has_run(plots[done], (old plots)[done], done, spared[done], ledger, old ledger)
@@ -100,8 +103,8 @@ fn draw(edit ledger: Ledger, edit plot: Plot, id: PlotId, spared: Size) {
       or ledger.held[store] == (old ledger).held[store]
   }
 
-  claim if plot is :well(_) { ledger.held[spout].is_sweet() }
-  claim ledger.follows(old ledger)
+  claim if plot is :well(_) { ledger.held[spout].is_sweet() } else { ledger == old ledger }
+  claim ledger.follows(old ledger) and ledger.rain == old ledger.rain
 
   if edit plot is :well(well) {
     well.rest(ledger, plot_column(id))
@@ -116,7 +119,8 @@ fn share_out(edit ledger: Ledger, plots: Plots, well: PlotId, edit rations: Rati
   proved require are_within_thirst(rations)
   claim are_within_thirst(rations) and are_in_step(rations, old rations, ledger, old ledger)
   claim ledger.is_same_outside(old ledger, [:spout, :gardens, :sea])
-  claim ledger.follows(old ledger)
+  claim ledger.held[spout].litres == 0
+  claim ledger.follows(old ledger) and ledger.rain == old ledger.rain
 
   gardens = gardens_of(plots, well)
   deal(edit ledger, gardens, edit rations, id => wells_of(plots, id).size)
@@ -136,13 +140,13 @@ fn deal(
   claim are_within_thirst(rations) and are_in_step(rations, old rations, ledger, old ledger)
   claim ledger.is_same_outside(old ledger, [:spout, :gardens])
   claim ledger.held[spout].is_sweet()
-  claim ledger.follows(old ledger)
+  claim ledger.follows(old ledger) and ledger.rain == old ledger.rain
 
   var unmet = gardens.sum(id => one_part(rations, id, parts(id)))
   for id in gardens {
     invariant are_within_thirst(rations) and are_in_step(rations, old rations, ledger, old ledger)
     invariant ledger.is_same_outside(old ledger, [:spout, :gardens])
-    invariant ledger.follows(old ledger)
+    invariant ledger.follows(old ledger) and ledger.rain == old ledger.rain
 
     wanted = one_part(rations, id, parts(id))
     share = min(wanted, ledger.held[spout].litres * wanted / max(unmet, 1))

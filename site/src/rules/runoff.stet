@@ -32,9 +32,10 @@ pub spec fn has_watered(ledger: Ledger, earlier: Ledger, garden: GardenId, litre
 pub fn collect(edit ledger: Ledger, plots: Plots, holding: GardenId, litres: Size) -> Int {
   proved require tanks_fit(ledger, plots)
   claim tanks_fit(ledger, plots)
+  claim ledger.is_same_outside(old ledger, [:gardens, :cisterns, :ponds, :soil, :sea])
   claim has_watered(ledger, old ledger, holding, result)
   claim min(litres, Crop.all[holding].thirst) <= result <= Crop.all[holding].thirst
-  claim ledger.follows(old ledger)
+  claim ledger.follows(old ledger) and ledger.rain == old ledger.rain + litres
 
   thirst = Crop.all[holding].thirst
   var watered = min(litres, thirst), rest: Size = litres - watered
@@ -42,9 +43,10 @@ pub fn collect(edit ledger: Ledger, plots: Plots, holding: GardenId, litres: Siz
 
   own_plots: [PlotId; 2] = [2 * holding, 2 * holding + 1]
   for id in own_plots.filter(id => plots[id] == :cistern) {
+    invariant ledger.is_same_outside(old ledger, [:gardens, :cisterns, :ponds, :soil, :sea])
     invariant has_watered(ledger, old ledger, holding, watered)
     invariant tanks_fit(ledger, plots) and min(litres, thirst) <= watered <= thirst
-    invariant ledger.follows(old ledger)
+    invariant ledger.follows(old ledger) and ledger.rain == old ledger.rain + litres - rest
 
     rest -= top_up(edit ledger, stores.cistern(id), cistern_litres, rest)
 
@@ -57,9 +59,10 @@ pub fn collect(edit ledger: Ledger, plots: Plots, holding: GardenId, litres: Siz
   }
 
   for id in own_plots.filter(id => plots[id] == :pond) {
+    invariant ledger.is_same_outside(old ledger, [:gardens, :cisterns, :ponds, :soil, :sea])
     invariant has_watered(ledger, old ledger, holding, watered)
     invariant tanks_fit(ledger, plots)
-    invariant ledger.follows(old ledger)
+    invariant ledger.follows(old ledger) and ledger.rain == old ledger.rain + litres - rest
 
     rest -= top_up(edit ledger, stores.pond(id), pond_litres, rest)
     soak_away(edit ledger, id)
@@ -85,7 +88,7 @@ fn soak_away(edit ledger: Ledger, pond: PlotId) {
     ledger.held[stores.pond(id)].litres <= (old ledger).held[stores.pond(id)].litres
   }
 
-  claim ledger.follows(old ledger)
+  claim ledger.follows(old ledger) and ledger.rain == old ledger.rain
 
   for column in plot_column(pond) - 1..=plot_column(pond) + 1 {
     invariant ledger.is_same_outside(old ledger, [:ponds, :soil])
@@ -93,7 +96,7 @@ fn soak_away(edit ledger: Ledger, pond: PlotId) {
       ledger.held[stores.pond(id)].litres <= (old ledger).held[stores.pond(id)].litres
     }
 
-    invariant ledger.follows(old ledger)
+    invariant ledger.follows(old ledger) and ledger.rain == old ledger.rain
 
     _ = ledger.pour(stores.pond(pond), stores.soil(column, 1), seepage)
   }

@@ -11,13 +11,15 @@ const evaporation = 70
 const drainage = 7
 
 pub fn soak(edit ledger: Ledger, column: Column) {
+  claim ledger.held[stores.air].salt == old ledger.held[stores.air].salt
   claim ledger.is_same_outside(old ledger, [:soil, :air, :rock])
-  claim ledger.follows(old ledger)
+  claim ledger.follows(old ledger) and ledger.rain == old ledger.rain
 
   ledger.seep(stores.soil(column, 0), stores.air, min(evaporation, fresh_part(ledger, column)), 0)
   for layer in reverse 0..soil_layers {
+    invariant ledger.held[stores.air].salt == old ledger.held[stores.air].salt
     invariant ledger.is_same_outside(old ledger, [:soil, :air, :rock])
-    invariant ledger.follows(old ledger)
+    invariant ledger.follows(old ledger) and ledger.rain == old ledger.rain
 
     from = stores.soil(column, layer)
     below = if layer + 1 < soil_layers { stores.soil(column, layer + 1) } else { cell(column, 0) }
@@ -37,11 +39,11 @@ pub const flood_reach = 24
 // A day of waves over the land. Most of the seawater sinks in where it gathers in hollows.
 pub fn flood(edit ledger: Ledger) {
   claim ledger.is_same_outside(old ledger, [:soil])
-  claim ledger.follows(old ledger)
+  claim ledger.follows(old ledger) and ledger.rain == old ledger.rain
 
   for inland in 0..flood_reach {
     invariant ledger.is_same_outside(old ledger, [:soil])
-    invariant ledger.follows(old ledger)
+    invariant ledger.follows(old ledger) and ledger.rain == old ledger.rain
 
     litres = if inland % 7 is 1 | 2 { 420 } else { 50 }
     ledger.let_in_sea(stores.soil(layout.west_shore + inland, 0), litres)
