@@ -1,7 +1,7 @@
 // The count of all the island's water and salt. Other modules decide what should move, by any means
 // that they like, but only these methods can move it.
 import ./layout { GardenId }
-import ./stores { OpenStore, Place, Source, Store }
+import ./stores { OpenStore, Place, Store }
 import ./water { Water, sea_salinity }
 
 // `rain` and `seawater` are all the litres that have ever come in.
@@ -91,7 +91,8 @@ pub fn Ledger.let_in_sea(edit self, to: OpenStore, litres: Size) {
 }
 
 // Moves well-mixed water, and returns what moved.
-pub fn Ledger.pour(edit self, from: Source, to: OpenStore, litres: Size) -> Water {
+pub fn Ledger.pour(edit self, from: Store, to: OpenStore, litres: Size) -> Water {
+  proved require stores.is_source(from)
   claim result.litres == min(litres, old @held[from].litres)
   claim result.salt == old @held[from].salt * result.litres / max(old @held[from].litres, 1)
   claim @has_moved(old self, from, to, result)
@@ -101,14 +102,16 @@ pub fn Ledger.pour(edit self, from: Source, to: OpenStore, litres: Size) -> Wate
   moved
 }
 
-pub fn Ledger.empty_into_sea(edit self, from: Source) {
+pub fn Ledger.empty_into_sea(edit self, from: Store) {
+  proved require stores.is_source(from)
   claim @has_moved(old self, from, stores.sea, old @held[from])
 
   _ = @pour(from, stores.sea, @held[from].litres)
 }
 
 // Moves water from one side of a store, which may be fresher or saltier than the store as a whole.
-pub fn Ledger.seep(edit self, from: Source, to: OpenStore, litres: Size, salt: Int) {
+pub fn Ledger.seep(edit self, from: OpenStore, to: OpenStore, litres: Size, salt: Int) {
+  proved require stores.is_source(from)
   claim @rain == old @rain and @seawater == old @seawater
   claim every store in 0..stores.count {
     store == from or store == to or @held[store] == (old self).held[store]
@@ -119,7 +122,8 @@ pub fn Ledger.seep(edit self, from: Source, to: OpenStore, litres: Size, salt: I
 }
 
 // Apart from rain, this is the only way into a garden, so no garden is ever given salty water.
-pub fn Ledger.irrigate(edit self, from: Source, garden: GardenId, litres: Size) -> Water {
+pub fn Ledger.irrigate(edit self, from: Store, garden: GardenId, litres: Size) -> Water {
+  proved require stores.is_source(from)
   proved require @held[from].is_sweet()
   claim result.is_sweet() and @held[from].is_sweet()
   claim result.litres == min(litres, old @held[from].litres)

@@ -20,10 +20,6 @@ pub type Store = Int where 0 <= it < count
 // Any water may enter an open store. Cisterns and gardens aren't open.
 pub type OpenStore = Int where 0 <= it < first_cistern
 
-// Water may be taken only from a store that's on the island, and not from the sea, the air or a
-// garden.
-pub type Source = Store where it < sea or first_cistern <= it < first_garden
-
 pub type Place = rock | soil | ponds | spout | sea | air | cisterns | gardens
 
 pub spec fn place_of(store: Int) -> Place {
@@ -35,6 +31,9 @@ pub spec fn place_of(store: Int) -> Place {
   if store == air { return :air }
   if store < first_garden { :cisterns } else { :gardens }
 }
+
+// Water may be taken from anywhere but the sea, the air and the gardens.
+pub spec fn is_source(store: Int) -> Bool { place_of(store) is not :sea | :air | :gardens }
 
 pub fn soil(column: Column, layer: Layer) -> OpenStore {
   first_soil + column * layout.soil_layers + layer
