@@ -207,6 +207,57 @@ test "the ledger's two totals agree, and its lines are the right ones" {
   }
 }
 
+test "the ledger's totals agree after a shut-off, in a storm and after each removal" {
+  set_time_limit(600s)
+  tab = open_island()
+  tab.click("Hurry")
+  wait(7s)
+  tab.click("Pause")
+  expect tab.texts(css(".salty")) == ["Salt!"]
+  expect audited_line(tab, "In the soil").1 == 0
+
+  tab.click("Hurry")
+  wait(66s)
+  tab.click("Pause")
+  expect audited_line(tab, "In the soil").1 > 0
+
+  for (plot, name) in [
+    ("Cistern east of the maize", "In cisterns"),
+    ("Pond west of the bananas", "In ponds"),
+  ] {
+    (held, sea) = (audited_line(tab, name).0, audited_line(tab, "Gone to the sea"))
+    tab.click(plot)
+    tab.click("Remove")
+    expect held > 0 and audited_line(tab, name) == (0, 0)
+    expect audited_line(tab, "Gone to the sea") == (sea.0 + held, sea.1)
+  }
+
+  rock = audited_line(tab, "In the rock")
+  tab.click("Well west of the taro")
+  tab.click("Remove")
+  expect audited_line(tab, "In the rock") == rock
+}
+
+// Opens the ledger, checks that both its tables add up to one total, and returns one of its lines.
+fn audited_line(tab: test_tabs.BrowserTab, name: Str) -> (Int, Int) {
+  tab.click("Ledger")
+  cells = tab.texts(css(".account tbody tr > *"))
+  expect cells.size == 3 * 11
+  for column in [1, 2] {
+    figures = List.filled_by(11, row => figure(cells[3 * row + column]))
+    expect figures[..2].sum() == figures[2] and figures[3..10].sum() == figures[10]
+    expect figures[2] == figures[10]
+  }
+
+  (litres, salt) = ledger_line(tab, name)[0]
+  tab.click("Close")
+  (figure(litres), figure(salt))
+}
+
+fn figure(text: Str) -> Int {
+  text.replace(",", "").to_int() else panic("that's not a number")
+}
+
 // The water and the salt of each line that has this name.
 fn ledger_line(tab: test_tabs.BrowserTab, name: Str) -> List<(Text, Text)> {
   var found = List<(Text, Text)>()
