@@ -12,7 +12,16 @@ import ./controls/markers { Markers }
 import ./controls/news { News }
 import ./controls/toolbox { Toolbox }
 import ./game
+import ./rules/island { Island }
+import ./rules/ledger { Ledger }
 import ./scene/scene { Scene }
+
+// Days pass only as the frames do, and only the Remove button's call clears a plot.
+claim never uses Island.pass_day except [game.advance]
+claim never uses Island.clear except [game.clear]
+
+// Nothing but the opening of the game makes an island, or a ledger.
+claim never uses Ledger.new except [game.opening_island]
 
 var screen: HTMLCanvasElement? = none
 var has_gpu: Bool? = none

@@ -151,6 +151,29 @@ test "a well's panel sets its pump and depth, and says what's wrong" {
   expect tab.is_visible("It holds 0 of 240,000 L.")
 }
 
+test "a shut well keeps its rest when it's dragged or set, and the ledger stays as it was" {
+  set_time_limit(600s)
+  tab = open_island()
+  tab.click("Hurry")
+  wait(7s)
+  tab.click("Pause")
+  tab.click("Well west of the taro")
+  (warnings, total) = (tab.texts(css(".salty")), audited_line(tab, "Total"))
+  expect warnings[1].starts_with("Shut off by salt. It rests for ")
+
+  point_at(tab, 46.5, 12.0)
+  tab.pointer_down()
+  point_at(tab, 46.5, 5.0)
+  tab.pointer_up()
+  expect tab.value("Depth") == "6" and tab.texts(css(".salty")) == warnings
+
+  tab.type("Depth", "3")
+  tab.type("Pump", "0")
+  tab.click("Match gardens")
+  expect tab.texts(css(".sliders b")) == ["4,600 L a day", "3 m"]
+  expect tab.texts(css(".salty")) == warnings and audited_line(tab, "Total") == total
+}
+
 test "time can be stopped and hurried, and the almanac follows it" {
   set_time_limit(600s)
   tab = open_island()
