@@ -116,6 +116,12 @@ pub fn Well.pump(edit self, edit ledger: Ledger, column: Column, spared: Size) {
     id == upper or id == lower or ledger.held[id] == before[id]
   }
 
+  // It can't skim: the water from each cell brings its share of that cell's salt.
+  claim every id in [upper, lower] {
+    before[id].salt - ledger.held[id].salt
+      == before[id].salt * (before[id].litres - ledger.held[id].litres) / max(before[id].litres, 1)
+  }
+
   // It draws no more than it's set to, and no less if each cell has its half.
   claim @drawn.litres <= wanted
   claim if not old @is_shut and 2 * min(before[upper].litres, before[lower].litres) >= wanted {
