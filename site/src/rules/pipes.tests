@@ -100,3 +100,29 @@ test "a garden is cut off only if it has a well, and all of its wells are shut" 
   run_wells(edit ledger, edit built, edit rations)
   expect rations.map(ration => ration.is_cut_off) == expected
 }
+
+type Rainwater = Int where 0 <= it <= 2000
+
+test "however the pumps are set, no well spills water while one of its gardens is thirsty" (
+  wells: List<(PlotId, Rate)>,
+  showers: [Rainwater; garden_count],
+) {
+  var built = matched_wells([])
+  for (id, rate) in wells { built[id] = :well(Well(9, rate)) }
+  thirsts = Crop.all.map(crop => Int(crop.thirst))
+  rainwater = List.filled_by(garden_count, id => min(Int(showers[id]), thirsts[id]))
+  found = flows(built, rainwater: rainwater)
+  expect found.drawn.sum() == found.given.sum() + found.spilled
+
+  // A well may spill only once all of its gardens have had their fill.
+  var spare = 0
+  ids = List.filled_by(plot_count, id => PlotId(id)).filter(id => built[id] != :empty)
+  for at, id in ids {
+    if gardens_of(built, id)
+        .all(garden => rainwater[garden] + found.given[garden] == thirsts[garden]) {
+      spare += found.drawn[at]
+    }
+  }
+
+  expect found.spilled <= spare
+}
