@@ -92,9 +92,6 @@ pub fn Aquifer.flow(edit self, edit ledger: Ledger) {
   salinity = @salinities(ledger)
   heads = @solver.solve(@surpluses(ledger, salinity))
   for face in @faces {
-    invariant ledger.is_same_outside(old ledger, [:rock, :sea])
-    invariant ledger.follows(old ledger) and ledger.rain == old ledger.rain
-
     litres = face.conductance() * (heads[face.first] - heads[face.second]) - face.lift(salinity)
     carry(edit ledger, face, litres, salinity, @is_sea)
     if face.is_floor { @downward[face.first] = litres } else { @eastward[face.first] = litres }

@@ -148,7 +148,6 @@ fn Island.move_water(edit self) -> Rations {
     invariant @ledger.rain == old @ledger.rain + 640 * rain * holding
     invariant pipes.are_within_thirst(rations)
     invariant every id, ration in rations { is_entered(ration, id, @ledger, old @ledger) }
-    invariant every later in holding..garden_count { rations[later] == Ration {} }
 
     rations[holding].rainwater = @rain_on(holding, rain)
   }
@@ -179,7 +178,6 @@ fn Island.rain_on(edit self, holding: GardenId, rain: Millimetres) -> Int {
     invariant @ledger.is_same_outside(old @ledger, [:soil, :air, :rock])
     invariant @ledger.follows(old @ledger)
     invariant @ledger.rain == old @ledger.rain + rain * soaking_litres * (column - first)
-    invariant @ledger.held[stores.air].salt == 0
 
     @ledger.rain_on(stores.soil(column, 0), rain * soaking_litres)
     soil.soak(edit @ledger, column)

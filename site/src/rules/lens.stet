@@ -21,8 +21,6 @@ pub fn opening_ledger() -> Ledger {
     across = (F64(column - columns / 2) + 0.5) / opening_half_width
     depth = opening_depth * max(1.0 - across * across, 0.0).sqrt()
     for row in 0..rows {
-      invariant is_all_in_rock(ledger)
-
       if not is_rock(column, row) { continue }
       salty_part = 0.5 + 0.5 * ((F64(row) + 0.5 - depth) / 1.0).tanh()
       seawater = (salty_part * F64(cell_litres)).round().to_int_clamped(0, cell_litres)

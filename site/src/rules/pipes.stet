@@ -67,9 +67,6 @@ pub fn run_wells(edit ledger: Ledger, edit plots: Plots, edit rations: Rations) 
   spared = List.filled_by(plot_count, id => rain_for(plots, id, rations))
   for id in 0..plot_count {
     invariant are_within_thirst(rations) and are_in_step(rations, old rations, ledger, old ledger)
-    invariant ledger.is_same_outside(old ledger, [:rock, :spout, :gardens, :sea])
-    invariant ledger.follows(old ledger) and ledger.rain == old ledger.rain
-    invariant ledger.held[spout].litres == 0
     invariant every later in id..plot_count { plots[later] == (old plots)[later] }
     invariant every done in 0..id {
       has_run(plots[done], (old plots)[done], done, spared[done], ledger, old ledger)

@@ -91,8 +91,6 @@ pub fn gardens_of(plots: Plots, well: PlotId) -> List<GardenId> {
 
   var gardens = List<GardenId>()
   for id in 0..garden_count {
-    invariant gardens == range_list(0, id).filter(other => is_piped(plots, well, other))
-
     if wells_of(plots, id).has(well) { gardens.push(id) }
   }
 

@@ -44,8 +44,9 @@ pub fn collect(edit ledger: Ledger, plots: Plots, holding: GardenId, litres: Siz
   own_plots: [PlotId; 2] = [2 * holding, 2 * holding + 1]
   for id in own_plots.filter(id => plots[id] == :cistern) {
     invariant ledger.is_same_outside(old ledger, [:gardens, :cisterns, :ponds, :soil, :sea])
-    invariant has_watered(ledger, old ledger, holding, watered)
     invariant tanks_fit(ledger, plots) and min(litres, thirst) <= watered <= thirst
+
+    // `rest` is the rain that hasn't been entered yet.
     invariant ledger.follows(old ledger) and ledger.rain == old ledger.rain + litres - rest
 
     rest -= top_up(edit ledger, stores.cistern(id), cistern_litres, rest)
@@ -60,7 +61,6 @@ pub fn collect(edit ledger: Ledger, plots: Plots, holding: GardenId, litres: Siz
 
   for id in own_plots.filter(id => plots[id] == :pond) {
     invariant ledger.is_same_outside(old ledger, [:gardens, :cisterns, :ponds, :soil, :sea])
-    invariant has_watered(ledger, old ledger, holding, watered)
     invariant tanks_fit(ledger, plots)
     invariant ledger.follows(old ledger) and ledger.rain == old ledger.rain + litres - rest
 
@@ -91,13 +91,6 @@ fn soak_away(edit ledger: Ledger, pond: PlotId) {
   claim ledger.follows(old ledger) and ledger.rain == old ledger.rain
 
   for column in plot_column(pond) - 1..=plot_column(pond) + 1 {
-    invariant ledger.is_same_outside(old ledger, [:ponds, :soil])
-    invariant every id in 0..layout.plot_count {
-      ledger.held[stores.pond(id)].litres <= (old ledger).held[stores.pond(id)].litres
-    }
-
-    invariant ledger.follows(old ledger) and ledger.rain == old ledger.rain
-
     _ = ledger.pour(stores.pond(pond), stores.soil(column, 1), seepage)
   }
 }

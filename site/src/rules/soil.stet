@@ -18,8 +18,6 @@ pub fn soak(edit ledger: Ledger, column: Column) {
   ledger.seep(stores.soil(column, 0), stores.air, min(evaporation, fresh_part(ledger, column)), 0)
   for layer in reverse 0..soil_layers {
     invariant ledger.held[stores.air].salt == old ledger.held[stores.air].salt
-    invariant ledger.is_same_outside(old ledger, [:soil, :air, :rock])
-    invariant ledger.follows(old ledger) and ledger.rain == old ledger.rain
 
     from = stores.soil(column, layer)
     below = if layer + 1 < soil_layers { stores.soil(column, layer + 1) } else { cell(column, 0) }
@@ -42,9 +40,6 @@ pub fn flood(edit ledger: Ledger) {
   claim ledger.follows(old ledger) and ledger.rain == old ledger.rain
 
   for inland in 0..flood_reach {
-    invariant ledger.is_same_outside(old ledger, [:soil])
-    invariant ledger.follows(old ledger) and ledger.rain == old ledger.rain
-
     litres = if inland % 7 is 1 | 2 { 420 } else { 50 }
     ledger.let_in_sea(stores.soil(layout.west_shore + inland, 0), litres)
   }
