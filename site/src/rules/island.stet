@@ -69,10 +69,20 @@ pub fn Island.sink_well(edit self, plot: PlotId, depth: Depth) {
 }
 
 pub fn Island.set_depth(edit self, plot: PlotId, depth: Depth) {
+  claim every id, was in old @plots { id == plot or @plots[id] == was }
+  claim if (old @plots)[plot] is :well(was) {
+    @plots[plot] is :well(now) and (now.depth, now.rate) == (depth, was.rate)
+  }
+
   if edit @plots[plot] is :well(well) { well.depth = depth }
 }
 
 pub fn Island.set_rate(edit self, plot: PlotId, rate: Rate) {
+  claim every id, was in old @plots { id == plot or @plots[id] == was }
+  claim if (old @plots)[plot] is :well(was) {
+    @plots[plot] is :well(now) and (now.depth, now.rate) == (was.depth, rate)
+  }
+
   if edit @plots[plot] is :well(well) { well.rate = rate }
 }
 

@@ -152,3 +152,14 @@ test "a shut well has its whole rest, even if it's raised, eased and given a nei
   island.pass_day()
   expect not island.is_shut(4)
 }
+
+test "rain soaks evenly into the land, and into nothing beyond its shores" {
+  var island = Island { ..Island(), day: 30 }
+  island.pass_day()
+  topsoil =
+    List.filled_by(layout.columns, column => island.ledger.held[stores.soil(column, 0)].litres)
+  expect topsoil[12] > 0
+  for column, litres in topsoil {
+    expect litres == (if 12 <= column < 92 { topsoil[12] } else { 0 })
+  }
+}
