@@ -15,27 +15,48 @@ The island opens with one well that's pumped too hard. Leave it for half a minut
 
 ## The rules that it keeps
 
-These are **proved,** for calls that return:
+These are **proved,** for calls that return. Each says where its proof stops.
 
-- **Water and salt are counted exactly,** in whole litres and grams. What's in the rock, soil, pumps, ponds and cisterns, with what has gone to the gardens, the air and the sea, always equals what the ledger has taken in as rain and seawater.
-- No amount is ever negative or saltier than the sea, and a cistern never has any salt.
-- **A well shuts off exactly when the water that it drew that day has over 2 grams of salt to the litre.** While it's shut, it draws nothing.
-- **A well never takes more than its two cells contain.** What it draws is just what they lose, and it touches no other cell. If each has its half, it draws what it's set to, less what rainwater has spared it, up to the most that its depth allows.
+**The ledger**
+
+- **Water and salt are counted exactly,** in whole litres and grams. What's in the rock, soil, ponds and cisterns, with what has gone to the gardens, the air and the sea, equals what the ledger has taken in as rain and seawater, after every day and every move. So the two lists behind the Ledger button add up to the same totals. Which line a litre is listed on is only tested.
+- Nothing is taken back. The counts of rain and seawater never fall, and nor do those of what has gone to the sea, the air or a garden.
+- Each day enters just the rain that the weather gives for the land's area. The weather itself, and where its rain lands, are only tested.
+- A player's move takes no time, and adds no water. Nor does it shift any, except that a cistern or a pond that's removed is emptied into the sea.
+- No amount is ever negative or saltier than the sea. A cistern never has any salt, and the sun takes none. No cistern holds over 240,000 litres, and no pond over 120,000.
+
+**The wells**
+
+- **An open well shuts off exactly when the water that it drew that day has over 2 grams of salt to the litre.** Nothing else in a day shuts it, and no move does.
+- A shut well draws nothing. It rests for 75 days, and then opens as soon as its two cells are down to half the limit. Setting its depth or its pump, or changing another plot, doesn't open it or change its rest.
+- **A well never takes more than its two cells contain.** A day runs each well once, on the two cells at its foot in its own plot's column. What it draws is just what they lose to it, with their share of the salt, and pumping touches no other cell. Which column a plot has is only tested.
+- If each cell has its half, an open well draws what it's set to, less its part of its gardens' rainwater, up to 1,000 litres for each metre of depth after the first. It never draws more.
+- A garden is piped to its nearest well. If two are equally near, each has half of its thirst and half of its rainwater as its part. How a well's water is then dealt among its gardens is only tested.
+
+**The gardens**
+
 - No water over the limit is ever delivered to a garden, even on the day that a well shuts.
+- Each garden grows once a day, on just the litres and grams that the ledger gave it that day, and that's never more than its thirst. How well it grows on them is only tested.
 
-These are **only tested:**
+The compiler also checks that the page passes days only through `game.advance`, clears plots only through `game.clear`, and makes a ledger only through `opening_island`. The proofs are about one island, and wouldn't stop game.stet from swapping it for another.
 
-- Where the water goes. The lens lies forty times as far below the sea as above it. Hard pumping lifts a cone, dry years thin the lens, cisterns and ponds leave more of it, and a storm's salt is flushed away. The flow is worked out in floats, and only proposes moves to the ledger.
-- All the rain that falls on the land is entered in the ledger, and the sun takes no salt.
-- A shut well rests for 75 days, and then opens again once its water is down to half the limit.
-- Which cells are a well's, how much its depth allows, which gardens it feeds, how they share its water, and how they grow.
-- What the page shows, including the sums behind its Ledger button. Its tests open it with a GPU, use the controls, read the text, and look at pixels of the sky, rain, sea, soil, lens, cone, currents, storm, buildings, gardens, village and sea life. Nothing looks for the pipes, the rainbow or the birds, and of the crops' plants only the melons are looked at.
+These are **checked as it runs,** wherever the compiler hasn't proved them: that an index or a number is in its range, and that no sum overflows. A failure would be a panic, and no claim rules that out.
+
+These are **only tested,** besides what's named above:
+
+- Where the water goes. The lens lies forty times as far below the sea as above it. Hard pumping lifts a cone, dry years thin the lens, cisterns and ponds leave more of it, and a storm's salt is flushed away. The flow, including how much seawater comes in, is worked out in floats, and only proposes moves to the ledger.
+- Runoff goes to its own holding's garden, cisterns and ponds, in that order.
+- Open wells that match their gardens, and are deep enough, leave no garden thirsty. That's tried for all 1,023 ways to place them. No well spills sweet water while one of its gardens is thirsty.
+- A garden is crusted with salt when all of its wells are shut.
+- What the page shows. Its tests open it with a GPU, use the controls, read the text, and add up the Ledger's tables after a shut-off, in a storm and after removals. They look at pixels of the sky, rain, sea, soil, lens, cone, currents, storm, buildings, gardens, village and sea life. Nothing looks for the pipes, the rainbow or the birds, and of the crops' plants only the melons are looked at.
 
 It has only been seen on Chromium's software GPU, so its frame rate on a real one hasn't been measured.
 
 ## Choices that the brief left open
 
 - A pump eases off by as much as rain and cisterns give its gardens. Whatever it draws beyond their thirst spills into the sea.
+- A well first gives each of its gardens its own part. With any that's left, it makes up for another well that shares one of them.
+- Removing a shut well ends its rest, so a new one on that plot starts open. It shuts on its first day if what it draws is still too salty.
 - A pump that's set to just what its gardens want follows them when wells are added or removed. Any other setting stays.
 - A storm's seawater goes into the soil, and reaches the gardens only through their wells.
 - The picture isn't to scale. Depth is stretched, the water table more so, and the streaks go three times as fast as the water.
@@ -43,6 +64,6 @@ It has only been seen on Chromium's software GPU, so its frame rate on a real on
 
 ## The code
 
-It's all in site/src. **rules/** is the simulation, with no page in it: start with ledger.stet and well.stet, which have most of the claims, and then island.stet. **scene/** draws it, starting from scene.stet, with no images or meshes. **controls/** has the panels and the pointer, and game.stet has the state that they change.
+It's all in site/src. **rules/** is the simulation, with no page in it: start with ledger.stet and well.stet, and then island.stet, whose claims are about whole days and moves. **scene/** draws it, starting from scene.stet, with no images or meshes. **controls/** has the panels and the pointer, and game.stet has the state that they change. Outside it, proofs/found has the proofs that `stet prove` saved.
 
 The controls use Stet's look, icons, dialog, toasts, tooltips, shortcuts and data_table. extra/zoomable was left out because it pans by dragging, and here a drag sets a well's depth. On a narrow screen, the island scrolls sideways instead.
