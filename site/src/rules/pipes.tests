@@ -126,3 +126,28 @@ test "however the pumps are set, no well spills water while one of its gardens i
 
   expect found.spilled <= spare
 }
+
+// In litres: what one well gave to each garden, and what it spilled.
+pub data Traced { given: List<Int>, spilled: Int }
+
+// Follows one well's water for a day. Only its ground has any salt, at just a gram to the litre.
+pub fn traced(take built: Plots, well: PlotId, rainwater: [Int] = [0, 0, 0, 0, 0]) -> Traced {
+  var ledger = Ledger(), rations: Rations = [Ration {}; garden_count]
+  for id in 0..plot_count {
+    for row in 0..layout.rows {
+      ledger.rain_on(layout.cell(plot_column(id), row), 6800)
+      if id == well { ledger.let_in_sea(layout.cell(plot_column(id), row), 200) }
+    }
+  }
+
+  for id, litres in rainwater { rations[id].rainwater = litres }
+  run_wells(edit ledger, edit built, edit rations)
+  Traced { given: rations.map(ration => ration.pumped.salt), spilled: ledger.held[stores.sea].salt }
+}
+
+test "a brackish well that's pumped too hard doesn't crowd out the sweet one beside it" {
+  brackish: PlotId = each(4, 5)
+  var built = matched_wells([3, 4, 5, 6])
+  built[brackish] = :well(Well(9, 2000))
+  expect traced(built, brackish) == Traced { given: [0, 0, 1000, 0, 0], spilled: 1000 }
+}
