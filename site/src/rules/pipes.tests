@@ -151,3 +151,30 @@ test "a brackish well that's pumped too hard doesn't crowd out the sweet one bes
   built[brackish] = :well(Well(9, 2000))
   expect traced(built, brackish) == Traced { given: [0, 0, 1000, 0, 0], spilled: 1000 }
 }
+
+test "however the pumps are set, a well gives each garden its part before any more goes elsewhere" (
+  wells: List<(PlotId, Rate)>,
+  followed: (PlotId, Rate),
+  showers: [Rainwater; garden_count],
+) {
+  var built = matched_wells([])
+  for (id, rate) in wells + [followed] { built[id] = :well(Well(9, rate)) }
+  thirsts = Crop.all.map(crop => Int(crop.thirst))
+  rainwater = List.filled_by(garden_count, id => min(Int(showers[id]), thirsts[id]))
+  found = traced(built, followed.0, rainwater: rainwater)
+
+  // Either of two wells may give a garden's odd litre.
+  var has_given_less = false, has_given_more = found.spilled > 0
+  for id, given in found.given {
+    (piped, need) = (wells_of(built, id), thirsts[id] - rainwater[id])
+    if not piped.has(followed.0) {
+      expect given == 0
+    } else if given < need / piped.size {
+      has_given_less = true
+    } else if given > need.ceil_div(piped.size) {
+      has_given_more = true
+    }
+  }
+
+  expect not (has_given_less and has_given_more)
+}
