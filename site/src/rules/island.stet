@@ -31,8 +31,8 @@ pub type Island {
 }
   // Every cistern and pond is within its size, and one that's removed leaves no water behind.
   claim runoff.tanks_fit(@ledger, @plots)
-  // No water waits in the spout overnight, and the sun takes no salt.
-  claim @ledger.held[stores.spout].litres == 0 and @ledger.held[stores.air].salt == 0
+  // No water waits in a spout overnight, and the sun takes no salt.
+  claim pipes.are_spouts_empty(@ledger) and @ledger.held[stores.air].salt == 0
   // The gardens are in the order of their crops.
   claim @gardens.size == garden_count
     and every id, garden in @gardens { garden.crop == Crop.all[id] }

@@ -88,7 +88,7 @@ test "a storm salts the top of the lens in the west, and the rain flushes it awa
 type Move = sink(PlotId, Depth, Rate) | cistern(PlotId) | pond(PlotId) | clear(PlotId) | wait
 type Moves = List<Move> where it.size <= 20
 
-test "whatever the player does, all of the rain is counted and the spout is left empty" (
+test "whatever the player does, all of the rain is counted and the spouts are left empty" (
   moves: Moves,
 ) {
   set_time_limit(240s)
@@ -108,7 +108,7 @@ test "whatever the player does, all of the rain is counted and the spout is left
     fallen += weather.rainfall(island.day) * 3200
     island.pass_day()
     expect island.ledger.rain == fallen
-    expect island.ledger.held[stores.spout].litres == 0
+    for id in 0..plot_count { expect island.ledger.held[stores.spout(id)].litres == 0 }
   }
 }
 

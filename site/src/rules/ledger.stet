@@ -127,6 +127,7 @@ pub fn Ledger.irrigate(edit self, from: Store, garden: GardenId, litres: Size) -
   proved require @held[from].is_sweet()
   claim result.is_sweet() and @held[from].is_sweet()
   claim result.litres == min(litres, old @held[from].litres)
+  claim result.salt == old @held[from].salt * result.litres / max(old @held[from].litres, 1)
   claim @has_moved(old self, from, stores.garden(garden), result)
 
   moved = @held[from].scoop(litres)

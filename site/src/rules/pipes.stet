@@ -2,8 +2,10 @@
 import ./garden { Crop, Ration }
 import ./layout { GardenId, PlotId, garden_count, plot_column, plot_count }
 import ./ledger { Ledger }
-import ./plots { Plot, Plots, gardens_of, part_of, share_of, wells_of }
+import ./plots { Plot, Plots, part_of, share_of, wells_of }
+import ./shares { ByGarden, ByWell, Shares }
 import ./stores { spout }
+import ./water { Water }
 
 pub type Rations = [Ration; garden_count]
 
@@ -18,6 +20,14 @@ pub spec fn are_in_step(rations: Rations, were: Rations, ledger: Ledger, earlier
       and rations[id].pumped.litres - were[id].pumped.litres == ledger.litres_given(id, earlier)
       and rations[id].pumped.salt - were[id].pumped.salt == ledger.salt_given(id, earlier)
   }
+}
+
+pub spec fn are_spouts_empty(ledger: Ledger) -> Bool {
+  every store in stores.first_spout..stores.sea { ledger.held[store].litres == 0 }
+}
+
+spec fn are_spouts_sweet(ledger: Ledger) -> Bool {
+  every store in stores.first_spout..stores.sea { ledger.held[store].is_sweet() }
 }
 
 spec fn spared_by_rain(plots: Plots, well: PlotId, rations: Rations) -> Int {
@@ -47,12 +57,12 @@ spec fn draws_from(plot: Plot, id: PlotId, cell: Int) -> Bool {
 
 // Each pump eases off by as much as rainwater has already given its gardens.
 pub fn run_wells(edit ledger: Ledger, edit plots: Plots, edit rations: Rations) {
-  proved require ledger.held[spout].litres == 0
+  proved require are_spouts_empty(ledger)
   proved require are_within_thirst(rations)
   claim are_within_thirst(rations) and are_in_step(rations, old rations, ledger, old ledger)
-  claim ledger.is_same_outside(old ledger, [:rock, :spout, :gardens, :sea])
+  claim ledger.is_same_outside(old ledger, [:rock, :spouts, :gardens, :sea])
   claim ledger.follows(old ledger) and ledger.rain == old ledger.rain
-  claim ledger.held[spout].litres == 0
+  claim are_spouts_empty(ledger)
 
   // Each well is run once, and no other cell is touched.
   claim every id, was in old plots {
@@ -66,7 +76,8 @@ pub fn run_wells(edit ledger: Ledger, edit plots: Plots, edit rations: Rations) 
 
   spared = List.filled_by(plot_count, id => rain_for(plots, id, rations))
   for id in 0..plot_count {
-    invariant are_within_thirst(rations) and are_in_step(rations, old rations, ledger, old ledger)
+    invariant are_spouts_sweet(ledger)
+      and ledger.is_same_outside(old ledger, [:rock, :spouts, :sea])
     invariant every later in id..plot_count { plots[later] == (old plots)[later] }
     invariant every done in 0..id {
       has_run(plots[done], (old plots)[done], done, spared[done], ledger, old ledger)
@@ -78,9 +89,9 @@ pub fn run_wells(edit ledger: Ledger, edit plots: Plots, edit rations: Rations) 
     }
 
     draw(edit ledger, edit plots[id], id, spared[id])
-    if plots[id] is :well(_) { share_out(edit ledger, plots, id, edit rations) }
   }
 
+  share_out(edit ledger, plots, edit rations)
   for id in 0..garden_count { rations[id].is_cut_off = is_cut_off(plots, id) }
 }
 
@@ -90,79 +101,71 @@ fn rain_for(plots: Plots, well: PlotId, rations: Rations) -> Int {
   share_of(plots, well, id => rations[id].rainwater)
 }
 
-// If the plot has a well, this leaves a day's water from it in the spout.
+// If the plot has a well, this leaves a day's water from it in its spout.
 fn draw(edit ledger: Ledger, edit plot: Plot, id: PlotId, spared: Size) {
   claim has_run(plot, old plot, id, spared, ledger, old ledger)
   claim every store in 0..stores.count {
-    store == spout
+    store == spout(id)
       or store == stores.sea
       or draws_from(old plot, id, store)
       or ledger.held[store] == (old ledger).held[store]
   }
 
-  claim if plot is :well(_) { ledger.held[spout].is_sweet() } else { ledger == old ledger }
+  claim if plot is :well(_) { ledger.held[spout(id)].is_sweet() } else { ledger == old ledger }
   claim ledger.follows(old ledger) and ledger.rain == old ledger.rain
 
   if edit plot is :well(well) {
     well.rest(ledger, plot_column(id))
-    well.pump(edit ledger, plot_column(id), spared)
+    well.pump(edit ledger, plot_column(id), spout(id), spared)
   }
 }
 
-// Empties the spout. A well first gives each of its gardens its own part, or else one that has two
-// wells would take its neighbours' water. Then it makes up for the other well, and spills the rest.
-fn share_out(edit ledger: Ledger, plots: Plots, well: PlotId, edit rations: Rations) {
-  proved require ledger.held[spout].is_sweet()
-  proved require are_within_thirst(rations)
+// Gives the gardens their shares of what's in the spouts, and spills the rest.
+fn share_out(edit ledger: Ledger, plots: Plots, edit rations: Rations) {
+  proved require are_spouts_sweet(ledger) and are_within_thirst(rations)
   claim are_within_thirst(rations) and are_in_step(rations, old rations, ledger, old ledger)
-  claim ledger.is_same_outside(old ledger, [:spout, :gardens, :sea])
-  claim ledger.held[spout].litres == 0
+  claim ledger.is_same_outside(old ledger, [:spouts, :gardens, :sea])
+  claim are_spouts_empty(ledger)
   claim ledger.follows(old ledger) and ledger.rain == old ledger.rain
 
-  gardens = gardens_of(plots, well)
-  deal(edit ledger, gardens, edit rations, id => wells_of(plots, id).size)
-  deal(edit ledger, gardens, edit rations, _ => 1)
-  ledger.empty_into_sea(spout)
-}
-
-// Gives each garden one of the parts into which its need is split, or the same fraction of each.
-fn deal(
-  edit ledger: Ledger,
-  gardens: [GardenId],
-  edit rations: Rations,
-  parts: fn(GardenId) -> Size,
-) {
-  proved require ledger.held[spout].is_sweet()
-  proved require are_within_thirst(rations)
-  claim are_within_thirst(rations) and are_in_step(rations, old rations, ledger, old ledger)
-  claim ledger.is_same_outside(old ledger, [:spout, :gardens])
-  claim ledger.held[spout].is_sweet()
-  claim ledger.follows(old ledger) and ledger.rain == old ledger.rain
-
-  var unmet = gardens.sum(id => one_part(rations, id, parts(id)))
-  for id in gardens {
+  var drawn: ByWell = [0; plot_count], needs: ByGarden = [0; garden_count]
+  for id in 0..plot_count { drawn[id] = ledger.held[spout(id)].litres }
+  for id in 0..garden_count { needs[id] = Crop.all[id].thirst - rations[id].litres() }
+  given = Shares(plots, drawn, needs).given
+  for id in 0..garden_count {
     invariant are_within_thirst(rations) and are_in_step(rations, old rations, ledger, old ledger)
-    invariant ledger.is_same_outside(old ledger, [:spout, :gardens])
+    invariant every later in id..garden_count { rations[later] == (old rations)[later] }
+    invariant are_spouts_sweet(ledger) and ledger.is_same_outside(old ledger, [:spouts, :gardens])
     invariant ledger.follows(old ledger) and ledger.rain == old ledger.rain
 
-    wanted = one_part(rations, id, parts(id))
-    share = min(wanted, ledger.held[spout].litres * wanted / max(unmet, 1))
-    rations[id].pumped.add(ledger.irrigate(spout, id, share))
-    unmet -= wanted
+    rations[id].pumped.add(deliver(edit ledger, id, given[id]))
   }
+
+  for id in 0..plot_count { ledger.empty_into_sea(spout(id)) }
 }
 
-// A part of what rainwater left a garden wanting, but no more than it still lacks.
-fn one_part(rations: Rations, id: GardenId, parts: Size) -> Size {
-  proved require are_within_thirst(rations)
+// Pipes this much from each spout to a garden, and returns all that it got.
+fn deliver(edit ledger: Ledger, garden: GardenId, litres: ByWell) -> Water {
+  proved require are_spouts_sweet(ledger)
+  claim result.litres <= litres.sum() and has_delivered(ledger, old ledger, garden, result)
+  claim are_spouts_sweet(ledger) and ledger.is_same_outside(old ledger, [:spouts, :gardens])
+  claim ledger.follows(old ledger) and ledger.rain == old ledger.rain
 
-  min((Crop.all[id].thirst - rations[id].rainwater).ceil_div(parts), lack(rations, id))
+  var got = Water.fresh(0)
+  for well in 0..plot_count {
+    invariant got.litres <= litres[..well].sum() and has_delivered(ledger, old ledger, garden, got)
+
+    got.add(ledger.irrigate(spout(well), garden, litres[well]))
+  }
+
+  got
 }
 
-fn lack(rations: Rations, id: GardenId) -> Size {
-  proved require are_within_thirst(rations)
-
-  Crop.all[id].thirst - rations[id].litres()
+spec fn has_delivered(ledger: Ledger, earlier: Ledger, garden: GardenId, got: Water) -> Bool {
+  every id in 0..garden_count {
+    ledger.litres_given(id, earlier) == (if id == garden { got.litres } else { 0 })
+      and ledger.salt_given(id, earlier) == (if id == garden { got.salt } else { 0 })
+  }
 }
 
 fn is_cut_off(plots: Plots, garden: GardenId) -> Bool {

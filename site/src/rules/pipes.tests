@@ -1,5 +1,5 @@
 import ./lens
-import ./plots { Plot }
+import ./plots { Plot, gardens_of }
 import ./well { Rate, Well }
 
 // What one well in the middle gives to each garden, and what it spills.

@@ -1,7 +1,7 @@
 // The ledger, summed up as two lists: where the water came from, and where it is.
 import fields
 import ./island { Island }
-import ./stores { air, first_cistern, first_garden, first_pond, first_soil, spout }
+import ./stores { air, first_cistern, first_garden, first_pond, first_soil, first_spout }
 import ./water { Water, sea_salinity }
 
 pub data Line { name: Text, litres: Int, salt: Int }
@@ -28,7 +28,7 @@ pub fn sources(island: Island) -> List<Line> {
   ])
 }
 
-// The spout is left out, since it's emptied before each day ends.
+// The spouts are left out, since they're emptied before each day ends.
 pub fn destinations(island: Island) -> List<Line> {
   claim adds_up(result, island)
 
@@ -36,7 +36,7 @@ pub fn destinations(island: Island) -> List<Line> {
   with_total([
     line("In the rock", held[..first_soil]),
     line("In the soil", held[first_soil..first_pond]),
-    line("In ponds", held[first_pond..spout]),
+    line("In ponds", held[first_pond..first_spout]),
     line("In cisterns", held[first_cistern..first_garden]),
     line("Given to gardens", held[first_garden..]),
     line("Dried by the sun", [held[air]]),

@@ -1,7 +1,7 @@
 // A well, which draws from the two cells at its foot.
 import ./layout { CellId, Column, cell }
 import ./ledger { Ledger }
-import ./stores { spout }
+import ./stores { Spout }
 import ./water { Water }
 
 pub const min_depth = 2
@@ -94,9 +94,9 @@ pub fn Well.water_at_foot(self, ledger: Ledger, column: Column) -> Water {
   both
 }
 
-// Runs the pump for a day, less the litres that it's `spared`, and leaves the water in the spout.
+// Runs the pump for a day, less the litres that it's `spared`, and leaves the water in its spout.
 // If that water is over the limit, the well shuts off, and it goes to the sea instead.
-pub fn Well.pump(edit self, edit ledger: Ledger, column: Column, spared: Size) {
+pub fn Well.pump(edit self, edit ledger: Ledger, column: Column, spout: Spout, spared: Size) {
   spec upper = old @cells(column).0
   spec lower = old @cells(column).1
   spec before = (old ledger).held
@@ -128,9 +128,9 @@ pub fn Well.pump(edit self, edit ledger: Ledger, column: Column, spared: Size) {
     @drawn.litres == wanted
   }
 
-  // It never hands on salty water.
+  // It never hands on salty water, and hands on all of any that's sweet.
   claim ledger.held[spout].is_sweet()
-  claim ledger.held[spout].litres == (if @is_shut { 0 } else { @drawn.litres })
+  claim if @is_shut { ledger.held[spout].litres == 0 } else { ledger.held[spout] == @drawn }
 
   ledger.empty_into_sea(spout)
   litres = if @is_shut { 0 } else { (@rate - spared).clamp(0, @capacity()) }

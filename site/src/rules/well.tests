@@ -11,7 +11,7 @@ fn ground(upper: (Size, Size), lower: (Size, Size)) -> Ledger {
 
 fn pumped(take ledger: Ledger, rate: Rate, spared: Size = 0) -> (Int, Int, Bool) {
   var well = Well(5, rate)
-  well.pump(edit ledger, 40, spared)
+  well.pump(edit ledger, 40, stores.spout(3), spared)
   (well.drawn.litres, well.drawn.salt, well.is_shut)
 }
 
@@ -37,7 +37,7 @@ test "a well takes no more than its cells have, its depth allows or its gardens 
 
 test "a salty draw goes to the sea, and the well waits for half the limit" {
   var ledger = ground((90, 10), (90, 10)), well = Well(5, 100)
-  well.pump(edit ledger, 40, 0)
+  well.pump(edit ledger, 40, stores.spout(3), 0)
   expect (ledger.held[stores.sea].litres, ledger.held[stores.sea].salt) == (100, 350)
 
   // 350 grams are left, in 100 litres.
@@ -51,7 +51,7 @@ test "a salty draw goes to the sea, and the well waits for half the limit" {
 
 test "a shut well rests for 75 days, however soon its water clears" {
   var ledger = ground((0, 50), (0, 50)), well = Well(5, 100)
-  well.pump(edit ledger, 40, 0)
+  well.pump(edit ledger, 40, stores.spout(3), 0)
   ledger.rain_on(cell(40, 3), 1000)
   for _ in 0..74 { well.rest(ledger, 40) }
   expect well.is_shut
