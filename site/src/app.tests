@@ -1,4 +1,4 @@
-import test_tabs { css, open_tab, wait }
+import test_tabs { becomes_true, css, open_tab, wait }
 import ./viewer { brightness_at, click_at, draw, hue_at, open_island, point_at }
 
 with test_tabs
@@ -149,6 +149,43 @@ test "a well's panel sets its pump and depth, and says what's wrong" {
   expect tab.texts(css(".sliders b")) == ["7,000 L a day", "3 m"]
   tab.click("Cistern east of the maize")
   expect tab.is_visible("It holds 0 of 240,000 L.")
+}
+
+test "a well's panel doesn't thank rain that never fell" {
+  set_time_limit(600s)
+  tab = open_island()
+  tab.click("Pause")
+  tab.click("Empty plot east of the melons")
+  expect tab.texts(css(".report")) == ["It's giving its gardens all that they want."]
+}
+
+test "when one well makes up for another, neither's panel reports a spill or a shortage" {
+  set_time_limit(600s)
+  tab = open_island()
+
+  // Their parts are 500 and 1,300 litres, since the east one has half of the bananas too.
+  for (side, rate) in [("west", "200"), ("east", "1600")] {
+    tab.click("Empty plot {side} of the melons")
+    tab.type("Pump", rate)
+  }
+
+  wait(500ms)
+  east = tab.texts(css(".report"))
+  tab.click("Well west of the melons")
+  expect east + tab.texts(css(".report"))
+    == ["It's giving its gardens all that they want.", "Another well is making up for it."]
+}
+
+test "a well's panel doesn't say to raise one that's as shallow as can be" {
+  set_time_limit(600s)
+  tab = open_island()
+  tab.click("Empty plot west of the melons")
+  tab.type("Depth", "2")
+  tab.click("Hurry")
+  for start in ["Ease the pump", "Shut off until"] {
+    expect becomes_true(120s, () => tab.has_text(css(".report"), start))
+    expect not tab.has_text(css(".report"), "rais")
+  }
 }
 
 test "a shut well keeps its rest when it's dragged or set, and the ledger stays as it was" {
