@@ -1,13 +1,14 @@
 // The panel for the selected plot, which is where a well's pump and depth are set.
 import icons { Icon }
 import ../game
+import ../rules/condition { Condition, condition_of }
 import ../rules/garden { Crop }
 import ../rules/layout { PlotId }
 import ../rules/plots { demand_on, gardens_of }
 import ../rules/runoff { cistern_litres, pond_litres }
 import ../rules/stores { Store }
 import ../rules/water { salt_limit }
-import ../rules/well { Rate, Well, max_depth, max_rate, min_depth }
+import ../rules/well { Well, max_depth, max_rate, min_depth }
 import ./hand { Tool }
 import ./markers
 
@@ -64,6 +65,7 @@ view Level(tool: Tool, store: Store, capacity: Int) {
 
 view WellControls(id: PlotId, well: Well) {
   live demand = demand_on(game.island.plots, id)
+  live condition = condition_of(well, id, game.island.plots)
   live crops = gardens_of(game.island.plots, id).map(garden => Crop.all[garden].label).join(", ")
 
   <div class="sliders">
@@ -95,33 +97,21 @@ view WellControls(id: PlotId, well: Well) {
     </button>
   </div>
   <p class="muted demand">"Its gardens ({@crops}) want {@demand.with_commas()} L a day."</p>
-  <p class="report" class.salty={well.is_shut}>{report(well, @demand)}</p>
+  <p class="report" class.salty={well.is_shut}>{report(@condition)}</p>
 }
 
-// The one thing about a well that most needs the player's attention.
-fn report(well: Well, demand: Rate) -> Text {
-  gives = min(well.rate, well.capacity())
-  if well.days_to_rest > 0 {
-    return "Shut off by salt. It rests for {well.days_to_rest.with_noun("more day", "more days")}."
+fn report(condition: Condition) -> Text {
+  match condition {
+    :resting(days) => "Shut off by salt. It rests for {days.with_noun("more day", "more days")}."
+    :shut(true) => "Shut off until its water clears. Try raising it."
+    :shut(false) => "Shut off until its water clears."
+    :brackish(true) => "Salt is rising. Ease the pump, or raise the well."
+    :brackish(false) => "Salt is rising. Ease the pump."
+    :spilling(litres) => "It spills {litres.with_commas()} L a day into the sea."
+    :too_shallow(litres) => "At this depth it can give only {litres.with_commas()} L a day."
+    :short(litres) => "Its gardens are {litres.with_commas()} L a day short in dry weather."
+    :helped => "Another well is making up for it."
+    :eased(litres) => "Rainwater has eased it to {litres.with_commas()} L a day."
+    :enough => "It's giving its gardens all that they want."
   }
-
-  if well.is_shut { return "Shut off until its water clears. Try raising it." }
-  if well.drawn.salinity() > 0.5 { return "Salt is rising. Ease the pump, or raise the well." }
-  if gives > demand {
-    return "It spills {(gives - demand).with_commas()} L a day into the sea."
-  }
-
-  if well.capacity() < demand {
-    return "At this depth it can give only {well.capacity().with_commas()} L a day."
-  }
-
-  if gives < demand {
-    return "Its gardens are {(demand - gives).with_commas()} L a day short in dry weather."
-  }
-
-  if well.drawn.litres < gives {
-    return "Rainwater has eased it to {well.drawn.litres.with_commas()} L a day."
-  }
-
-  "It's giving its gardens all that they want."
 }

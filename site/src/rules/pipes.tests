@@ -23,7 +23,7 @@ test "the pump eases off by what the rain has given" {
 }
 
 // Deep wells on these plots, each set to what its gardens want, as a new one is.
-fn matched_wells(ids: [layout.PlotId]) -> Plots {
+pub fn matched_wells(ids: [layout.PlotId]) -> Plots {
   var built: Plots = [Plot.empty; plot_count]
   for id in ids {
     if built[id] == :empty { plots.rebuild(edit built, id, :well(Well(9, 0))) }
@@ -33,10 +33,10 @@ fn matched_wells(ids: [layout.PlotId]) -> Plots {
 }
 
 // In litres: what each well drew, what each garden got from the wells, and what went to the sea.
-data Flows { drawn: List<Int>, given: List<Int>, spilled: Int }
+pub data Flows { drawn: List<Int>, given: List<Int>, spilled: Int }
 
 // A day's pumping from ground that has no salt, after the gardens have had this much rainwater.
-fn flows(take built: Plots, rainwater: [Int] = [0, 0, 0, 0, 0]) -> Flows {
+pub fn flows(take built: Plots, rainwater: [Int] = [0, 0, 0, 0, 0]) -> Flows {
   var ledger = Ledger(), rations: Rations = [Ration {}; garden_count]
   for id in 0..layout.cell_count { ledger.rain_on(id, 6000) }
   for id, litres in rainwater { rations[id].rainwater = litres }
@@ -101,7 +101,7 @@ test "a garden is cut off only if it has a well, and all of its wells are shut" 
   expect rations.map(ration => ration.is_cut_off) == expected
 }
 
-type Rainwater = Int where 0 <= it <= 2000
+pub type Rainwater = Int where 0 <= it <= 2000
 
 test "however the pumps are set, no well spills water while one of its gardens is thirsty" (
   wells: List<(PlotId, Rate)>,
