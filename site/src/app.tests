@@ -157,6 +157,11 @@ test "a well's panel doesn't thank rain that never fell" {
   tab.click("Pause")
   tab.click("Empty plot east of the melons")
   expect tab.texts(css(".report")) == ["It's giving its gardens all that they want."]
+
+  // It's pouring on day 30.
+  tab.click("Play")
+  wait(5s)
+  expect tab.texts(css(".report")) == ["Rainwater has eased it to 0 L a day."]
 }
 
 test "when one well makes up for another, neither's panel reports a spill or a shortage" {
@@ -181,9 +186,12 @@ test "a well's panel doesn't say to raise one that's as shallow as can be" {
   tab = open_island()
   tab.click("Empty plot west of the melons")
   tab.type("Depth", "2")
-  tab.click("Hurry")
-  for start in ["Ease the pump", "Shut off until"] {
-    expect becomes_true(120s, () => tab.has_text(css(".report"), start))
+  tab.type("Pump", "8000")
+
+  // The storm's salt keeps it shut for just three days after its rest, which Hurry could skip.
+  for (speed, words) in [("Hurry", "Ease the pump"), ("Play", "Shut off until")] {
+    tab.click(speed)
+    expect becomes_true(120s, () => tab.has_text(css(".report"), words))
     expect not tab.has_text(css(".report"), "rais")
   }
 }

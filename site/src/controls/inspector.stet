@@ -65,7 +65,8 @@ view Level(tool: Tool, store: Store, capacity: Int) {
 
 view WellControls(id: PlotId, well: Well) {
   live demand = demand_on(game.island.plots, id)
-  live condition = condition_of(well, id, game.island.plots)
+  live rainwater = game.island.gardens.map(garden => garden.rainwater)
+  live condition = condition_of(well, id, game.island.plots, game.island.ledger, @rainwater)
   live crops = gardens_of(game.island.plots, id).map(garden => Crop.all[garden].label).join(", ")
 
   <div class="sliders">
@@ -105,8 +106,8 @@ fn report(condition: Condition) -> Text {
     :resting(days) => "Shut off by salt. It rests for {days.with_noun("more day", "more days")}."
     :shut(true) => "Shut off until its water clears. Try raising it."
     :shut(false) => "Shut off until its water clears."
-    :brackish(true) => "Salt is rising. Ease the pump, or raise the well."
-    :brackish(false) => "Salt is rising. Ease the pump."
+    :brackish(true) => "Its water is brackish. Ease the pump, or raise the well."
+    :brackish(false) => "Its water is brackish. Ease the pump."
     :spilling(litres) => "It spills {litres.with_commas()} L a day into the sea."
     :too_shallow(litres) => "At this depth it can give only {litres.with_commas()} L a day."
     :short(litres) => "Its gardens are {litres.with_commas()} L a day short in dry weather."

@@ -1,7 +1,9 @@
 // The one thing about a well that most needs the player's attention.
-import ./layout { PlotId }
-import ./plots { Plots, demand_on }
-import ./well { Well }
+import ./layout { PlotId, garden_count, plot_column }
+import ./ledger { Ledger }
+import ./pipes
+import ./plots { Plots, demand_on, gardens_of, share_of }
+import ./well { Well, min_depth }
 
 // Amounts are in litres a day. `short` is what its gardens would lack with no rainwater.
 pub type Condition =
@@ -15,14 +17,43 @@ pub type Condition =
   | eased(litres: Int)
   | enough
 
-// `well` is the one on this plot.
-pub fn condition_of(well: Well, id: PlotId, plots: Plots) -> Condition {
-  (gives, demand) = (min(well.rate, well.capacity()), demand_on(plots, id))
+// Two wells may both draw a garden's odd litre, and a well shares at most two gardens.
+const odd_litres = 2
+
+// `well` is the one on this plot, and `rainwater` is what each garden had on the latest day. The
+// amounts go by how the wells are set now, so they follow a slider even while time is stopped.
+pub fn condition_of(
+  well: Well,
+  id: PlotId,
+  plots: Plots,
+  ledger: Ledger,
+  rainwater: [Int],
+) -> Condition {
   if well.days_to_rest > 0 { return :resting(well.days_to_rest) }
-  if well.is_shut { return :shut(true) }
-  if well.drawn.salinity() > 0.5 { return :brackish(true) }
-  if gives > demand { return :spilling(gives - demand) }
+  if well.is_shut { return :shut(is_sweeter_above(well, id, ledger)) }
+  if well.drawn.salinity() > 0.5 { return :brackish(is_sweeter_above(well, id, ledger)) }
+
+  spilled = pipes.forecast(plots, rainwater).spare[id]
+  if spilled > odd_litres { return :spilling(spilled) }
+
+  demand = demand_on(plots, id)
   if well.capacity() < demand { return :too_shallow(well.capacity()) }
-  if gives < demand { return :short(demand - gives) }
-  if well.drawn.litres < gives { :eased(well.drawn.litres) } else { :enough }
+
+  dry_day = pipes.forecast(plots, [0; garden_count])
+  lacking = gardens_of(plots, id).sum(garden => dry_day.lacking[garden])
+  if lacking > 0 { return :short(lacking) }
+  if well.rate < demand { return :helped }
+
+  drawn = well.would_draw(share_of(plots, id, garden => rainwater[garden]))
+  if drawn < well.would_draw(0) { :eased(drawn) } else { :enough }
+}
+
+// Raising a well doesn't always help. It may be at the top already, or under a storm's salt.
+fn is_sweeter_above(well: Well, id: PlotId, ledger: Ledger) -> Bool {
+  here = well.water_at_foot(ledger, plot_column(id)).salinity()
+  for depth in min_depth..well.depth {
+    if Well(depth, 0).water_at_foot(ledger, plot_column(id)).salinity() < here { return true }
+  }
+
+  false
 }

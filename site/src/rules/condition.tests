@@ -1,8 +1,7 @@
 import ./garden { Crop }
-import ./layout { cell, garden_count }
-import ./ledger { Ledger }
+import ./layout { cell }
 import ./pipes { Rainwater, flows, matched_wells, traced }
-import ./well { Depth, Rate, max_depth, min_depth }
+import ./well { Depth, Rate, max_depth }
 import ./stores
 
 // A well on plot 0, after it has drawn 1,000 litres.
@@ -49,7 +48,7 @@ test "however the wells are set, what's said of one is what a day's pumping does
   watered = flows(built).given
   lack = plots.gardens_of(built, id).sum(at => thirsts[at] - watered[at])
 
-  found = condition_of(subject, id, built)
+  found = condition_of(subject, id, built, Ledger(), rainwater)
   expect match found {
     :resting(days) => days == 75 and drawn == 0
     :spilling(litres) => litres == today.spilled
@@ -79,6 +78,6 @@ test "raising a salty well is advised just when a shallower one would draw less 
 
   var built = matched_wells([])
   built[0] = :well(salted)
-  expect condition_of(salted, 0, built)
+  expect condition_of(salted, 0, built, ledger, [0; garden_count])
     == (if salted.is_shut { Condition.shut(would_help) } else { Condition.brackish(would_help) })
 }

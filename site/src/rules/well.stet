@@ -54,6 +54,11 @@ pub fn Well.capacity(self) -> Rate {
   min((@depth - 1) * 1000, max_rate)
 }
 
+// The litres that it would draw in a day, if its cells had plenty.
+pub fn Well.would_draw(self, spared: Size) -> Rate {
+  if @is_shut { 0 } else { (@rate - spared).clamp(0, @capacity()) }
+}
+
 // The lower of its two cells. The other is the one before it, which is just above.
 pub spec fn Well.foot(self, column: Column) -> CellId { column * layout.rows + @depth - 1 }
 
@@ -133,7 +138,7 @@ pub fn Well.pump(edit self, edit ledger: Ledger, column: Column, spout: Spout, s
   claim if @is_shut { ledger.held[spout].litres == 0 } else { ledger.held[spout] == @drawn }
 
   ledger.empty_into_sea(spout)
-  litres = if @is_shut { 0 } else { (@rate - spared).clamp(0, @capacity()) }
+  litres = @would_draw(spared)
   cells = @cells(column)
   _ = ledger.pour(cells.0, spout, litres - litres / 2)
   _ = ledger.pour(cells.1, spout, litres / 2)
