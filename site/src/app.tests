@@ -359,3 +359,43 @@ test "a phone opens on the middle of the island, with every panel on the screen"
     expect 0.0 <= box.x and box.x + box.width <= 390.0
   }
 }
+
+// Across a phone's canvas, in pixels: the deep well, and the empty plot that's east of it.
+const well_x = 395.0
+const empty_x = 480.0
+
+fn open_phone() -> test_tabs.BrowserTab {
+  tab = open_island(width: 390, height: 800)
+  wait(1s)
+  tab.click("Pause")
+  tab
+}
+
+// How many plots are empty, and how deep the deep well is.
+fn works(tab: test_tabs.BrowserTab) -> (Int, Text) {
+  tab.click("Well west of the taro")
+  depth = tab.value("Depth")
+  tab.click("Deselect")
+  (tab.count(css(".vacant")), depth)
+}
+
+test "a finger that scrolls the island doesn't move the well that it began on" {
+  set_time_limit(600s)
+  tab = open_phone()
+  tab.finger_down(css("canvas"), well_x, 420.0)
+  tab.finger_move(css("canvas"), well_x + 200.0, 500.0)
+  tab.finger_up()
+  expect works(tab) == (6, "11")
+}
+
+test "fingers that pinch the island neither move a well nor sink one" {
+  set_time_limit(600s)
+  x = each(well_x, empty_x)
+  tab = open_phone()
+  tab.finger_down(css("canvas"), x, 500.0)
+  tab.finger_down(css("canvas"), x, 400.0, finger: 2)
+  tab.finger_move(css("canvas"), x, 520.0)
+  tab.finger_up()
+  tab.finger_up(finger: 2)
+  expect works(tab) == (6, "11")
+}

@@ -1,11 +1,11 @@
 // Helpers for tests that open the page and look at it.
 import test_tabs { BrowserTab, css, open_blank_tab, wait }
 
-// At this size, one of the picture's units is ten pixels.
-pub fn open_island() -> BrowserTab {
+// At the usual size, one of the picture's units is ten pixels.
+pub fn open_island(width: Int = 1120, height: Int = 700) -> BrowserTab {
   tab = open_blank_tab()
   tab.add_gpu()
-  tab.resize(1120, 700)
+  tab.resize(width, height)
   tab.set_gpu_drawing(false)
   tab.visit("/")
   tab.set_frame_rate(4)
