@@ -1,3 +1,4 @@
+import random
 import test_tabs { becomes_true, css, open_tab, wait }
 import ./viewer { brightness_at, click_at, draw, hue_at, open_island, point_at }
 
@@ -398,4 +399,47 @@ test "fingers that pinch the island neither move a well nor sink one" {
   tab.finger_up()
   tab.finger_up(finger: 2)
   expect works(tab) == (6, "11")
+}
+
+test "a touch changes the island just when it's one finger's, and ends by being lifted" {
+  set_time_limit(600s)
+  tab = open_phone()
+  var luck = random.new(1), depth = 11
+  for round in 0..36 {
+    (fingers, is_interrupted) = (1 + round % 3, round / 3 % 2 == 1)
+
+    // Each finger lands at one depth and slides to another. Sea level is 344, and a metre is 11.
+    strokes = List.filled_by(
+      fingers,
+      at => (
+        [well_x, empty_x][if at == 0 { round / 6 % 2 } else { luck.below(2) }],
+        2 + luck.below(12),
+        2 + luck.below(12),
+      ),
+    )
+    for at, (x, from, to) in strokes {
+      tab.finger_down(css("canvas"), x, F64(344 + 11 * from), finger: at + 1)
+      tab.finger_move(css("canvas"), x, F64(344 + 11 * to), finger: at + 1)
+    }
+
+    var order = List.filled_by(fingers, at => at + 1)
+    luck.shuffle(edit order)
+    if is_interrupted {
+      tab.cancel_touch()
+    } else {
+      for finger in order { tab.finger_up(finger: finger) }
+    }
+
+    (x, from, to) = strokes[0]
+    if fingers == 1 and not is_interrupted {
+      if x == well_x {
+        depth = (depth + to - from).clamp(2, 22)
+      } else {
+        expect tab.value("Depth") == "{to}" and tab.is_visible("Well east of the taro")
+        tab.click("Remove")
+      }
+    }
+
+    expect works(tab) == (6, "{depth}")
+  }
 }
