@@ -71,9 +71,9 @@ view Page() {
           on.mount={@screen = element}
           on.pointerdown={hand.press(event)}
           on.pointermove={hand.move(event)}
-          on.pointerup={hand.release()}
-          on.pointercancel={hand.leave()}
-          on.pointerleave={hand.leave()}
+          on.pointerup={hand.release(event)}
+          on.pointercancel={hand.leave(event)}
+          on.pointerleave={hand.leave(event)}
         ></canvas>
         <Markers/>
       </div>

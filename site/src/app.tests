@@ -114,6 +114,14 @@ test "pointing plans a well, a click sinks it there, and dragging deepens it" {
   draw(tab)
   expect brightness_at(tab, 57.05, 13.0) < 90
   expect brightness_at(tab, 57.5, 14.6) > 130
+
+  // A drag that's let go over the well's panel counts too.
+  point_at(tab, 57.5, 14.0)
+  tab.pointer_down()
+  point_at(tab, 57.5, 29.4)
+  tab.pointer_up()
+  tab.hover("Depth")
+  expect tab.value("Depth") == "21"
 }
 
 test "each tool builds its own thing, and nothing is built in the sky or the sea" {

@@ -20,14 +20,17 @@ fn Tool.builds(self, depth: Depth) -> Plot {
   }
 }
 
-// While a well is dragged, `to_foot` is how far its foot was below the pointer at first.
-type Grip = open | placing | dragging(well: PlotId, to_foot: F32)
+// A well that's being dragged began at the depth `from`, with its foot `to_foot` below the pointer.
+type Grip = open | placing | dragging(well: PlotId, from: Depth, to_foot: F32)
 
 pub var tool = Tool.well
 pub var selected: PlotId? = none
 pub var camera = stage.camera(1.6)
 var pointer: Vec2? = none
 var grip = Grip.open
+
+// The ids of the pointers that are down on the picture. Only one that's alone gets a grip.
+var pressed = Set<Int>()
 
 pub live plan = planned(@pointer, @tool, @grip, game.island.plots)
 
@@ -63,21 +66,30 @@ fn place_of(event: PointerEvent) -> Vec2 {
 
 pub fn press(event: PointerEvent) {
   if event.button != 0 { return }
+  @pressed.add(event.id)
+  if @pressed.size > 1 {
+    give_up()
+    return
+  }
+
   at = place_of(event)
   (@pointer, @grip, @selected) = (at, :placing, stage.plot_near(at))
   if @selected is some(id) and game.island.plots[id] is :well(well) {
-    @grip = :dragging(id, F32(well.depth) * metre - at.y)
+    @grip = :dragging(id, well.depth, F32(well.depth) * metre - at.y)
   }
 }
 
 pub fn move(event: PointerEvent) {
+  is_followed = if @grip == :open { @pressed.is_empty() } else { @pressed.has(event.id) }
+  if not is_followed { return }
   at = place_of(event)
   @pointer = at
-  if @grip is :dragging(id, to_foot) { game.set_depth(id, depth_at(at.y + to_foot)) }
+  if @grip is :dragging(id, _, to_foot) { game.set_depth(id, depth_at(at.y + to_foot)) }
 }
 
 // Building waits until now, so that a finger that only scrolls the picture builds nothing.
-pub fn release() {
+pub fn release(event: PointerEvent) {
+  if not @pressed.swap_remove(event.id) { return }
   if @grip == :placing and @plan is some((id, plot)) {
     game.build(id, plot)
     @selected = id
@@ -86,4 +98,14 @@ pub fn release() {
   @grip = :open
 }
 
-pub fn leave() { (@pointer, @grip) = (none, :open) }
+// The pointer has left the picture, or the browser has taken it, as it does to scroll.
+pub fn leave(event: PointerEvent) {
+  _ = @pressed.swap_remove(event.id)
+  if @pressed.is_empty() { give_up() }
+}
+
+// Builds nothing, and puts back a well that was being dragged.
+fn give_up() {
+  if @grip is :dragging(id, from, _) { game.set_depth(id, from) }
+  (@pointer, @grip) = (none, :open)
+}
