@@ -164,7 +164,9 @@ fn pipe(edit sketch: Sketch, well: Well, from: F32, to: F32, turn: F32) {
   joints = List.filled_by(lengths + 1, joint => stage.ground_at(from + F32(joint) * stride))
   for joint in 0..lengths { sketch.line(joints[joint], joints[joint + 1], 0.19, iron) }
   sketch.line(joints[lengths], joints[lengths] - vec2(0, 1.5), 0.15, iron)
-  if well.drawn.litres == 0 { return }
+
+  // The draw that shuts a well goes to the sea.
+  if well.is_shut or well.drawn.litres == 0 { return }
 
   for joint in 0..lengths {
     sketch.dot(joints[joint].mix(joints[joint + 1], fract(turn * 3)), 0.15, water_color(well))
