@@ -65,8 +65,8 @@ view Level(tool: Tool, store: Store, capacity: Int) {
 
 view WellControls(id: PlotId, well: Well) {
   live demand = demand_on(game.island.plots, id)
-  live rainwater = game.island.gardens.map(garden => garden.rainwater)
-  live condition = condition_of(well, id, game.island.plots, game.island.ledger, @rainwater)
+  live condition =
+    condition_of(well, id, game.island.plots, game.island.ledger, game.island.rations)
   live crops = gardens_of(game.island.plots, id).map(garden => Crop.all[garden].label).join(", ")
 
   <div class="sliders">

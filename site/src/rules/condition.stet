@@ -1,8 +1,9 @@
 // The one thing about a well that most needs the player's attention.
+import ./garden { Ration }
 import ./layout { PlotId, garden_count, plot_column }
 import ./ledger { Ledger }
-import ./pipes
-import ./plots { Plots, demand_on, gardens_of, share_of }
+import ./pipes { Rations }
+import ./plots { Plots, demand_on, gardens_of }
 import ./well { Well, min_depth }
 
 // Amounts are in litres a day. `short` is what its gardens would lack with no rainwater.
@@ -20,31 +21,31 @@ pub type Condition =
 // Two wells may both draw a garden's odd litre, and a well shares at most two gardens.
 const odd_litres = 2
 
-// `well` is the one on this plot, and `rainwater` is what each garden had on the latest day. The
+// `well` is the one on this plot, and `rations` is what each garden had on the latest day. The
 // amounts go by how the wells are set now, so they follow a slider even while time is stopped.
 pub fn condition_of(
   well: Well,
   id: PlotId,
   plots: Plots,
   ledger: Ledger,
-  rainwater: [Int],
+  rations: Rations,
 ) -> Condition {
   if well.days_to_rest > 0 { return :resting(well.days_to_rest) }
   if well.is_shut { return :shut(is_sweeter_above(well, id, ledger)) }
   if well.drawn.salinity() > 0.5 { return :brackish(is_sweeter_above(well, id, ledger)) }
 
-  spilled = pipes.forecast(plots, rainwater).spare[id]
+  spilled = pipes.forecast(plots, rations).spare[id]
   if spilled > odd_litres { return :spilling(spilled) }
 
   demand = demand_on(plots, id)
   if well.capacity() < demand { return :too_shallow(well.capacity()) }
 
-  dry_day = pipes.forecast(plots, [0; garden_count])
+  dry_day = pipes.forecast(plots, [Ration {}; garden_count])
   lacking = gardens_of(plots, id).sum(garden => dry_day.lacking[garden])
   if lacking > 0 { return :short(lacking) }
   if well.rate < demand { return :helped }
 
-  drawn = well.would_draw(share_of(plots, id, garden => rainwater[garden]))
+  drawn = well.would_draw(pipes.rain_for(plots, id, rations))
   if drawn < well.would_draw(0) { :eased(drawn) } else { :enough }
 }
 

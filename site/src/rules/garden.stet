@@ -12,14 +12,12 @@ pub table Crop | label: Str | thirst: Size {
 
 pub const days_to_ripen = 45
 
-// `vigour`, `scorch` and `ripeness` all run from 0 to 1. `rainwater` is the litres that it had from
-// the rain and its cisterns on the latest day.
+// `vigour`, `scorch` and `ripeness` all run from 0 to 1.
 pub type Garden {
   pub readonly crop: Crop,
   pub readonly vigour: F64 = 0.9,
   pub readonly scorch: F64 = 0.0,
   pub readonly ripeness: F64,
-  pub readonly rainwater: Int = 0,
 }
 
 // The crops begin out of step, so that they aren't all picked on the same day.
@@ -41,7 +39,6 @@ pub fn Garden.grow(edit self, ration: Ration) -> Bool {
   proved require ration.is_within_thirst(@crop)
 
   thirst = F64(@crop.thirst)
-  @rainwater = ration.rainwater
 
   // Salt shows in the leaves well before the limit. The crust that's left when a well shuts stays
   // until rainwater washes it out.

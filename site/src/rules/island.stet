@@ -20,12 +20,14 @@ const running_litres = 16
 pub const full_harvest = garden_count * days_a_year / garden.days_to_ripen
 
 // `harvests` has the baskets of each year that's over, and `baskets` has this year's so far.
+// `rations` is what each garden got on the latest day.
 pub type Island {
   pub readonly day: Int = 0,
   pub readonly ledger: Ledger,
   pub readonly aquifer: Aquifer,
   pub readonly plots: Plots = [Plot.empty; plot_count],
   pub readonly gardens: List<Garden>,
+  pub readonly rations: Rations = [Ration {}; garden_count],
   pub readonly harvests: List<Int> = [],
   pub readonly baskets: Int = 0,
 }
@@ -135,6 +137,7 @@ pub fn Island.pass_day(edit self) {
 
   rations = @move_water()
   @grow_gardens(rations)
+  @rations = rations
   @day += 1
   if @day % days_a_year == 0 { @harvests.push(replace(edit @baskets, 0)) }
 }

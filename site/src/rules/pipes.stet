@@ -95,19 +95,19 @@ pub fn run_wells(edit ledger: Ledger, edit plots: Plots, edit rations: Rations) 
   for id in 0..garden_count { rations[id].is_cut_off = is_cut_off(plots, id) }
 }
 
-// How a day's water would be shared after this rainwater, if no well shut or opened.
-pub fn forecast(plots: Plots, rainwater: [Int]) -> Shares {
+// How a day's water would be shared after these rations' rainwater, if no well shut or opened.
+pub fn forecast(plots: Plots, rations: Rations) -> Shares {
   var drawn: ByWell = [0; plot_count], needs: ByGarden = [0; garden_count]
   for id in 0..plot_count {
     :well(well) = plots[id] else continue
-    drawn[id] = well.would_draw(share_of(plots, id, garden => rainwater[garden]))
+    drawn[id] = well.would_draw(rain_for(plots, id, rations))
   }
 
-  for id in 0..garden_count { needs[id] = Crop.all[id].thirst - rainwater[id] }
+  for id in 0..garden_count { needs[id] = Crop.all[id].thirst - rations[id].rainwater }
   Shares(plots, drawn, needs)
 }
 
-fn rain_for(plots: Plots, well: PlotId, rations: Rations) -> Int {
+pub fn rain_for(plots: Plots, well: PlotId, rations: Rations) -> Int {
   claim result == spared_by_rain(plots, well, rations)
 
   share_of(plots, well, id => rations[id].rainwater)
