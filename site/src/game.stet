@@ -28,22 +28,58 @@ fn opening_island() -> Island {
   opening
 }
 
+// The prover wants an example of an island before it takes a claim about a var that holds one.
+pub spec fn example_island() -> Island { opening_island() }
+
+// Says that this is still the same island on the same day, and not a new one or an earlier copy.
+spec fn is_same_day(now: Island, was: Island) -> Bool {
+  (now.day, now.ledger.rain, now.ledger.seawater) == (was.day, was.ledger.rain, was.ledger.seawater)
+    and now.ledger.follows(was.ledger)
+}
+
 pub fn today() -> F32 { F32(F64(@island.day) + @part_day) }
 
 pub fn advance(seconds: F64) {
+  claim @island.day >= old @island.day and @island.ledger.follows(old @island.ledger)
+
   @part_day += seconds * @speed.days_a_second
-  while @part_day >= 1.0 {
-    @part_day -= 1.0
-    @island.pass_day()
-  }
+  days = @part_day.to_int_clamped()
+  @part_day -= F64(days)
+  pass_days(edit @island, days)
 }
 
-pub fn set_speed(chosen: Speed) { @speed = chosen }
+fn pass_days(edit running: Island, days: Int) {
+  claim running.day >= old running.day and running.ledger.follows(old running.ledger)
 
-pub fn build(id: PlotId, plot: Plot) { @island.build(id, plot) }
+  for _ in 0..days { running.pass_day() }
+}
 
-pub fn set_depth(id: PlotId, depth: Depth) { @island.set_depth(id, depth) }
+pub fn set_speed(chosen: Speed) {
+  claim is_same_day(@island, old @island)
 
-pub fn set_rate(id: PlotId, rate: Rate) { @island.set_rate(id, rate) }
+  @speed = chosen
+}
 
-pub fn clear(id: PlotId) { @island.clear(id) }
+pub fn build(id: PlotId, plot: Plot) {
+  claim is_same_day(@island, old @island)
+
+  @island.build(id, plot)
+}
+
+pub fn set_depth(id: PlotId, depth: Depth) {
+  claim is_same_day(@island, old @island)
+
+  @island.set_depth(id, depth)
+}
+
+pub fn set_rate(id: PlotId, rate: Rate) {
+  claim is_same_day(@island, old @island)
+
+  @island.set_rate(id, rate)
+}
+
+pub fn clear(id: PlotId) {
+  claim is_same_day(@island, old @island)
+
+  @island.clear(id)
+}
