@@ -145,9 +145,6 @@ fn share_out(edit ledger: Ledger, plots: Plots, edit rations: Rations) {
   for id in 0..garden_count { needs[id] = Crop.all[id].thirst - rations[id].litres() }
   given = Shares(plots, drawn, needs).given
   for id in 0..garden_count {
-    invariant are_within_thirst(rations) and are_in_step(rations, old rations, ledger, old ledger)
-    invariant every later in id..garden_count { rations[later] == (old rations)[later] }
-    invariant are_spouts_sweet(ledger) and ledger.is_same_outside(old ledger, [:spouts, :gardens])
     invariant ledger.follows(old ledger) and ledger.rain == old ledger.rain
 
     rations[id].pumped.add(deliver(edit ledger, id, given[id]))

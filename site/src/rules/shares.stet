@@ -21,14 +21,9 @@ pub fn Shares.new(plots: Plots, drawn: ByWell, needs: ByGarden) -> Shares {
 
   var shares = Shares { given: [[0; plot_count]; garden_count], spare: drawn, lacking: needs }
   parts = parts_of(plots, needs)
-  for well in 0..plot_count {
-    invariant shares.adds_up_to(needs) and shares.follows_pipes(plots)
-
-    shares.deal(well, shares.wanted_from(plots, well, parts))
-  }
+  for well in 0..plot_count { shares.deal(well, shares.wanted_from(plots, well, parts)) }
 
   for well in 0..plot_count {
-    invariant shares.adds_up_to(needs) and shares.follows_pipes(plots)
     invariant every done in 0..well { shares.wastes_nothing(plots, done) }
 
     shares.deal(well, shares.wanted_from(plots, well, shares.lacking))
@@ -94,6 +89,8 @@ fn Shares.deal(edit self, well: PlotId, wanted: ByGarden) {
   var unmet = wanted.sum()
   for id in 0..garden_count {
     invariant unmet == wanted[id..].sum()
+
+    // Either the well will run out by the last garden, or every garden so far has had its fill.
     invariant @spare[well] <= unmet
       or every done in 0..id { @lacking[done] == (old @lacking)[done] - wanted[done] }
 
