@@ -13,6 +13,14 @@ The island opens with one well that's pumped too hard. Leave it for half a minut
     stet prove    # proves the claims
     stet test     # takes a few minutes, since the page's tests draw in software
 
+## Questions for the owner
+
+The brief doesn't settle these.
+
+1. **Should a shut well's rest belong to its plot?** Removing the well ends its rest, so a new one there starts open, and shuts on its first day if what it draws is still too salty. No salty water gets through, but the 75 days can be dodged for free: replacing the opening well with one of 6 m each time that it shuts gives 38 baskets in the first year, and raising it to 6 m and matching its pump gives 33. The alternative is for a new well to serve out the old one's rest.
+2. **Should the island be saved?** A reload starts a new one, and Remove empties a full cistern with no warning and no undo. The alternative is to keep the island in the browser, with a button to start again, and to ask before water is thrown away.
+3. **Do small phones matter?** At 375 by 553 pixels, or 667 by 320, the panels at the top cover some wells' labels, though a well can still be picked by its shaft. On a narrow phone the Ledger's salt column has to be scrolled to. The alternative is panels that fold away.
+
 ## The rules that it keeps
 
 These are **proved,** for calls that return. Each says where its proof stops.
@@ -31,14 +39,15 @@ These are **proved,** for calls that return. Each says where its proof stops.
 - A shut well draws nothing. It rests for 75 days, and then opens as soon as its two cells are down to half the limit. Setting its depth or its pump, or changing another plot, doesn't open it or change its rest.
 - **A well never takes more than its two cells contain.** A day runs each well once, on the two cells at its foot in its own plot's column. What it draws is just what they lose to it, with their share of the salt, and pumping touches no other cell. Which column a plot has is only tested.
 - If each cell has its half, an open well draws what it's set to, less its part of its gardens' rainwater, up to 1,000 litres for each metre of depth after the first. It never draws more.
-- A garden is piped to its nearest well. If two are equally near, each has half of its thirst and half of its rainwater as its part. How a well's water is then dealt among its gardens is only tested.
+- A garden is piped to its nearest well. If two are equally near, each has half of its thirst and half of its rainwater as its part.
+- In the shares that are worked out for a day, a garden gets water only from its own wells, and no well has any to spare while one of its gardens lacks some. How a shortage is split, and that the pipes then carry just those shares, are only tested.
 
 **The gardens**
 
 - No water over the limit is ever delivered to a garden, even on the day that a well shuts.
 - Each garden grows once a day, on just the litres and grams that the ledger gave it that day, and that's never more than its thirst. How well it grows on them is only tested.
 
-The compiler also checks that the page passes days only through `game.advance`, clears plots only through `game.clear`, and makes a ledger only through `opening_island`. The proofs are about one island, and wouldn't stop game.stet from swapping it for another.
+The compiler also checks that the page passes days only through `game.advance`, clears plots only through `game.clear`, and makes a ledger only through `opening_island`. Each function that changes the game is proved to take nothing back from the ledger, and never to turn back the date, so none can swap an island that has been played for a new one. A function that's added to game.stet needs the same claim, and nothing checks that it has one.
 
 These are **checked as it runs,** wherever the compiler hasn't proved them: that an index or a number is in its range, and that no sum overflows. A failure would be a panic, and no claim rules that out.
 
@@ -46,21 +55,22 @@ These are **only tested,** besides what's named above:
 
 - Where the water goes. The lens lies forty times as far below the sea as above it. Hard pumping lifts a cone, dry years thin the lens, cisterns and ponds leave more of it, and a storm's salt is flushed away. The flow, including how much seawater comes in, is worked out in floats, and only proposes moves to the ledger.
 - Runoff goes to its own holding's garden, cisterns and ponds, in that order.
-- Open wells that match their gardens, and are deep enough, leave no garden thirsty. That's tried for all 1,023 ways to place them. No well spills sweet water while one of its gardens is thirsty.
+- Open wells that match their gardens, and are deep enough, leave no garden thirsty. That's tried for all 1,023 ways to place them. No well spills sweet water while one of its gardens is thirsty, or before it has given each its own part.
+- What a well's panel says. Its spills, shortages and easing are compared with a real day's pumping, and its advice to raise the well with what a shallower one would draw.
+- Only one finger, which is then lifted, builds or moves anything. Scrolling or pinching leaves the wells as they were.
 - A garden is crusted with salt when all of its wells are shut.
-- What the page shows. Its tests open it with a GPU, use the controls, read the text, and add up the Ledger's tables after a shut-off, in a storm and after removals. They look at pixels of the sky, rain, sea, soil, lens, cone, currents, storm, buildings, gardens, village and sea life. Nothing looks for the pipes, the rainbow or the birds, and of the crops' plants only the melons are looked at.
+- What the page shows. Its tests open it with a GPU, use the controls, read the text, and add up the Ledger's tables after a shut-off, in a storm and after removals. They look at pixels of the sky, rain, sea, soil, lens, cone, currents, storm, buildings, gardens, village and sea life. The pipes' shapes are tested, but not their pixels. Nothing looks for the rainbow or the birds, and of the crops' plants only the melons are looked at.
 
 It has only been seen on Chromium's software GPU, so its frame rate on a real one hasn't been measured.
 
 ## Choices that the brief left open
 
-- A pump eases off by as much as rain and cisterns give its gardens. Whatever it draws beyond their thirst spills into the sea.
-- A well first gives each of its gardens its own part. With any that's left, it makes up for another well that shares one of them.
-- Removing a shut well ends its rest, so a new one on that plot starts open. It shuts on its first day if what it draws is still too salty.
+- A pump's setting is eased by as much as rain and cisterns give its gardens, so one that's set far above what its depth can give doesn't slow down. Whatever it draws beyond their thirst spills into the sea.
+- Every well first gives each of its gardens its own part. Only then does one that has any left make up for another well that shares one of them.
+- A well's panel goes by how the wells are set now, with the latest day's rain, so it follows the sliders while time is stopped.
 - A pump that's set to just what its gardens want follows them when wells are added or removed. Any other setting stays.
 - A storm's seawater goes into the soil, and reaches the gardens only through their wells.
 - The picture isn't to scale. Depth is stretched, the water table more so, and the streaks go three times as fast as the water.
-- Nothing is saved, so a reload starts a new island.
 
 ## The code
 
