@@ -47,7 +47,7 @@ These are **proved,** for calls that return. Each says where its proof stops.
 - No water over the limit is ever delivered to a garden, even on the day that a well shuts.
 - Each garden grows once a day, on just the litres and grams that the ledger gave it that day, and that's never more than its thirst. How well it grows on them is only tested.
 
-The compiler also checks that the page passes days only through `game.advance`, clears plots only through `game.clear`, and makes a ledger only through `opening_island`. Each function that changes the game is proved to take nothing back from the ledger, and never to turn back the date, so none can swap an island that has been played for a new one. A function that's added to game.stet needs the same claim, and nothing checks that it has one.
+The compiler also checks that the page passes days only through `game.advance`, clears plots only through `game.clear`, and makes a ledger only through `opening_island`. Each function that changes the game is proved to take nothing back from the ledger, and never to turn back the date, so once a day has passed, none can swap the island for a new one. A function that's added to game.stet needs the same claim, and nothing checks that it has one.
 
 These are **checked as it runs,** wherever the compiler hasn't proved them: that an index or a number is in its range, and that no sum overflows. A failure would be a panic, and no claim rules that out.
 

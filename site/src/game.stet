@@ -31,7 +31,7 @@ fn opening_island() -> Island {
 // The prover wants an example of an island before it takes a claim about a var that holds one.
 pub spec fn example_island() -> Island { opening_island() }
 
-// Says that this is still the same island on the same day, and not a new one or an earlier copy.
+// Says that the date and the water that has come in are as they were, and the ledger carries on.
 spec fn is_same_day(now: Island, was: Island) -> Bool {
   (now.day, now.ledger.rain, now.ledger.seawater) == (was.day, was.ledger.rain, was.ledger.seawater)
     and now.ledger.follows(was.ledger)
