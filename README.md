@@ -13,13 +13,13 @@ The island opens with one well that's pumped too hard. Leave it for half a minut
     stet prove    # proves the claims
     stet test     # takes a few minutes, since the page's tests draw in software
 
-## Questions for the owner
+## Rests, saves and questions
 
-The brief doesn't settle these.
-
-1. **Should a shut well's rest belong to its plot?** Removing the well ends its rest, so a new one there starts open, and shuts on its first day if what it draws is still too salty. No salty water gets through, but the 75 days can be dodged for free: replacing the opening well with one of 6 m each time that it shuts gives 38 baskets in the first year, and raising it to 6 m and matching its pump gives 33. The alternative is for a new well to serve out the old one's rest.
-2. **Should the island be saved?** A reload starts a new one, and Remove empties a full cistern with no warning and no undo. The alternative is to keep the island in the browser, with a button to start again, and to ask before water is thrown away.
-3. **Do small phones matter?** At 375 by 553 pixels, or 667 by 320, the panels at the top cover some wells' labels, though a well can still be picked by its shaft. On a narrow phone the Ledger's salt column has to be scrolled to. The alternative is panels that fold away.
+- **A rest belongs to its plot.** When salt shuts a well, its plot rests for 75 days, whatever stands there. A well that's sunk meanwhile starts shut, with no new notice. An empty plot shows the days that it has left.
+- **The island is saved in the browser** after every move, on pausing, when the page is hidden or left, and every 30 days. It comes back paused, as it was saved, without its old notices. Each tab plays its own island, and saves only if that has changed. The latest save wins.
+- **A save that can't be read, or that breaks a rule, isn't played.** The page says so, and starts the opening island. If the browser refuses to save, the game says so once, and plays on.
+- **Start again asks first,** and so does removing a cistern or a pond that holds any water. Time stands still until there's an answer.
+- **No panel covers a well's label or its foot,** and the Ledger fits across the screen.
 
 ## The rules that it keeps
 
