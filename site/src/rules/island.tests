@@ -153,6 +153,18 @@ test "a shut well has its whole rest, even if it's raised, eased and given a nei
   expect not island.is_shut(4)
 }
 
+test "a well that's sunk in place of a shut one serves the rest of its 75 days" {
+  var island = Island()
+  island.sink_well(4, 22)
+  island.run_to(12)
+  island.clear(4)
+  island.sink_well(4, 6)
+  island.run_to(75)
+  expect island.plots[4] is :well(well) and well.is_shut and well.drawn.litres == 0
+  island.pass_day()
+  expect not island.is_shut(4)
+}
+
 test "rain soaks evenly into the land, and into nothing beyond its shores" {
   var island = Island { ..Island(), day: 30 }
   island.pass_day()
