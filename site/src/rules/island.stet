@@ -45,11 +45,19 @@ pub type Island {
     (@day, @ledger.rain, @ledger.seawater) == old (@day, @ledger.rain, @ledger.seawater)
       and identical((@gardens, @baskets, @harvests), old (@gardens, @baskets, @harvests))
   }
+  // No move changes any plot's rest.
+  claim every pub method except [pass_day] {
+    every id in 0..plot_count { @rest_of(id) == (old self).rest_of(id) }
+  }
   // Short of clearing a plot, it moves no water, shuts or opens no well, and changes no rest.
   claim every pub method except [pass_day, clear] {
     @ledger == old @ledger
       and every id, was in old @plots { was == :empty or @plots[id].is_adjusted_from(was) }
   }
+
+spec fn Island.rest_of(self, id: PlotId) -> Int {
+  if @plots[id] is :well(well) { well.days_to_rest } else { 0 }
+}
 
 // An island on which nothing has been built.
 pub fn Island.new() -> Island {

@@ -165,6 +165,44 @@ test "a well that's sunk in place of a shut one serves the rest of its 75 days" 
   expect not island.is_shut(4)
 }
 
+// A well of 22 metres draws brine, and one of 3 has sweet water at its foot all year.
+type Tenant = nothing | cistern | pond | deep_well | shallow_well
+type Stay = Int where 0 <= it <= 40
+type Tenancies = List<(Bool, Tenant, Stay)> where it.size <= 7
+
+test "whatever comes and goes on a plot, no well draws there for just 75 days after a shut-off" (
+  tenancies: Tenancies,
+) {
+  set_time_limit(240s)
+  var island = Island(), free_on = [0; plot_count]
+  for (is_east, tenant, days) in [(false, Tenant.deep_well, Stay(1))] + tenancies {
+    id: PlotId = if is_east { 5 } else { 4 }
+    island.clear(id)
+    island.build(id, match tenant {
+      :nothing => :empty
+      :cistern => :cistern
+      :pond => :pond
+      :deep_well => :well(Well(22, 100))
+      :shallow_well => :well(Well(3, 100))
+    })
+
+    if island.plots[id] is :well(sunk) { expect sunk.is_shut == (island.day < free_on[id]) }
+    for _ in 0..days {
+      island.pass_day()
+      for at, plot in island.plots {
+        :well(well) = plot else continue
+        if island.day < free_on[at] {
+          expect well.is_shut and well.drawn.litres == 0
+        } else if well.depth == 3 {
+          expect not well.is_shut
+        }
+
+        if well.drawn.salt > 2 * well.drawn.litres { free_on[at] = island.day + 75 }
+      }
+    }
+  }
+}
+
 test "rain soaks evenly into the land, and into nothing beyond its shores" {
   var island = Island { ..Island(), day: 30 }
   island.pass_day()
