@@ -228,6 +228,24 @@ test "a shut well keeps its rest when it's dragged or set, and the ledger stays 
   expect tab.texts(css(".salty")) == warnings and audited_line(tab, "Total") == total
 }
 
+test "a well that's sunk during a rest starts shut, with no notice, and its neighbour starts open" {
+  set_time_limit(600s)
+  tab = open_island()
+  tab.click("Well west of the taro")
+  tab.type("Depth", "22")
+  wait(500ms)
+  expect tab.is_visible("Well west of the taro shut off by salt.")
+  tab.click("Dismiss")
+  warnings: List<Text> = ["Salt!", "Shut off by salt. It rests for 64 more days."]
+  expect becomes_true(5s, () => tab.texts(css(".salty")) == warnings)
+  tab.click("Pause")
+  tab.click("Remove")
+  click_at(tab, 46.5, 8.4)
+  expect tab.value("Depth") == "6" and tab.texts(css(".salty")) == warnings
+  tab.click("Empty plot east of the taro")
+  expect tab.texts("Well east of the taro").has("Idle") and tab.count(css(".toast")) == 0
+}
+
 test "time can be stopped and hurried, and the almanac follows it" {
   set_time_limit(600s)
   tab = open_island()

@@ -4,21 +4,22 @@ import ../game
 import ../rules/island { full_harvest }
 import ./markers
 
-live shut = game.island.plots.map(plot => plot is :well(well) and well.is_shut)
+live rests = game.island.rests
 live harvests = game.island.harvests
 
-var was_shut: List<Bool> = []
+var known_rests = game.island.rests
 
+// Only a shut-off lengthens a rest. A well that starts shut is no news.
 task report_wells {
-  restart on @shut
+  restart on @rests
 
   for id, plot in game.island.plots {
-    if @shut[id] and @was_shut.get(id) != true {
+    if @rests[id] > @known_rests[id] {
       toasts.show("{markers.name_of(id, plot)} shut off by salt.", kind: :warning)
     }
   }
 
-  @was_shut = @shut
+  @known_rests = @rests
 }
 
 task report_harvest {

@@ -3,7 +3,7 @@ import ./garden { Ration }
 import ./layout { PlotId, garden_count, plot_column }
 import ./ledger { Ledger }
 import ./pipes { Rations }
-import ./plots { Plots, demand_on, gardens_of }
+import ./plots { Plots, Rest, demand_on, gardens_of }
 import ./well { Well, min_depth }
 
 // Amounts are in litres a day. `short` is what its gardens would lack with no rainwater.
@@ -21,16 +21,17 @@ pub type Condition =
 // Two wells may both draw a garden's odd litre, and a well shares at most two gardens.
 const odd_litres = 2
 
-// `well` is the one on this plot, and `rations` is what each garden had on the latest day. The
+// `well` and `rest` are this plot's, and `rations` is what each garden had on the latest day. The
 // amounts go by how the wells are set now, so they follow a slider even while time is stopped.
 pub fn condition_of(
   well: Well,
   id: PlotId,
+  rest: Rest,
   plots: Plots,
   ledger: Ledger,
   rations: Rations,
 ) -> Condition {
-  if well.days_to_rest > 0 { return :resting(well.days_to_rest) }
+  if rest > 0 { return :resting(rest) }
   if well.is_shut { return :shut(is_sweeter_above(well, id, ledger)) }
   if well.drawn.salinity() > 0.5 { return :brackish(is_sweeter_above(well, id, ledger)) }
 

@@ -1,6 +1,6 @@
 import ./garden { Crop }
 import ./layout { cell }
-import ./pipes { Rainwater, flows, matched_wells, traced }
+import ./pipes { Rainwater, flows, matched_wells, rests_of, traced }
 import ./well { Depth, Rate, max_depth }
 import ./stores
 
@@ -50,7 +50,7 @@ test "however the wells are set, what's said of one is what a day's pumping does
 
   var rations: Rations = [Ration {}; garden_count]
   for at, litres in rainwater { rations[at].rainwater = litres }
-  found = condition_of(subject, id, built, Ledger(), rations)
+  found = condition_of(subject, id, rests_of(built)[id], built, Ledger(), rations)
   expect match found {
     :resting(days) => days == 75 and drawn == 0
     :spilling(litres) => litres == today.spilled
@@ -73,13 +73,13 @@ test "raising a salty well is advised just when a shallower one would draw less 
   // Every cell is brackish, and an even amount of seawater is drawn with no rounding.
   ledger = ground(row => 30 + Int(salt[row]) / 8 * 2)
   var salted = after_pumping(depth, ledger), would_help = false
-  for _ in 0..75 { salted.rest(ledger, layout.plot_column(0)) }
+  salted.open_if_clear(ledger, layout.plot_column(0))
   for higher in min_depth..depth {
     if after_pumping(higher, ledger).drawn.salt < salted.drawn.salt { would_help = true }
   }
 
   var built = matched_wells([])
   built[0] = :well(salted)
-  expect condition_of(salted, 0, built, ledger, [Ration {}; garden_count])
+  expect condition_of(salted, 0, 0, built, ledger, [Ration {}; garden_count])
     == (if salted.is_shut { Condition.shut(would_help) } else { Condition.brackish(would_help) })
 }

@@ -5,7 +5,7 @@ import ./layout { GardenId, PlotId, garden_count, holding_width, plot_count }
 import ./ledger { Ledger }
 import ./lens
 import ./pipes { Rations }
-import ./plots { Plot, Plots }
+import ./plots { Plot, Plots, Rests }
 import ./runoff
 import ./soil
 import ./stores
@@ -26,6 +26,7 @@ pub type Island {
   pub readonly ledger: Ledger,
   pub readonly aquifer: Aquifer,
   pub readonly plots: Plots = [Plot.empty; plot_count],
+  pub readonly rests: Rests = [0; plot_count],
   pub readonly gardens: List<Garden>,
   pub readonly rations: Rations = [Ration {}; garden_count],
   pub readonly harvests: List<Int> = [],
@@ -35,6 +36,8 @@ pub type Island {
   claim runoff.tanks_fit(@ledger, @plots)
   // No water waits in a spout overnight, and the sun takes no salt.
   claim pipes.are_spouts_empty(@ledger) and @ledger.held[stores.air].salt == 0
+  // A well on a plot that's resting is shut.
+  claim plots.are_resting_wells_shut(@plots, @rests)
   // The gardens are in the order of their crops.
   claim @gardens.size == garden_count
     and every id, garden in @gardens { garden.crop == Crop.all[id] }
@@ -46,18 +49,12 @@ pub type Island {
       and identical((@gardens, @baskets, @harvests), old (@gardens, @baskets, @harvests))
   }
   // No move changes any plot's rest.
-  claim every pub method except [pass_day] {
-    every id in 0..plot_count { @rest_of(id) == (old self).rest_of(id) }
-  }
-  // Short of clearing a plot, it moves no water, shuts or opens no well, and changes no rest.
+  claim every pub method except [pass_day] { @rests == old @rests }
+  // Short of clearing a plot, it moves no water, and shuts or opens no well.
   claim every pub method except [pass_day, clear] {
     @ledger == old @ledger
       and every id, was in old @plots { was == :empty or @plots[id].is_adjusted_from(was) }
   }
-
-spec fn Island.rest_of(self, id: PlotId) -> Int {
-  if @plots[id] is :well(well) { well.days_to_rest } else { 0 }
-}
 
 // An island on which nothing has been built.
 pub fn Island.new() -> Island {
@@ -71,7 +68,18 @@ pub fn Island.new() -> Island {
 // ## Building
 
 pub fn Island.build(edit self, id: PlotId, plot: Plot) {
-  if @plots[id] == :empty { plots.rebuild(edit @plots, id, plot) }
+  // A new well starts shut just when its plot is resting.
+  claim if (old @plots)[id] == :empty and plot is :well(_) {
+    @plots[id] is :well(well) and well.is_shut == (@rests[id] > 0)
+  }
+
+  if @plots[id] != :empty { return }
+  built = match plot {
+    :well(planned) => Plot.well(Well(planned.depth, planned.rate, is_shut: @rests[id] > 0))
+    else => plot
+  }
+
+  plots.rebuild(edit @plots, id, built)
 }
 
 pub fn Island.sink_well(edit self, plot: PlotId, depth: Depth) {
@@ -126,6 +134,17 @@ pub fn Island.pass_day(edit self) {
 
   claim every id, was in old @plots { @plots[id].is_day_after(was) }
 
+  // That starts 75 days of rest for its plot. Any other plot's rest gets a day shorter.
+  claim every id, was in old @rests {
+    has_shut = @plots[id] is :well(well) and well.drawn.salt > 2 * well.drawn.litres
+    @rests[id] == (if has_shut { 75 } else { max(was - 1, 0) })
+  }
+
+  // No well draws on a plot before the day that its rest runs out.
+  claim every id, was in old @rests {
+    if was > 1 and @plots[id] is :well(well) { well.drawn.litres == 0 }
+  }
+
   // The ledger takes in just the rain that falls on the land, which is 320 metres by 10.
   claim @ledger.rain == old @ledger.rain + 3200 * weather.rainfall(old @day)
     and @day == old @day + 1
@@ -143,7 +162,12 @@ pub fn Island.pass_day(edit self) {
     }
   }
 
+  for id in 0..plot_count { @rests[id] = max(@rests[id] - 1, 0) }
   rations = @move_water()
+  for id, plot in @plots {
+    if plot is :well(well) and not well.drawn.is_sweet() { @rests[id] = plots.rest_days }
+  }
+
   @grow_gardens(rations)
   @rations = rations
   @day += 1
@@ -158,6 +182,10 @@ spec fn is_entered(ration: Ration, garden: GardenId, evening: Ledger, morning: L
 // Returns what each garden got.
 fn Island.move_water(edit self) -> Rations {
   claim every id, was in old @plots { @plots[id].is_day_after(was) }
+  claim every id, plot in @plots {
+    if @rests[id] > 0 and plot is :well(well) { well.drawn.litres == 0 }
+  }
+
   claim every id, ration in result { is_entered(ration, id, @ledger, old @ledger) }
   claim pipes.are_within_thirst(result)
   claim @ledger.rain == old @ledger.rain + 3200 * weather.rainfall(old @day) and @day == old @day
@@ -173,7 +201,7 @@ fn Island.move_water(edit self) -> Rations {
     rations[holding].rainwater = @rain_on(holding, rain)
   }
 
-  pipes.run_wells(edit @ledger, edit @plots, edit rations)
+  pipes.run_wells(edit @ledger, edit @plots, @rests, edit rations)
   @aquifer.flow(edit @ledger)
   rations
 }

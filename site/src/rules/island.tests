@@ -153,6 +153,32 @@ test "a shut well has its whole rest, even if it's raised, eased and given a nei
   expect not island.is_shut(4)
 }
 
+test "a shut well rests for 75 days, however soon its water clears" {
+  var island = Island()
+  island.sink_well(4, 22)
+  island.pass_day()
+  island.set_depth(4, 2)
+  for left in reverse 1..=75 {
+    expect island.is_shut(4) and island.rests == [0, 0, 0, 0, left, 0, 0, 0, 0, 0]
+    island.pass_day()
+  }
+
+  expect not island.is_shut(4) and island.rests[4] == 0
+}
+
+test "a well that starts shut waits for its water to clear, and one after the rest starts open" {
+  var island = Island()
+  island.sink_well(4, 22)
+  for day in [1, 80] {
+    island.run_to(day)
+    expect island.is_shut(4)
+    island.clear(4)
+    island.sink_well(4, 22)
+  }
+
+  expect not island.is_shut(4)
+}
+
 test "a well that's sunk in place of a shut one serves the rest of its 75 days" {
   var island = Island()
   island.sink_well(4, 22)

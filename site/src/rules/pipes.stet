@@ -2,7 +2,7 @@
 import ./garden { Crop, Ration }
 import ./layout { GardenId, PlotId, garden_count, plot_column, plot_count }
 import ./ledger { Ledger }
-import ./plots { Plot, Plots, part_of, share_of, wells_of }
+import ./plots { Plot, Plots, Rest, Rests, part_of, share_of, wells_of }
 import ./shares { ByGarden, ByWell, Shares }
 import ./stores { spout }
 import ./water { Water }
@@ -41,6 +41,7 @@ spec fn has_run(
   plot: Plot,
   was: Plot,
   id: PlotId,
+  rest: Int,
   spared: Int,
   ledger: Ledger,
   earlier: Ledger,
@@ -48,7 +49,13 @@ spec fn has_run(
   :well(before) = was else return plot == was
   column = plot_column(id)
   plot is :well(well)
-    and well.has_run(before, spared, before.intake(earlier, column), before.intake(ledger, column))
+    and well.has_run(
+      before,
+      rest > 0,
+      spared,
+      before.intake(earlier, column),
+      before.intake(ledger, column),
+    )
 }
 
 spec fn draws_from(plot: Plot, id: PlotId, cell: Int) -> Bool {
@@ -56,7 +63,7 @@ spec fn draws_from(plot: Plot, id: PlotId, cell: Int) -> Bool {
 }
 
 // Each pump eases off by as much as rainwater has already given its gardens.
-pub fn run_wells(edit ledger: Ledger, edit plots: Plots, edit rations: Rations) {
+pub fn run_wells(edit ledger: Ledger, edit plots: Plots, rests: Rests, edit rations: Rations) {
   proved require are_spouts_empty(ledger)
   proved require are_within_thirst(rations)
   claim are_within_thirst(rations) and are_in_step(rations, old rations, ledger, old ledger)
@@ -66,7 +73,15 @@ pub fn run_wells(edit ledger: Ledger, edit plots: Plots, edit rations: Rations) 
 
   // Each well is run once, and no other cell is touched.
   claim every id, was in old plots {
-    has_run(plots[id], was, id, spared_by_rain(old plots, id, old rations), ledger, old ledger)
+    has_run(
+      plots[id],
+      was,
+      id,
+      rests[id],
+      spared_by_rain(old plots, id, old rations),
+      ledger,
+      old ledger,
+    )
   }
 
   claim every cell in 0..layout.cell_count {
@@ -80,7 +95,7 @@ pub fn run_wells(edit ledger: Ledger, edit plots: Plots, edit rations: Rations) 
       and ledger.is_same_outside(old ledger, [:rock, :spouts, :sea])
     invariant every later in id..plot_count { plots[later] == (old plots)[later] }
     invariant every done in 0..id {
-      has_run(plots[done], (old plots)[done], done, spared[done], ledger, old ledger)
+      has_run(plots[done], (old plots)[done], done, rests[done], spared[done], ledger, old ledger)
     }
 
     invariant every cell in 0..layout.cell_count {
@@ -88,7 +103,7 @@ pub fn run_wells(edit ledger: Ledger, edit plots: Plots, edit rations: Rations) 
         or any done in 0..id { draws_from((old plots)[done], done, cell) }
     }
 
-    draw(edit ledger, edit plots[id], id, spared[id])
+    draw(edit ledger, edit plots[id], id, rests[id], spared[id])
   }
 
   share_out(edit ledger, plots, edit rations)
@@ -114,8 +129,8 @@ pub fn rain_for(plots: Plots, well: PlotId, rations: Rations) -> Int {
 }
 
 // If the plot has a well, this leaves a day's water from it in its spout.
-fn draw(edit ledger: Ledger, edit plot: Plot, id: PlotId, spared: Size) {
-  claim has_run(plot, old plot, id, spared, ledger, old ledger)
+fn draw(edit ledger: Ledger, edit plot: Plot, id: PlotId, rest: Rest, spared: Size) {
+  claim has_run(plot, old plot, id, rest, spared, ledger, old ledger)
   claim every store in 0..stores.count {
     store == spout(id)
       or store == stores.sea
@@ -127,7 +142,7 @@ fn draw(edit ledger: Ledger, edit plot: Plot, id: PlotId, spared: Size) {
   claim ledger.follows(old ledger) and ledger.rain == old ledger.rain
 
   if edit plot is :well(well) {
-    well.rest(ledger, plot_column(id))
+    if rest == 0 { well.open_if_clear(ledger, plot_column(id)) }
     well.pump(edit ledger, plot_column(id), spout(id), spared)
   }
 }

@@ -2,13 +2,23 @@ import ./lens
 import ./plots { Plot, gardens_of }
 import ./well { Rate, Well }
 
+// Each well that's shut has only just been.
+pub fn rests_of(built: Plots) -> Rests {
+  var rests: Rests = [0; plot_count]
+  for id, plot in built {
+    if plot is :well(found) and found.is_shut { rests[id] = 75 }
+  }
+
+  rests
+}
+
 // What one well in the middle gives to each garden, and what it spills.
 fn deliveries(rate: Rate, rain_on_taro: Int = 0) -> (List<Int>, Int) {
   var ledger = lens.opening_ledger()
   var built: Plots = [Plot.empty; plot_count], rations: Rations = [Ration {}; garden_count]
   built[4] = :well(Well(10, rate))
   rations[2].rainwater = rain_on_taro
-  run_wells(edit ledger, edit built, edit rations)
+  run_wells(edit ledger, edit built, rests_of(built), edit rations)
   for id, ration in rations { expect ledger.held[stores.garden(id)] == ration.pumped }
   (rations.map(ration => ration.pumped.litres), ledger.held[stores.sea].litres)
 }
@@ -40,7 +50,7 @@ pub fn flows(take built: Plots, rainwater: [Int] = [0, 0, 0, 0, 0]) -> Flows {
   var ledger = Ledger(), rations: Rations = [Ration {}; garden_count]
   for id in 0..layout.cell_count { ledger.rain_on(id, 6000) }
   for id, litres in rainwater { rations[id].rainwater = litres }
-  run_wells(edit ledger, edit built, edit rations)
+  run_wells(edit ledger, edit built, rests_of(built), edit rations)
   Flows {
     drawn: built.filter_map(plot => if plot is :well(found) { found.drawn.litres } else { none }),
     given: rations.map(ration => ration.pumped.litres),
@@ -97,7 +107,7 @@ test "a garden is cut off only if it has a well, and all of its wells are shut" 
     if depth > 0 { built[4 + side] = :well(Well(depth, 1000)) }
   }
 
-  run_wells(edit ledger, edit built, edit rations)
+  run_wells(edit ledger, edit built, rests_of(built), edit rations)
   expect rations.map(ration => ration.is_cut_off) == expected
 }
 
@@ -141,7 +151,7 @@ pub fn traced(take built: Plots, well: PlotId, rainwater: [Int] = [0, 0, 0, 0, 0
   }
 
   for id, litres in rainwater { rations[id].rainwater = litres }
-  run_wells(edit ledger, edit built, edit rations)
+  run_wells(edit ledger, edit built, rests_of(built), edit rations)
   Traced { given: rations.map(ration => ration.pumped.salt), spilled: ledger.held[stores.sea].salt }
 }
 

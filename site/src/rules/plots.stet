@@ -7,6 +7,21 @@ pub type Plot = empty | well(Well) | cistern | pond
 
 pub type Plots = [Plot; plot_count]
 
+// The tip of a cone sinks within days, but comes back as fast. So when salt shuts a well, its plot
+// rests for a season.
+pub const rest_days = 75
+
+// The days of rest that a plot has left.
+pub type Rest = Int where 0 <= it <= rest_days
+
+pub type Rests = [Rest; plot_count]
+
+pub spec fn are_resting_wells_shut(plots: Plots, rests: Rests) -> Bool {
+  every id, plot in plots {
+    if rests[id] > 0 and plot is :well(well) { well.is_shut }
+  }
+}
+
 // Says that the same thing stands here, though a well's depth and pump may have been set.
 pub spec fn Plot.is_adjusted_from(self, was: Plot) -> Bool {
   if self is :well(now) and was is :well(before) {

@@ -7,7 +7,6 @@ import ./water { Water }
 pub const min_depth = 2
 pub const max_depth = 22
 pub const max_rate = 8000
-const rest_days = 75
 
 // In metres below sea level.
 pub type Depth = Int where min_depth <= it <= max_depth
@@ -19,33 +18,31 @@ pub type Rate = Int where 0 <= it <= max_rate
 pub type Well {
   pub depth: Depth,
   pub rate: Rate,
-  pub readonly is_shut: Bool = false,
-  pub readonly days_to_rest: Size = 0,
+  pub readonly is_shut: Bool,
   pub readonly drawn: Water = Water.fresh(0),
 }
-  // A well that's resting is shut.
-  claim @is_shut or @days_to_rest == 0
 
 // Says that this is the same well, though its depth and its pump may have been set.
 pub spec fn Well.is_adjusted_from(self, was: Well) -> Bool {
-  @is_shut == was.is_shut and @days_to_rest == was.days_to_rest and @drawn == was.drawn
+  @is_shut == was.is_shut and @drawn == was.drawn
 }
 
-// All that a day may do to a well. A draw that's over the limit shuts it for 75 days, and nothing
-// else does. A shut well draws nothing, and its rest gets a day shorter.
+// All that a day may do to a well. A draw that's over the limit shuts it, and nothing else does. A
+// shut well draws nothing.
 pub spec fn Well.is_day_after(self, was: Well) -> Bool {
   @depth == was.depth
     and @rate == was.rate
     and @drawn.litres <= min(@rate, 1000 * (@depth - 1))
     and if @drawn.salt > 2 * @drawn.litres {
-      was.days_to_rest <= 1 and @is_shut and @days_to_rest == 75
+      @is_shut
     } else {
-      @days_to_rest == max(was.days_to_rest - 1, 0)
-        and if @is_shut { was.is_shut and @drawn.litres == 0 }
+      if @is_shut { was.is_shut and @drawn.litres == 0 }
     }
 }
 
-pub fn Well.new(depth: Depth, rate: Rate) -> Well { Well { depth, rate } }
+pub fn Well.new(depth: Depth, rate: Rate, is_shut: Bool = false) -> Well {
+  Well { depth, rate, is_shut }
+}
 
 // A deeper well is nearer to the salt, but it can give more.
 pub fn Well.capacity(self) -> Rate {
@@ -76,12 +73,13 @@ pub spec fn Well.intake(self, ledger: Ledger, column: Column) -> (Water, Water) 
 pub spec fn Well.has_run(
   self,
   was: Well,
+  is_resting: Bool,
   spared: Int,
   before: (Water, Water),
   left: (Water, Water),
 ) -> Bool {
   (litres, salt) = (before.0.litres + before.1.litres, before.0.salt + before.1.salt)
-  is_open = not was.is_shut or (was.days_to_rest <= 1 and salt <= litres)
+  is_open = not was.is_shut or (not is_resting and salt <= litres)
   wanted = if is_open { min(max(was.rate - spared, 0), was.capacity()) } else { 0 }
   @is_day_after(was)
     and @is_shut == (not is_open or @drawn.salt > 2 * @drawn.litres)
@@ -144,24 +142,20 @@ pub fn Well.pump(edit self, edit ledger: Ledger, column: Column, spout: Spout, s
   _ = ledger.pour(cells.1, spout, litres / 2)
   @drawn = ledger.held[spout]
   if not @drawn.is_sweet() {
-    (@is_shut, @days_to_rest) = (true, rest_days)
+    @is_shut = true
     ledger.empty_into_sea(spout)
   }
 }
 
-// The tip of a cone sinks within days, but comes back as fast. So a shut well rests for a season,
-// and then waits until its water is down to half the limit.
-pub fn Well.rest(edit self, ledger: Ledger, column: Column) {
+// Once its plot's rest is over, a shut well waits until its water is down to half the limit.
+pub fn Well.open_if_clear(edit self, ledger: Ledger, column: Column) {
   spec upper = ledger.held[old @foot(column) - 1]
   spec lower = ledger.held[old @foot(column)]
   spec is_clear = upper.salt + lower.salt <= upper.litres + lower.litres
 
-  // Resting never shuts a well, and opens one just when its rest is over and its water is clear.
-  claim @is_shut == (old @is_shut and not (@days_to_rest == 0 and is_clear))
-  claim @days_to_rest == max(old @days_to_rest - 1, 0)
+  claim @is_shut == (old @is_shut and not is_clear)
   claim @depth == old @depth and @rate == old @rate and @drawn == old @drawn
 
-  @days_to_rest = max(@days_to_rest - 1, 0)
   foot = @water_at_foot(ledger, column)
-  if @days_to_rest == 0 and 2 * foot.salt <= water.salt_limit * foot.litres { @is_shut = false }
+  if 2 * foot.salt <= water.salt_limit * foot.litres { @is_shut = false }
 }

@@ -42,19 +42,9 @@ test "a salty draw goes to the sea, and the well waits for half the limit" {
 
   // 350 grams are left, in 100 litres.
   ledger.rain_on(cell(40, 3), 249)
-  for _ in 0..200 { well.rest(ledger, 40) }
+  well.open_if_clear(ledger, 40)
   expect well.is_shut
   ledger.rain_on(cell(40, 3), 1)
-  well.rest(ledger, 40)
-  expect not well.is_shut
-}
-
-test "a shut well rests for 75 days, however soon its water clears" {
-  var ledger = ground((0, 50), (0, 50)), well = Well(5, 100)
-  well.pump(edit ledger, 40, stores.spout(3), 0)
-  ledger.rain_on(cell(40, 3), 1000)
-  for _ in 0..74 { well.rest(ledger, 40) }
-  expect well.is_shut
-  well.rest(ledger, 40)
+  well.open_if_clear(ledger, 40)
   expect not well.is_shut
 }
