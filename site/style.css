@@ -31,6 +31,7 @@ canvas { display: block; width: 100%; height: 100%; touch-action: pan-x; cursor:
 button.tag { pointer-events: auto; cursor: pointer; }
 .tag svg { width: 14px; height: 14px; }
 .tag.vacant { color: var(--night); background: rgb(255 255 255 / 0.75); }
+.tag.resting { width: min-content; padding: 2px; font-size: 10px; line-height: 1; white-space: normal; text-align: center; background: var(--salty); }
 .tag.salty { background: #c9211b; }
 .tag[aria-pressed="true"] { box-shadow: 0 0 0 3px var(--sun); }
 

@@ -246,6 +246,23 @@ test "a well that's sunk during a rest starts shut, with no notice, and its neig
   expect tab.texts("Well east of the taro").has("Idle") and tab.count(css(".toast")) == 0
 }
 
+test "an empty plot shows its days of rest until they're over" {
+  set_time_limit(600s)
+  tab = open_island()
+  tab.click("Well west of the taro")
+  tab.type("Depth", "22")
+  wait(2s)
+  tab.click("Remove")
+  expect tab.texts(css(".resting")) == ["64 days"]
+  expect tab.name_of(css(".resting")) == "Empty plot west of the taro"
+  expect tab.attribute(css(".resting"), "data-tip")
+    == "This plot is resting. A well here would stay shut for 64 more days."
+  wait(10500ms)
+  expect tab.texts(css(".resting")) == ["1 day"]
+  wait(250ms)
+  expect tab.count(css(".resting")) == 0
+}
+
 test "time can be stopped and hurried, and the almanac follows it" {
   set_time_limit(600s)
   tab = open_island()

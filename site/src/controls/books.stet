@@ -3,6 +3,7 @@ import icons { Icon }
 import widgets/dialog
 import widgets/shortcuts
 import ../rules/island { full_harvest }
+import ../rules/plots { rest_days }
 import ../rules/water { salt_limit }
 import ./accounts { Accounts }
 import ./keys
@@ -45,7 +46,7 @@ view Guide() {
       "Each garden drinks from its nearest well. Drag a well up or down, or click it to set its pump."
     </li>
     <li>
-      "A deep well can give more, but hard pumping lifts a cone of brine. Past {salt_limit} grams a litre, the well shuts off."
+      "A deep well can give more, but hard pumping lifts a cone of brine. Past {salt_limit} grams a litre, the well shuts off, and its plot rests for {rest_days} days."
     </li>
     <li>"Cisterns save rain so that pumps can ease off, and ponds soak it into the lens."</li>
     <li>"Watch the forecast. Dry years thin the lens, and storms wash salt over the west end."</li>

@@ -4,7 +4,7 @@ import shading { Vec2, vec2 }
 import ../game
 import ../rules/garden { Crop }
 import ../rules/layout { PlotId, garden_beside, plot_count }
-import ../rules/plots { Plot }
+import ../rules/plots { Plot, Rest }
 import ../scene/stage { metre }
 import ./hand
 
@@ -30,17 +30,22 @@ view Pinned(at: Vec2, children: view()) {
 
 view PlotButton(id: PlotId) {
   live plot = game.island.plots[id]
+  live rest = game.island.rests[id]
+  live shows_rest = @plot == :empty and @rest > 0
 
   <Pinned at={stage.plot_place(id) - vec2(0, button_height(@plot))}>
     <button
       class="plain tag"
       class.vacant={@plot == :empty}
+      class.resting={@shows_rest}
       class.salty={@plot is :well(well) and well.is_shut}
       aria-label={name_of(id, @plot)}
       aria-pressed={hand.selected == id}
+      data-tip={if @shows_rest { rest_warning(@rest) } else { none }}
       on.click={hand.use_on(id)}
     >
       match @plot {
+        :empty if @shows_rest => "{@rest.with_noun("day", "days")}"
         :empty => <Icon name={icons.plus}/>
         :well(well) if well.is_shut => "Salt!"
         :well(well) if well.drawn.litres == 0 => "Idle"
@@ -50,6 +55,10 @@ view PlotButton(id: PlotId) {
       }
     </button>
   </Pinned>
+}
+
+fn rest_warning(rest: Rest) -> Text {
+  "This plot is resting. A well here would stay shut for {rest.with_noun("more day", "more days")}."
 }
 
 table button_height(plot: Plot) -> F32 {
