@@ -1,4 +1,5 @@
 // Tests that the panels leave the wells in view.
+import random
 import test_tabs { BoundingBox, BrowserTab, css, wait }
 import ./viewer { open_island }
 
@@ -48,4 +49,88 @@ test "the Ledger fits across a small phone" {
   tab = open_island(width: 375, height: 553)
   tab.click("Ledger")
   expect not tab.overflows_horizontally(css(".book, .book :has(table)"))
+}
+
+// Three common windows, those on either side of each change of layout, and some that are drawn.
+fn window_sizes() -> List<(Int, Int)> {
+  var luck = random.new(1)
+  var sizes: List<(Int, Int)> = [
+    (375, 553), (667, 320), (1280, 720), (860, 481), (861, 481), (861, 480), (360, 701),
+  ]
+  for _ in 0..4 {
+    sizes.push((360 + luck.below(500), 550 + luck.below(500)))
+    sizes.push((640 + luck.below(1000), 320 + luck.below(500)))
+  }
+
+  sizes
+}
+
+test "in any window, no panel covers any well's label or foot, and the Ledger fits across" {
+  set_time_limit(600s)
+  tab = open_island(width: 667, height: 480)
+  for name in [
+    "Well west of the papayas",
+    "Cistern east of the maize",
+    "Pond west of the bananas",
+  ] {
+    tab.press_in(name, "enter")
+    tab.press_in("Remove", "enter")
+  }
+
+  // In the second year the score is at its widest, and there's a notice of the harvest.
+  tab.click("Hurry")
+  wait(15250ms)
+  tab.click("Pause")
+  expect tab.count(css(".score dd")) == 3 and tab.count(css(".toast")) > 0
+
+  // A lone well has the most gardens for its panel to list.
+  well_count = each(1, 10)
+  var wells = List<Text>()
+  for crop in ["melons", "bananas", "taro", "maize", "papayas"] {
+    for place in ["west of the {crop}", "east of the {crop}"] {
+      if place != "west of the taro" {
+        if well_count == 1 { continue }
+        tab.press_in("Empty plot {place}", "enter")
+      }
+
+      wells.push(css("[aria-label='Well {place}']"))
+    }
+  }
+
+  for (width, height) in window_sizes() {
+    tab.resize(width, height)
+    wait(250ms)
+    expect (width, height, hidden_wells(tab, wells)) == (width, height, [])
+    tab.press_in("Ledger", "enter")
+    book = tab.bounding_box(css(".book"))
+    expect not tab.overflows_horizontally(css(".book, .book :has(table), .account td"))
+    tab.press_in("Close", "enter")
+    for box in tab.bounding_boxes(css(".panel")) + [book] {
+      expect 0.0 <= box.x and box.x + box.width <= F64(width)
+    }
+  }
+}
+
+// Selects each well in turn. One counts as hidden if its label or its deepest foot is covered, or
+// if selecting it moves the picture, which would upset a drag.
+fn hidden_wells(tab: BrowserTab, wells: [Text]) -> List<Text> {
+  var hidden = List<Text>()
+  tab.press_in("Pause", "escape")
+  level = foot(tab, tab.bounding_box(wells[0]), 22.0).y
+  for well in wells {
+    // This scrolls the well as near to the middle as it goes.
+    tab.scroll_by(
+      css(".window"),
+      middle(tab.bounding_box(well)).0 - middle(tab.bounding_box(css(".window"))).0,
+      0.0,
+    )
+    tab.press_in(well, "enter")
+    label = tab.bounding_box(well)
+    place = foot(tab, label, 22.0)
+    if not (is_uncovered(tab, label) and is_uncovered(tab, place) and place.y == level) {
+      hidden.push(well)
+    }
+  }
+
+  hidden
 }
