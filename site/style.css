@@ -12,7 +12,10 @@
 }
 
 html, body { margin: 0; height: 100%; overflow: hidden; background: var(--night); }
-main { position: fixed; inset: 0; color: white; background: var(--night); font-variant-numeric: tabular-nums; }
+main {
+  position: fixed; inset: 0; display: grid; grid-template: auto 1fr auto / 100%; padding: 12px;
+  color: white; background: var(--night); font-variant-numeric: tabular-nums;
+}
 .no-gpu { position: fixed; inset: 0; display: grid; place-items: center; margin: 0; max-width: none; background: var(--night); }
 
 /* In a tall window, the island keeps its size and scrolls sideways. */
@@ -35,9 +38,11 @@ button.tag { pointer-events: auto; cursor: pointer; }
 .tag.salty { background: #c9211b; }
 .tag[aria-pressed="true"] { box-shadow: 0 0 0 3px var(--sun); }
 
-/* Panels over the picture */
+/* Panels over the picture. The wells are kept in the clearing between them. The dock has room for
+   its tallest panel, so that the picture stays put when a well is picked. */
+.clearing { pointer-events: none; }
 .panel { padding: 8px; border-radius: 16px; background: var(--glass); box-shadow: inset 0 0 0 1px rgb(255 255 255 / 0.14); pointer-events: auto; }
-.dock { position: absolute; inset: auto 12px 12px; display: flex; gap: 10px; align-items: end; justify-content: space-between; pointer-events: none; }
+.dock { position: relative; min-height: 146px; display: flex; gap: 10px; align-items: end; justify-content: space-between; pointer-events: none; }
 .toolbox { display: flex; gap: 2px; }
 .toolbox button { display: grid; justify-items: center; justify-content: center; gap: 2px; width: 58px; padding: 8px 0; border-radius: 10px; font-size: 12px; }
 .toolbox svg { width: 22px; height: 22px; }
@@ -59,7 +64,7 @@ button.tag { pointer-events: auto; cursor: pointer; }
 }
 .legend :last-child { text-align: end; }
 
-.masthead { position: absolute; inset: 12px 12px auto; display: flex; gap: 10px; align-items: start; pointer-events: none; }
+.masthead { position: relative; display: flex; gap: 10px; align-items: start; pointer-events: none; }
 .almanac { margin-inline-end: auto; padding: 8px 12px 10px; }
 .almanac h1 { margin: 0; font-size: 20px; }
 .date { margin: 0 0 4px; font-size: 13px; }
@@ -85,23 +90,65 @@ button.tag { pointer-events: auto; cursor: pointer; }
 .book header { display: flex; align-items: center; justify-content: space-between; }
 .account :is(th, td) { height: auto; padding-block: 3px; background: none; }
 .account tbody tr:last-child { font-weight: 600; color: var(--sweet); }
-.toasts { --toasts-inset: auto 12px 100px auto; }
+.toasts { --toasts-inset: auto 12px 84px auto; max-width: 16rem; }
 .toast { font-size: 13px; background: #151a40; }
 
-@media (max-height: 480px) {
-  .panel { zoom: 0.7; }
+/* In a small window, the panels are drawn tighter. */
+@media (max-width: 860px), (max-height: 480px) {
+  main { padding: 6px; }
+  .masthead { gap: 4px; }
+  .dock { flex-wrap: wrap; align-content: end; gap: 4px 0; }
+  button.tag { width: min-content; padding: 2px; font-size: 10px; line-height: 1; white-space: normal; text-align: center; }
+  .panel { border-radius: 12px; }
+  .toolbox { padding: 2px; }
+  .toolbox button { gap: 0; width: 52px; padding: 3px 0; font-size: 11px; }
+  .toolbox svg { width: 18px; height: 18px; }
+  .books { gap: 0; }
+  .books button { width: auto; padding-inline: 3px; font-size: 10px; white-space: nowrap; }
+  .almanac { display: flex; flex-wrap: wrap; gap: 0 6px; align-items: center; justify-content: space-between; padding: 4px 8px; }
+  .almanac h1 { flex-basis: 100%; font-size: 16px; }
+  .date { margin: 0; font-size: 11px; }
+  .forecast { gap: 2px; font-size: 11px; }
+  .forecast li { gap: 2px; padding-inline: 4px; }
+  .score { gap: 0 8px; padding: 3px 8px; }
+  .score :is(dt, small) { font-size: 10px; }
+  .score dd { font-size: 14px; }
+  .inspector { order: -1; flex-basis: 100%; gap: 0; padding: 2px 10px 6px; font-size: 12px; }
+  .inspector h2 { font-size: 14px; }
+  .sliders { gap: 8px; }
+  .sliders label { font-size: 12px; }
+  .sliders button { width: min-content; padding-inline: 8px; font-size: 11px; line-height: 1.1; white-space: normal; }
+  .toast { padding-block: 2px; font-size: 12px; }
+}
+
+@media (max-width: 860px) and (max-height: 700px), (max-height: 480px) {
+  .almanac h1 { position: absolute; clip-path: inset(50%); }
 }
 
 @media (max-width: 860px) and (min-height: 481px) {
-  .dock { flex-wrap: wrap; gap: 6px 0; }
-  .inspector { order: -1; flex-basis: 100%; }
-  .toolbox { padding: 4px; }
-  .toolbox button { width: 52px; }
-  .sliders { grid-template-columns: 3fr 2fr; gap: 4px 14px; }
-  .toasts { --toasts-inset: 12px 12px auto auto; }
-  .masthead { flex-wrap: wrap; gap: 6px; }
-  .score { order: 1; }
-  .books { padding: 0; }
-  .books button { width: 46px; }
-  .almanac h1, .score dd { font-size: 16px; }
+  .masthead { flex-wrap: wrap; justify-content: space-between; column-gap: 0; }
+  .almanac { flex-basis: 100%; }
+  .dock { min-height: 176px; }
+  .toasts { --toasts-inset: 0 6px auto auto; max-width: none; }
+}
+
+/* A low window has no room for the dock under the island, so it goes beside it. */
+@media (max-height: 480px) {
+  main { grid-template: auto minmax(0, 1fr) / minmax(0, 1fr) 200px; }
+  .window { right: 212px; }
+  .tag { min-width: 20px; }
+  .panel { zoom: 0.8; }
+  .masthead { grid-column: span 2; }
+  .dock { min-height: 0; }
+  .dock .toolbox button { width: 38px; }
+  .sliders { grid-template-columns: 1fr auto; gap: 2px 8px; }
+  .sliders label + label { order: 1; grid-column: span 2; }
+  .toasts { --toasts-inset: 36px 6px auto auto; max-width: 200px; }
+}
+
+@media (max-width: 480px) {
+  .book { padding-inline: 16px; }
+  .book table { min-width: 0; }
+  .account :is(th, td) { padding-inline: 4px; font-size: 12px; }
+  .account :is(th, td):first-child { width: 38%; }
 }

@@ -2,6 +2,7 @@
 import browser
 import gpu
 import graphics
+import page
 import widgets/tooltips
 import ./controls/almanac { Almanac, Score, SpeedButtons }
 import ./controls/books { Books }
@@ -53,9 +54,18 @@ task play {
     game.advance(seconds)
     scene.follow(game.island, game.today(), seconds)
     graphics.resize_to_display(canvas, most_pixels: 3_000_000)
-    hand.fit(F32(canvas.width) / F32(max(canvas.height, 1)))
-    scene.draw(canvas, game.island, hand.plan)
+    scene.draw(canvas, hand.camera, game.island, hand.plan)
   }
+}
+
+task frame_picture {
+  run while @screen is not none
+
+  await page.watch_rect(".clearing", found => {
+    if found is some(clearing) and page.rect("canvas") is some(canvas) {
+      hand.fit(canvas, clearing)
+    }
+  })
 }
 
 view Page() {
@@ -79,6 +89,7 @@ view Page() {
       </div>
     </div>
     <div class="masthead"><Almanac/><Score/><Books/></div>
+    <div class="clearing"></div>
     <div class="dock">
       <Toolbox/>
       <Inspector/>

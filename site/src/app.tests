@@ -88,7 +88,7 @@ test "the first shower darkens the sky, and fills the pond and the cistern" {
   draw(tab)
   expect hue_at(tab, 30.5, -3.8) == :aqua
   expect hue_at(tab, 73.5, -5.9) == :aqua
-  expect brightness_at(tab, 73.5, -8.2) < 110
+  expect brightness_at(tab, 73.5, -8.25) < 110
   expect brightness_at(tab, 52.0, -26.0) < 150
 
   // This is a streak of rain.
@@ -116,9 +116,9 @@ test "pointing plans a well, a click sinks it there, and dragging deepens it" {
   expect brightness_at(tab, 57.5, 14.6) > 130
 
   // A drag that's let go over the well's panel counts too.
-  point_at(tab, 57.5, 14.0)
+  point_at(tab, 57.5, 20.0)
   tab.pointer_down()
-  point_at(tab, 57.5, 29.4)
+  point_at(tab, 57.5, 35.4)
   tab.pointer_up()
   tab.hover("Depth")
   expect tab.value("Depth") == "21"

@@ -2,7 +2,7 @@
 import test_tabs { BrowserTab, css, open_blank_tab, wait }
 
 // At the usual size, one of the picture's units is ten pixels.
-pub fn open_island(width: Int = 1120, height: Int = 700) -> BrowserTab {
+pub fn open_island(width: Int = 1120, height: Int = 773) -> BrowserTab {
   tab = open_blank_tab()
   tab.add_gpu()
   tab.resize(width, height)

@@ -1,4 +1,5 @@
 // What the player is holding, pointing at and has selected.
+import page { Rect }
 import shading { Vec2, vec2 }
 import ../game
 import ../rules/layout { PlotId }
@@ -25,7 +26,7 @@ type Grip = open | placing | dragging(well: PlotId, from: Depth, to_foot: F32)
 
 pub var tool = Tool.well
 pub var selected: PlotId? = none
-pub var camera = stage.camera(1.6)
+pub var camera = stage.camera(vec2(1280, 800), 0, 800)
 var pointer: Vec2? = none
 var grip = Grip.open
 
@@ -44,9 +45,12 @@ fn planned(pointer: Vec2?, tool: Tool, grip: Grip, built: [Plot]) -> (PlotId, Pl
 
 fn depth_at(y: F32) -> Depth { (y / metre).round().to_int_clamped(min_depth, max_depth) }
 
-// `aspect` is the canvas's width over its height.
-pub fn fit(aspect: F32) {
-  if @camera != stage.camera(aspect) { @camera = stage.camera(aspect) }
+// Frames the picture so that the wells are in the `clearing` that the panels leave. The margins are
+// for half of a label, and a little ground under a foot.
+pub fn fit(canvas: Rect, clearing: Rect) {
+  top = F32(clearing.y - canvas.y)
+  size = vec2(F32(canvas.width), F32(canvas.height))
+  @camera = stage.camera(size, top + 18, top + F32(clearing.height) - 6)
 }
 
 pub fn pick_up(chosen: Tool) { @tool = chosen }

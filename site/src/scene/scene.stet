@@ -2,7 +2,7 @@
 // frames, so losing the GPU loses none of the game.
 import browser
 import graphics
-import shading { Rgb, Rgba, Vec2, black, transparent }
+import shading { Camera2d, Rgb, Rgba, Vec2, black, transparent }
 import ../rules/island { Island }
 import ../rules/layout { PlotId, plot_count }
 import ../rules/plots { Plot }
@@ -46,9 +46,8 @@ pub fn Scene.follow(edit self, island: Island, day: F32, seconds: F64) {
 }
 
 // `plan` is what a click would build, which is drawn faintly.
-pub fn Scene.draw(self, canvas: HTMLCanvasElement, island: Island, plan: (PlotId, Plot)?) {
+pub fn Scene.draw(self, canvas: HTMLCanvasElement, camera: Camera2d, island: Island, plan: (PlotId, Plot)?) {
   frame = graphics.Frame.new(canvas)
-  camera = stage.camera(F32(frame.width) / F32(frame.height))
   air = Air(@day, F32(@time), camera.size.y / F32(frame.height))
   field = @field.upload()
   sketch = @sketch(island, plan, air)

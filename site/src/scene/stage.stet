@@ -2,6 +2,7 @@
 // size.
 import shading { Camera2d, Vec2, abs, noise, sin, smoothstep, vec2 }
 import ../rules/layout { PlotId, columns, plot_column }
+import ../rules/well { max_depth }
 
 // A metre of depth is drawn this tall. The water table stands only a few hands above the sea, so
 // its height is stretched further.
@@ -13,13 +14,20 @@ pub const middle: F32 = F32(columns / 2)
 // From the middle of the island to the water's edge.
 pub const half_width: F32 = 42
 
-// Shows the whole island in a window of any shape. `aspect` is the width over the height.
-pub fn camera(aspect: F32) -> Camera2d {
-  height = max(64, 112 / aspect)
-  Camera2d {
-    top_left: vec2(middle - height * aspect / 2, height * -0.43),
-    size: vec2(height * aspect, height),
-  }
+// A well's label is this far above the ground.
+pub const label_height: F32 = 11.2
+
+// The y of the middle of the highest label, and of the deepest foot.
+const highest_label: F32 = -5.7 - label_height
+const deepest_foot: F32 = F32(max_depth) * metre
+
+// Shows the whole island on a canvas of any `size`. The picture shifts, and if need be shrinks, to
+// keep every well between `top` and `bottom`, from its label to its foot. These are all in pixels.
+pub fn camera(size: Vec2, top: F32, bottom: F32) -> Camera2d {
+  whole = min(size.x / 112, size.y / 64)
+  scale = max(min(whole, (bottom - top) / (deepest_foot - highest_label)), 1)
+  sea_level = max(min(size.y * 0.43, bottom - deepest_foot * scale), top - highest_label * scale)
+  Camera2d { top_left: vec2(middle - size.x / scale / 2, -sea_level / scale), size: size / scale }
 }
 
 pub fn offshore(x: F32) -> F32 { abs(x - middle) - half_width }
