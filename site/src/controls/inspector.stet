@@ -65,8 +65,14 @@ view Level(tool: Tool, store: Store, capacity: Int) {
 
 view WellControls(id: PlotId, well: Well) {
   live demand = demand_on(game.island.plots, id)
-  live condition =
-    condition_of(well, id, game.island.rests[id], game.island.plots, game.island.ledger, game.island.rations)
+  live condition = condition_of(
+    well,
+    id,
+    game.island.rests[id],
+    game.island.plots,
+    game.island.ledger,
+    game.island.rations,
+  )
   live crops = gardens_of(game.island.plots, id).map(garden => Crop.all[garden].label).join(", ")
 
   <div class="sliders">

@@ -41,7 +41,7 @@ pub fn condition_of(
   demand = demand_on(plots, id)
   if well.capacity() < demand { return :too_shallow(well.capacity()) }
 
-  dry_day = pipes.forecast(plots, [Ration {}; garden_count])
+  dry_day = pipes.forecast(plots, [Ration(); garden_count])
   lacking = gardens_of(plots, id).sum(garden => dry_day.lacking[garden])
   if lacking > 0 { return :short(lacking) }
   if well.rate < demand { return :helped }

@@ -48,7 +48,7 @@ test "however the wells are set, what's said of one is what a day's pumping does
   watered = flows(built).given
   lack = plots.gardens_of(built, id).sum(at => thirsts[at] - watered[at])
 
-  var rations: Rations = [Ration {}; garden_count]
+  var rations: Rations = [Ration(); garden_count]
   for at, litres in rainwater { rations[at].rainwater = litres }
   found = condition_of(subject, id, rests_of(built)[id], built, Ledger(), rations)
   expect match found {
@@ -80,6 +80,6 @@ test "raising a salty well is advised just when a shallower one would draw less 
 
   var built = matched_wells([])
   built[0] = :well(salted)
-  expect condition_of(salted, 0, 0, built, ledger, [Ration {}; garden_count])
+  expect condition_of(salted, 0, 0, built, ledger, [Ration(); garden_count])
     == (if salted.is_shut { Condition.shut(would_help) } else { Condition.brackish(would_help) })
 }

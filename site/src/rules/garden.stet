@@ -1,4 +1,5 @@
 // A garden, which flourishes, wilts or is scorched by salt according to what it's given.
+import json { Json }
 import ./water { Water, salt_limit }
 
 // From west to east. `thirst` is in litres a day.
@@ -10,23 +11,33 @@ pub table Crop | label: Str | thirst: Size {
   papaya       | "papayas"  | 1000
 }
 
+pub Crop is Json
+
 pub const days_to_ripen = 45
 
-// `vigour`, `scorch` and `ripeness` all run from 0 to 1.
 pub type Garden {
   pub readonly crop: Crop,
-  pub readonly vigour: F64 = 0.9,
-  pub readonly scorch: F64 = 0.0,
+  pub readonly vigour: F64,
+  pub readonly scorch: F64,
   pub readonly ripeness: F64,
 }
+  claim is_fraction(@vigour) and is_fraction(@scorch) and is_fraction(@ripeness)
+
+pub Garden is Json
+
+spec fn is_fraction(part: F64) -> Bool { 0.0 <= part <= 1.0 }
 
 // The crops begin out of step, so that they aren't all picked on the same day.
 pub fn Garden.new(crop: Crop) -> Garden {
-  Garden { crop, ripeness: F64(Int(crop) * 2 % 5 + 1) / 6.0 }
+  Garden { crop, vigour: 0.9, scorch: 0.0, ripeness: F64(Int(crop) * 2 % 5 + 1) / 6.0 }
 }
 
 // What a garden got on one day. `is_cut_off` says that all of its wells are shut by salt.
-pub data Ration { rainwater: Int = 0, pumped: Water = Water.fresh(0), is_cut_off: Bool = false }
+pub data Ration is Json { rainwater: Int, pumped: Water, is_cut_off: Bool }
+
+pub fn Ration.new() -> Ration {
+  Ration { rainwater: 0, pumped: Water.fresh(0), is_cut_off: false }
+}
 
 pub fn Ration.litres(self) -> Int { @rainwater + @pumped.litres }
 
@@ -36,7 +47,7 @@ pub spec fn Ration.is_within_thirst(self, crop: Crop) -> Bool {
 
 // Grows for a day, and returns whether a basket was picked.
 pub fn Garden.grow(edit self, ration: Ration) -> Bool {
-  proved require ration.is_within_thirst(@crop)
+  proved require ration.is_within_thirst(@crop) and ration.pumped.is_sweet()
 
   thirst = F64(@crop.thirst)
 
@@ -48,16 +59,28 @@ pub fn Garden.grow(edit self, ration: Ration) -> Bool {
     F64(ration.pumped.salt) / (F64(salt_limit) * thirst)
   }
 
-  @scorch += (saltiness - @scorch) / 10.0
-  @vigour += (F64(ration.litres()) / thirst * (1.0 - 0.4 * @scorch) - @vigour) / 20.0
+  @scorch = eased(@scorch, saltiness, 10.0)
+  @vigour = eased(@vigour, F64(ration.litres()) / thirst * (1.0 - 0.4 * @scorch), 20.0)
   @ripeness += @vigour * @vigour / F64(days_to_ripen)
   if @ripeness < 1.0 { return false }
   @ripeness -= 1.0
   true
 }
 
+// A day's step toward a goal that would take this many days at that pace.
+fn eased(from: F64, goal: F64, days: F64) -> F64 {
+  proved require is_fraction(from) and is_fraction(goal) and 10.0 <= days <= 20.0
+  claim is_fraction(result)
+
+  gap = goal - from
+  step = gap / days
+  prove min(gap, 0.0) <= step <= max(gap, 0.0)
+  prove -from <= gap <= 1.0 - from
+  from + step
+}
+
 pub spec fn Garden.grown_on(self, ration: Ration) -> Garden {
-  require ration.is_within_thirst(@crop)
+  require ration.is_within_thirst(@crop) and ration.pumped.is_sweet()
 
   var garden = self
   _ = garden.grow(ration)

@@ -9,13 +9,13 @@ fn after_a_year(ration: Ration) -> (Garden, Int) {
 }
 
 test "a garden with all that it wants gives eight baskets a year, and one with half gives two" {
-  expect after_a_year(Ration { rainwater: 400, pumped: Water.fresh(600) }).1 == 8
-  expect after_a_year(Ration { rainwater: 500 }).1 == 2
+  expect after_a_year(Ration { ..Ration(), rainwater: 400, pumped: Water.fresh(600) }).1 == 8
+  expect after_a_year(Ration { ..Ration(), rainwater: 500 }).1 == 2
 }
 
 test "a garden with no well wilts, and one whose well is shut is crusted with salt too" {
   is_cut_off = each(false, true)
-  (garden, baskets) = after_a_year(Ration { is_cut_off })
+  (garden, baskets) = after_a_year(Ration { ..Ration(), is_cut_off })
   expect baskets == 0 and garden.vigour < 0.01
   expect garden.scorch.round() == (if is_cut_off { 1.0 } else { 0.0 })
 }
@@ -23,6 +23,6 @@ test "a garden with no well wilts, and one whose well is shut is crusted with sa
 test "brackish water harms a garden even under the limit" {
   var pumped = Water.fresh(950)
   pumped.add(Water.from_sea(50))
-  (garden, baskets) = after_a_year(Ration { pumped })
+  (garden, baskets) = after_a_year(Ration { ..Ration(), pumped })
   expect baskets == 3 and 0.87 < garden.scorch < 0.88
 }

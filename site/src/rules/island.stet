@@ -1,4 +1,5 @@
 // The whole island, a day at a time.
+import json { Json }
 import ./aquifer { Aquifer }
 import ./garden { Crop, Garden, Ration }
 import ./layout { GardenId, PlotId, garden_count, holding_width, plot_count }
@@ -28,19 +29,13 @@ pub type Island {
   pub readonly plots: Plots = [Plot.empty; plot_count],
   pub readonly rests: Rests = [0; plot_count],
   pub readonly gardens: List<Garden>,
-  pub readonly rations: Rations = [Ration {}; garden_count],
+  pub readonly rations: Rations = [Ration(); garden_count],
   pub readonly harvests: List<Int> = [],
   pub readonly baskets: Int = 0,
 }
-  // Every cistern and pond is within its size, and one that's removed leaves no water behind.
-  claim runoff.tanks_fit(@ledger, @plots)
-  // No water waits in a spout overnight, and the sun takes no salt.
-  claim pipes.are_spouts_empty(@ledger) and @ledger.held[stores.air].salt == 0
-  // A well on a plot that's resting is shut.
-  claim plots.are_resting_wells_shut(@plots, @rests)
-  // The gardens are in the order of their crops.
-  claim @gardens.size == garden_count
-    and every id, garden in @gardens { garden.crop == Crop.all[id] }
+  claim are_works_in_order(@ledger, @plots, @rests)
+  claim are_gardens_in_order(@gardens, @rations)
+  claim are_harvests_in_order(@day, @harvests, @baskets)
   // An island keeps one ledger for good.
   claim every method { @ledger.follows(old @ledger) }
   // A player's move takes no time, brings in no water, and leaves the gardens alone.
@@ -56,12 +51,93 @@ pub type Island {
       and every id, was in old @plots { was == :empty or @plots[id].is_adjusted_from(was) }
   }
 
+// Every cistern and pond is within its size, and one that's removed leaves no water behind. No
+// water waits in a spout overnight, the sun takes no salt, and a resting plot has no open well.
+spec fn are_works_in_order(ledger: Ledger, built: Plots, rests: Rests) -> Bool {
+  runoff.tanks_fit(ledger, built)
+    and pipes.are_spouts_empty(ledger)
+    and ledger.held[stores.air].salt == 0
+    and plots.are_shut_when_due(built, rests)
+}
+
+// The gardens are in the order of their crops, and none has had more than its thirst.
+spec fn are_gardens_in_order(gardens: [Garden], rations: Rations) -> Bool {
+  gardens.size == garden_count
+    and pipes.are_within_thirst(rations)
+    and every id, garden in gardens { garden.crop == Crop.all[id] }
+}
+
+// There's a harvest for each year that's over, and no count is negative.
+spec fn are_harvests_in_order(day: Int, harvests: [Int], baskets: Int) -> Bool {
+  day >= 0
+    and harvests.size == day / 360
+    and baskets >= 0
+    and every harvest in harvests { harvest >= 0 }
+}
+
 // An island on which nothing has been built.
 pub fn Island.new() -> Island {
   Island {
     ledger: lens.opening_ledger(),
     aquifer: Aquifer(),
     gardens: Crop.all.map(crop => Garden(crop)),
+  }
+}
+
+// ## Saving
+
+// All of an island but its aquifer, which is the same on every island, apart from the latest day's
+// flows, and those are only drawn. A save is tested against these claims as it's read, and against
+// those of its parts. No field in it has a default, so none can be left out.
+type Save {
+  day: Int,
+  ledger: Ledger,
+  plots: Plots,
+  rests: Rests,
+  gardens: List<Garden>,
+  rations: Rations,
+  harvests: List<Int>,
+  baskets: Int,
+}
+  claim are_works_in_order(@ledger, @plots, @rests)
+  claim are_gardens_in_order(@gardens, @rations)
+  claim are_harvests_in_order(@day, @harvests, @baskets)
+
+Save is Json { is_saved = true }
+
+pub fn Island.to_save(self) -> Text {
+  json.encode(Save {
+    day: @day,
+    ledger: @ledger,
+    plots: @plots,
+    rests: @rests,
+    gardens: @gardens,
+    rations: @rations,
+    harvests: @harvests,
+    baskets: @baskets,
+  })
+}
+
+// This is none if the text can't be read, or if what it describes breaks a rule.
+pub fn Island.from_save(text: Str) -> Island? {
+  save = json.decode_saved<Save>(text) catch _ { return none }
+  Save { day, ledger, plots: built, rests, gardens, rations, harvests, baskets } = take save
+  Island {
+    day,
+    ledger,
+    aquifer: Aquifer(),
+    plots: built,
+    rests,
+    gardens,
+    rations,
+    harvests,
+    baskets,
+  }
+}
+
+pub proof fn comes_back_the_same(saved: Island) {
+  claim if saved.to_save() returns text and Island.from_save(text) returns found {
+    found is some(back) and identical(back, Island { ..saved, aquifer: back.aquifer })
   }
 }
 
@@ -157,6 +233,7 @@ pub fn Island.pass_day(edit self) {
   claim every id, was in old @gardens {
     any ration: Ration {
       ration.is_within_thirst(was.crop)
+        and ration.pumped.is_sweet()
         and is_entered(ration, id, @ledger, old @ledger)
         and identical(@gardens[id], was.grown_on(ration))
     }
@@ -192,7 +269,7 @@ fn Island.move_water(edit self) -> Rations {
 
   if weather.storm(F32(@day)) > 0.8 { soil.flood(edit @ledger) }
   rain = weather.rainfall(@day)
-  var rations: Rations = [Ration {}; garden_count]
+  var rations: Rations = [Ration(); garden_count]
   for holding in 0..garden_count {
     invariant @ledger.rain == old @ledger.rain + 640 * rain * holding
     invariant pipes.are_within_thirst(rations)
@@ -208,6 +285,7 @@ fn Island.move_water(edit self) -> Rations {
 
 fn Island.grow_gardens(edit self, rations: Rations) {
   proved require pipes.are_within_thirst(rations)
+  proved require every ration in rations { ration.pumped.is_sweet() }
   claim every id, was in old @gardens { identical(@gardens[id], was.grown_on(rations[id])) }
 
   for id, ration in rations {

@@ -88,6 +88,16 @@ test "a storm salts the top of the lens in the west, and the rain flushes it awa
 type Move = sink(PlotId, Depth, Rate) | cistern(PlotId) | pond(PlotId) | clear(PlotId) | wait
 type Moves = List<Move> where it.size <= 20
 
+fn Island.play(edit self, move: Move) {
+  match move {
+    :sink(id, depth, rate) => @build(id, :well(Well(depth, rate)))
+    :cistern(id) => @build(id, :cistern)
+    :pond(id) => @build(id, :pond)
+    :clear(id) => @clear(id)
+    :wait => @run_to(@day + 10)
+  }
+}
+
 test "whatever the player does, all of the rain is counted and the spouts are left empty" (
   moves: Moves,
 ) {
@@ -96,13 +106,7 @@ test "whatever the player does, all of the rain is counted and the spouts are le
   // It's pouring on day 30, and dry three weeks later.
   var island = Island { ..Island(), day: 30 }, fallen = island.ledger.rain
   for move in moves {
-    match move {
-      :sink(id, depth, rate) => island.build(id, :well(Well(depth, rate)))
-      :cistern(id) => island.build(id, :cistern)
-      :pond(id) => island.build(id, :pond)
-      :clear(id) => island.clear(id)
-      :wait => island.day += 10
-    }
+    if move == :wait { island.day += 10 } else { island.play(move) }
 
     // The land is 320 metres by 10.
     fallen += weather.rainfall(island.day) * 3200
@@ -237,5 +241,82 @@ test "rain soaks evenly into the land, and into nothing beyond its shores" {
   expect topsoil[12] > 0
   for column, litres in topsoil {
     expect litres == (if 12 <= column < 92 { topsoil[12] } else { 0 })
+  }
+}
+
+test "an island that's saved and brought back goes on exactly as it would have" (
+  before: Moves,
+  after: Moves,
+) {
+  set_time_limit(600s)
+  var island = Island { ..Island(), day: 350 }
+  for move in before { island.play(move) }
+  var back = Island.from_save(island.to_save()) else panic("its own save was refused")
+  for move in after + [Move.wait] {
+    island.play(move)
+    back.play(move)
+  }
+
+  expect back == island
+}
+
+// On day 361, with a well on plot 4 that shut on day 360, and a pond and a cistern that hold water.
+fn busy_island() -> Island {
+  var island = Island { ..Island(), day: 330 }
+  island.build(2, :pond)
+  island.build(1, :cistern)
+  island.run_to(359)
+  island.build(4, :well(Well(22, 8000)))
+  island.run_to(361)
+  expect island.rests[4] == 74
+  island
+}
+
+// Puts other text in place of the value of the first field that has this name.
+fn with_value(save: Str, name: Str, value: Str) -> Text {
+  (before, some(rest)) = save.cut_text("\"{name}\":") else panic("there's no such field")
+  end = rest.bytes.find_in(ascii_set(",}")) else panic("the value has no end")
+  "{before}\"{name}\":{value}{rest[end..]}"
+}
+
+test "a save that breaks a rule is refused" {
+  set_time_limit(120s)
+  save = busy_island().to_save()
+  expect Island.from_save(with_value(save, "depth", "21")) is not none
+  for (name, value) in [
+    ("litres", "1"), ("rain", "0"), ("seawater", "9223372036854775807"), ("day", "359"),
+    ("day", "720"), ("depth", "23"), ("rate", "-1"), ("is_shut", "false"), ("crop", `"taro"`),
+    ("vigour", "1.5"), ("scorch", `"NaN"`), ("ripeness", "-0.1"), ("rainwater", "1001"),
+    ("harvests", "[-1]"), ("baskets", "-1"), ("baskets", `0,"gold":1`),
+  ] {
+    expect (name, Island.from_save(with_value(save, name, value)) is none) == (name, true)
+  }
+
+  for (was, now) in [
+    (",74,", ",76,"),
+    (",74,", ",-1,"),
+    (",74,", ","),
+    (`"pond"`, `"empty"`),
+    (`"cistern"`, `"pond"`),
+    (`"salt":210000`, `"salt":209999`),
+    (`{"litres":0,"salt":0},`, ""),
+  ] {
+    expect (now, Island.from_save(save.replace(was, now)) is none) == (now, true)
+  }
+}
+
+test "a save that's cut short, or that lacks a field, is refused and not filled in" {
+  set_time_limit(120s)
+  save = busy_island().to_save()
+  for size in [0, 1, save.size / 2, save.size - 1] {
+    expect Island.from_save(save.first_bytes(size)) is none
+  }
+
+  for name in [
+    "day", "litres", "rain", "depth", "rate", "is_shut", "vigour", "scorch", "rainwater",
+  ] {
+    lacking = with_value(save, name, "?").replace("\"{name}\":?,", "")
+    _ = json.parse(lacking)
+    expect (name, Island.from_save(lacking) is none) == (name, true)
   }
 }

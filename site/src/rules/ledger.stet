@@ -1,5 +1,6 @@
 // The count of all the island's water and salt. Other modules decide what should move, by any means
 // that they like, but only these methods can move it.
+import json { Json }
 import ./layout { GardenId }
 import ./stores { OpenStore, Place, Store }
 import ./water { Water, sea_salinity }
@@ -16,8 +17,14 @@ pub type Ledger {
   claim @held.sum(water => water.salt) == sea_salinity * @seawater
   // No salt ever gets into a cistern.
   claim every store in stores.first_cistern..stores.first_garden { @held[store].salt == 0 }
+  // All that a garden has had is within the limit.
+  claim every store in stores.first_garden..stores.count {
+    @held[store].salt <= 2 * @held[store].litres
+  }
   // Nothing that has been entered is ever taken back.
   claim every method { @follows(old self) }
+
+pub Ledger is Json
 
 // Says that this ledger carries on from an earlier one. What had come in, or gone to the sea, the
 // air or a garden, is still entered there, and what a garden has had since is within the limit.

@@ -15,7 +15,7 @@ pub fn rests_of(built: Plots) -> Rests {
 // What one well in the middle gives to each garden, and what it spills.
 fn deliveries(rate: Rate, rain_on_taro: Int = 0) -> (List<Int>, Int) {
   var ledger = lens.opening_ledger()
-  var built: Plots = [Plot.empty; plot_count], rations: Rations = [Ration {}; garden_count]
+  var built: Plots = [Plot.empty; plot_count], rations: Rations = [Ration(); garden_count]
   built[4] = :well(Well(10, rate))
   rations[2].rainwater = rain_on_taro
   run_wells(edit ledger, edit built, rests_of(built), edit rations)
@@ -47,7 +47,7 @@ pub data Flows { drawn: List<Int>, given: List<Int>, spilled: Int }
 
 // A day's pumping from ground that has no salt, after the gardens have had this much rainwater.
 pub fn flows(take built: Plots, rainwater: [Int] = [0, 0, 0, 0, 0]) -> Flows {
-  var ledger = Ledger(), rations: Rations = [Ration {}; garden_count]
+  var ledger = Ledger(), rations: Rations = [Ration(); garden_count]
   for id in 0..layout.cell_count { ledger.rain_on(id, 6000) }
   for id, litres in rainwater { rations[id].rainwater = litres }
   run_wells(edit ledger, edit built, rests_of(built), edit rations)
@@ -102,7 +102,7 @@ test "a garden is cut off only if it has a well, and all of its wells are shut" 
 
   // The wells are on either side of the taro. At 22 metres there's only brine, and 0 is no well.
   var ledger = lens.opening_ledger(), built = matched_wells([])
-  var rations: Rations = [Ration {}; garden_count]
+  var rations: Rations = [Ration(); garden_count]
   for side, depth in depths {
     if depth > 0 { built[4 + side] = :well(Well(depth, 1000)) }
   }
@@ -142,7 +142,7 @@ pub data Traced { given: List<Int>, spilled: Int }
 
 // Follows one well's water for a day. Only its ground has any salt, at just a gram to the litre.
 pub fn traced(take built: Plots, well: PlotId, rainwater: [Int] = [0, 0, 0, 0, 0]) -> Traced {
-  var ledger = Ledger(), rations: Rations = [Ration {}; garden_count]
+  var ledger = Ledger(), rations: Rations = [Ration(); garden_count]
   for id in 0..plot_count {
     for row in 0..layout.rows {
       ledger.rain_on(layout.cell(plot_column(id), row), 6800)

@@ -1,9 +1,11 @@
 // What's built on the plots, and which wells are piped to which gardens.
+import json { Json }
 import ./garden { Crop }
 import ./layout { GardenId, PlotId, garden_count, plot_count }
 import ./well { Rate, Well }
 
 pub type Plot = empty | well(Well) | cistern | pond
+pub Plot is Json
 
 pub type Plots = [Plot; plot_count]
 
@@ -16,9 +18,12 @@ pub type Rest = Int where 0 <= it <= rest_days
 
 pub type Rests = [Rest; plot_count]
 
-pub spec fn are_resting_wells_shut(plots: Plots, rests: Rests) -> Bool {
+// Says that a well is shut if its plot is resting, or if it has just drawn water over the limit.
+pub spec fn are_shut_when_due(plots: Plots, rests: Rests) -> Bool {
   every id, plot in plots {
-    if rests[id] > 0 and plot is :well(well) { well.is_shut }
+    if plot is :well(well) and (rests[id] > 0 or well.drawn.salt > 2 * well.drawn.litres) {
+      well.is_shut
+    }
   }
 }
 

@@ -1,4 +1,5 @@
 // An amount of water, in whole litres, and the salt in it, in whole grams.
+import json { Json }
 
 // Both of these are in grams to the litre.
 pub const sea_salinity = 35
@@ -7,6 +8,8 @@ pub const salt_limit = 2
 // No amount is ever negative, or saltier than the sea.
 pub type Water { pub readonly litres: Int, pub readonly salt: Int }
   claim 0 <= @salt <= sea_salinity * @litres
+
+pub Water is Json
 
 pub fn Water.fresh(litres: Size) -> Water { Water { litres, salt: 0 } }
 

@@ -1,4 +1,5 @@
 // A well, which draws from the two cells at its foot.
+import json { Json }
 import ./layout { CellId, Column, cell }
 import ./ledger { Ledger }
 import ./stores { Spout }
@@ -19,8 +20,10 @@ pub type Well {
   pub depth: Depth,
   pub rate: Rate,
   pub readonly is_shut: Bool,
-  pub readonly drawn: Water = Water.fresh(0),
+  pub readonly drawn: Water,
 }
+
+pub Well is Json
 
 // Says that this is the same well, though its depth and its pump may have been set.
 pub spec fn Well.is_adjusted_from(self, was: Well) -> Bool {
@@ -41,7 +44,7 @@ pub spec fn Well.is_day_after(self, was: Well) -> Bool {
 }
 
 pub fn Well.new(depth: Depth, rate: Rate, is_shut: Bool = false) -> Well {
-  Well { depth, rate, is_shut }
+  Well { depth, rate, is_shut, drawn: Water.fresh(0) }
 }
 
 // A deeper well is nearer to the salt, but it can give more.

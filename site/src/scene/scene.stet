@@ -46,7 +46,13 @@ pub fn Scene.follow(edit self, island: Island, day: F32, seconds: F64) {
 }
 
 // `plan` is what a click would build, which is drawn faintly.
-pub fn Scene.draw(self, canvas: HTMLCanvasElement, camera: Camera2d, island: Island, plan: (PlotId, Plot)?) {
+pub fn Scene.draw(
+  self,
+  canvas: HTMLCanvasElement,
+  camera: Camera2d,
+  island: Island,
+  plan: (PlotId, Plot)?,
+) {
   frame = graphics.Frame.new(canvas)
   air = Air(@day, F32(@time), camera.size.y / F32(frame.height))
   field = @field.upload()
