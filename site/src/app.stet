@@ -21,8 +21,11 @@ import ./scene/scene { Scene }
 claim never uses Island.pass_day except [game.advance]
 claim never uses Island.clear except [game.clear]
 
-// Nothing but the opening of the game makes an island, or a ledger.
+// An island is either the opening one, or the one that was found as the page opened.
 claim never uses Ledger.new except [game.opening_island]
+claim never uses game.opening_island except [game.first_island]
+claim never uses Island.from_save except [game.find_save]
+claim never uses Storage.set except [game.save]
 
 var screen: HTMLCanvasElement? = none
 var has_gpu: Bool? = none

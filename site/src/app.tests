@@ -1,6 +1,8 @@
 import random
 import test_tabs { becomes_true, css, open_tab, wait }
-import ./viewer { brightness_at, click_at, draw, hue_at, open_island, point_at }
+import ./viewer {
+  audited_line, brightness_at, click_at, draw, hue_at, ledger_line, open_island, point_at,
+}
 
 with test_tabs
 
@@ -348,37 +350,6 @@ test "the ledger's totals agree after a shut-off, in a storm and after each remo
   tab.click("Well west of the taro")
   tab.click("Remove")
   expect audited_line(tab, "In the rock") == rock
-}
-
-// Opens the ledger, checks that both its tables add up to one total, and returns one of its lines.
-fn audited_line(tab: test_tabs.BrowserTab, name: Str) -> (Int, Int) {
-  tab.click("Ledger")
-  cells = tab.texts(css(".account tbody tr > *"))
-  expect cells.size == 3 * 11
-  for column in [1, 2] {
-    figures = List.filled_by(11, row => figure(cells[3 * row + column]))
-    expect figures[..2].sum() == figures[2] and figures[3..10].sum() == figures[10]
-    expect figures[2] == figures[10]
-  }
-
-  (litres, salt) = ledger_line(tab, name)[0]
-  tab.click("Close")
-  (figure(litres), figure(salt))
-}
-
-fn figure(text: Str) -> Int {
-  text.replace(",", "").to_int() else panic("that's not a number")
-}
-
-// The water and the salt of each line that has this name.
-fn ledger_line(tab: test_tabs.BrowserTab, name: Str) -> List<(Text, Text)> {
-  var found = List<(Text, Text)>()
-  cells = tab.texts(css(".account tbody tr > *"))
-  for line in cells.chunks(3) {
-    if line[0] == name { found.push((line[1], line[2])) }
-  }
-
-  found
 }
 
 test "the guide lists the keys, and they work" {

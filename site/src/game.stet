@@ -1,4 +1,4 @@
-// The state of the game, and all the ways in which the page changes it.
+// The state of the game, all the ways in which the page changes it, and its save in the browser.
 import ./rules/island { Island }
 import ./rules/layout { PlotId }
 import ./rules/plots { Plot }
@@ -10,11 +10,49 @@ pub table Speed | label: Str | days_a_second: F64 {
   fast          | "Hurry"    | 24.0
 }
 
-pub var island = opening_island()
-pub var speed = Speed.steady
+const save_key = "island"
+const days_between_saves = 30
+
+// What the page found in the browser as it opened.
+type Found = nothing | unusable | saved(Island)
+
+var found = find_save()
+pub var island = first_island(@found)
+pub var speed = if @found is :saved(_) { Speed.paused } else { Speed.steady }
+pub live was_save_unusable = @found is :unusable
+pub var has_save_failed = false
+
+// This tab's island as it was last loaded or saved, whatever other tabs have saved since.
+var last_save = @island.to_save()
 
 // How much of the next day has gone by.
 var part_day = 0.0
+
+fn find_save() -> Found {
+  text = Storage.get(:local, save_key) else return :nothing
+  if Island.from_save(text) is some(saved) { :saved(saved) } else { :unusable }
+}
+
+fn first_island(stored: Found) -> Island {
+  if stored is :saved(saved) { saved } else { opening_island() }
+}
+
+// A tab whose island hasn't changed leaves the save alone, since it may be another tab's.
+fn save() {
+  claim identical(@island, old @island)
+
+  text = @island.to_save()
+  if text == @last_save { return }
+  if Storage.set(:local, save_key, text) { @last_save = text } else { @has_save_failed = true }
+}
+
+// A tab that's closed may hear either of these.
+task save_on_leaving {
+  loop {
+    await Window.wait_for(["visibilitychange", "pagehide"])
+    save()
+  }
+}
 
 // One well is deep and overworked, and the other is shallow and gentle, so that someone who only
 // watches sees the difference within the first year.
@@ -45,41 +83,43 @@ pub fn advance(seconds: F64) {
   @part_day += seconds * @speed.days_a_second
   days = @part_day.to_int_clamped()
   @part_day -= F64(days)
-  pass_days(edit @island, days)
-}
-
-fn pass_days(edit running: Island, days: Int) {
-  claim running.day >= old running.day and running.ledger.follows(old running.ledger)
-
-  for _ in 0..days { running.pass_day() }
+  for _ in 0..days {
+    @island.pass_day()
+    if @island.day % days_between_saves == 0 { save() }
+  }
 }
 
 pub fn set_speed(chosen: Speed) {
   claim is_same_day(@island, old @island)
 
   @speed = chosen
+  if chosen == :paused { save() }
 }
 
 pub fn build(id: PlotId, plot: Plot) {
   claim is_same_day(@island, old @island)
 
   @island.build(id, plot)
+  save()
 }
 
 pub fn set_depth(id: PlotId, depth: Depth) {
   claim is_same_day(@island, old @island)
 
   @island.set_depth(id, depth)
+  save()
 }
 
 pub fn set_rate(id: PlotId, rate: Rate) {
   claim is_same_day(@island, old @island)
 
   @island.set_rate(id, rate)
+  save()
 }
 
 pub fn clear(id: PlotId) {
   claim is_same_day(@island, old @island)
 
   @island.clear(id)
+  save()
 }

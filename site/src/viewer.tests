@@ -2,8 +2,9 @@
 import test_tabs { BrowserTab, css, open_blank_tab, wait }
 
 // At the usual size, one of the picture's units is ten pixels.
-pub fn open_island(width: Int = 1120, height: Int = 773) -> BrowserTab {
+pub fn open_island(width: Int = 1120, height: Int = 773, save: Str? = none) -> BrowserTab {
   tab = open_blank_tab()
+  if save is some(text) { tab.store(:local, "island", text) }
   tab.add_gpu()
   tab.resize(width, height)
   tab.set_gpu_drawing(false)
@@ -66,4 +67,35 @@ pub fn click_at(tab: BrowserTab, x: F64, y: F64) {
   point_at(tab, x, y)
   tab.pointer_down()
   tab.pointer_up()
+}
+
+// Opens the ledger, checks that both its tables add up to one total, and returns one of its lines.
+pub fn audited_line(tab: BrowserTab, name: Str) -> (Int, Int) {
+  tab.click("Ledger")
+  cells = tab.texts(css(".account tbody tr > *"))
+  expect cells.size == 3 * 11
+  for column in [1, 2] {
+    figures = List.filled_by(11, row => figure(cells[3 * row + column]))
+    expect figures[..2].sum() == figures[2] and figures[3..10].sum() == figures[10]
+    expect figures[2] == figures[10]
+  }
+
+  (litres, salt) = ledger_line(tab, name)[0]
+  tab.click("Close")
+  (figure(litres), figure(salt))
+}
+
+fn figure(text: Str) -> Int {
+  text.replace(",", "").to_int() else panic("that's not a number")
+}
+
+// The water and the salt of each line that has this name.
+pub fn ledger_line(tab: BrowserTab, name: Str) -> List<(Text, Text)> {
+  var found = List<(Text, Text)>()
+  cells = tab.texts(css(".account tbody tr > *"))
+  for line in cells.chunks(3) {
+    if line[0] == name { found.push((line[1], line[2])) }
+  }
+
+  found
 }

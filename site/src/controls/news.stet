@@ -1,4 +1,4 @@
-// Tells the player when a well shuts off, and how each year went.
+// Tells the player when a well shuts off, how each year went, and of any trouble with saving.
 import widgets/toasts
 import ../game
 import ../rules/island { full_harvest }
@@ -7,7 +7,9 @@ import ./markers
 live rests = game.island.rests
 live harvests = game.island.harvests
 
+// What the island had when the page opened is old news.
 var known_rests = game.island.rests
+var known_years = game.island.harvests.size
 
 // Only a shut-off lengthens a rest. A well that starts shut is no news.
 task report_wells {
@@ -25,12 +27,29 @@ task report_wells {
 task report_harvest {
   restart on @harvests
 
+  if replace(edit @known_years, @harvests.size) >= @harvests.size { return }
   baskets = @harvests.last() else return
   if baskets >= full_harvest {
     toasts.show("Year {@harvests.size} gave a full harvest!", kind: :success)
   } else {
     toasts.show("Year {@harvests.size} gave {baskets} of {full_harvest} baskets.")
   }
+}
+
+task report_unusable_save {
+  run while game.was_save_unusable
+
+  toasts.show(
+    "Your saved island couldn't be used, so this is a new one.",
+    kind: :error,
+    duration: 0s,
+  )
+}
+
+task report_failed_save {
+  run while game.has_save_failed
+
+  toasts.show("This browser wouldn't save your island.", kind: :error, duration: 0s)
 }
 
 pub view News() {

@@ -1,0 +1,190 @@
+import test_tabs { BrowserTab, css, wait }
+import ./viewer { audited_line, open_island }
+
+with test_tabs
+
+const west_well = "Well west of the taro"
+
+// The opening island, left alone until this day.
+fn untouched(day: Int) -> Island {
+  var left = opening_island()
+  for _ in 0..day { left.pass_day() }
+  left
+}
+
+fn saved_in(tab: BrowserTab) -> Island {
+  text = tab.stored(:local, "island") else panic("nothing is saved")
+  Island.from_save(text) else panic("the save is unusable")
+}
+
+fn speed_of(tab: BrowserTab) -> Text { tab.texts(css("[aria-label=Time] [aria-pressed=true]"))[0] }
+
+fn notices(tab: BrowserTab) -> List<Text> { tab.texts(css(".toast > span")) }
+
+test "a reload brings the island back paused, and it goes on as it would have" {
+  set_time_limit(600s)
+  tab = open_island()
+  expect speed_of(tab) == "Play" and notices(tab) == []
+  tab.click("Hurry")
+  wait(5s)
+  tab.click("Ledger")
+  ledger = tab.texts(css(".account tr"))
+  tab.reload()
+  wait(2s)
+  expect speed_of(tab) == "Pause"
+  tab.click("Cistern east of the maize")
+  expect tab.is_visible("It holds 136,064 of 240,000 L.")
+  tab.click("Ledger")
+  expect tab.texts(css(".account tr")) == ledger
+  tab.click("Close")
+
+  // These waits end on days 153, 154, 228 and 229.
+  tab.click("Play")
+  for (time, shut) in [(5500ms, 0), (250ms, 1), (12250ms, 1), (250ms, 0)] {
+    wait(time)
+    expect tab.count(css(".tag.salty")) == shut
+  }
+
+  tab.click("Pause")
+  expect saved_in(tab).to_save() == untouched(229).to_save()
+}
+
+test "each kind of move is saved at once" {
+  set_time_limit(600s)
+  tab = open_island()
+  tab.click(west_well)
+  tab.type("Depth", "7")
+  expect saved_in(tab).plots[4] is :well(raised) and raised.depth == 7
+  tab.type("Pump", "300")
+  expect saved_in(tab).plots[4] is :well(eased) and eased.rate == 300
+  tab.click("Remove")
+  expect saved_in(tab).plots[4] == :empty
+  tab.click("Pond")
+  tab.click("Empty plot west of the taro")
+  expect saved_in(tab).plots[4] == :pond
+}
+
+test "it's saved every 30 days, on pausing, and when the page is hidden or left" {
+  set_time_limit(600s)
+  tab = open_island(save: untouched(1).to_save())
+
+  // Six days pass in each frame, so none ends on the 30th.
+  tab.click("Hurry")
+  wait(1500ms)
+  expect saved_in(tab).day == 30
+  tab.press("p")
+  expect saved_in(tab).day == 37
+  tab.click("Play")
+  wait(500ms)
+  tab.hide()
+  expect saved_in(tab).day == 40
+  tab.show()
+  wait(500ms)
+  tab.reload()
+  expect saved_in(tab).day == 43
+  tab.click("Play")
+  wait(500ms)
+  tab.close()
+  expect saved_in(open_island()).day == 46
+}
+
+test "a plot's rest goes on under a pond, and outlasts a reload" {
+  set_time_limit(600s)
+  var left = untouched(165)
+  expect left.rests[4] == 64
+  left.clear(4)
+  left.build(4, :pond)
+  for _ in 0..20 { left.pass_day() }
+  tab = open_island(save: left.to_save())
+  tab.click("Pond west of the taro")
+  tab.click("Remove")
+  expect tab.texts(css(".resting")) == ["44 days"]
+  tab.reload()
+  expect tab.texts(css(".resting")) == ["44 days"]
+
+  tab.set_frame_rate(8)
+  tab.click("Play")
+  expect test_tabs.becomes_true(10s, () => tab.count(css(".resting")) == 0)
+  tab.click("Empty plot west of the taro")
+  expect saved_in(tab).day == 185 + 44 and tab.texts(css(".tag[aria-pressed=true]")) == ["Idle"]
+}
+
+test "old notices aren't shown again, and new ones are" {
+  set_time_limit(600s)
+  var left = untouched(716)
+  left.sink_well(0, 22)
+  left.set_rate(0, 8000)
+  left.pass_day()
+  tab = open_island(save: left.to_save())
+  wait(500ms)
+  expect left.rests[0] == 75 and notices(tab) == []
+  tab.click("Play")
+  wait(500ms)
+  expect notices(tab) == ["Year 2 gave {saved_in(tab).harvests[1]} of 40 baskets."]
+}
+
+test "a save with a litre too many, or that's cut off, gives way to the opening island" {
+  set_time_limit(600s)
+  text = untouched(400).to_save()
+  (before, some(after)) = text.cut_text(`"litres":6000,`) else panic("no cell is just full")
+  is_cut_off = each(false, true)
+  tab = open_island(
+    save: if is_cut_off {
+      "{text.first_bytes(text.size / 2)}"
+    } else {
+      "{before}\"litres\":6001,{after}"
+    }
+  )
+  expect notices(tab) == ["Your saved island couldn't be used, so this is a new one."]
+  wait(500ms)
+  tab.reload()
+  expect saved_in(tab).to_save() == untouched(3).to_save() and notices(tab) == []
+}
+
+test "if the browser refuses to save, the game says so once, plays on, and saves when it can" {
+  set_time_limit(600s)
+  tab = open_island()
+  tab.set_storage_full(true)
+  tab.click("Hurry")
+  wait(1500ms)
+  expect notices(tab) == ["This browser wouldn't save your island."]
+  tab.click("Dismiss")
+  wait(1500ms)
+  tab.click("Pause")
+  expect notices(tab) == [] and tab.stored(:local, "island") is none
+  tab.set_storage_full(false)
+  tab.hide()
+  expect saved_in(tab).day == 72
+}
+
+test "a second tab that's left paused doesn't undo what was built in the first" {
+  set_time_limit(600s)
+  first = open_island()
+  if each(false, true) {
+    wait(500ms)
+    first.click("Pause")
+  }
+
+  second = open_island()
+  second.click("Pause")
+  first.click("Pond")
+  first.click("Empty plot east of the taro")
+  second.click(west_well)
+  expect second.is_visible("Empty plot east of the taro")
+  first.close()
+  second.close()
+  expect open_island().is_visible("Pond east of the taro")
+}
+
+test "when two tabs both play, the latest save wins, whole" {
+  set_time_limit(600s)
+  (first, second) = (open_island(), open_island())
+  first.click("Hurry")
+  first.click("Empty plot east of the taro")
+  wait(1500ms)
+  first.click("Pause")
+  second.click("Pause")
+  second.close()
+  first.close()
+  expect saved_in(open_island()).to_save() == untouched(9).to_save()
+}
