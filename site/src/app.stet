@@ -3,6 +3,7 @@ import browser
 import gpu
 import graphics
 import page
+import widgets/dialog
 import widgets/tooltips
 import ./controls/almanac { Almanac, Score, SpeedButtons }
 import ./controls/books { Books }
@@ -11,6 +12,7 @@ import ./controls/inspector { Inspector }
 import ./controls/keys
 import ./controls/markers { Markers }
 import ./controls/news { News }
+import ./controls/questions
 import ./controls/toolbox { Toolbox }
 import ./game
 import ./rules/island { Island }
@@ -20,6 +22,11 @@ import ./scene/scene { Scene }
 // Days pass only as the frames do, and only the Remove button's call clears a plot.
 claim never uses Island.pass_day except [game.advance]
 claim never uses Island.clear except [game.clear]
+
+// No water is thrown away unless the player has said yes.
+claim before game.clear(id) {
+  Island.litres_on(plot: id) returned 0 or dialog.confirm returned true
+}
 
 // An island is either the opening one, or the one that was found as the page opened.
 claim never uses Ledger.new except [game.opening_island]
@@ -54,7 +61,7 @@ task play {
     // A hidden tab gets no frames, so the gap is limited.
     seconds = min(now - last_frame, 250.0) / 1000.0
     last_frame = now
-    game.advance(seconds)
+    if not questions.is_open { game.advance(seconds) }
     scene.follow(game.island, game.today(), seconds)
     graphics.resize_to_display(canvas, most_pixels: 3_000_000)
     scene.draw(canvas, hand.camera, game.island, hand.plan)
@@ -102,6 +109,7 @@ view Page() {
       <p class="no-gpu" role="alert">"This page needs a browser with WebGPU."</p>
     }
     <News/>
+    <dialog.ConfirmDialog/>
     <tooltips.Tooltips/>
   </main>
 }

@@ -342,6 +342,8 @@ test "the ledger's totals agree after a shut-off, in a storm and after each remo
     (held, sea) = (audited_line(tab, name).0, audited_line(tab, "Gone to the sea"))
     tab.click(plot)
     tab.click("Remove")
+    expect tab.is_visible("Its {held.with_commas()} L would go to the sea.")
+    tab.click("Remove it")
     expect held > 0 and audited_line(tab, name) == (0, 0)
     expect audited_line(tab, "Gone to the sea") == (sea.0 + held, sea.1)
   }

@@ -188,3 +188,38 @@ test "when two tabs both play, the latest save wins, whole" {
   first.close()
   expect saved_in(open_island()).to_save() == untouched(9).to_save()
 }
+
+test "removing a cistern that holds water asks first, while time stands still" {
+  set_time_limit(600s)
+  tab = open_island()
+  tab.click("Hurry")
+  wait(2500ms)
+  sea = audited_line(tab, "Gone to the sea")
+  tab.click("Cistern east of the maize")
+  for is_by_key in [false, true] {
+    tab.click("Remove")
+    expect tab.is_visible("Its 151,820 L would go to the sea.")
+    wait(1s)
+    if is_by_key { tab.press("escape") } else { tab.click("Cancel") }
+    expect tab.is_visible("It holds 151,820 of 240,000 L.") and speed_of(tab) == "Hurry"
+    expect audited_line(tab, "Gone to the sea") == sea
+  }
+
+  tab.click("Remove")
+  tab.click("Remove it")
+  expect audited_line(tab, "Gone to the sea") == (sea.0 + 151_820, sea.1)
+  expect (saved_in(tab).day, saved_in(tab).plots[7]) == (60, :empty)
+  wait(250ms)
+  tab.click("Pause")
+  expect saved_in(tab).day == 66
+}
+
+test "a well, or an empty cistern or pond, goes with no question" {
+  set_time_limit(600s)
+  tab = open_island()
+  for name in [west_well, "Cistern east of the maize", "Pond west of the bananas"] {
+    tab.click(name)
+    tab.click("Remove")
+    expect tab.count(css("dialog")) == 0 and not tab.is_visible(name)
+  }
+}

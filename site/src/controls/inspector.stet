@@ -11,6 +11,7 @@ import ../rules/water { salt_limit }
 import ../rules/well { Well, max_depth, max_rate, min_depth }
 import ./hand { Tool }
 import ./markers
+import ./questions
 
 pub view Inspector() {
   <section class="panel inspector" aria-label="Selected plot">
@@ -35,15 +36,7 @@ view Details(id: PlotId) {
 
   <header>
     <h2>{markers.name_of(id, @plot)}</h2>
-    <button
-      class="ghost small"
-      on.click={
-        game.clear(id)
-        hand.deselect()
-      }
-    >
-      "Remove"
-    </button>
+    <button class="ghost small" on.click={questions.remove(id)}>"Remove"</button>
     <button class="ghost small icon" aria-label="Deselect" on.click={hand.deselect()}>
       <Icon name={icons.x}/>
     </button>

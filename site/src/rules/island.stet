@@ -180,12 +180,20 @@ pub fn Island.set_rate(edit self, plot: PlotId, rate: Rate) {
   if edit @plots[plot] is :well(well) { well.rate = rate }
 }
 
+// The water in a plot's cistern or pond.
+pub fn Island.litres_on(self, plot: PlotId) -> Int {
+  claim if @plots[plot] is :empty | :well(_) { result == 0 }
+
+  @ledger.held[stores.cistern(plot)].litres + @ledger.held[stores.pond(plot)].litres
+}
+
 pub fn Island.clear(edit self, plot: PlotId) {
   claim every id, was in old @plots {
     @plots[id].is_adjusted_from(if id == plot { :empty } else { was })
   }
 
   // The only water that moves is this plot's, which goes to the sea.
+  claim @ledger.held[stores.sea].litres == old (@ledger.held[stores.sea].litres + @litres_on(plot))
   claim every store, was in old @ledger.held {
     store == stores.cistern(plot)
       or store == stores.pond(plot)

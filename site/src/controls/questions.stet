@@ -1,0 +1,25 @@
+// The moves that can't be undone ask first.
+import widgets/dialog
+import ../game
+import ../rules/layout { PlotId }
+import ./hand
+
+pub live is_open = remove.running
+
+pub action remove(id: PlotId) {
+  skip if running
+
+  litres = game.island.litres_on(id)
+  if litres != 0 {
+    is_sure = await dialog.confirm(
+      "Remove this {if game.island.plots[id] == :pond { "pond" } else { "cistern" }}?",
+      detail: "Its {litres.with_commas()} L would go to the sea.",
+      accept: "Remove it",
+      is_destructive: true,
+    )
+    if not is_sure { return }
+  }
+
+  game.clear(id)
+  hand.deselect()
+}
