@@ -85,8 +85,9 @@ button.tag { pointer-events: auto; cursor: pointer; }
 .score small { font-size: 12px; font-weight: 400; color: #d0daf0; }
 
 .books { padding: 0 4px; }
-.books button { width: 48px; }
+.books button { width: auto; padding-inline: 5px; white-space: nowrap; }
 .book { width: 32rem; font-size: 14px; background: #151a40; pointer-events: auto; }
+dialog.confirm { background: #151a40; }
 .book header { display: flex; align-items: center; justify-content: space-between; }
 .account :is(th, td) { height: auto; padding-block: 3px; background: none; }
 .account tbody tr:last-child { font-weight: 600; color: var(--sweet); }
@@ -104,7 +105,7 @@ button.tag { pointer-events: auto; cursor: pointer; }
   .toolbox button { gap: 0; width: 52px; padding: 3px 0; font-size: 11px; }
   .toolbox svg { width: 18px; height: 18px; }
   .books { gap: 0; }
-  .books button { width: auto; padding-inline: 3px; font-size: 10px; white-space: nowrap; }
+  .books button { width: auto; padding-inline: 3px; font-size: 10px; }
   .almanac { display: flex; flex-wrap: wrap; gap: 0 6px; align-items: center; justify-content: space-between; padding: 4px 8px; }
   .almanac h1 { flex-basis: 100%; font-size: 16px; }
   .date { margin: 0; font-size: 11px; }

@@ -23,14 +23,15 @@ import ./scene/scene { Scene }
 claim never uses Island.pass_day except [game.advance]
 claim never uses Island.clear except [game.clear]
 
-// No water is thrown away unless the player has said yes.
+// No island or water is thrown away unless the player has said yes.
+claim before game.start_again() { dialog.confirm returned true }
 claim before game.clear(id) {
   Island.litres_on(plot: id) returned 0 or dialog.confirm returned true
 }
 
 // An island is either the opening one, or the one that was found as the page opened.
 claim never uses Ledger.new except [game.opening_island]
-claim never uses game.opening_island except [game.first_island]
+claim never uses game.opening_island except [game.first_island, game.start_again]
 claim never uses Island.from_save except [game.find_save]
 claim never uses Storage.set except [game.save]
 
@@ -52,6 +53,7 @@ task find_gpu {
 
 task play {
   run while @has_gpu == true and @screen is some(canvas)
+  restart on game.times_started_again
 
   var scene = Scene(game.island)
   var last_frame = await Window.next_frame()

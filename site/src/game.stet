@@ -21,9 +21,10 @@ pub var island = first_island(@found)
 pub var speed = if @found is :saved(_) { Speed.paused } else { Speed.steady }
 pub live was_save_unusable = @found is :unusable
 pub var has_save_failed = false
+pub var times_started_again = 0
 
 // This tab's island as it was last loaded or saved, whatever other tabs have saved since.
-var last_save = @island.to_save()
+var last_save: Text? = @island.to_save()
 
 // How much of the next day has gone by.
 var part_day = 0.0
@@ -87,6 +88,14 @@ pub fn advance(seconds: F64) {
     @island.pass_day()
     if @island.day % days_between_saves == 0 { save() }
   }
+}
+
+// This is the one function that puts another island in the place of the one that's being played.
+pub fn start_again() {
+  @island = opening_island()
+  (@speed, @part_day, @last_save) = (:steady, 0.0, none)
+  @times_started_again += 1
+  save()
 }
 
 pub fn set_speed(chosen: Speed) {

@@ -223,3 +223,39 @@ test "a well, or an empty cistern or pond, goes with no question" {
     expect tab.count(css("dialog")) == 0 and not tab.is_visible(name)
   }
 }
+
+test "Start again asks first, and then the opening island plays in place of the saved one" {
+  set_time_limit(600s)
+  var left = untouched(900)
+  left.sink_well(0, 22)
+  left.pass_day()
+  tab = open_island(save: left.to_save())
+  tab.click("Hurry")
+  tab.click("Start again")
+  wait(1s)
+  tab.click("Cancel")
+  expect speed_of(tab) == "Hurry"
+  tab.click("Pause")
+  expect left.rests[0] == 75 and tab.stored(:local, "island") == left.to_save()
+  expect tab.texts(css(".date")) == ["Year 3, dry season"]
+
+  tab.click("Start again")
+  tab.click("Start a new island")
+  expect saved_in(tab) == opening_island() and speed_of(tab) == "Play"
+  viewer.draw(tab)
+  expect [20.0, 26.5, 29.5].map(y => viewer.hue_at(tab, 62.0, y)) == [:aqua, :pink, :violet]
+  expect notices(tab) == []
+  tab.reload()
+  expect tab.texts(css(".date")) == ["Year 1, rainy season"]
+    and tab.count(css(".salty, .resting")) == 0
+  expect saved_in(tab).to_save() == untouched(3).to_save()
+}
+
+test "Start again replaces another tab's save, even from an island that hasn't changed" {
+  set_time_limit(600s)
+  tab = open_island()
+  tab.store(:local, "island", untouched(40).to_save())
+  tab.click("Start again")
+  tab.click("Start a new island")
+  expect saved_in(tab) == opening_island()
+}

@@ -1,4 +1,4 @@
-// The two things that there are to read, and the buttons that open them.
+// The two things that there are to read, the buttons that open them, and the one to start again.
 import icons { Icon }
 import widgets/dialog
 import widgets/shortcuts
@@ -7,6 +7,7 @@ import ../rules/plots { rest_days }
 import ../rules/water { salt_limit }
 import ./accounts { Accounts }
 import ./keys
+import ./questions
 
 table Book | title: Str {
   ledger   | "Water ledger"
@@ -19,6 +20,7 @@ pub view Books() {
   <div class="panel toolbox books">
     <button class="plain" on.click={@open = :ledger}><Icon name={icons.scale}/>"Ledger"</button>
     <button class="plain" on.click={@open = :guide}><Icon name={icons.book_open}/>"Guide"</button>
+    <button class="plain" on.click={questions.start_again()}><Icon name={icons.rotate_ccw}/>"Start again"</button>
   </div>
   if @open is some(book) {
     <dialog.Dialog class="book" aria-label={book.title} on.close={@open = none}>

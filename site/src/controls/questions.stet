@@ -4,7 +4,7 @@ import ../game
 import ../rules/layout { PlotId }
 import ./hand
 
-pub live is_open = remove.running
+pub live is_open = remove.running or start_again.running
 
 pub action remove(id: PlotId) {
   skip if running
@@ -21,5 +21,19 @@ pub action remove(id: PlotId) {
   }
 
   game.clear(id)
+  hand.deselect()
+}
+
+pub action start_again() {
+  skip if running
+
+  is_sure = await dialog.confirm(
+    "Start again?",
+    detail: "This island and its harvests would be gone for good.",
+    accept: "Start a new island",
+    is_destructive: true,
+  )
+  if not is_sure { return }
+  game.start_again()
   hand.deselect()
 }
