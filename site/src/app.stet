@@ -25,6 +25,7 @@ claim never uses Island.clear except [game.clear]
 
 // No island or water is thrown away unless the player has said yes.
 claim before game.start_again() { dialog.confirm returned true }
+
 claim before game.clear(id) {
   Island.litres_on(plot: id) returned 0 or dialog.confirm returned true
 }

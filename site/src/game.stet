@@ -39,10 +39,8 @@ fn first_island(stored: Found) -> Island {
 }
 
 // A tab whose island hasn't changed leaves the save alone, since it may be another tab's.
-fn save() {
-  claim identical(@island, old @island)
-
-  text = @island.to_save()
+fn save(latest: Island) {
+  text = latest.to_save()
   if text == @last_save { return }
   if Storage.set(:local, save_key, text) { @last_save = text } else { @has_save_failed = true }
 }
@@ -51,7 +49,7 @@ fn save() {
 task save_on_leaving {
   loop {
     await Window.wait_for(["visibilitychange", "pagehide"])
-    save()
+    save(@island)
   }
 }
 
@@ -70,9 +68,11 @@ fn opening_island() -> Island {
 // The prover wants an example of an island before it takes a claim about a var that holds one.
 pub spec fn example_island() -> Island { opening_island() }
 
-// Says that the date and the water that has come in are as they were, and the ledger carries on.
+// Says that the date, the rests and the water that has come in are as they were, and the ledger
+// carries on.
 spec fn is_same_day(now: Island, was: Island) -> Bool {
   (now.day, now.ledger.rain, now.ledger.seawater) == (was.day, was.ledger.rain, was.ledger.seawater)
+    and now.rests == was.rests
     and now.ledger.follows(was.ledger)
 }
 
@@ -84,9 +84,15 @@ pub fn advance(seconds: F64) {
   @part_day += seconds * @speed.days_a_second
   days = @part_day.to_int_clamped()
   @part_day -= F64(days)
+  pass_days(edit @island, days)
+}
+
+fn pass_days(edit running: Island, days: Int) {
+  claim running.day >= old running.day and running.ledger.follows(old running.ledger)
+
   for _ in 0..days {
-    @island.pass_day()
-    if @island.day % days_between_saves == 0 { save() }
+    running.pass_day()
+    if running.day % days_between_saves == 0 { save(running) }
   }
 }
 
@@ -95,40 +101,40 @@ pub fn start_again() {
   @island = opening_island()
   (@speed, @part_day, @last_save) = (:steady, 0.0, none)
   @times_started_again += 1
-  save()
+  save(@island)
 }
 
 pub fn set_speed(chosen: Speed) {
   claim is_same_day(@island, old @island)
 
   @speed = chosen
-  if chosen == :paused { save() }
+  if chosen == :paused { save(@island) }
 }
 
 pub fn build(id: PlotId, plot: Plot) {
   claim is_same_day(@island, old @island)
 
   @island.build(id, plot)
-  save()
+  save(@island)
 }
 
 pub fn set_depth(id: PlotId, depth: Depth) {
   claim is_same_day(@island, old @island)
 
   @island.set_depth(id, depth)
-  save()
+  save(@island)
 }
 
 pub fn set_rate(id: PlotId, rate: Rate) {
   claim is_same_day(@island, old @island)
 
   @island.set_rate(id, rate)
-  save()
+  save(@island)
 }
 
 pub fn clear(id: PlotId) {
   claim is_same_day(@island, old @island)
 
   @island.clear(id)
-  save()
+  save(@island)
 }

@@ -20,7 +20,9 @@ pub view Books() {
   <div class="panel toolbox books">
     <button class="plain" on.click={@open = :ledger}><Icon name={icons.scale}/>"Ledger"</button>
     <button class="plain" on.click={@open = :guide}><Icon name={icons.book_open}/>"Guide"</button>
-    <button class="plain" on.click={questions.start_again()}><Icon name={icons.rotate_ccw}/>"Start again"</button>
+    <button class="plain" on.click={questions.start_again()}>
+      <Icon name={icons.rotate_ccw}/>"Start again"
+    </button>
   </div>
   if @open is some(book) {
     <dialog.Dialog class="book" aria-label={book.title} on.close={@open = none}>
