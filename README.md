@@ -16,10 +16,10 @@ The island opens with one well that's pumped too hard. Leave it for half a minut
 ## Rests, saves and questions
 
 - **A rest belongs to its plot.** When salt shuts a well, its plot rests for 75 days, whatever stands there. A well that's sunk meanwhile starts shut, with no new notice. An empty plot shows the days that it has left.
-- **The island is saved in the browser** after every move, on pausing, when the page is hidden or left, and every 30 days. It comes back paused, as it was saved, without its old notices. Each tab plays its own island, and saves only if that has changed. The latest save wins.
-- **A save that can't be read, or that breaks a rule, isn't played.** The page says so, and starts the opening island. If the browser refuses to save, the game says so once, and plays on.
+- **The island is saved in the browser** after every move, on pausing, when the page is hidden or left, and every 30 days. It comes back paused, as it was saved, without its old notices. Each tab plays its own island, and saves only if that has changed. The latest save wins. A first visit counts as having loaded the opening island, so it saves nothing until a day has passed or a move is made.
+- **A save that can't be read, or that breaks a rule, isn't played.** The page says so, and starts the opening island, whose first save replaces it. If the browser refuses to save, the game says so once, and plays on.
 - **Start again asks first,** and so does removing a cistern or a pond that holds any water. Time stands still until there's an answer.
-- **No panel covers a well's label or its foot,** and the Ledger fits across the screen.
+- **No panel covers a well's label or its foot,** and the Ledger fits across the screen. The picture shrinks to fit between the panels. A small window leaves out the title, and a low one has the controls at the side.
 
 ## The rules that it keeps
 
@@ -30,13 +30,14 @@ These are **proved,** for calls that return. Each says where its proof stops.
 - **Water and salt are counted exactly,** in whole litres and grams. What's in the rock, soil, ponds and cisterns, with what has gone to the gardens, the air and the sea, equals what the ledger has taken in as rain and seawater, after every day and every move. So the two lists behind the Ledger button add up to the same totals. Which line a litre is listed on is only tested.
 - Nothing is taken back. The counts of rain and seawater never fall, and nor do those of what has gone to the sea, the air or a garden.
 - Each day enters just the rain that the weather gives for the land's area. The weather itself, and where its rain lands, are only tested.
-- A player's move takes no time, and adds no water. Nor does it shift any, except that a cistern or a pond that's removed is emptied into the sea.
+- A player's move takes no time, and adds no water. Nor does it shift any, except that a cistern or a pond that's removed is emptied into the sea, which gains just the litres that it held. The page clears a plot only after finding no water there, or after a yes.
 - No amount is ever negative or saltier than the sea. A cistern never has any salt, and the sun takes none. No cistern holds over 240,000 litres, and no pond over 120,000.
 
 **The wells**
 
 - **An open well shuts off exactly when the water that it drew that day has over 2 grams of salt to the litre.** Nothing else in a day shuts it, and no move does.
-- A shut well draws nothing. It rests for 75 days, and then opens as soon as its two cells are down to half the limit. Setting its depth or its pump, or changing another plot, doesn't open it or change its rest.
+- **A shut-off gives its plot 75 days of rest, and no move changes them.** Each day takes one off, whatever stands there, and no well draws there before the day that they run out. A new well starts shut just when its plot is resting.
+- A shut well draws nothing. Once its plot's rest is over, it opens as soon as its two cells are down to half the limit. Setting its depth or its pump, or changing another plot, doesn't open it.
 - **A well never takes more than its two cells contain.** A day runs each well once, on the two cells at its foot in its own plot's column. What it draws is just what they lose to it, with their share of the salt, and pumping touches no other cell. Which column a plot has is only tested.
 - If each cell has its half, an open well draws what it's set to, less its part of its gardens' rainwater, up to 1,000 litres for each metre of depth after the first. It never draws more.
 - A garden is piped to its nearest well. If two are equally near, each has half of its thirst and half of its rainwater as its part.
@@ -47,9 +48,14 @@ These are **proved,** for calls that return. Each says where its proof stops.
 - No water over the limit is ever delivered to a garden, even on the day that a well shuts.
 - Each garden grows once a day, on just the litres and grams that the ledger gave it that day, and that's never more than its thirst. How well it grows on them is only tested.
 
-The compiler also checks that the page passes days only through `game.advance`, clears plots only through `game.clear`, and makes a ledger only through `opening_island`. Each function that changes the game is proved to take nothing back from the ledger, and never to turn back the date, so once a day has passed, none can swap the island for a new one. A function that's added to game.stet needs the same claim, and nothing checks that it has one.
+**The save**
 
-These are **checked as it runs,** wherever the compiler hasn't proved them: that an index or a number is in its range, and that no sum overflows. A failure would be a panic, and no claim rules that out.
+- **An island's own save is always accepted, and gives the same island:** its date, ledger, buildings, settings, rests, gardens and harvests. The aquifer isn't saved, since it holds only the shape of the rock and the flows that the streaks are drawn from.
+- **Whatever a save says, an island that comes from it has water and salt that add up exactly.** Its tanks are within their sizes, its resting wells are shut, and it has a harvest for each year. The reader tests those on every save, and refuses one that fails. It can't tell a save that has been edited within the rules.
+
+The compiler also checks that the page passes days only through `game.advance`, clears plots only through `game.clear`, and stores nothing but through `game.save`. It makes or reads an island only through the two functions that give the game its first, and `game.start_again`, which is proved to be called only after a yes. Each other function that changes the island is proved to take nothing back from the ledger, and never to turn back the date, so once a day has passed, none can swap the island for a new one. A function that's added to game.stet needs the same claim, and nothing checks that it has one.
+
+These are **checked as it runs,** wherever the compiler hasn't proved them: that an index or a number is in its range, and that no sum overflows. A failure would be a panic, and no claim rules that out. A save that's forged to add up, with billions of litres or more in one place, can cause one.
 
 These are **only tested,** besides what's named above:
 
@@ -59,6 +65,9 @@ These are **only tested,** besides what's named above:
 - What a well's panel says. Its spills, shortages and easing are compared with a real day's pumping, and its advice to raise the well with what a shallower one would draw.
 - Only one finger, which is then lifted, builds or moves anything. Scrolling or pinching leaves the wells as they were.
 - A garden is crusted with salt when all of its wells are shut.
+- When the page saves, what two tabs do, which notices show, and that time stands still for a question.
+- An island that's brought back goes on exactly as it would have, with its aquifer rebuilt.
+- The panels leave every well's label and foot in view, and the Ledger fits, in 15 windows from 360 pixels wide and 320 high. That's tried with a notice showing, but a stack of them can cover a well until they fade.
 - What the page shows. Its tests open it with a GPU, use the controls, read the text, and add up the Ledger's tables after a shut-off, in a storm and after removals. They look at pixels of the sky, rain, sea, soil, lens, cone, currents, storm, buildings, gardens, village and sea life. The pipes' shapes are tested, but not their pixels. Nothing looks for the rainbow or the birds, and of the crops' plants only the melons are looked at.
 
 It has only been seen on Chromium's software GPU, so its frame rate on a real one hasn't been measured.
@@ -74,6 +83,6 @@ It has only been seen on Chromium's software GPU, so its frame rate on a real on
 
 ## The code
 
-It's all in site/src. **rules/** is the simulation, with no page in it: start with ledger.stet and well.stet, and then island.stet, whose claims are about whole days and moves. **scene/** draws it, starting from scene.stet, with no images or meshes. **controls/** has the panels and the pointer, and game.stet has the state that they change. Outside it, proofs/found has the proofs that `stet prove` saved.
+It's all in site/src. **rules/** is the simulation, with no page in it: start with ledger.stet and well.stet, and then island.stet, whose claims are about whole days and moves. **scene/** draws it, starting from scene.stet, with no images or meshes. **controls/** has the panels and the pointer, and game.stet has the state that they change, and saves it. Outside it, proofs/found has the proofs that `stet prove` saved, and saved/ has the layout of a save, which `stet accept` records.
 
-The controls use Stet's look, icons, dialog, toasts, tooltips, shortcuts and data_table. extra/zoomable was left out because it pans by dragging, and here a drag sets a well's depth. On a narrow screen, the island scrolls sideways instead.
+The controls use Stet's look, icons, dialog, toasts, tooltips, shortcuts and data_table. extra/zoomable was left out because it pans by dragging, and here a drag sets a well's depth. On a narrow screen, the island scrolls sideways instead. storage.slot was left out because it keeps one value the same in every tab, and here each tab has its own island.
