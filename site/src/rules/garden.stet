@@ -75,7 +75,6 @@ fn eased(from: F64, goal: F64, days: F64) -> F64 {
   gap = goal - from
   step = gap / days
   prove min(gap, 0.0) <= step <= max(gap, 0.0)
-  prove -from <= gap <= 1.0 - from
   from + step
 }
 

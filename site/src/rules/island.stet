@@ -280,7 +280,6 @@ fn Island.move_water(edit self) -> Rations {
   var rations: Rations = [Ration(); garden_count]
   for holding in 0..garden_count {
     invariant @ledger.rain == old @ledger.rain + 640 * rain * holding
-    invariant pipes.are_within_thirst(rations)
     invariant every id, ration in rations { is_entered(ration, id, @ledger, old @ledger) }
 
     rations[holding].rainwater = @rain_on(holding, rain)

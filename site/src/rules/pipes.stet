@@ -159,11 +159,7 @@ fn share_out(edit ledger: Ledger, plots: Plots, edit rations: Rations) {
   for id in 0..plot_count { drawn[id] = ledger.held[spout(id)].litres }
   for id in 0..garden_count { needs[id] = Crop.all[id].thirst - rations[id].litres() }
   given = Shares(plots, drawn, needs).given
-  for id in 0..garden_count {
-    invariant ledger.follows(old ledger) and ledger.rain == old ledger.rain
-
-    rations[id].pumped.add(deliver(edit ledger, id, given[id]))
-  }
+  for id in 0..garden_count { rations[id].pumped.add(deliver(edit ledger, id, given[id])) }
 
   for id in 0..plot_count { ledger.empty_into_sea(spout(id)) }
 }

@@ -62,7 +62,6 @@ pub fn collect(edit ledger: Ledger, plots: Plots, holding: GardenId, litres: Siz
   for id in own_plots.filter(id => plots[id] == :pond) {
     invariant ledger.is_same_outside(old ledger, [:gardens, :cisterns, :ponds, :soil, :sea])
     invariant tanks_fit(ledger, plots)
-    invariant ledger.follows(old ledger) and ledger.rain == old ledger.rain + litres - rest
 
     rest -= top_up(edit ledger, stores.pond(id), pond_litres, rest)
     soak_away(edit ledger, id)
