@@ -237,6 +237,11 @@ pub fn Island.pass_day(edit self) {
   claim pipes.run_wells.calls.size == 1 and Aquifer.flow.calls.size == 1
   claim never uses Well.pump except [pipes.run_wells]
 
+  // The wells go by today's rests, so none is kept shut for a day too long.
+  claim before pipes.run_wells(rests: left) {
+    every id, was in old @rests { left[id] == max(was - 1, 0) }
+  }
+
   // Each garden grows once, on just the water and the salt that the ledger gave it that day.
   claim every id, was in old @gardens {
     any ration: Ration {
