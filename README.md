@@ -13,13 +13,25 @@ The island opens with one well that's pumped too hard. Leave it for half a minut
     stet prove    # proves the claims
     stet test     # takes a few minutes, since the page's tests draw in software
 
+## The challenge
+
+In free play nothing costs anything. The challenge is to feed the village for 13 years, with the same water, weather and gardens. Start again offers both, and a first visit has an invitation to that question.
+
+- **It begins paused, on the opening island, with 10 baskets in the barn.** Each basket goes into the barn on the day that it's picked.
+- **A pond costs 4 baskets, a cistern 10, and a well 4 plus 1 for each metre.** Lowering a well costs 1 for each metre below the deepest that it has been, and a removed well's hole is lost. Raising, setting pumps and removing are free, and nothing is refunded.
+- **The price shows first.** A drag or the slider only previews a depth until it's let go, and meanwhile the well pumps as it did. A move that the barn can't pay for is refused, with how many baskets are lacking.
+- **After each year's last day the village feasts,** on 30 baskets in years 1 to 4, 33 in years 5 to 8, and 35 after that. If the barn has fewer, it eats them all, and the year is hungry. Then any over 12 spoil.
+- **The third hungry year loses, even if it's year 13.** Otherwise year 13's feast wins, with three stars, less one for each hungry year. Time stops on that day, and no move is taken. The player can start a new challenge, or carry on with the island in free play, which never turns into a challenge.
+- **The Record** lists each finished year, and charts its sweet water. Carrying on keeps it as it ended.
+
 ## Rests, saves and questions
 
 - **A rest belongs to its plot.** When salt shuts a well, its plot rests for 75 days, whatever stands there. A well that's sunk meanwhile starts shut, with no new notice. An empty plot shows the days that it has left.
 - **The island is saved in the browser** after every move, on pausing, when the page is hidden or left, and every 30 days. It comes back paused, as it was saved, without its old notices. Each tab plays its own island, and saves only if that has changed. The latest save wins. A first visit counts as having loaded the opening island, so it saves nothing until a day has passed or a move is made.
-- **A save that can't be read, or that breaks a rule, isn't played.** The page says so, and starts the opening island, whose first save replaces it. If the browser refuses to save, the game says so once, and plays on.
+- **A save that can't be read, or that breaks a rule, isn't played.** That includes one whose baskets don't add up. A save from before there were challenges opens as free play. The page says so, and starts the opening island, whose first save replaces it. If the browser refuses to save, the game says so once, and plays on.
 - **Start again asks first,** and so does removing a cistern or a pond that holds any water. Time stands still until there's an answer.
 - **No panel covers a well's label or its foot,** and the Ledger fits across the screen. The picture shrinks to fit between the panels. A small window leaves out the title, and a low one has the controls at the side.
+- **A notice that's repeated replaces the earlier one,** and notices never cover a well's label.
 
 ## The rules that it keeps
 
