@@ -17,6 +17,7 @@ import ./controls/toolbox { Toolbox }
 import ./game
 import ./rules/island { Island }
 import ./rules/ledger { Ledger }
+import ./rules/session
 import ./scene/scene { Scene }
 
 // Days pass only as the frames do, and only the Remove button's call clears a plot.
@@ -31,8 +32,8 @@ claim before game.clear(id) {
 }
 
 // An island is either the opening one, or the one that was found as the page opened.
-claim never uses Ledger.new except [game.opening_island]
-claim never uses game.opening_island except [game.first_island, game.start_again]
+claim never uses Ledger.new except [session.opening_island]
+claim never uses session.opening_island except [game.first_island, game.start_again]
 claim never uses Island.from_save except [game.find_save]
 claim never uses Storage.set except [game.save]
 

@@ -2,6 +2,7 @@
 import ./rules/island { Island }
 import ./rules/layout { PlotId }
 import ./rules/plots { Plot }
+import ./rules/session { opening_island }
 import ./rules/well { Depth, Rate }
 
 pub table Speed | label: Str | days_a_second: F64 {
@@ -51,18 +52,6 @@ task save_on_leaving {
     await Window.wait_for(["visibilitychange", "pagehide"])
     save(@island)
   }
-}
-
-// One well is deep and overworked, and the other is shallow and gentle, so that someone who only
-// watches sees the difference within the first year.
-fn opening_island() -> Island {
-  var opening = Island()
-  opening.sink_well(4, 11)
-  opening.sink_well(8, 3)
-  opening.set_rate(4, 8000)
-  opening.build(7, :cistern)
-  opening.build(2, :pond)
-  opening
 }
 
 // The prover wants an example of an island before it takes a claim about a var that holds one.
