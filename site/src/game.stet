@@ -32,7 +32,7 @@ var part_day = 0.0
 
 fn find_save() -> Found {
   text = Storage.get(:local, save_key) else return :nothing
-  if Island.from_save(text) is some(saved) { :saved(saved) } else { :unusable }
+  if Island.from_save(text) is some((saved, _)) { :saved(saved) } else { :unusable }
 }
 
 fn first_island(stored: Found) -> Island {

@@ -14,7 +14,7 @@ fn untouched(day: Int) -> Island {
 
 fn saved_in(tab: BrowserTab) -> Island {
   text = tab.stored(:local, "island") else panic("nothing is saved")
-  Island.from_save(text) else panic("the save is unusable")
+  (Island.from_save(text) else panic("the save is unusable")).0
 }
 
 fn speed_of(tab: BrowserTab) -> Text { tab.texts(css("[aria-label=Time] [aria-pressed=true]"))[0] }

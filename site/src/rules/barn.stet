@@ -1,4 +1,5 @@
 // The challenge's count of baskets: what's in the barn, each year's feast, and how it all ends.
+import json { Json }
 
 pub const challenge_years = 13
 pub const opening_baskets = 10
@@ -15,7 +16,7 @@ pub fn feast(year: Int) -> Int {
 }
 
 // A finished year's line in the Record.
-pub data Entry {
+pub data Entry is Json {
   picked: Int,
   spent: Int,
   eaten: Int,
@@ -46,6 +47,8 @@ pub type Barn {
   // Nothing comes after year 13, or after the third hungry year.
   claim @record.size <= 13
   claim @record.is_empty() or @record[..@record.size - 1].count(entry => entry.is_hungry) < 3
+
+pub Barn is Json
 
 spec fn left_after(record: [Entry], years: Int) -> Int {
   if 1 <= years <= record.size { record[years - 1].left } else { 10 }

@@ -1,4 +1,5 @@
 // What things cost in a challenge, and what it keeps beside its island.
+import json { Json }
 import ./barn { Barn }
 import ./layout { PlotId, plot_count }
 import ./plots { Plot, Plots }
@@ -8,9 +9,40 @@ import ./well { Depth, max_depth }
 type Hole = Int where 0 <= it <= max_depth
 
 pub type Challenge { pub barn: Barn, pub readonly holes: [Hole; plot_count] }
+pub Challenge is Json
 
 // An island that's carried on in free play keeps its challenge's barn, for the Record.
 pub type Mode = free | challenge(Challenge) | carried_on(Barn)
+pub Mode is Json
+
+// Says that this goes with an island that has this date, these baskets and these plots. The barn
+// has had just what the gardens gave, and a challenge that has ended got no further.
+pub spec fn Mode.fits(self, day: Int, harvests: [Int], baskets: Int, built: Plots) -> Bool {
+  match self {
+    :free => true
+    :carried_on(ended) => has_picked(ended, harvests) and has_stopped(ended)
+    :challenge(playing) => has_picked(playing.barn, harvests)
+      and playing.barn.record.size == harvests.size
+      and playing.barn.picked == baskets
+      and are_in_holes(built, playing.holes)
+      and (playing.barn.outcome() is none or (has_stopped(playing.barn) and day % 360 == 0))
+  }
+}
+
+spec fn has_picked(counted: Barn, harvests: [Int]) -> Bool {
+  counted.record.size <= harvests.size
+    and every year, entry in counted.record { entry.picked == harvests[year] }
+}
+
+spec fn has_stopped(ended: Barn) -> Bool {
+  ended.outcome() is not none and (ended.picked, ended.spent, ended.shut_offs) == (0, 0, 0)
+}
+
+spec fn are_in_holes(built: Plots, holes: [Hole; plot_count]) -> Bool {
+  every id, plot in built {
+    if plot is :well(well) { well.depth <= holes[id] } else { holes[id] == 0 }
+  }
+}
 
 // These are in baskets. A well costs a basket more for each metre.
 pub const pond_price = 4

@@ -1,6 +1,7 @@
 // The whole island, a day at a time.
 import json { Json }
 import ./aquifer { Aquifer }
+import ./challenge { Mode }
 import ./garden { Crop, Garden, Ration }
 import ./layout { GardenId, PlotId, garden_count, holding_width, plot_count }
 import ./ledger { Ledger }
@@ -88,7 +89,8 @@ pub fn Island.new() -> Island {
 
 // All of an island but its aquifer, which is the same on every island, apart from the latest day's
 // flows, and those are only drawn. A save is tested against these claims as it's read, and against
-// those of its parts. No field in it has a default, so none can be left out.
+// those of its parts. Only `mode` can be left out, as it is for free play, which was once the only
+// kind.
 type Save {
   day: Int,
   ledger: Ledger,
@@ -98,14 +100,18 @@ type Save {
   rations: Rations,
   harvests: List<Int>,
   baskets: Int,
+  mode: Mode? = none,
 }
+  claim if @mode is some(mode) { mode.fits(@day, @harvests, @baskets, @plots) }
   claim are_works_in_order(@ledger, @plots, @rests)
   claim are_gardens_in_order(@gardens, @rations)
   claim are_harvests_in_order(@day, @harvests, @baskets)
 
 Save is Json { is_saved = true }
 
-pub fn Island.to_save(self) -> Text {
+pub fn Island.to_save(self, mode: Mode = :free) -> Text {
+  proved require mode.fits(@day, @harvests, @baskets, @plots)
+
   json.encode(Save {
     day: @day,
     ledger: @ledger,
@@ -115,14 +121,19 @@ pub fn Island.to_save(self) -> Text {
     rations: @rations,
     harvests: @harvests,
     baskets: @baskets,
+    mode: if mode == :free { none } else { mode },
   })
 }
 
 // This is none if the text can't be read, or if what it describes breaks a rule.
-pub fn Island.from_save(text: Str) -> Island? {
+pub fn Island.from_save(text: Str) -> (Island, Mode)? {
+  claim if result is some((found, mode)) {
+    mode.fits(found.day, found.harvests, found.baskets, found.plots)
+  }
+
   save = json.decode_saved<Save>(text) catch _ { return none }
-  Save { day, ledger, plots: built, rests, gardens, rations, harvests, baskets } = take save
-  Island {
+  Save { day, ledger, plots: built, rests, gardens, rations, harvests, baskets, mode } = take save
+  found = Island {
     day,
     ledger,
     aquifer: Aquifer(),
@@ -133,11 +144,16 @@ pub fn Island.from_save(text: Str) -> Island? {
     harvests,
     baskets,
   }
+
+  (found, mode else :free)
 }
 
-pub proof fn comes_back_the_same(saved: Island) {
-  claim if saved.to_save() returns text and Island.from_save(text) returns found {
-    found is some(back) and identical(back, Island { ..saved, aquifer: back.aquifer })
+pub proof fn comes_back_the_same(saved: Island, mode: Mode) {
+  require mode.fits(saved.day, saved.harvests, saved.baskets, saved.plots)
+  claim if saved.to_save(mode: mode) returns text and Island.from_save(text) returns found {
+    found is some((back, kept))
+      and identical(back, Island { ..saved, aquifer: back.aquifer })
+      and identical(kept, mode)
   }
 }
 

@@ -251,7 +251,7 @@ test "an island that's saved and brought back goes on exactly as it would have" 
   set_time_limit(600s)
   var island = Island { ..Island(), day: 350 }
   for move in before { island.play(move) }
-  var back = Island.from_save(island.to_save()) else panic("its own save was refused")
+  var back = (Island.from_save(island.to_save()) else panic("its own save was refused")).0
   for move in after + [Move.wait] {
     island.play(move)
     back.play(move)

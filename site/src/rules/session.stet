@@ -9,6 +9,7 @@ import ./weather { days_a_year }
 import ./well { Depth, Rate }
 
 pub type Session { pub readonly island: Island, pub readonly mode: Mode }
+  claim @mode.fits(@island.day, @island.harvests, @island.baskets, @island.plots)
 
 pub type Kind = free_play | challenge
 
@@ -37,6 +38,15 @@ pub fn Session.is_over(self) -> Bool {
 
 pub fn Session.carry_on(edit self) {
   if @is_over() and @mode is :challenge(ended) { @mode = :carried_on(ended.barn) }
+}
+
+// ## Saving
+
+pub fn Session.to_save(self) -> Text { @island.to_save(mode: @mode) }
+
+pub fn Session.from_save(text: Str) -> Session? {
+  (found, mode) = try Island.from_save(text)
+  Session { island: found, mode }
 }
 
 // ## Moves

@@ -1,3 +1,5 @@
+import codec
+import sha256
 import ./barn { Barn, Shortfall }
 import ./well { Well }
 
@@ -146,6 +148,68 @@ test "one cistern wins one star, and a pond as well loses at the last feast" {
   worse.build(west_of_melons, :pond)
   play_until(edit worse, 14)
   expect hungry_years(worse) == [7, 12, 13] and barn_of(worse).outcome() == :lost
+}
+
+fn reloaded(session: Session) -> Session {
+  Session.from_save(session.to_save()) else panic("its own save was refused")
+}
+
+test "a challenge that's saved goes on as it would have, to its end and beyond" {
+  set_time_limit(300s)
+  var session = Session(:challenge)
+  session.set_depth(west_of_taro, 14)
+  session.set_depth(west_of_taro, 11)
+  for days in [200, 400, 1200] {
+    var back = reloaded(session)
+    pass(edit session, days)
+    pass(edit back, days)
+    expect back == session
+  }
+
+  expect reloaded(session).is_over() and reloaded(session).mode == session.mode
+  session.carry_on()
+  pass(edit session, 400)
+  expect reloaded(session).mode == session.mode and session.mode is :carried_on(_)
+}
+
+test "a save whose baskets don't add up, or aren't its island's, is refused" {
+  set_time_limit(300s)
+  var session = Session(:challenge)
+  pass(edit session, 720)
+  (water, some(barn)) = session.to_save().cut_text(`"mode":`) else panic("there's no mode")
+  expect Session.from_save("{water}\"mode\":{barn}") is not none
+  for (was, now) in [
+    (`"baskets":3,`, `"baskets":4,`),
+    (`"baskets":3,`, `"baskets":2,`),
+    (`"baskets":3,"picked":0`, `"baskets":4,"picked":1`),
+    (`"baskets":3,"picked":0,"spent":0`, `"baskets":-1,"picked":0,"spent":4`),
+    (`"baskets":3,"picked":0,"spent":0`, `"baskets":4,"picked":0,"spent":-1`),
+    (`"left":8`, `"left":9`),
+    (`"eaten":30,"spoiled":0,"left":8`, `"eaten":29,"spoiled":1,"left":8`),
+    (`"picked":28,"spent":0`, `"picked":29,"spent":1`),
+    (`"is_hungry":false`, `"is_hungry":true`),
+    (`"spent":0,"shut_offs":0,`, `"shut_offs":0,`),
+    (`0,11,0`, `0,10,0`),
+    (`0,11,0`, `0,11,5`),
+  ] {
+    expect barn.contains(was)
+    expect (now, Session.from_save("{water}\"mode\":{barn.replace(was, now)}") is none)
+      == (now, true)
+  }
+}
+
+// The hash is of the save that the program made before it had challenges.
+pub fn old_save() -> Text {
+  var session = Session(:free_play)
+  pass(edit session, 120)
+  save = session.to_save()
+  expect codec.hex(sha256.sha256(save.bytes))
+    == "305bf9efa8c23a91e14d2292695e2ebf336390a7fa8333e477d9ab677a271252"
+  save
+}
+
+test "a save from before there were challenges is free play" {
+  expect Session.from_save(old_save()) is some(found) and found.mode == :free
 }
 
 type Site = Int where 3 <= it <= 5
