@@ -91,8 +91,14 @@ dialog.confirm { background: #151a40; }
 .book header { display: flex; align-items: center; justify-content: space-between; }
 .account :is(th, td) { height: auto; padding-block: 3px; background: none; }
 .account tbody tr:last-child { font-weight: 600; color: var(--sweet); }
-.toasts { --toasts-inset: auto 12px 84px auto; max-width: 16rem; }
+
+/* Notices keep to a box that's clear of the labels. The newest is first, and the rest scroll. */
+.toasts {
+  --toasts-inset: auto 12px 84px auto; --room: calc(50vh - 84px);
+  box-sizing: border-box; max-width: 16rem; max-height: var(--room) !important; overflow: hidden auto;
+}
 .toast { font-size: 13px; background: #151a40; }
+.toast > :is(button:empty, kbd) { display: none; }
 
 /* In a small window, the panels are drawn tighter. */
 @media (max-width: 860px), (max-height: 480px) {
@@ -130,7 +136,7 @@ dialog.confirm { background: #151a40; }
   .masthead { flex-wrap: wrap; justify-content: space-between; column-gap: 0; }
   .almanac { flex-basis: 100%; }
   .dock { min-height: 176px; }
-  .toasts { --toasts-inset: 0 6px auto auto; max-width: none; }
+  .toasts { --toasts-inset: 0 6px auto auto; max-width: none; --room: 80px; }
 }
 
 /* A low window has no room for the dock under the island, so it goes beside it. */
@@ -144,7 +150,7 @@ dialog.confirm { background: #151a40; }
   .dock .toolbox button { width: 38px; }
   .sliders { grid-template-columns: 1fr auto; gap: 2px 8px; }
   .sliders label + label { order: 1; grid-column: span 2; }
-  .toasts { --toasts-inset: 36px 6px auto auto; max-width: 200px; }
+  .toasts { --toasts-inset: 36px 6px auto auto; max-width: 200px; --room: calc(100vh - 220px); }
 }
 
 @media (max-width: 480px) {

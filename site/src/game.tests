@@ -123,6 +123,30 @@ test "old notices aren't shown again, and new ones are" {
   expect notices(tab) == ["Year 2 gave {saved_in(tab).harvests[1]} of 40 baskets."]
 }
 
+test "in Hurry, a well's second shut-off notice replaces its first, and has its own five seconds" {
+  set_time_limit(600s)
+  tab = open_island()
+  tab.click(west_well)
+  tab.type("Depth", "22")
+  tab.click("Hurry")
+  wait(250ms)
+  tab.type("Depth", "2")
+
+  // It opens again on day 76.
+  wait(3250ms)
+  tab.type("Depth", "22")
+  wait(250ms)
+  tab.click("Pause")
+  expect saved_in(tab).rests[4] == 70
+  for time in [0s, 4s] {
+    wait(time)
+    expect notices(tab) == ["{west_well} shut off by salt."]
+  }
+
+  wait(2s)
+  expect notices(tab) == []
+}
+
 test "a save with a litre too many, or that's cut off, gives way to the opening island" {
   set_time_limit(600s)
   text = untouched(400).to_save()

@@ -1,6 +1,8 @@
 // Tests that the panels leave the wells in view.
 import random
 import test_tabs { BoundingBox, BrowserTab, css, wait }
+import ./rules/island { Island }
+import ./rules/well { Well }
 import ./viewer { open_island }
 
 with test_tabs
@@ -108,6 +110,26 @@ test "in any window, no panel covers any well's label or foot, and the Ledger fi
     for box in tab.bounding_boxes(css(".panel")) + [book] {
       expect 0.0 <= box.x and box.x + box.width <= F64(width)
     }
+  }
+}
+
+test "in any window, ten notices at once cover no label, and the newest can be read" {
+  set_time_limit(600s)
+  var briny = Island()
+  for id in 0..10 { briny.build(id, :well(Well(22, 8000))) }
+  tab = open_island(save: briny.to_save())
+  tab.click("Play")
+  wait(250ms)
+  tab.click("Pause")
+  for (width, height) in window_sizes() {
+    tab.resize(width, height)
+    wait(250ms)
+    (stack, notices) = (tab.bounding_box(css(".toasts")), tab.bounding_boxes(css(".toast")))
+    picture = tab.bounding_box(css(".window"))
+    covered = tab.bounding_boxes(css("button.tag"))
+      .count(label => label.overlaps(stack) and stack.overlaps(picture))
+    expect (width, height, notices.size, covered) == (width, height, 10, 0)
+    expect stack.y <= notices[0].y and notices[0].y + notices[0].height <= stack.y + stack.height
   }
 }
 

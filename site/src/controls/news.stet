@@ -11,13 +11,21 @@ live harvests = game.island.harvests
 var known_rests = game.island.rests
 var known_years = game.island.harvests.size
 
+// A repeat replaces the earlier warning. Only a toast with a button goes when its caller is
+// stopped, so this one has a blank button, which the style sheet hides.
+action warn(text: Text) {
+  restart if running for text
+
+  _ = await toasts.show_with_button(text, "", kind: :warning, duration: 5s)
+}
+
 // Only a shut-off lengthens a rest. A well that starts shut is no news.
 task report_wells {
   restart on @rests
 
   for id, plot in game.island.plots {
     if @rests[id] > @known_rests[id] {
-      toasts.show("{markers.name_of(id, plot)} shut off by salt.", kind: :warning)
+      warn("{markers.name_of(id, plot)} shut off by salt.")
     }
   }
 
