@@ -64,8 +64,8 @@ button.tag { pointer-events: auto; cursor: pointer; }
 }
 .legend :last-child { text-align: end; }
 
-.masthead { position: relative; display: flex; gap: 10px; align-items: start; pointer-events: none; }
-.almanac { margin-inline-end: auto; padding: 8px 12px 10px; }
+.masthead { position: relative; display: grid; grid-template: auto 1fr / 1fr auto auto; gap: 4px 10px; place-items: start; pointer-events: none; }
+.almanac { grid-row: span 2; padding: 8px 12px 10px; }
 .almanac h1 { margin: 0; font-size: 20px; }
 .date { margin: 0 0 4px; font-size: 13px; }
 .forecast { display: flex; gap: 4px; margin: 0; padding: 0; font-size: 12px; }
@@ -83,6 +83,13 @@ button.tag { pointer-events: auto; cursor: pointer; }
 .score dt { font-size: 11px; color: #d0daf0; }
 .score dd { margin: 0; font-size: 22px; font-weight: 600; line-height: 1.2; }
 .score small { font-size: 12px; font-weight: 400; color: #d0daf0; }
+
+.standing { grid-area: 2 / 2 / auto / span 2; justify-self: stretch; display: flex; gap: 10px; align-items: center; justify-content: space-between; height: 30px; padding: 0 12px; font-size: 13px; white-space: nowrap; }
+.standing p { margin: 0; color: #d0daf0; }
+.standing b { font-size: 1.2em; color: white; }
+.standing .hungry b { color: var(--salty); }
+.standing button { display: flex; gap: 4px; align-items: center; width: auto; min-height: 24px; font-size: inherit; font-weight: 600; color: var(--sun); }
+.standing button:only-child { flex: 1; justify-content: center; }
 
 .books { padding: 0 4px; }
 .books button { width: auto; padding-inline: 5px; white-space: nowrap; }
@@ -120,6 +127,7 @@ dialog.confirm { background: #151a40; }
   .score { gap: 0 8px; padding: 3px 8px; }
   .score :is(dt, small) { font-size: 10px; }
   .score dd { font-size: 14px; }
+  .standing { gap: 6px; height: 24px; padding-inline: 8px; font-size: 11px; }
   .inspector { order: -1; flex-basis: 100%; gap: 0; padding: 2px 10px 6px; font-size: 12px; }
   .inspector h2 { font-size: 14px; }
   .sliders { gap: 8px; }
@@ -133,8 +141,8 @@ dialog.confirm { background: #151a40; }
 }
 
 @media (max-width: 860px) and (min-height: 481px) {
-  .masthead { flex-wrap: wrap; justify-content: space-between; column-gap: 0; }
-  .almanac { flex-basis: 100%; }
+  .masthead { display: flex; flex-wrap: wrap; justify-content: space-between; column-gap: 0; }
+  .almanac, .standing { flex-basis: 100%; }
   .dock { min-height: 176px; }
   .toasts { --toasts-inset: 0 6px auto auto; max-width: none; --room: 80px; }
 }
@@ -145,7 +153,9 @@ dialog.confirm { background: #151a40; }
   .window { right: 212px; }
   .tag { min-width: 20px; }
   .panel { zoom: 0.8; }
-  .masthead { grid-column: span 2; }
+  .masthead { grid-column: span 2; row-gap: 0; }
+  .almanac { grid-row: 1; }
+  .standing { grid-area: 2 / 1; justify-self: start; }
   .dock { min-height: 0; }
   .dock .toolbox button { width: 38px; }
   .sliders { grid-template-columns: 1fr auto; gap: 2px 8px; }

@@ -12,12 +12,13 @@ import ./controls/inspector { Inspector }
 import ./controls/keys
 import ./controls/markers { Markers }
 import ./controls/news { News }
-import ./controls/questions
+import ./controls/questions { Questions }
+import ./controls/standing { Standing }
 import ./controls/toolbox { Toolbox }
 import ./game
 import ./rules/island { Island }
 import ./rules/ledger { Ledger }
-import ./rules/session
+import ./rules/session { Session }
 import ./scene/scene { Scene }
 
 // Days pass only as the frames do, and only the Remove button's call clears a plot.
@@ -25,15 +26,15 @@ claim never uses Island.pass_day except [game.advance]
 claim never uses Island.clear except [game.clear]
 
 // No island or water is thrown away unless the player has said yes.
-claim before game.start_again() { dialog.confirm returned true }
+claim before game.start_again(kind) { questions.ask_kind returned some(kind) }
 
 claim before game.clear(id) {
   Island.litres_on(plot: id) returned 0 or dialog.confirm returned true
 }
 
 // An island is either the opening one, or the one that was found as the page opened.
-claim never uses Ledger.new except [session.opening_island]
-claim never uses session.opening_island except [game.first_island, game.start_again]
+claim never uses Ledger.new except [Session.new]
+claim never uses Session.new except [game.first_session, game.start_again]
 claim never uses Island.from_save except [game.find_save]
 claim never uses Storage.set except [game.save]
 
@@ -102,7 +103,7 @@ view Page() {
         <Markers/>
       </div>
     </div>
-    <div class="masthead"><Almanac/><Score/><Books/></div>
+    <div class="masthead"><Almanac/><Score/><Books/><Standing/></div>
     <div class="clearing"></div>
     <div class="dock">
       <Toolbox/>
@@ -113,7 +114,7 @@ view Page() {
       <p class="no-gpu" role="alert">"This page needs a browser with WebGPU."</p>
     }
     <News/>
-    <dialog.ConfirmDialog/>
+    <Questions/>
     <tooltips.Tooltips/>
   </main>
 }

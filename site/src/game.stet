@@ -2,7 +2,7 @@
 import ./rules/island { Island }
 import ./rules/layout { PlotId }
 import ./rules/plots { Plot }
-import ./rules/session { opening_island }
+import ./rules/session { Kind, Session }
 import ./rules/well { Depth, Rate }
 
 pub table Speed | label: Str | days_a_second: F64 {
@@ -15,32 +15,35 @@ const save_key = "island"
 const days_between_saves = 30
 
 // What the page found in the browser as it opened.
-type Found = nothing | unusable | saved(Island)
+type Found = nothing | unusable | saved(Session)
 
 var found = find_save()
-pub var island = first_island(@found)
+pub var session = first_session(@found)
+pub live island = @session.island
+pub live challenge = if @session.mode is :challenge(playing) { some(playing) } else { none }
 pub var speed = if @found is :saved(_) { Speed.paused } else { Speed.steady }
 pub live was_save_unusable = @found is :unusable
 pub var has_save_failed = false
 pub var times_started_again = 0
+pub live is_first_visit = @found is not :saved(_) and @times_started_again == 0
 
 // This tab's island as it was last loaded or saved, whatever other tabs have saved since.
-var last_save: Text? = @island.to_save()
+var last_save: Text? = @session.to_save()
 
 // How much of the next day has gone by.
 var part_day = 0.0
 
 fn find_save() -> Found {
   text = Storage.get(:local, save_key) else return :nothing
-  if Island.from_save(text) is some((saved, _)) { :saved(saved) } else { :unusable }
+  if Session.from_save(text) is some(saved) { :saved(saved) } else { :unusable }
 }
 
-fn first_island(stored: Found) -> Island {
-  if stored is :saved(saved) { saved } else { opening_island() }
+fn first_session(stored: Found) -> Session {
+  if stored is :saved(saved) { saved } else { Session(:free_play) }
 }
 
 // A tab whose island hasn't changed leaves the save alone, since it may be another tab's.
-fn save(latest: Island) {
+fn save(latest: Session) {
   text = latest.to_save()
   if text == @last_save { return }
   if Storage.set(:local, save_key, text) { @last_save = text } else { @has_save_failed = true }
@@ -50,12 +53,12 @@ fn save(latest: Island) {
 task save_on_leaving {
   loop {
     await Window.wait_for(["visibilitychange", "pagehide"])
-    save(@island)
+    save(@session)
   }
 }
 
-// The prover wants an example of an island before it takes a claim about a var that holds one.
-pub spec fn example_island() -> Island { opening_island() }
+// The prover wants an example of a session before it takes a claim about a var that holds one.
+pub spec fn example_session() -> Session { Session(:free_play) }
 
 // Says that the date, the rests and the water that has come in are as they were, and the ledger
 // carries on.
@@ -65,65 +68,70 @@ spec fn is_same_day(now: Island, was: Island) -> Bool {
     and now.ledger.follows(was.ledger)
 }
 
+spec fn is_later(now: Island, was: Island) -> Bool {
+  now.day >= was.day and now.ledger.follows(was.ledger)
+}
+
 pub fn today() -> F32 { F32(F64(@island.day) + @part_day) }
 
 pub fn advance(seconds: F64) {
-  claim @island.day >= old @island.day and @island.ledger.follows(old @island.ledger)
+  claim is_later(@session.island, old @session.island)
 
   @part_day += seconds * @speed.days_a_second
   days = @part_day.to_int_clamped()
   @part_day -= F64(days)
-  pass_days(edit @island, days)
+  pass_days(edit @session, days)
 }
 
-fn pass_days(edit running: Island, days: Int) {
-  claim running.day >= old running.day and running.ledger.follows(old running.ledger)
+fn pass_days(edit running: Session, days: Int) {
+  claim is_later(running.island, old running.island)
 
   for _ in 0..days {
     running.pass_day()
-    if running.day % days_between_saves == 0 { save(running) }
+    if running.island.day % days_between_saves == 0 { save(running) }
   }
 }
 
 // This is the one function that puts another island in the place of the one that's being played.
-pub fn start_again() {
-  @island = opening_island()
-  (@speed, @part_day, @last_save) = (:steady, 0.0, none)
+pub fn start_again(kind: Kind) {
+  @session = Session(kind)
+  @speed = if kind == :challenge { :paused } else { :steady }
+  (@part_day, @last_save) = (0.0, none)
   @times_started_again += 1
-  save(@island)
+  save(@session)
 }
 
 pub fn set_speed(chosen: Speed) {
-  claim is_same_day(@island, old @island)
+  claim is_same_day(@session.island, old @session.island)
 
   @speed = chosen
-  if chosen == :paused { save(@island) }
+  if chosen == :paused { save(@session) }
 }
 
 pub fn build(id: PlotId, plot: Plot) {
-  claim is_same_day(@island, old @island)
+  claim is_same_day(@session.island, old @session.island)
 
-  @island.build(id, plot)
-  save(@island)
+  @session.build(id, plot)
+  save(@session)
 }
 
 pub fn set_depth(id: PlotId, depth: Depth) {
-  claim is_same_day(@island, old @island)
+  claim is_same_day(@session.island, old @session.island)
 
-  @island.set_depth(id, depth)
-  save(@island)
+  @session.set_depth(id, depth)
+  save(@session)
 }
 
 pub fn set_rate(id: PlotId, rate: Rate) {
-  claim is_same_day(@island, old @island)
+  claim is_same_day(@session.island, old @session.island)
 
-  @island.set_rate(id, rate)
-  save(@island)
+  @session.set_rate(id, rate)
+  save(@session)
 }
 
 pub fn clear(id: PlotId) {
-  claim is_same_day(@island, old @island)
+  claim is_same_day(@session.island, old @session.island)
 
-  @island.clear(id)
-  save(@island)
+  @session.clear(id)
+  save(@session)
 }

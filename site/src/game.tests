@@ -1,4 +1,5 @@
 import test_tabs { BrowserTab, css, wait }
+import ./rules/session { opening_island }
 import ./viewer { audited_line, open_island }
 
 with test_tabs
@@ -264,7 +265,7 @@ test "Start again asks first, and then the opening island plays in place of the 
   expect tab.texts(css(".date")) == ["Year 3, dry season"]
 
   tab.click("Start again")
-  tab.click("Start a new island")
+  tab.click("Free play")
   expect saved_in(tab) == opening_island() and speed_of(tab) == "Play"
   viewer.draw(tab)
   expect [20.0, 26.5, 29.5].map(y => viewer.hue_at(tab, 62.0, y)) == [:aqua, :pink, :violet]
@@ -280,6 +281,6 @@ test "Start again replaces another tab's save, even from an island that hasn't c
   tab = open_island()
   tab.store(:local, "island", untouched(40).to_save())
   tab.click("Start again")
-  tab.click("Start a new island")
+  tab.click("Free play")
   expect saved_in(tab) == opening_island()
 }

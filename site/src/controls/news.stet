@@ -24,9 +24,7 @@ task report_wells {
   restart on @rests
 
   for id, plot in game.island.plots {
-    if @rests[id] > @known_rests[id] {
-      warn("{markers.name_of(id, plot)} shut off by salt.")
-    }
+    if @rests[id] > @known_rests[id] { warn("{markers.name_of(id, plot)} shut off by salt.") }
   }
 
   @known_rests = @rests

@@ -1,10 +1,16 @@
 // The moves that can't be undone ask first.
 import widgets/dialog
 import ../game
+import ../rules/barn { challenge_years }
 import ../rules/layout { PlotId }
+import ../rules/session { Kind }
 import ./hand
 
 pub live is_open = remove.running or start_again.running
+
+type Choice = unasked | awaited | made(Kind?)
+
+var choice = Choice.unasked
 
 pub action remove(id: PlotId) {
   skip if running
@@ -27,13 +33,33 @@ pub action remove(id: PlotId) {
 pub action start_again() {
   skip if running
 
-  is_sure = await dialog.confirm(
-    "Start again?",
-    detail: "This island and its harvests would be gone for good.",
-    accept: "Start a new island",
-    is_destructive: true,
-  )
-  if not is_sure { return }
-  game.start_again()
+  kind = await ask_kind() else return
+  game.start_again(kind)
   hand.deselect()
+}
+
+// This is none if the player keeps the island. dialog.confirm can't offer two ways to accept.
+pub fn ask_kind() -> Kind? {
+  @choice = :awaited
+  await until @choice != :awaited
+  if @choice is :made(kind) { kind } else { none }
+}
+
+pub view Questions() {
+  <dialog.ConfirmDialog/>
+  if @choice == :awaited {
+    <dialog.AlertDialog class="confirm" aria-label="Start again?" on.close={@choice = :made(none)}>
+      <h2>"Start again?"</h2>
+      <p>"This island and its harvests would be gone for good."</p>
+      <p class="muted">
+        "In free play, nothing costs anything. In the challenge, you pay in baskets for what you build, "
+        "and have to feed the village for {challenge_years} years."
+      </p>
+      <div class="confirm-buttons">
+        <button autofocus on.click={@choice = :made(none)}>"Cancel"</button>
+        <button class="primary" on.click={@choice = :made(:free_play)}>"Free play"</button>
+        <button class="primary" on.click={@choice = :made(:challenge)}>"Challenge"</button>
+      </div>
+    </dialog.AlertDialog>
+  }
 }

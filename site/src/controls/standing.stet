@@ -1,0 +1,26 @@
+// How the challenge stands, or on a first visit, the invitation to it.
+import icons { Icon }
+import ../game
+import ../rules/barn { Barn, challenge_years, feast, hungry_limit }
+import ./questions
+
+pub view Standing() {
+  if game.challenge is some(playing) {
+    <section class="panel standing" aria-label="Challenge"><Figures barn={playing.barn}/></section>
+  } else if game.is_first_visit {
+    <div class="panel standing">
+      <button class="plain" on.click={questions.start_again()}>
+        <Icon name={icons.trophy}/>
+        "Take the challenge: feed the village for {challenge_years} years"
+      </button>
+    </div>
+  }
+}
+
+view Figures(barn: Barn) {
+  <p>"Year " <b>"{barn.year()}"</b> " of {challenge_years}"</p>
+  <p>"Barn " <b>"{barn.baskets}"</b> ", feast {feast(barn.year())}"</p>
+  <p class.hungry={barn.hungry_years() > 0}>
+    "Hungry " <b>"{barn.hungry_years()}"</b> " of {hungry_limit}"
+  </p>
+}
