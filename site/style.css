@@ -36,13 +36,21 @@ button.tag { pointer-events: auto; cursor: pointer; }
 .tag.vacant { color: var(--night); background: rgb(255 255 255 / 0.75); }
 .tag.resting { width: min-content; padding: 2px; font-size: 10px; line-height: 1; white-space: normal; text-align: center; background: var(--salty); }
 .tag.salty { background: #c9211b; }
+.tag.planned { padding-block: 2px; line-height: 1.2; }
+.cost, .price { color: var(--sun); }
+.badge-price {
+  position: absolute; top: -8px; left: 50%; translate: -50% 0; padding: 0 4px; border-radius: 6px;
+  font-size: 10px; font-weight: 700; line-height: 12px; white-space: nowrap; color: var(--night); background: var(--sun);
+}
+button:has(> .badge-price) { position: relative; }
 .tag[aria-pressed="true"] { box-shadow: 0 0 0 3px var(--sun); }
 
 /* Panels over the picture. The wells are kept in the clearing between them. The dock has room for
    its tallest panel, so that the picture stays put when a well is picked. */
 .clearing { pointer-events: none; }
 .panel { padding: 8px; border-radius: 16px; background: var(--glass); box-shadow: inset 0 0 0 1px rgb(255 255 255 / 0.14); pointer-events: auto; }
-.dock { position: relative; min-height: 146px; display: flex; gap: 10px; align-items: end; justify-content: space-between; pointer-events: none; }
+.dock { position: relative; min-height: calc(146px + var(--price-line, 0px)); display: flex; gap: 10px; align-items: end; justify-content: space-between; pointer-events: none; }
+.priced { --price-line: 20px; }
 .toolbox { display: flex; gap: 2px; }
 .toolbox button { display: grid; justify-items: center; justify-content: center; gap: 2px; width: 58px; padding: 8px 0; border-radius: 10px; font-size: 12px; }
 .toolbox svg { width: 22px; height: 22px; }
@@ -143,7 +151,7 @@ dialog.confirm { background: #151a40; }
 @media (max-width: 860px) and (min-height: 481px) {
   .masthead { display: flex; flex-wrap: wrap; justify-content: space-between; column-gap: 0; }
   .almanac, .standing { flex-basis: 100%; }
-  .dock { min-height: 176px; }
+  .dock { min-height: calc(176px + var(--price-line, 0px)); }
   .toasts { --toasts-inset: 0 6px auto auto; max-width: none; --room: 80px; }
 }
 

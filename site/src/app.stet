@@ -84,7 +84,7 @@ task frame_picture {
 }
 
 view Page() {
-  <main class="dark" on.keydown={keys.press(event)}>
+  <main class="dark" class.priced={game.challenge is not none} on.keydown={keys.press(event)}>
     <div
       class="window"
       on.mount={element.scroll_left = F64(element.scroll_width - element.client_width) / 2.0}

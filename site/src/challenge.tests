@@ -1,14 +1,15 @@
 // Tests of the challenge, as it's played on the page.
 import test_tabs { BrowserTab, css, wait }
 import ./rules/session { Session }
-import ./viewer { open_island }
+import ./viewer { click_at, open_island, point_at }
 
 with test_tabs
 
 const invitation = "Take the challenge: feed the village for 13 years"
 
-fn open_challenge(width: Int = 1120, height: Int = 773) -> BrowserTab {
-  open_island(width: width, height: height, save: Session(:challenge).to_save())
+// The dock is a line taller in a challenge, so this window puts the picture in its usual place.
+fn open_challenge(saved: Session = Session(:challenge)) -> BrowserTab {
+  open_island(height: 793, save: saved.to_save())
 }
 
 fn standing(tab: BrowserTab) -> List<Text> { tab.texts(css(".standing p")) }
@@ -73,4 +74,52 @@ test "a save from before there were challenges opens as free play, as it was" {
   }
 
   expect saved_in(tab).island.plots.count(plot => plot == :cistern) == 5
+}
+
+fn barn(tab: BrowserTab) -> Text { tab.texts(css(".standing b"))[1] }
+
+fn price(tab: BrowserTab) -> Text { tab.texts(css(".price"))[0] }
+
+test "what the barn can't pay for is refused, with what's lacking, and nothing is refunded" {
+  set_time_limit(600s)
+  tab = open_challenge()
+  for _ in 0..2 { click_at(tab, 58.5, 9.8) }
+  expect notices(tab) == ["That can't be paid for. The barn lacks 1 basket."]
+  tab.click("Well west of the papayas")
+  expect tab.texts(css(".sliders b")) == ["2,400 L a day", "3 m"]
+  expect tab.stored(:local, "island") == Session(:challenge).to_save()
+
+  tab.click("Cistern")
+  tab.click("Empty plot east of the taro")
+  expect barn(tab) == "0" and saved_in(tab).island.plots[5] == :cistern
+  tab.click("Pond")
+  tab.click("Empty plot west of the maize")
+  expect notices(tab)[0] == "That can't be paid for. The barn lacks 4 baskets."
+  tab.click("Cistern east of the taro")
+  tab.click("Remove")
+  expect barn(tab) == "0" and tab.count(css(".vacant")) == 6
+}
+
+test "a building's price shows first, to a mouse, a finger and the keyboard" {
+  set_time_limit(600s)
+  tab = open_challenge()
+  expect tab.texts(css(".toolbox .badge-price")) == ["4+1/m", "10", "4"]
+  point_at(tab, 58.5, 9.8)
+  expect tab.texts(css(".planned span")) == ["7 m", "11 baskets"]
+  expect price(tab) == "A well of 7 m costs 11 baskets. The barn lacks 1 basket."
+  tab.press("3")
+  expect tab.texts(css(".planned span")) == ["4 baskets"]
+  expect tab.texts(css(".vacant .badge-price")) == List.filled(6, Text("4"))
+
+  tab.press("1")
+  tab.hover("Guide")
+  tab.focus("Empty plot east of the taro")
+  expect tab.texts(css(".vacant .badge-price")) == List.filled(6, Text("8"))
+  expect tab.attribute("Empty plot east of the taro", "data-tip")
+    == "A well of 4 m costs 8 baskets."
+
+  tab.finger_down(css("canvas"), 625.0, 301.0 + 70.0)
+  expect price(tab) == "A well of 5 m costs 9 baskets." and barn(tab) == "10"
+  tab.finger_up()
+  expect tab.value("Depth") == "5" and barn(tab) == "1"
 }

@@ -2,10 +2,13 @@
 import page { Rect }
 import shading { Vec2, vec2 }
 import ../game
+import ../rules/barn { Shortfall }
 import ../rules/layout { PlotId }
 import ../rules/plots { Plot }
 import ../rules/well { Depth, Well, max_depth, min_depth }
 import ../scene/stage { metre }
+import ./news
+import ./prices
 
 pub table Tool | label: Str | purpose: Str {
   well         | "Well"     | "Pumps from the lens to the nearest gardens"
@@ -33,6 +36,9 @@ var grip = Grip.open
 // The ids of the pointers that are down on the picture. Only one that's alone gets a grip.
 var pressed = Set<Int>()
 
+// What a + builds.
+pub live usual = @tool.builds(4)
+
 pub live plan = planned(@pointer, @tool, @grip, game.island.plots)
 
 // What would be built if the pointer were let go now.
@@ -58,9 +64,15 @@ pub fn pick_up(chosen: Tool) { @tool = chosen }
 pub fn deselect() { @selected = none }
 
 // Selects a plot, and builds on it first if it's empty. This needs no pointer.
-pub fn use_on(id: PlotId) {
-  game.build(id, @tool.builds(4))
+pub fn use_on(id: PlotId) { build(id, @usual) }
+
+fn build(id: PlotId, plot: Plot) {
   @selected = id
+  game.build(id, plot) catch shortfall { refuse(shortfall) }
+}
+
+fn refuse(shortfall: Shortfall) {
+  news.warn("That can't be paid for. {prices.lack(shortfall.baskets)}")
 }
 
 fn place_of(event: PointerEvent) -> Vec2 {
@@ -94,10 +106,7 @@ pub fn move(event: PointerEvent) {
 // Building waits until now, so that a finger that only scrolls the picture builds nothing.
 pub fn release(event: PointerEvent) {
   if not @pressed.swap_remove(event.id) { return }
-  if @grip == :placing and @plan is some((id, plot)) {
-    game.build(id, plot)
-    @selected = id
-  }
+  if @grip == :placing and @plan is some((id, plot)) { build(id, plot) }
 
   @grip = :open
 }

@@ -1,6 +1,7 @@
 // The panel for the selected plot, which is where a well's pump and depth are set.
 import icons { Icon }
 import ../game
+import ../rules/challenge { well_price }
 import ../rules/condition { Condition, condition_of }
 import ../rules/garden { Crop }
 import ../rules/layout { PlotId }
@@ -11,6 +12,7 @@ import ../rules/water { salt_limit }
 import ../rules/well { Well, max_depth, max_rate, min_depth }
 import ./hand { Tool }
 import ./markers
+import ./prices
 import ./questions
 
 pub view Inspector() {
@@ -24,6 +26,17 @@ pub view Inspector() {
           else => "Click a + to build. {hand.tool.purpose}."
         }
       </p>
+      if game.challenge is some(playing) {
+        <p class="hint price">
+          if hand.plan is some((_, plot)) {
+            {prices.quote_building(plot, playing.barn)}
+          } else if hand.tool == :well {
+            "A well costs {prices.baskets(well_price)}, plus 1 for each metre."
+          } else {
+            {prices.quote_building(hand.usual, playing.barn)}
+          }
+        </p>
+      }
       <div class="legend">
         <span>"Sweet"</span><span>"Salt limit, {salt_limit} g/L"</span><span>"Brine"</span>
       </div>

@@ -2,20 +2,32 @@
 import icons { Icon }
 import shading { Vec2, vec2 }
 import ../game
+import ../rules/challenge { price_of }
 import ../rules/garden { Crop }
 import ../rules/layout { PlotId, garden_beside, plot_count }
 import ../rules/plots { Plot, Rest }
 import ../scene/stage { metre }
 import ./hand
+import ./prices
 
 pub view Markers() {
   for depth in [5, 10, 15, 20] {
     <Pinned at={vec2(6, F32(depth) * metre)}><span class="depth-mark">"{depth} m"</span></Pinned>
   }
   for id in 0..plot_count { <PlotButton id={id}/> }
-  if hand.plan is some((id, :well(well))) {
-    <Pinned at={vec2(stage.plot_place(id).x + 3.2, F32(well.depth) * metre - 1)}>
-      <span class="tag planned">"{well.depth} m"</span>
+  if hand.plan is some((id, plot)) { <PlanTag id={id} plot={plot}/> }
+}
+
+view PlanTag(id: PlotId, plot: Plot) {
+  live price = if game.challenge is none { none } else { some(price_of(plot)) }
+  live y = if plot is :well(well) { F32(well.depth) * metre - 1 } else { 1 }
+
+  if plot is :well(_) or @price is not none {
+    <Pinned at={vec2(stage.plot_place(id).x + 3.2, @y)}>
+      <span class="tag planned">
+        if plot is :well(well) { <span>"{well.depth} m"</span> }
+        if @price is some(price) { <span class="cost">{prices.baskets(price)}</span> }
+      </span>
     </Pinned>
   }
 }
@@ -32,6 +44,14 @@ view PlotButton(id: PlotId) {
   live plot = game.island.plots[id]
   live rest = game.island.rests[id]
   live shows_rest = @plot == :empty and @rest > 0
+  live quote = if @plot == :empty and game.challenge is some(playing) {
+    some(prices.quote_building(hand.usual, playing.barn))
+  } else {
+    none
+  }
+
+  live tips =
+    [@quote, if @shows_rest { some(rest_warning(@rest)) } else { none }].filter_map(tip => tip)
 
   <Pinned at={stage.plot_place(id) - vec2(0, button_height(@plot))}>
     <button
@@ -41,7 +61,7 @@ view PlotButton(id: PlotId) {
       class.salty={@plot is :well(well) and well.is_shut}
       aria-label={name_of(id, @plot)}
       aria-pressed={hand.selected == id}
-      data-tip={if @shows_rest { rest_warning(@rest) } else { none }}
+      data-tip={if @tips.is_empty() { none } else { @tips.join(" ") }}
       on.click={hand.use_on(id)}
     >
       match @plot {
@@ -53,6 +73,7 @@ view PlotButton(id: PlotId) {
         :cistern => <Icon name={icons.cylinder}/>
         :pond => <Icon name={icons.droplets}/>
       }
+      if @quote is not none { <span class="badge-price">"{price_of(hand.usual)}"</span> }
     </button>
   </Pinned>
 }

@@ -13,7 +13,7 @@ var known_years = game.island.harvests.size
 
 // A repeat replaces the earlier warning. Only a toast with a button goes when its caller is
 // stopped, so this one has a blank button, which the style sheet hides.
-action warn(text: Text) {
+pub action warn(text: Text) {
   restart if running for text
 
   _ = await toasts.show_with_button(text, "", kind: :warning, duration: 5s)

@@ -1,5 +1,7 @@
 // The buttons that choose what to build.
 import icons { Icon }
+import ../game
+import ../rules/challenge { cistern_price, pond_price, well_price }
 import ./hand { Tool }
 
 pub view Toolbox() {
@@ -17,7 +19,18 @@ pub view Toolbox() {
           :pond => <Icon name={icons.droplets}/>
         }
         {tool.label}
+        if game.challenge is not none {
+          <span class="badge-price" aria-hidden="true">{price_tag(tool)}</span>
+        }
       </button>
     }
   </div>
+}
+
+fn price_tag(tool: Tool) -> Text {
+  match tool {
+    :well => "{well_price}+1/m"
+    :cistern => "{cistern_price}"
+    :pond => "{pond_price}"
+  }
 }
