@@ -123,3 +123,126 @@ test "a building's price shows first, to a mouse, a finger and the keyboard" {
   tab.finger_up()
   expect tab.value("Depth") == "5" and barn(tab) == "1"
 }
+
+const west_well = "Well west of the taro"
+
+fn depth_in(tab: BrowserTab) -> Int {
+  :well(well) = saved_in(tab).island.plots[4] else panic("the western well has gone")
+  well.depth
+}
+
+// Takes hold of the western well, and drags it through these depths.
+fn drag_through(tab: BrowserTab, depths: [Int]) {
+  point_at(tab, 46.5, F64(depth_in(tab)) * 1.4)
+  tab.pointer_down()
+  for depth in depths { point_at(tab, 46.5, F64(depth) * 1.4) }
+}
+
+fn slide_to(tab: BrowserTab, depth: Int) {
+  tab.press_in(west_well, "enter")
+  tab.type("Depth", "{depth}")
+  tab.focus("Pump")
+}
+
+test "only new depth is paid for, when the well is let go" {
+  set_time_limit(600s)
+  tab = open_challenge()
+  for (depth, left) in [(6, "10"), (11, "10"), (14, "7"), (5, "7")] {
+    slide_to(tab, depth)
+    expect (depth_in(tab), barn(tab)) == (depth, left)
+  }
+
+  tab.reload()
+  slide_to(tab, 14)
+  expect (depth_in(tab), barn(tab)) == (14, "7")
+  expect price(tab) == "Free down to 14 m, and 1 basket for each metre below."
+
+  drag_through(tab, [22])
+  expect tab.texts(css(".planned span")) == ["22 m", "8 baskets"]
+  expect price(tab) == "Going to 22 m costs 8 baskets. The barn lacks 1 basket."
+  point_at(tab, 46.5, 15.0 * 1.4)
+  expect (depth_in(tab), barn(tab), price(tab)) == (14, "7", "Going to 15 m costs 1 basket.")
+  tab.pointer_up()
+  expect (depth_in(tab), barn(tab), notices(tab)) == (15, "6", [])
+
+  drag_through(tab, [22])
+  tab.pointer_up()
+  expect notices(tab) == ["That can't be paid for. The barn lacks 1 basket."]
+  expect (depth_in(tab), barn(tab), tab.value("Depth")) == (15, "6", "15")
+}
+
+test "a well that's held in the brine goes on pumping at its old depth" {
+  set_time_limit(600s)
+  tab = open_challenge()
+  drag_through(tab, [21])
+  tab.press("p")
+  wait(1s)
+  tab.press("p")
+  var untouched = Session(:challenge)
+  session.pass(edit untouched, 6)
+  expect tab.value("Depth") == "21" and saved_in(tab).to_save() == untouched.to_save()
+}
+
+test "the slider previews under a mouse or a key, and pays once when that's let go" {
+  set_time_limit(600s)
+  tab = open_challenge()
+  tab.click(west_well)
+  slider = tab.bounding_box("Depth")
+  (middle, level) = (slider.width / 2.0, slider.height / 2.0)
+  tab.point_at("Depth", middle, level)
+  tab.pointer_down()
+  tab.point_at("Depth", slider.width - 1.0, level)
+  expect price(tab) == "Going to 22 m costs 11 baskets. The barn lacks 1 basket."
+  tab.pointer_up()
+  expect (depth_in(tab), barn(tab), tab.value("Depth")) == (11, "10", "11")
+  expect notices(tab) == ["That can't be paid for. The barn lacks 1 basket."]
+
+  tab.point_at("Depth", 1.0, level)
+  tab.pointer_down()
+  tab.point_at("Depth", middle, level)
+  expect (depth_in(tab), price(tab)) == (11, "Going to 12 m costs 1 basket.")
+  tab.pointer_up()
+  expect (depth_in(tab), barn(tab)) == (12, "9")
+
+  tab.key_down("right")
+  tab.key_repeat("right")
+  expect (depth_in(tab), price(tab)) == (12, "Going to 14 m costs 2 baskets.")
+  tab.key_up("right")
+  expect (depth_in(tab), barn(tab)) == (14, "7")
+
+  tab.key_down("right")
+  tab.press("escape")
+  tab.key_up("right")
+  expect (depth_in(tab), barn(tab), tab.count(css(".planned"))) == (14, "7", 0)
+}
+
+test "a drag that's interrupted costs nothing" {
+  set_time_limit(600s)
+  tab = open_challenge()
+  tab.finger_down(css("canvas"), 505.0, 400.0)
+  tab.finger_move(css("canvas"), 505.0, 442.0)
+  expect price(tab) == "Going to 14 m costs 3 baskets."
+  if each(false, true) {
+    tab.cancel_touch()
+  } else {
+    tab.finger_down(css("canvas"), 600.0, 400.0, finger: 2)
+    tab.finger_up()
+    tab.finger_up(finger: 2)
+  }
+
+  expect (depth_in(tab), barn(tab), tab.value("Depth")) == (11, "10", "11")
+}
+
+test "a well that's sunk in a shut one's place is paid for afresh, and serves its rest" {
+  set_time_limit(600s)
+  var left = Session(:challenge)
+  session.pass(edit left, 165)
+  tab = open_challenge(saved: left)
+  expect barn(tab) == "27"
+  tab.click(west_well)
+  tab.click("Remove")
+  click_at(tab, 46.5, 8.4)
+  expect barn(tab) == "17" and tab.is_visible("Shut off by salt. It rests for 64 more days.")
+  slide_to(tab, 8)
+  expect barn(tab) == "15"
+}

@@ -33,6 +33,9 @@ pub var camera = stage.camera(vec2(1280, 800), 0, 800)
 var pointer: Vec2? = none
 var grip = Grip.open
 
+// In a challenge, the depth that a well is being dragged or slid to. It's only a preview.
+pub var trial: (PlotId, Depth)? = none
+
 // The ids of the pointers that are down on the picture. Only one that's alone gets a grip.
 var pressed = Set<Int>()
 
@@ -40,6 +43,13 @@ var pressed = Set<Int>()
 pub live usual = @tool.builds(4)
 
 pub live plan = planned(@pointer, @tool, @grip, game.island.plots)
+
+// What's drawn faintly, with its depth and its price.
+pub live preview: (PlotId, Plot)? = if @trial is some((id, depth)) {
+  (id, :well(Well(depth, 0)))
+} else {
+  @plan
+}
 
 // What would be built if the pointer were let go now.
 fn planned(pointer: Vec2?, tool: Tool, grip: Grip, built: [Plot]) -> (PlotId, Plot)? {
@@ -61,14 +71,30 @@ pub fn fit(canvas: Rect, clearing: Rect) {
 
 pub fn pick_up(chosen: Tool) { @tool = chosen }
 
-pub fn deselect() { @selected = none }
+fn select(id: PlotId?) { (@selected, @trial) = (id, none) }
+
+pub fn deselect() { select(none) }
 
 // Selects a plot, and builds on it first if it's empty. This needs no pointer.
 pub fn use_on(id: PlotId) { build(id, @usual) }
 
 fn build(id: PlotId, plot: Plot) {
-  @selected = id
+  select(id)
   game.build(id, plot) catch shortfall { refuse(shortfall) }
+}
+
+pub fn try_depth(id: PlotId, depth: Depth) {
+  if game.challenge is none { set_depth(id, depth) } else { @trial = (id, depth) }
+}
+
+pub fn let_go() {
+  if @trial.take() is some((id, depth)) { set_depth(id, depth) }
+}
+
+pub fn drop_trial() { @trial = none }
+
+fn set_depth(id: PlotId, depth: Depth) {
+  game.set_depth(id, depth) catch shortfall { refuse(shortfall) }
 }
 
 fn refuse(shortfall: Shortfall) {
@@ -89,7 +115,8 @@ pub fn press(event: PointerEvent) {
   }
 
   at = place_of(event)
-  (@pointer, @grip, @selected) = (at, :placing, stage.plot_near(at))
+  (@pointer, @grip) = (at, :placing)
+  select(stage.plot_near(at))
   if @selected is some(id) and game.island.plots[id] is :well(well) {
     @grip = :dragging(id, well.depth, F32(well.depth) * metre - at.y)
   }
@@ -100,13 +127,14 @@ pub fn move(event: PointerEvent) {
   if not is_followed { return }
   at = place_of(event)
   @pointer = at
-  if @grip is :dragging(id, _, to_foot) { game.set_depth(id, depth_at(at.y + to_foot)) }
+  if @grip is :dragging(id, _, to_foot) { try_depth(id, depth_at(at.y + to_foot)) }
 }
 
 // Building waits until now, so that a finger that only scrolls the picture builds nothing.
 pub fn release(event: PointerEvent) {
   if not @pressed.swap_remove(event.id) { return }
   if @grip == :placing and @plan is some((id, plot)) { build(id, plot) }
+  if @grip is :dragging(..) { let_go() }
 
   @grip = :open
 }
@@ -119,6 +147,9 @@ pub fn leave(event: PointerEvent) {
 
 // Builds nothing, and puts back a well that was being dragged.
 fn give_up() {
-  if @grip is :dragging(id, from, _) { game.set_depth(id, from) }
+  if @grip is :dragging(id, from, _) {
+    if game.challenge is none { set_depth(id, from) } else { drop_trial() }
+  }
+
   (@pointer, @grip) = (none, :open)
 }

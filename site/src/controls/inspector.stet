@@ -9,7 +9,7 @@ import ../rules/plots { demand_on, gardens_of }
 import ../rules/runoff { cistern_litres, pond_litres }
 import ../rules/stores { Store }
 import ../rules/water { salt_limit }
-import ../rules/well { Well, max_depth, max_rate, min_depth }
+import ../rules/well { Depth, Well, max_depth, max_rate, min_depth }
 import ./hand { Tool }
 import ./markers
 import ./prices
@@ -80,6 +80,7 @@ view WellControls(id: PlotId, well: Well) {
     game.island.rations,
   )
   live crops = gardens_of(game.island.plots, id).map(garden => Crop.all[garden].label).join(", ")
+  live depth = if hand.trial is some((tried, depth)) and tried == id { depth } else { well.depth }
 
   <div class="sliders">
     <label>
@@ -94,23 +95,56 @@ view WellControls(id: PlotId, well: Well) {
         on.input={game.set_rate(id, value)}
       />
     </label>
-    <label>
-      <span>"Depth " <b>"{well.depth} m"</b></span>
-      <input
-        type="range"
-        aria-label="Depth"
-        min="{min_depth}"
-        max="{max_depth}"
-        value={well.depth}
-        on.input={game.set_depth(id, value)}
-      />
-    </label>
+    <DepthSlider id={id} depth={@depth}/>
     <button class="small" disabled={well.rate == @demand} on.click={game.set_rate(id, @demand)}>
       "Match gardens"
     </button>
   </div>
+  if game.challenge is some(playing) {
+    <p class="price" id="depth-price" aria-live="polite">
+      if @depth == well.depth {
+        "Free down to {playing.holes[id]} m, and 1 basket for each metre below."
+      } else {
+        {prices.quote("Going to {@depth} m", playing.price_of_depth(id, @depth), playing.barn)}
+      }
+    </p>
+  }
   <p class="muted demand">"Its gardens ({@crops}) want {@demand.with_commas()} L a day."</p>
   <p class="report" class.salty={well.is_shut}>{report(@condition)}</p>
+}
+
+view DepthSlider(id: PlotId, depth: Depth) {
+  // A browser reports a change as soon as a key goes down, which is too early to count as letting
+  // go.
+  var is_key_held = false
+
+  <label>
+    <span>"Depth " <b>"{depth} m"</b></span>
+    <input
+      type="range"
+      aria-label="Depth"
+      aria-describedby={if game.challenge is none { none } else { "depth-price" }}
+      min="{min_depth}"
+      max="{max_depth}"
+      value={depth}
+      on.input={hand.try_depth(id, value)}
+      on.change={if not @is_key_held { hand.let_go() }}
+      on.pointerup={hand.let_go()}
+      on.pointercancel={hand.drop_trial()}
+      on.keydown={if is_sliding(event.key) { @is_key_held = true }}
+      on.keyup={
+        if is_sliding(event.key) {
+          @is_key_held = false
+          hand.let_go()
+        }
+      }
+      on.blur={if replace(edit @is_key_held, false) { hand.drop_trial() }}
+    />
+  </label>
+}
+
+fn is_sliding(key: Str) -> Bool {
+  key.starts_with("Arrow") or key is "Home" | "End" | "PageUp" | "PageDown"
 }
 
 fn report(condition: Condition) -> Text {

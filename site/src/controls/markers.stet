@@ -15,18 +15,25 @@ pub view Markers() {
     <Pinned at={vec2(6, F32(depth) * metre)}><span class="depth-mark">"{depth} m"</span></Pinned>
   }
   for id in 0..plot_count { <PlotButton id={id}/> }
-  if hand.plan is some((id, plot)) { <PlanTag id={id} plot={plot}/> }
+  if hand.preview is some((id, plot)) { <PlanTag id={id} plot={plot}/> }
 }
 
 view PlanTag(id: PlotId, plot: Plot) {
-  live price = if game.challenge is none { none } else { some(price_of(plot)) }
+  live price = game.challenge.map(playing => {
+    if hand.trial is some((_, depth)) { playing.price_of_depth(id, depth) } else { price_of(plot) }
+  })
+
   live y = if plot is :well(well) { F32(well.depth) * metre - 1 } else { 1 }
 
   if plot is :well(_) or @price is not none {
     <Pinned at={vec2(stage.plot_place(id).x + 3.2, @y)}>
       <span class="tag planned">
         if plot is :well(well) { <span>"{well.depth} m"</span> }
-        if @price is some(price) { <span class="cost">{prices.baskets(price)}</span> }
+        if @price is some(price) {
+          <span class="cost">
+            {if price == 0 { "Free" } else { prices.baskets(price) }}
+          </span>
+        }
       </span>
     </Pinned>
   }
