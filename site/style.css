@@ -104,8 +104,13 @@ button:has(> .badge-price) { position: relative; }
 .book { width: 32rem; font-size: 14px; background: #151a40; pointer-events: auto; }
 dialog.confirm { background: #151a40; }
 .book header { display: flex; align-items: center; justify-content: space-between; }
-.account :is(th, td) { height: auto; padding-block: 3px; background: none; }
+:is(.account, .years) :is(th, td) { height: auto; padding-block: 3px; background: none; }
 .account tbody tr:last-child { font-weight: 600; color: var(--sweet); }
+.years :is(th, td) { padding-inline: 6px; }
+.chart { margin: 12px 0; }
+.chart figcaption { font-size: 13px; }
+.chart svg { display: block; width: 100%; font-size: 9px; text-anchor: middle; }
+.chart :is(rect, text) { fill: currentColor; }
 
 /* Notices keep to a box that's clear of the labels. The newest is first, and the rest scroll. */
 .toasts {
@@ -175,5 +180,6 @@ dialog.confirm { background: #151a40; }
   .book { padding-inline: 16px; }
   .book table { min-width: 0; }
   .account :is(th, td) { padding-inline: 4px; font-size: 12px; }
+  .years :is(th, td) { padding-inline: 2px; font-size: 11px; }
   .account :is(th, td):first-child { width: 38%; }
 }

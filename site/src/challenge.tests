@@ -178,9 +178,7 @@ test "a well that's held in the brine goes on pumping at its old depth" {
   tab.press("p")
   wait(1s)
   tab.press("p")
-  var untouched = Session(:challenge)
-  session.pass(edit untouched, 6)
-  expect tab.value("Depth") == "21" and saved_in(tab).to_save() == untouched.to_save()
+  expect tab.value("Depth") == "21" and saved_in(tab).to_save() == untouched(6).to_save()
 }
 
 test "the slider previews under a mouse or a key, and pays once when that's let go" {
@@ -235,9 +233,7 @@ test "a drag that's interrupted costs nothing" {
 
 test "a well that's sunk in a shut one's place is paid for afresh, and serves its rest" {
   set_time_limit(600s)
-  var left = Session(:challenge)
-  session.pass(edit left, 165)
-  tab = open_challenge(saved: left)
+  tab = open_challenge(saved: untouched(165))
   expect barn(tab) == "27"
   tab.click(west_well)
   tab.click("Remove")
@@ -245,4 +241,51 @@ test "a well that's sunk in a shut one's place is paid for afresh, and serves it
   expect barn(tab) == "17" and tab.is_visible("Shut off by salt. It rests for 64 more days.")
   slide_to(tab, 8)
   expect barn(tab) == "15"
+}
+
+fn untouched(days: Int) -> Session {
+  var left = Session(:challenge)
+  session.pass(edit left, days)
+  left
+}
+
+// The cells of each row of one of the Record's tables.
+fn rows(tab: BrowserTab, title: Str, width: Int) -> List<Text> {
+  tab.texts(css("table[aria-label={title}] tbody tr > *")).chunks(width).map(row => row.join("|"))
+}
+
+test "the year's notice and the Record tell of the feast, and of what spoiled" {
+  set_time_limit(600s)
+  var left = Session(:challenge)
+  left.set_depth(4, 6)
+  left.set_rate(4, 4600)
+  left.build(0, :pond)
+  session.pass(edit left, 359)
+  tab = open_challenge(saved: left)
+  tab.click("Record")
+  expect tab.has_text(css(".book"), "No year has ended yet.")
+  tab.click("Close")
+  tab.click("Play")
+  wait(250ms)
+  expect notices(tab)
+    == ["Year 1 gave 40 baskets. The village feasted on 30, 4 spoiled, and the barn has 12."]
+  expect standing(tab) == ["Year 2 of 13", "Barn 12, feast 30", "Hungry 0 of 3"]
+  tab.click("Record")
+  expect tab.texts(css(".years th[scope=col]")) == [
+    "Year", "Picked", "Spent", "Eaten", "Spoiled", "Left", "Hungry", "Year", "Weather",
+    "Shut-offs", "Sweet water",
+  ]
+  expect rows(tab, "Baskets", 7) == ["1|40|4|30|4|12|No"]
+}
+
+test "a hungry year is told as one, and the feast grows in year 5" {
+  set_time_limit(600s)
+  tab = open_challenge(saved: untouched(4 * 360 - 1))
+  expect standing(tab)[0] == "Year 4 of 13" and standing(tab)[1].ends_with(", feast 30")
+  tab.click("Play")
+  wait(250ms)
+  expect notices(tab) == [
+    "Year 4 gave 26 baskets. A hungry year: the village ate 26 of 30, 0 spoiled, and the barn has 0.",
+  ]
+  expect standing(tab) == ["Year 5 of 13", "Barn 0, feast 33", "Hungry 2 of 3"]
 }

@@ -1,22 +1,27 @@
-// The two things that there are to read, the buttons that open them, and the one to start again.
+// The things that there are to read, the buttons that open them, and the one to start again.
 import icons { Icon }
 import widgets/dialog
 import widgets/shortcuts
+import ../game
 import ../rules/island { full_harvest }
 import ../rules/plots { rest_days }
 import ../rules/water { salt_limit }
 import ./accounts { Accounts }
 import ./keys
 import ./questions
+import ./record { Record }
 
-table Book | title: Str {
-  ledger   | "Water ledger"
-  guide    | "How to play"
+pub table Book | title: Str {
+  ledger       | "Water ledger"
+  record       | "Record of the challenge"
+  guide        | "How to play"
 }
 
-pub view Books() {
-  var open: Book? = none
+var open: Book? = none
 
+pub fn read(book: Book) { @open = book }
+
+pub view Books() {
   <div class="panel toolbox books">
     <button class="plain" on.click={@open = :ledger}><Icon name={icons.scale}/>"Ledger"</button>
     <button class="plain" on.click={@open = :guide}><Icon name={icons.book_open}/>"Guide"</button>
@@ -34,6 +39,7 @@ pub view Books() {
       </header>
       match book {
         :ledger => <Accounts/>
+        :record => if game.session.barn() is some(barn) { <Record barn={barn}/> }
         :guide => <Guide/>
       }
     </dialog.Dialog>

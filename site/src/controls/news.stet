@@ -1,8 +1,10 @@
 // Tells the player when a well shuts off, how each year went, and of any trouble with saving.
 import widgets/toasts
 import ../game
+import ../rules/barn { Entry, feast }
 import ../rules/island { full_harvest }
 import ./markers
+import ./prices
 
 live rests = game.island.rests
 live harvests = game.island.harvests
@@ -35,11 +37,27 @@ task report_harvest {
 
   if replace(edit @known_years, @harvests.size) >= @harvests.size { return }
   baskets = @harvests.last() else return
-  if baskets >= full_harvest {
+  if game.challenge is some(playing) and playing.barn.record.last() is some(entry) {
+    toasts.show(
+      feast_report(@harvests.size, entry),
+      kind: if entry.is_hungry { :warning } else { :success },
+      duration: 10s,
+    )
+  } else if baskets >= full_harvest {
     toasts.show("Year {@harvests.size} gave a full harvest!", kind: :success)
   } else {
     toasts.show("Year {@harvests.size} gave {baskets} of {full_harvest} baskets.")
   }
+}
+
+fn feast_report(year: Int, entry: Entry) -> Text {
+  meal = if entry.is_hungry {
+    "A hungry year: the village ate {entry.eaten} of {feast(year)}"
+  } else {
+    "The village feasted on {entry.eaten}"
+  }
+
+  "Year {year} gave {prices.baskets(entry.picked)}. {meal}, {entry.spoiled} spoiled, and the barn has {entry.left}."
 }
 
 task report_unusable_save {

@@ -2,11 +2,15 @@
 import icons { Icon }
 import ../game
 import ../rules/barn { Barn, challenge_years, feast, hungry_limit }
+import ./books
 import ./questions
 
 pub view Standing() {
   if game.challenge is some(playing) {
-    <section class="panel standing" aria-label="Challenge"><Figures barn={playing.barn}/></section>
+    <section class="panel standing" aria-label="Challenge">
+      <Figures barn={playing.barn}/>
+      <RecordButton/>
+    </section>
   } else if game.is_first_visit {
     <div class="panel standing">
       <button class="plain" on.click={questions.start_again()}>
@@ -15,6 +19,12 @@ pub view Standing() {
       </button>
     </div>
   }
+}
+
+view RecordButton() {
+  <button class="plain" on.click={books.read(:record)}>
+    <Icon name={icons.scroll_text}/>"Record"
+  </button>
 }
 
 view Figures(barn: Barn) {

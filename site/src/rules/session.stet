@@ -1,5 +1,6 @@
 // An island that's being played, freely or as a challenge. A challenge charges for moves and counts
 // what each day gives, and leaves the water to the island.
+import ./barn { Barn }
 import ./challenge { Challenge, Mode }
 import ./island { Island }
 import ./layout { PlotId }
@@ -34,6 +35,15 @@ pub fn opening_island() -> Island {
 // A challenge that has been won or lost takes no move, and its time stands still.
 pub fn Session.is_over(self) -> Bool {
   @mode is :challenge(playing) and playing.barn.outcome() is not none
+}
+
+// The barn of the challenge that's being played, or that this island was carried on from.
+pub fn Session.barn(self) -> Barn? {
+  match @mode {
+    :free => none
+    :challenge(playing) => playing.barn
+    :carried_on(ended) => ended
+  }
 }
 
 pub fn Session.carry_on(edit self) {

@@ -12,13 +12,7 @@ const east_of_taro = 5
 const west_of_maize = 6
 const east_of_papayas = 9
 
-pub fn barn_of(session: Session) -> Barn {
-  match session.mode {
-    :challenge(playing) => playing.barn
-    :carried_on(ended) => ended
-    :free => panic("this is free play")
-  }
-}
+pub fn barn_of(session: Session) -> Barn { session.barn() else panic("this is free play") }
 
 pub fn pass(edit session: Session, days: Int) {
   for _ in 0..days { session.pass_day() }
