@@ -106,6 +106,13 @@ dialog.confirm { background: #151a40; }
 .book header { display: flex; align-items: center; justify-content: space-between; }
 :is(.account, .years) :is(th, td) { height: auto; padding-block: 3px; background: none; }
 .account tbody tr:last-child { font-weight: 600; color: var(--sweet); }
+.result { display: grid; gap: 4px; justify-items: center; margin-bottom: 12px; text-align: center; }
+.result :is(h3, p) { margin: 0; }
+.result h3 { font-size: 22px; }
+.result .row { justify-content: center; margin-top: 8px; }
+.stars { display: flex; gap: 4px; color: var(--sun); }
+.stars svg { width: 32px; height: 32px; }
+.stars .earned svg { fill: currentColor; }
 .years :is(th, td) { padding-inline: 6px; }
 .chart { margin: 12px 0; }
 .chart figcaption { font-size: 13px; }

@@ -26,7 +26,9 @@ claim never uses Island.pass_day except [game.advance]
 claim never uses Island.clear except [game.clear]
 
 // No island or water is thrown away unless the player has said yes.
-claim before game.start_again(kind) { questions.ask_kind returned some(kind) }
+claim before game.start_again(kind) {
+  questions.ask_kind returned some(kind) or (kind == :challenge and dialog.confirm returned true)
+}
 
 claim before game.clear(id) {
   Island.litres_on(plot: id) returned 0 or dialog.confirm returned true

@@ -289,3 +289,88 @@ test "a hungry year is told as one, and the feast grows in year 5" {
   ]
   expect standing(tab) == ["Year 5 of 13", "Barn 0, feast 33", "Hungry 2 of 3"]
 }
+
+fn ledger(tab: BrowserTab) -> List<Text> {
+  tab.click("Ledger")
+  lines = tab.texts(css(".account tr"))
+  tab.click("Close")
+  lines
+}
+
+test "an untouched challenge stops on day 1,800 in Hurry, shows its result, and can be carried on" {
+  set_time_limit(600s)
+
+  // Six days pass in each frame, so none would end on the last day.
+  tab = open_challenge(saved: untouched(1791))
+  tab.click("Hurry")
+  wait(1s)
+  ended = untouched(1800).to_save()
+  for _ in 0..2 {
+    expect tab.stored(:local, "island") == ended
+    expect tab.texts(css(".result :is(h3, p)"))
+      == ["The challenge is lost", "Year 5 was the village's third hungry year."]
+    expect rows(tab, "Baskets", 7) == [
+      "1|28|0|30|0|8|No", "2|25|0|30|0|3|No", "3|20|0|23|0|0|Yes", "4|26|0|26|0|0|Yes",
+      "5|26|0|26|0|0|Yes",
+    ]
+    expect rows(tab, "Water", 4) == [
+      "1|Ordinary|2|5.4 million L", "2|Ordinary|3|5.6 million L", "3|Dry|4|4.6 million L",
+      "4|Wet|2|5.9 million L", "5|Stormy|2|6.3 million L",
+    ]
+    expect tab.texts(css(".chart g text")) == ["5.4", "5.6", "4.6", "5.9", "6.3"]
+    tab.reload()
+  }
+
+  bars = tab.bounding_boxes(css(".chart rect"))
+  expect (bars[2].height / bars[4].height - 4.6 / 6.3).abs() < 0.02
+  tab.click("Close")
+  expect standing(tab) == ["Year 5 of 13", "Barn 0, feast 33", "Hungry 3 of 3"]
+  expect tab.texts(css(".date")) == ["Year 5, rainy season"]
+  lines = ledger(tab)
+  tab.press("h")
+  drag_through(tab, [5])
+  tab.pointer_up()
+  click_at(tab, 58.5, 4.0)
+  tab.click(west_well)
+  wait(500ms)
+  for control in ["Hurry", "Depth", "Pump", "Match gardens", "Remove"] {
+    expect tab.is_disabled(control)
+  }
+
+  expect speed_of(tab) == "Pause" and tab.stored(:local, "island") == ended
+
+  tab.click("Record")
+  tab.click("Carry on in free play")
+  expect ledger(tab) == lines
+  tab.click("Cistern")
+  tab.click("Empty plot east of the taro")
+  expect tab.is_visible("Cistern east of the taro") and tab.count(css(".badge-price")) == 0
+  tab.click("Play")
+  wait(500ms)
+  tab.reload()
+  expect saved_in(tab).island.day == 1803 and tab.count(css("dialog")) == 0
+  tab.click("Record")
+  expect rows(tab, "Baskets", 7).size == 5 and tab.texts(css(".result button")) == []
+}
+
+test "the last feast wins its stars, and a new challenge asks first" {
+  set_time_limit(600s)
+  var left = session.eased()
+  session.pass(edit left, 13 * 360 - 1)
+  tab = open_challenge(saved: left)
+  tab.click("Play")
+  wait(500ms)
+  expect tab.texts(css(".result :is(h3, p)"))
+    == ["Won with 1 star", "The village came through 13 years, with 2 hungry years."]
+  expect tab.count(css(".stars .earned")) == 1 and rows(tab, "Baskets", 7).size == 13
+  expect standing(tab) == ["Year 13 of 13", "Barn 0, feast 35", "Hungry 2 of 3"]
+
+  tab.click("New challenge")
+  tab.click("Cancel")
+  expect saved_in(tab).island.day == 13 * 360
+  tab.click("New challenge")
+  tab.click("Start it")
+  wait(500ms)
+  expect saved_in(tab) == Session(:challenge) and tab.count(css("dialog")) == 0
+  expect standing(tab)[0] == "Year 1 of 13" and speed_of(tab) == "Pause"
+}

@@ -21,6 +21,7 @@ var found = find_save()
 pub var session = first_session(@found)
 pub live island = @session.island
 pub live challenge = if @session.mode is :challenge(playing) { some(playing) } else { none }
+pub live is_over = @session.is_over()
 pub var speed = if @found is :saved(_) { Speed.paused } else { Speed.steady }
 pub live was_save_unusable = @found is :unusable
 pub var has_save_failed = false
@@ -81,6 +82,7 @@ pub fn advance(seconds: F64) {
   days = @part_day.to_int_clamped()
   @part_day -= F64(days)
   pass_days(edit @session, days)
+  if @session.is_over() { (@speed, @part_day) = (:paused, 0.0) }
 }
 
 fn pass_days(edit running: Session, days: Int) {
@@ -101,9 +103,17 @@ pub fn start_again(kind: Kind) {
   save(@session)
 }
 
+pub fn carry_on() {
+  claim is_same_day(@session.island, old @session.island)
+
+  @session.carry_on()
+  save(@session)
+}
+
 pub fn set_speed(chosen: Speed) {
   claim is_same_day(@session.island, old @session.island)
 
+  if @session.is_over() { return }
   @speed = chosen
   if chosen == :paused { save(@session) }
 }

@@ -10,6 +10,7 @@ import ./accounts { Accounts }
 import ./keys
 import ./questions
 import ./record { Record }
+import ./result { Result }
 
 pub table Book | title: Str {
   ledger       | "Water ledger"
@@ -20,6 +21,13 @@ pub table Book | title: Str {
 var open: Book? = none
 
 pub fn read(book: Book) { @open = book }
+
+// The result is at the top of the Record.
+task show_result {
+  restart on game.is_over
+
+  @open = if game.is_over { :record } else { none }
+}
 
 pub view Books() {
   <div class="panel toolbox books">
@@ -39,7 +47,9 @@ pub view Books() {
       </header>
       match book {
         :ledger => <Accounts/>
-        :record => if game.session.barn() is some(barn) { <Record barn={barn}/> }
+        :record => if game.session.barn() is some(barn) {
+          <Result barn={barn}/><Record barn={barn}/>
+        }
         :guide => <Guide/>
       }
     </dialog.Dialog>

@@ -42,7 +42,7 @@ var pressed = Set<Int>()
 // What a + builds.
 pub live usual = @tool.builds(4)
 
-pub live plan = planned(@pointer, @tool, @grip, game.island.plots)
+pub live plan = if game.is_over { none } else { planned(@pointer, @tool, @grip, game.island.plots) }
 
 // What's drawn faintly, with its depth and its price.
 pub live preview: (PlotId, Plot)? = if @trial is some((id, depth)) {
@@ -84,6 +84,7 @@ fn build(id: PlotId, plot: Plot) {
 }
 
 pub fn try_depth(id: PlotId, depth: Depth) {
+  if game.is_over { return }
   if game.challenge is none { set_depth(id, depth) } else { @trial = (id, depth) }
 }
 

@@ -19,6 +19,8 @@ pub view Inspector() {
   <section class="panel inspector" aria-label="Selected plot">
     if hand.selected is some(id) and game.island.plots[id] != :empty {
       <Details key={id} id={id}/>
+    } else if game.is_over {
+      <p class="hint">"The challenge is over. Open the Record to start another, or to carry on."</p>
     } else {
       <p class="hint">
         match hand.tool {
@@ -49,7 +51,9 @@ view Details(id: PlotId) {
 
   <header>
     <h2>{markers.name_of(id, @plot)}</h2>
-    <button class="ghost small" on.click={questions.remove(id)}>"Remove"</button>
+    <button class="ghost small" disabled={game.is_over} on.click={questions.remove(id)}>
+      "Remove"
+    </button>
     <button class="ghost small icon" aria-label="Deselect" on.click={hand.deselect()}>
       <Icon name={icons.x}/>
     </button>
@@ -88,6 +92,7 @@ view WellControls(id: PlotId, well: Well) {
       <input
         type="range"
         aria-label="Pump"
+        disabled={game.is_over}
         min="0"
         max="{max_rate}"
         step="100"
@@ -96,7 +101,11 @@ view WellControls(id: PlotId, well: Well) {
       />
     </label>
     <DepthSlider id={id} depth={@depth}/>
-    <button class="small" disabled={well.rate == @demand} on.click={game.set_rate(id, @demand)}>
+    <button
+      class="small"
+      disabled={well.rate == @demand or game.is_over}
+      on.click={game.set_rate(id, @demand)}
+    >
       "Match gardens"
     </button>
   </div>
@@ -123,6 +132,7 @@ view DepthSlider(id: PlotId, depth: Depth) {
     <input
       type="range"
       aria-label="Depth"
+      disabled={game.is_over}
       aria-describedby={if game.challenge is none { none } else { "depth-price" }}
       min="{min_depth}"
       max="{max_depth}"

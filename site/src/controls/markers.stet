@@ -51,7 +51,7 @@ view PlotButton(id: PlotId) {
   live plot = game.island.plots[id]
   live rest = game.island.rests[id]
   live shows_rest = @plot == :empty and @rest > 0
-  live quote = if @plot == :empty and game.challenge is some(playing) {
+  live quote = if @plot == :empty and not game.is_over and game.challenge is some(playing) {
     some(prices.quote_building(hand.usual, playing.barn))
   } else {
     none
@@ -66,6 +66,7 @@ view PlotButton(id: PlotId) {
       class.vacant={@plot == :empty}
       class.resting={@shows_rest}
       class.salty={@plot is :well(well) and well.is_shut}
+      disabled={game.is_over and @plot == :empty}
       aria-label={name_of(id, @plot)}
       aria-pressed={hand.selected == id}
       data-tip={if @tips.is_empty() { none } else { @tips.join(" ") }}

@@ -6,7 +6,7 @@ import ../rules/layout { PlotId }
 import ../rules/session { Kind }
 import ./hand
 
-pub live is_open = remove.running or start_again.running
+pub live is_open = remove.running or start_again.running or try_again.running
 
 type Choice = unasked | awaited | made(Kind?)
 
@@ -35,6 +35,20 @@ pub action start_again() {
 
   kind = await ask_kind() else return
   game.start_again(kind)
+  hand.deselect()
+}
+
+pub action try_again() {
+  skip if running
+
+  is_sure = await dialog.confirm(
+    "Start a new challenge?",
+    detail: "This island and its Record would be gone for good.",
+    accept: "Start it",
+    is_destructive: true,
+  )
+  if not is_sure { return }
+  game.start_again(:challenge)
   hand.deselect()
 }
 

@@ -11,6 +11,8 @@ pub view Standing() {
       <Figures barn={playing.barn}/>
       <RecordButton/>
     </section>
+  } else if game.session.mode is :carried_on(_) {
+    <div class="panel standing"><p>"Carried on in free play"</p><RecordButton/></div>
   } else if game.is_first_visit {
     <div class="panel standing">
       <button class="plain" on.click={questions.start_again()}>
