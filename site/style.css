@@ -37,6 +37,7 @@ button.tag { pointer-events: auto; cursor: pointer; }
 .tag.resting { width: min-content; padding: 2px; font-size: 10px; line-height: 1; white-space: normal; text-align: center; background: var(--salty); }
 .tag.salty { background: #c9211b; }
 .tag.planned { padding-block: 2px; line-height: 1.2; }
+.tag.planned:has(.cost) { translate: 18px 0; }
 .cost, .price { color: var(--sun); }
 .badge-price {
   position: absolute; top: -8px; left: 50%; translate: -50% 0; padding: 0 4px; border-radius: 6px;

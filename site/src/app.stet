@@ -71,7 +71,7 @@ task play {
     if not questions.is_open { game.advance(seconds) }
     scene.follow(game.island, game.today(), seconds)
     graphics.resize_to_display(canvas, most_pixels: 3_000_000)
-    scene.draw(canvas, hand.camera, game.island, hand.preview)
+    scene.draw(canvas, hand.camera, game.island, game.challenge?.barn, hand.preview)
   }
 }
 

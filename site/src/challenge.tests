@@ -1,7 +1,7 @@
 // Tests of the challenge, as it's played on the page.
 import test_tabs { BrowserTab, css, wait }
 import ./rules/session { Session }
-import ./viewer { click_at, open_island, point_at }
+import ./viewer { brightness_at, click_at, draw, open_island, point_at }
 
 with test_tabs
 
@@ -373,4 +373,44 @@ test "the last feast wins its stars, and a new challenge asks first" {
   wait(500ms)
   expect saved_in(tab) == Session(:challenge) and tab.count(css("dialog")) == 0
   expect standing(tab)[0] == "Year 1 of 13" and speed_of(tab) == "Pause"
+}
+
+// Whether each of these places on the barn's shelves, which hold nine each, has a basket.
+fn shelved(tab: BrowserTab, places: [Int]) -> List<Bool> {
+  places.map(place => {
+    brightness_at(tab, 52.0 + F64(place % 9 - 4) * 0.62, -10.32 - F64(place / 9) * 0.7) > 90
+  })
+}
+
+test "the barn is seen to fill and to empty, and the village to feast and to go hungry" {
+  set_time_limit(600s)
+  (day, had, left, is_hungry) = each((359, 38, 8, false), (1079, 23, 0, true))
+  tab = open_challenge(saved: untouched(day))
+
+  // These are in a flag over the huts, and in the bubble of the gardener of the papayas.
+  draw(tab)
+  expect barn(tab) == "{had}" and shelved(tab, [0, had - 1, had]) == [true, true, false]
+  expect viewer.hue_at(tab, 64.15, -11.4) != :red and brightness_at(tab, 85.2, -7.6) < 200
+  tab.click("Play")
+  wait(250ms)
+  tab.click("Pause")
+  draw(tab)
+  expect shelved(tab, [0, 7, 8]) == [left > 0, left > 7, false]
+  expect (viewer.hue_at(tab, 64.15, -11.4) == :red) == not is_hungry
+  expect (brightness_at(tab, 85.2, -7.6) > 200) == is_hungry
+}
+
+test "the Guide explains the challenge" {
+  set_time_limit(600s)
+  tab = open_challenge()
+  tab.click("Guide")
+  for words in [
+    "begins with 10 baskets",
+    "A pond costs 4 baskets, a cistern 10, and a well 4 plus 1 for each metre.",
+    "eats 30 baskets in years 1 to 4, 33 in years 5 to 8, and 35 after that.",
+    "any over 12 spoil",
+    "The third hungry year loses",
+  ] {
+    expect tab.has_text(css(".book"), words)
+  }
 }

@@ -3,6 +3,8 @@ import icons { Icon }
 import widgets/dialog
 import widgets/shortcuts
 import ../game
+import ../rules/barn { challenge_years, feast, most_kept, opening_baskets }
+import ../rules/challenge { cistern_price, pond_price, well_price }
 import ../rules/island { full_harvest }
 import ../rules/plots { rest_days }
 import ../rules/water { salt_limit }
@@ -70,6 +72,32 @@ view Guide() {
     </li>
     <li>"Cisterns save rain so that pumps can ease off, and ponds soak it into the lens."</li>
     <li>"Watch the forecast. Dry years thin the lens, and storms wash salt over the west end."</li>
+  </ul>
+  <h3>"The challenge"</h3>
+  <p>
+    "Free play costs nothing. Start again also offers a challenge, with the same water and weather: "
+    "feed the village for {challenge_years} years. "
+    "Its barn begins with {opening_baskets} baskets, and each one that's picked goes into it."
+  </p>
+  <ul>
+    <li>
+      "You pay from the barn. A pond costs {pond_price} baskets, a cistern {cistern_price}, and a well {well_price} plus 1 for each metre."
+    </li>
+    <li>
+      "Lowering a well costs 1 for each metre below the deepest that it has been, and you pay when you let go. "
+      "Raising, setting pumps and removing are free. Nothing is refunded, and a removed well's hole is lost."
+    </li>
+    <li>
+      "At each year's end the village eats {feast(1)} baskets in years 1 to 4, {feast(5)} in years 5 to 8, and {feast(9)} after that. "
+      "If the barn has fewer, it eats them all, and that's a hungry year. Then any over {most_kept} spoil."
+    </li>
+    <li>
+      "The third hungry year loses, even if it's the last. "
+      "Otherwise year {challenge_years}'s feast wins, with three stars, less one for each hungry year."
+    </li>
+    <li>
+      "The Record has each finished year. At the end, start a new challenge, or carry on with the island in free play."
+    </li>
   </ul>
   <shortcuts.Sheet commands={keys.commands}/>
 }

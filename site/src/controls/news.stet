@@ -41,7 +41,7 @@ task report_harvest {
     toasts.show(
       feast_report(@harvests.size, entry),
       kind: if entry.is_hungry { :warning } else { :success },
-      duration: 10s,
+      duration: 8s,
     )
   } else if baskets >= full_harvest {
     toasts.show("Year {@harvests.size} gave a full harvest!", kind: :success)

@@ -5,7 +5,7 @@ import ../rules/barn { Barn, Entry, challenge_years }
 import ../rules/weather
 
 data Row {
-  year: Int,
+  year: Text,
   picked: Int,
   spent: Int,
   eaten: Int,
@@ -23,7 +23,7 @@ fn millions(entry: Entry) -> F64 { F64(entry.sweet_litres) / 1e6 }
 
 fn row_of(year: Int, entry: Entry) -> Row {
   Row {
-    year: year + 1,
+    year: "{year + 1}",
     picked: entry.picked,
     spent: entry.spent,
     eaten: entry.eaten,
@@ -68,7 +68,7 @@ pub view Record(barn: Barn) {
 }
 
 view Years(title: Str, rows: List<Row>, columns: List<data_table.Column>) {
-  live table = data_table.table(rows, row => "{row.year}", columns, is_paged: false)
+  live table = data_table.table(rows, row => row.year, columns, is_paged: false)
 
   <data_table.Table table={@table} label={title} cards={false} class="years"/>
 }

@@ -3,6 +3,7 @@
 import browser
 import graphics
 import shading { Camera2d, Rgb, Rgba, Vec2, black, transparent }
+import ../rules/barn { Barn }
 import ../rules/island { Island }
 import ../rules/layout { PlotId, plot_count }
 import ../rules/plots { Plot }
@@ -45,18 +46,19 @@ pub fn Scene.follow(edit self, island: Island, day: F32, seconds: F64) {
   }
 }
 
-// `plan` is what a click would build, which is drawn faintly.
+// `plan` is what a click would build, which is drawn faintly. Only a challenge has a `barn`.
 pub fn Scene.draw(
   self,
   canvas: HTMLCanvasElement,
   camera: Camera2d,
   island: Island,
+  barn: Barn?,
   plan: (PlotId, Plot)?,
 ) {
   frame = graphics.Frame.new(canvas)
   air = Air(@day, F32(@time), camera.size.y / F32(frame.height))
   field = @field.upload()
-  sketch = @sketch(island, plan, air)
+  sketch = @sketch(island, barn, plan, air)
   frame.render_to_screen(black, (edit pass) => {
     pass.camera = camera
     pass.fill(pixel => backdrop(pixel.position_2d(), field, air))
@@ -67,14 +69,16 @@ pub fn Scene.draw(
   })
 }
 
-fn Scene.sketch(self, island: Island, plan: (PlotId, Plot)?, air: Air) -> Sketch {
+fn Scene.sketch(self, island: Island, barn: Barn?, plan: (PlotId, Plot)?, air: Air) -> Sketch {
   var sketch = Sketch()
   @currents.sketch_all(edit sketch)
   wildlife.sketch_all(edit sketch, air)
   village.sketch_backdrop(edit sketch, air)
+  mood = village.mood(barn, island.day)
+  if barn is some(stocked) { village.sketch_barn(edit sketch, stocked, mood, air) }
   crops.sketch_all(edit sketch, island.gardens, air)
   works.sketch_all(edit sketch, island, @turns, air)
-  village.sketch_gardeners(edit sketch, island.gardens, air)
+  village.sketch_gardeners(edit sketch, island.gardens, mood, air)
   if plan is some((id, plot)) {
     sketch.opacity = 0.45
     works.sketch_plot(edit sketch, id, plot, island.ledger, 0, air)
