@@ -114,6 +114,7 @@ dialog.confirm { background: #151a40; }
 .stars { display: flex; gap: 4px; color: var(--sun); }
 .stars svg { width: 32px; height: 32px; }
 .stars .earned svg { fill: currentColor; }
+.years table { table-layout: auto; min-width: 0; }
 .years :is(th, td) { padding-inline: 6px; }
 .chart { margin: 12px 0; }
 .chart figcaption { font-size: 13px; }

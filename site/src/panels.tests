@@ -2,6 +2,7 @@
 import random
 import test_tabs { BoundingBox, BrowserTab, css, wait }
 import ./rules/island { Island }
+import ./rules/session
 import ./rules/well { Well }
 import ./viewer { open_island }
 
@@ -110,6 +111,48 @@ test "in any window, no panel covers any well's label or foot, and the Ledger fi
     for box in tab.bounding_boxes(css(".panel")) + [book] {
       expect 0.0 <= box.x and box.x + box.width <= F64(width)
     }
+  }
+}
+
+// In year 13, with a long Record and a hungry year's notice.
+fn open_last_year() -> BrowserTab {
+  var left = session.eased()
+  session.pass(edit left, 12 * 360 - 1)
+  tab = open_island(save: left.to_save())
+  tab.click("Play")
+  wait(250ms)
+  tab.click("Pause")
+  tab
+}
+
+test "in any window, a challenge's panels leave the wells in view, and the Record fits across" {
+  set_time_limit(600s)
+  tab = open_last_year()
+  expect tab.has_text(css(".toast"), "A hungry year")
+
+  // A lone well has the most gardens for its panel to list.
+  tab.press_in("Well west of the papayas", "enter")
+  tab.press_in("Remove", "enter")
+  for (width, height) in window_sizes() {
+    tab.resize(width, height)
+    wait(250ms)
+    expect (width, height, hidden_wells(tab, [css("[aria-label='Well west of the taro']")]))
+      == (width, height, [])
+
+    // The clearing is where every well is kept, as the test of all ten finds.
+    (clearing, standing) = (tab.bounding_box(css(".clearing")), tab.bounding_box(css(".standing")))
+    for box in tab.bounding_boxes(css(".panel")) {
+      expect (width, height, box.overlaps(clearing)) == (width, height, false)
+      expect 0.0 <= box.x and box.x + box.width <= F64(width)
+    }
+
+    expect tab.bounding_boxes(css(".panel, .toasts")).count(box => box.overlaps(standing)) == 1
+    expect not tab.overflows_horizontally(css(".standing"))
+    tab.press_in("Record", "enter")
+    book = tab.bounding_box(css(".book"))
+    expect 0.0 <= book.x and book.x + book.width <= F64(width)
+    expect not tab.overflows_horizontally(css(".book, .book :has(table), .years :is(th, td)"))
+    tab.press_in("Close", "enter")
   }
 }
 
