@@ -44,6 +44,29 @@ spec fn are_in_holes(built: Plots, holes: [Hole; plot_count]) -> Bool {
   }
 }
 
+// Says that the barn has paid for just what's new on these plots, and that each hole is the deepest
+// that its well has been.
+pub spec fn Challenge.has_paid_for(self, built: Plots, was: Challenge, before: Plots) -> Bool {
+  worth = range_list(0, plot_count).sum(id => worth_of(built[id], before[id], was.holes[id]))
+  @barn.baskets == was.barn.baskets - worth
+    and @barn.spent == was.barn.spent + worth
+    and @barn.record == was.barn.record
+    and @barn.shut_offs == was.barn.shut_offs
+    and every id, plot in built {
+      @holes[id] == (if plot is :well(well) { max(well.depth, was.holes[id]) } else { 0 })
+    }
+}
+
+// The price of the change from one thing on a plot to another.
+pub spec fn worth_of(now: Plot, was: Plot, deepest: Int) -> Int {
+  match now {
+    :well(well) => if was is :well(_) { max(well.depth - deepest, 0) } else { 4 + well.depth }
+    :cistern if was != :cistern => 10
+    :pond if was != :pond => 4
+    else => 0
+  }
+}
+
 // These are in baskets. A well costs a basket more for each metre.
 pub const pond_price = 4
 pub const cistern_price = 10

@@ -148,12 +148,14 @@ pub fn Island.from_save(text: Str) -> (Island, Mode)? {
   (found, mode else :free)
 }
 
+pub spec fn Island.is_same_but_for_aquifer(self, other: Island) -> Bool {
+  identical(self, Island { ..other, aquifer: @aquifer })
+}
+
 pub proof fn comes_back_the_same(saved: Island, mode: Mode) {
   require mode.fits(saved.day, saved.harvests, saved.baskets, saved.plots)
   claim if saved.to_save(mode: mode) returns text and Island.from_save(text) returns found {
-    found is some((back, kept))
-      and identical(back, Island { ..saved, aquifer: back.aquifer })
-      and identical(kept, mode)
+    found is some((back, kept)) and back.is_same_but_for_aquifer(saved) and identical(kept, mode)
   }
 }
 
@@ -163,6 +165,10 @@ pub fn Island.build(edit self, id: PlotId, plot: Plot) {
   // A new well starts shut just when its plot is resting.
   claim if (old @plots)[id] == :empty and plot is :well(_) {
     @plots[id] is :well(well) and well.is_shut == (@rests[id] > 0)
+  }
+
+  claim every at, was in old @plots {
+    @plots[at].is_built_like(if at == id and was == :empty { plot } else { was })
   }
 
   if @plots[id] != :empty { return }
@@ -189,6 +195,7 @@ pub fn Island.set_depth(edit self, plot: PlotId, depth: Depth) {
 
 pub fn Island.set_rate(edit self, plot: PlotId, rate: Rate) {
   claim every id, was in old @plots { id == plot or @plots[id] == was }
+  claim @plots[plot].is_built_like((old @plots)[plot])
   claim if (old @plots)[plot] is :well(was) {
     @plots[plot] is :well(now) and (now.depth, now.rate) == (was.depth, rate)
   }
@@ -205,7 +212,8 @@ pub fn Island.litres_on(self, plot: PlotId) -> Int {
 
 pub fn Island.clear(edit self, plot: PlotId) {
   claim every id, was in old @plots {
-    @plots[id].is_adjusted_from(if id == plot { :empty } else { was })
+    meant = if id == plot { Plot.empty } else { was }
+    @plots[id].is_adjusted_from(meant) and @plots[id].is_built_like(meant)
   }
 
   // The only water that moves is this plot's, which goes to the sea.
@@ -248,6 +256,16 @@ pub fn Island.pass_day(edit self) {
   // The ledger takes in just the rain that falls on the land, which is 320 metres by 10.
   claim @ledger.rain == old @ledger.rain + 3200 * weather.rainfall(old @day)
     and @day == old @day + 1
+
+  // No basket is taken back, and a year's are entered as its harvest after its last day.
+  claim if @day % 360 == 0 {
+    @harvests.last() is some(harvest)
+      and harvest >= old @baskets
+      and @harvests == old @harvests + [harvest]
+      and @baskets == 0
+  } else {
+    @harvests == old @harvests and @baskets >= old @baskets
+  }
 
   // The wells are run once, and so is the groundwater.
   claim pipes.run_wells.calls.size == 1 and Aquifer.flow.calls.size == 1
@@ -294,6 +312,8 @@ fn Island.move_water(edit self) -> Rations {
 
   claim every id, ration in result { is_entered(ration, id, @ledger, old @ledger) }
   claim pipes.are_within_thirst(result)
+  claim @harvests == old @harvests and @baskets == old @baskets and @rests == old @rests
+  claim pipes.run_wells.calls.size == 1 and Aquifer.flow.calls.size == 1
   claim @ledger.rain == old @ledger.rain + 3200 * weather.rainfall(old @day) and @day == old @day
 
   if weather.storm(F32(@day)) > 0.8 { soil.flood(edit @ledger) }
@@ -315,6 +335,7 @@ fn Island.grow_gardens(edit self, rations: Rations) {
   proved require pipes.are_within_thirst(rations)
   proved require every ration in rations { ration.pumped.is_sweet() }
   claim every id, was in old @gardens { identical(@gardens[id], was.grown_on(rations[id])) }
+  claim @baskets >= old @baskets
 
   for id, ration in rations {
     if @gardens[id].grow(ration) { @baskets += 1 }

@@ -36,6 +36,11 @@ pub spec fn Plot.is_adjusted_from(self, was: Plot) -> Bool {
   }
 }
 
+// Says that the same kind of thing stands here, and at the same depth if it's a well.
+pub spec fn Plot.is_built_like(self, other: Plot) -> Bool {
+  if self is :well(one) and other is :well(two) { one.depth == two.depth } else { self == other }
+}
+
 pub spec fn Plot.is_day_after(self, was: Plot) -> Bool {
   if self is :well(now) and was is :well(before) { now.is_day_after(before) } else { self == was }
 }
@@ -141,7 +146,8 @@ pub fn demand_on(plots: Plots, well: PlotId) -> Rate {
 // gardens wanted follows them, and so does a new one. Any other stays as the player set it.
 pub fn rebuild(edit plots: Plots, changed: PlotId, plot: Plot) {
   claim every id in 0..plot_count {
-    plots[id].is_adjusted_from(if id == changed { plot } else { (old plots)[id] })
+    meant = if id == changed { plot } else { (old plots)[id] }
+    plots[id].is_adjusted_from(meant) and plots[id].is_built_like(meant)
   }
 
   demands = List.filled_by(plot_count, id => demand_on(plots, id))

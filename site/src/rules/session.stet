@@ -1,7 +1,7 @@
 // An island that's being played, freely or as a challenge. A challenge charges for moves and counts
 // what each day gives, and leaves the water to the island.
-import ./barn { Barn }
-import ./challenge { Challenge, Mode }
+import ./barn { Barn, Shortfall }
+import ./challenge { Challenge, Mode, worth_of }
 import ./island { Island }
 import ./layout { PlotId }
 import ./lens
@@ -11,10 +11,60 @@ import ./well { Depth, Rate }
 
 pub type Session { pub readonly island: Island, pub readonly mode: Mode }
   claim @mode.fits(@island.day, @island.harvests, @island.baskets, @island.plots)
+  // Free play never turns into a challenge, and keeps any Record as it is.
+  claim every method {
+    if old @mode is not :challenge(_) { @mode == old @mode }
+  }
+  // A challenge that has ended takes no move, and no day passes.
+  claim every method except [carry_on] {
+    if old @is_over() { identical(self, old self) }
+  }
+  // In a challenge, each move pays for exactly what it builds and digs.
+  claim every method except [pass_day, carry_on] {
+    if old @mode is :challenge(was) {
+      @mode is :challenge(now) and now.has_paid_for(@island.plots, was, old @island.plots)
+    }
+  }
+
+// What the player or the clock can do to an island.
+type Step =
+  | build(PlotId, Plot)
+  | set_depth(PlotId, Depth)
+  | set_rate(PlotId, Rate)
+  | clear(PlotId)
+  | day
+
+// An island after a step, with no challenge in sight. Each step that a session takes claims to give
+// this island, whatever its mode, so a challenge's water is free play's.
+spec fn after(before: Island, step: Step) -> Island {
+  var bare = before
+  match step {
+    :build(id, plot) => bare.build(id, plot)
+    :set_depth(id, depth) => bare.set_depth(id, depth)
+    :set_rate(id, rate) => bare.set_rate(id, rate)
+    :clear(id) => bare.clear(id)
+    :day => bare.pass_day()
+  }
+
+  bare
+}
+
+// The baskets that the barn lacks for this price, which is 0 or less if it has enough.
+spec fn Session.lacks(self, price: Int) -> Int {
+  if @mode is :challenge(playing) and not @is_over() { price - playing.barn.baskets } else { 0 }
+}
 
 pub type Kind = free_play | challenge
 
 pub fn Session.new(kind: Kind) -> Session {
+  claim (result.mode is :challenge(_)) == (kind == :challenge)
+  claim identical(result.island, opening_island())
+  claim if result.mode is :challenge(begun) {
+    begun.barn.baskets == 10 and result.island.day == 0 and every id, plot in result.island.plots {
+      if plot is :well(well) { begun.holes[id] == well.depth }
+    }
+  }
+
   opening = opening_island()
   mode = if kind == :challenge { Mode.challenge(Challenge(opening.plots)) } else { Mode.free }
   Session { island: opening, mode }
@@ -47,6 +97,11 @@ pub fn Session.barn(self) -> Barn? {
 }
 
 pub fn Session.carry_on(edit self) {
+  claim identical(@island, old @island)
+  claim if old @mode is :challenge(was) {
+    @mode == (if old @is_over() { Mode.carried_on(was.barn) } else { old @mode })
+  }
+
   if @is_over() and @mode is :challenge(ended) { @mode = :carried_on(ended.barn) }
 }
 
@@ -59,25 +114,70 @@ pub fn Session.from_save(text: Str) -> Session? {
   Session { island: found, mode }
 }
 
+pub proof fn comes_back_the_same(saved: Session) {
+  claim if saved.to_save() returns text and Session.from_save(text) returns found {
+    found is some(back)
+      and back.mode == saved.mode
+      and back.island.is_same_but_for_aquifer(saved.island)
+  }
+
+  island.comes_back_the_same(saved.island, saved.mode)
+}
+
 // ## Moves
 
 pub fn Session.build(edit self, id: PlotId, plot: Plot) {
-  if @is_over() or @island.plots[id] != :empty { return }
-  if edit @mode is :challenge(playing) { playing.pay_to_build(id, plot) }
+  spec price = if old @island.plots[id] == :empty { worth_of(plot, :empty, 0) } else { 0 }
+  claim fails == ((old self).lacks(price) > 0)
+  claim if fails Shortfall { baskets } {
+    baskets == (old self).lacks(price) and identical(self, old self)
+  }
+
+  claim if succeeds and not old @is_over() {
+    identical(@island, after(old @island, :build(id, plot)))
+  }
+
+  if @is_over() { return }
+  if edit @mode is :challenge(playing) and @island.plots[id] == :empty {
+    playing.pay_to_build(id, plot)
+  }
+
   @island.build(id, plot)
 }
 
 pub fn Session.set_depth(edit self, id: PlotId, depth: Depth) {
-  if @is_over() or @island.plots[id] is not :well(_) { return }
-  if edit @mode is :challenge(playing) { playing.pay_for_depth(id, depth) }
+  spec price = if old @mode is :challenge(was) and old @island.plots[id] is :well(_) {
+    depth - was.holes[id]
+  } else {
+    0
+  }
+
+  claim fails == ((old self).lacks(price) > 0)
+  claim if fails Shortfall { baskets } {
+    baskets == (old self).lacks(price) and identical(self, old self)
+  }
+
+  claim if succeeds and not old @is_over() {
+    identical(@island, after(old @island, :set_depth(id, depth)))
+  }
+
+  if @is_over() { return }
+  if edit @mode is :challenge(playing) and @island.plots[id] is :well(_) {
+    playing.pay_for_depth(id, depth)
+  }
+
   @island.set_depth(id, depth)
 }
 
 pub fn Session.set_rate(edit self, id: PlotId, rate: Rate) {
+  claim if not old @is_over() { identical(@island, after(old @island, :set_rate(id, rate))) }
+
   if not @is_over() { @island.set_rate(id, rate) }
 }
 
 pub fn Session.clear(edit self, id: PlotId) {
+  claim if not old @is_over() { identical(@island, after(old @island, :clear(id))) }
+
   if @is_over() { return }
   if edit @mode is :challenge(playing) { playing.lose_hole(id) }
   @island.clear(id)
@@ -86,6 +186,22 @@ pub fn Session.clear(edit self, id: PlotId) {
 // ## Time
 
 pub fn Session.pass_day(edit self) {
+  claim if not old @is_over() { identical(@island, after(old @island, :day)) }
+
+  // A day builds, digs and spends nothing, and leaves the Record's earlier years alone.
+  claim every id, was in old @island.plots { @island.plots[id].is_built_like(was) }
+  claim if old @mode is :challenge(was) {
+    @mode is :challenge(now)
+      and now.holes == was.holes
+      and if now.barn.record.get(was.barn.record.size) is some(entry) {
+        now.barn.record == was.barn.record + [entry]
+          and entry.spent == was.barn.spent
+          and now.barn.spent == 0
+      } else {
+        now.barn.record == was.barn.record and now.barn.spent == was.barn.spent
+      }
+  }
+
   if @is_over() { return }
   @island.pass_day()
   if edit @mode is :challenge(playing) {

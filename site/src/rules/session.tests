@@ -1,6 +1,5 @@
 import codec
 import sha256
-import ./barn { Barn, Shortfall }
 import ./well { Well }
 
 // The plots, by the gardens that they're beside.
@@ -208,7 +207,7 @@ test "a save from before there were challenges is free play" {
 
 type Site = Int where 3 <= it <= 5
 
-type Step =
+type Action =
   | sink(Site, Depth)
   | cistern(Site)
   | pond(Site)
@@ -217,9 +216,9 @@ type Step =
   | clear(Site)
   | wait
 
-type Steps = List<Step> where it.size <= 24
+type Actions = List<Action> where it.size <= 24
 
-fn play(edit session: Session, step: Step) {
+fn play(edit session: Session, step: Action) {
   match step {
     :sink(id, depth) => session.build(id, :well(Well(depth, 0)))
     :cistern(id) => session.build(id, :cistern)
@@ -232,7 +231,7 @@ fn play(edit session: Session, step: Step) {
 }
 
 // `depths` has each depth that this plot's well has been set to.
-fn plain_price(step: Step, built: [Plot], depths: [List<Int>]) -> Int {
+fn plain_price(step: Action, built: [Plot], depths: [List<Int>]) -> Int {
   match step {
     :sink(id, depth) if built[id] == :empty => 4 + depth
     :cistern(id) if built[id] == :empty => 10
@@ -243,11 +242,11 @@ fn plain_price(step: Step, built: [Plot], depths: [List<Int>]) -> Int {
   }
 }
 
-test "a challenge charges what a plain count does, and its island is free play's" (steps: Steps) {
+test "a challenge charges what a plain count does, and its island is free play's" (steps: Actions) {
   set_time_limit(300s)
   var session = Session(:challenge), free = Session(:free_play), spent = 0
   var depths: List<List<Int>> = [[], [], [], [], [11], []]
-  for step in [Step.wait, Step.wait] + steps {
+  for step in [Action.wait, Action.wait] + steps {
     if session.is_over() { break }
     (before, price) = (copy session, plain_price(step, free.island.plots, depths))
     lacking = price - barn_of(session).baskets
