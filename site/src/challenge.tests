@@ -181,7 +181,7 @@ test "a well that's held in the brine goes on pumping at its old depth" {
   expect tab.value("Depth") == "21" and saved_in(tab).to_save() == untouched(6).to_save()
 }
 
-test "the slider previews under a mouse or a key, and pays once when that's let go" {
+test "the slider previews under a mouse, a key or a finger, and pays once when that's let go" {
   set_time_limit(600s)
   tab = open_challenge()
   tab.click(west_well)
@@ -208,10 +208,17 @@ test "the slider previews under a mouse or a key, and pays once when that's let 
   tab.key_up("right")
   expect (depth_in(tab), barn(tab)) == (14, "7")
 
+  tab.finger_down("Depth", middle + 0.1 * slider.width, level)
+  tab.finger_move("Depth", slider.width * 0.735, level)
+  expect (depth_in(tab), price(tab)) == (14, "Going to 17 m costs 3 baskets.")
+  tab.finger_move("Depth", 1.0, level)
+  tab.finger_up()
+  expect (depth_in(tab), barn(tab)) == (2, "7")
+
   tab.key_down("right")
   tab.press("escape")
   tab.key_up("right")
-  expect (depth_in(tab), barn(tab), tab.count(css(".planned"))) == (14, "7", 0)
+  expect (depth_in(tab), barn(tab), tab.count(css(".planned"))) == (2, "7", 0)
 }
 
 test "a drag that's interrupted costs nothing" {
@@ -351,6 +358,26 @@ test "an untouched challenge stops on day 1,800 in Hurry, shows its result, and 
   expect saved_in(tab).island.day == 1803 and tab.count(css("dialog")) == 0
   tab.click("Record")
   expect rows(tab, "Baskets", 7).size == 5 and tab.texts(css(".result button")) == []
+}
+
+test "a well that's still held when the challenge ends is dropped" {
+  set_time_limit(600s)
+  tab = open_challenge(saved: untouched(1799))
+  tab.click("Play")
+  if each(false, true) {
+    drag_through(tab, [14])
+  } else {
+    tab.click(west_well)
+    tab.focus("Depth")
+    tab.key_down("right")
+  }
+
+  expect tab.count(css(".planned")) == 1
+  wait(250ms)
+  expect tab.count(css(".planned")) == 0
+  tab.press_in("Carry on in free play", "enter")
+  point_at(tab, 46.5, 4.0)
+  expect depth_in(tab) == 11 and tab.value("Depth") == "11"
 }
 
 test "the last feast wins its stars, and a new challenge asks first" {

@@ -154,3 +154,11 @@ fn give_up() {
 
   (@pointer, @grip) = (none, :open)
 }
+
+// The result opens over the picture, which may then never hear that the pointer was lifted.
+task drop_all_at_the_end {
+  run while game.is_over
+
+  @pressed.clear()
+  (@pointer, @grip, @trial) = (none, :open, none)
+}
