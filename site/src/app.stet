@@ -60,7 +60,7 @@ task play {
   run while @has_gpu == true and @screen is some(canvas)
   restart on game.times_started_again
 
-  var scene = Scene(game.island)
+  var scene = Scene(game.session.island)
   var last_frame = await Window.next_frame()
   loop {
     now = await Window.next_frame()
@@ -69,9 +69,9 @@ task play {
     seconds = min(now - last_frame, 250.0) / 1000.0
     last_frame = now
     if not questions.is_open { game.advance(seconds) }
-    scene.follow(game.island, game.today(), seconds)
+    scene.follow(game.session.island, game.today(), seconds)
     graphics.resize_to_display(canvas, most_pixels: 3_000_000)
-    scene.draw(canvas, hand.camera, game.island, game.challenge?.barn, hand.preview)
+    scene.draw(canvas, hand.camera, game.session.island, game.challenge?.barn, hand.preview)
   }
 }
 

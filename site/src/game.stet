@@ -18,8 +18,9 @@ const days_between_saves = 30
 type Found = nothing | unusable | saved(Session)
 
 var found = find_save()
+
+// Read the island through this. A live value for it would double the time that a frame takes.
 pub var session = first_session(@found)
-pub live island = @session.island
 pub live challenge = if @session.mode is :challenge(playing) { some(playing) } else { none }
 pub live is_over = @session.is_over()
 pub var speed = if @found is :saved(_) { Speed.paused } else { Speed.steady }
@@ -73,7 +74,7 @@ spec fn is_later(now: Island, was: Island) -> Bool {
   now.day >= was.day and now.ledger.follows(was.ledger)
 }
 
-pub fn today() -> F32 { F32(F64(@island.day) + @part_day) }
+pub fn today() -> F32 { F32(F64(@session.island.day) + @part_day) }
 
 pub fn advance(seconds: F64) {
   claim is_later(@session.island, old @session.island)

@@ -5,8 +5,8 @@ import ../rules/statement { Line, destinations, sources }
 
 pub view Accounts() {
   <p class="muted">"Every litre and every gram, including what was in the ground at the start."</p>
-  <Account title="Where it came from" lines={sources(game.island)}/>
-  <Account title="Where it is" lines={destinations(game.island)}/>
+  <Account title="Where it came from" lines={sources(game.session.island)}/>
+  <Account title="Where it is" lines={destinations(game.session.island)}/>
 }
 
 view Account(title: Str, lines: List<Line>) {

@@ -6,7 +6,7 @@ import ../rules/lens
 import ../rules/weather { Year, days_a_year }
 
 // A challenge that has ended goes on showing its last day.
-live day = game.island.day - (if game.is_over { 1 } else { 0 })
+live day = game.session.island.day - (if game.is_over { 1 } else { 0 })
 live year = @day / days_a_year
 
 pub view Almanac() {
@@ -38,18 +38,18 @@ view YearIcon(kind: Year) {
 }
 
 pub view Score() {
-  live millions = F64(lens.sweet_litres(game.island.ledger)) / 1e6
+  live millions = F64(lens.sweet_litres(game.session.island.ledger)) / 1e6
 
   <dl class="panel score">
     <div><dt>"Sweet water"</dt><dd>"{@millions.to_fixed(1)}" <small>" million L"</small></dd></div>
     <div>
       <dt>"Baskets this year"</dt>
       <dd>
-        "{game.island.harvests.get(@year) else game.island.baskets}"
+        "{game.session.island.harvests.get(@year) else game.session.island.baskets}"
         <small>" of {full_harvest}"</small>
       </dd>
     </div>
-    if game.island.harvests.get(@year - 1) is some(baskets) {
+    if game.session.island.harvests.get(@year - 1) is some(baskets) {
       <div><dt>"Last year"</dt><dd>"{baskets}"</dd></div>
     }
   </dl>

@@ -42,7 +42,11 @@ var pressed = Set<Int>()
 // What a + builds.
 pub live usual = @tool.builds(4)
 
-pub live plan = if game.is_over { none } else { planned(@pointer, @tool, @grip, game.island.plots) }
+pub live plan = if game.is_over {
+  none
+} else {
+  planned(@pointer, @tool, @grip, game.session.island.plots)
+}
 
 // What's drawn faintly, with its depth and its price.
 pub live preview: (PlotId, Plot)? = if @trial is some((id, depth)) {
@@ -118,7 +122,7 @@ pub fn press(event: PointerEvent) {
   at = place_of(event)
   (@pointer, @grip) = (at, :placing)
   select(stage.plot_near(at))
-  if @selected is some(id) and game.island.plots[id] is :well(well) {
+  if @selected is some(id) and game.session.island.plots[id] is :well(well) {
     @grip = :dragging(id, well.depth, F32(well.depth) * metre - at.y)
   }
 }

@@ -17,7 +17,7 @@ import ./questions
 
 pub view Inspector() {
   <section class="panel inspector" aria-label="Selected plot">
-    if hand.selected is some(id) and game.island.plots[id] != :empty {
+    if hand.selected is some(id) and game.session.island.plots[id] != :empty {
       <Details key={id} id={id}/>
     } else if game.is_over {
       <p class="hint">"The challenge is over. Open the Record to start another, or to carry on."</p>
@@ -47,7 +47,7 @@ pub view Inspector() {
 }
 
 view Details(id: PlotId) {
-  live plot = game.island.plots[id]
+  live plot = game.session.island.plots[id]
 
   <header>
     <h2>{markers.name_of(id, @plot)}</h2>
@@ -68,22 +68,23 @@ view Details(id: PlotId) {
 
 view Level(tool: Tool, store: Store, capacity: Int) {
   <p class="report">
-    "It holds {game.island.ledger.held[store].litres.with_commas()} of {capacity.with_commas()} L."
+    "It holds {game.session.island.ledger.held[store].litres.with_commas()} of {capacity.with_commas()} L."
   </p>
   <p class="muted">"{tool.purpose}."</p>
 }
 
 view WellControls(id: PlotId, well: Well) {
-  live demand = demand_on(game.island.plots, id)
+  live demand = demand_on(game.session.island.plots, id)
   live condition = condition_of(
     well,
     id,
-    game.island.rests[id],
-    game.island.plots,
-    game.island.ledger,
-    game.island.rations,
+    game.session.island.rests[id],
+    game.session.island.plots,
+    game.session.island.ledger,
+    game.session.island.rations,
   )
-  live crops = gardens_of(game.island.plots, id).map(garden => Crop.all[garden].label).join(", ")
+  live crops =
+    gardens_of(game.session.island.plots, id).map(garden => Crop.all[garden].label).join(", ")
   live depth = if hand.trial is some((tried, depth)) and tried == id { depth } else { well.depth }
 
   <div class="sliders">

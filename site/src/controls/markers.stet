@@ -48,8 +48,8 @@ view Pinned(at: Vec2, children: view()) {
 }
 
 view PlotButton(id: PlotId) {
-  live plot = game.island.plots[id]
-  live rest = game.island.rests[id]
+  live plot = game.session.island.plots[id]
+  live rest = game.session.island.rests[id]
   live shows_rest = @plot == :empty and @rest > 0
   live quote = if @plot == :empty and not game.is_over and game.challenge is some(playing) {
     some(prices.quote_building(hand.usual, playing.barn))

@@ -6,12 +6,12 @@ import ../rules/island { full_harvest }
 import ./markers
 import ./prices
 
-live rests = game.island.rests
-live harvests = game.island.harvests
+live rests = game.session.island.rests
+live harvests = game.session.island.harvests
 
 // What the island had when the page opened is old news.
-var known_rests = game.island.rests
-var known_years = game.island.harvests.size
+var known_rests = game.session.island.rests
+var known_years = game.session.island.harvests.size
 
 // A repeat replaces the earlier warning. Only a toast with a button goes when its caller is
 // stopped, so this one has a blank button, which the style sheet hides.
@@ -25,7 +25,7 @@ pub action warn(text: Text) {
 task report_wells {
   restart on @rests
 
-  for id, plot in game.island.plots {
+  for id, plot in game.session.island.plots {
     if @rests[id] > @known_rests[id] { warn("{markers.name_of(id, plot)} shut off by salt.") }
   }
 

@@ -15,10 +15,10 @@ var choice = Choice.unasked
 pub action remove(id: PlotId) {
   skip if running
 
-  litres = game.island.litres_on(id)
+  litres = game.session.island.litres_on(id)
   if litres != 0 {
     is_sure = await dialog.confirm(
-      "Remove this {if game.island.plots[id] == :pond { "pond" } else { "cistern" }}?",
+      "Remove this {if game.session.island.plots[id] == :pond { "pond" } else { "cistern" }}?",
       detail: "Its {litres.with_commas()} L would go to the sea.",
       accept: "Remove it",
       is_destructive: true,
