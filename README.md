@@ -18,11 +18,26 @@ The island opens with one well that's pumped too hard. Leave it for half a minut
 In free play nothing costs anything. The challenge is to feed the village for 13 years, with the same water, weather and gardens. Start again offers both, and a first visit has an invitation to that question.
 
 - **It begins paused, on the opening island, with 10 baskets in the barn.** Each basket goes into the barn on the day that it's picked.
-- **A pond costs 4 baskets, a cistern 10, and a well 4 plus 1 for each metre.** Lowering a well costs 1 for each metre below the deepest that it has been, and a removed well's hole is lost. Raising, setting pumps and removing are free, and nothing is refunded.
+- **A pond costs 4 baskets, a cistern 10, and a well 4 plus 1 for each metre.** Lowering a well costs 1 for each metre below the deepest that it has been, and a removed well's hole is lost. Raising, setting pumps and removing are free, and only Undo refunds anything.
 - **The price shows first.** A drag or the slider only previews a depth until it's let go, and meanwhile the well pumps as it did. A move that the barn can't pay for is refused, with how many baskets are lacking.
 - **After each year's last day the village feasts,** on 30 baskets in years 1 to 4, 33 in years 5 to 8, and 35 after that. If the barn has fewer, it eats them all, and the year is hungry. Then any over 12 spoil.
 - **The third hungry year loses, even if it's year 13.** Otherwise year 13's feast wins, with three stars, less one for each hungry year. Time stops on that day, and no move is taken. The player can start a new challenge, or carry on with the island in free play, which never turns into a challenge.
 - **The Record** lists each finished year, and charts its sweet water. Carrying on keeps it as it ended.
+
+## Undo
+
+The Undo button, Ctrl+Z or Cmd+Z takes back the latest building, removal or change of depth, in both kinds of play. The button is always in view, says what it would take back, and is disabled when there's nothing.
+
+- **What was built goes, and what was removed stands again,** at no cost. A well has its old depth, pump setting and hole. Other pumps follow their gardens, as after any building or removal.
+- **A well that was raised or lowered has its old depth and hole.** One whole drag or slide is one change, made when it's let go.
+- **In a challenge, the move's baskets return to the barn,** and don't count as spent.
+- **It's offered until the 30th day has passed,** for one move, with no redo. Setting a pump, a refused move and a move that changes nothing leave it as it was. A reload or starting again forgets it, and it isn't saved.
+
+Undo gives way to the older rules, in just these cases:
+
+- **A move that cost baskets can't be undone after the year's feast,** since that year's line in the Record never changes. A free move can. Nothing is undone in a challenge that has ended, unless it's carried on.
+- **No water comes back.** A cistern or a pond that stands again is empty. Undoing the building of one that now holds water asks first, as Remove does, and that water goes to the sea.
+- **No rest is cut short, and no well is opened.** One that was shut when it was removed comes back shut.
 
 ## Rests, saves and questions
 
