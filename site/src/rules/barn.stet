@@ -109,6 +109,13 @@ pub fn Barn.pay(edit self, price: Size) {
   @spent += price
 }
 
+pub fn Barn.refund(edit self, price: Size) {
+  proved require price <= @spent
+
+  @baskets += price
+  @spent -= price
+}
+
 pub fn Barn.enter_day(edit self, picked: Size, shut_offs: Size) {
   @baskets += picked
   @picked += picked

@@ -6,7 +6,7 @@ import ./plots { Plot, Plots }
 import ./well { Depth, max_depth }
 
 // The deepest that a plot's well has been, or 0 if it has none.
-type Hole = Int where 0 <= it <= max_depth
+pub type Hole = Int where 0 <= it <= max_depth
 
 pub type Challenge { pub barn: Barn, pub readonly holes: [Hole; plot_count] }
 pub Challenge is Json
@@ -96,14 +96,27 @@ pub fn Challenge.price_of_depth(self, id: PlotId, depth: Depth) -> Size {
   max(depth - @holes[id], 0)
 }
 
-pub fn Challenge.pay_to_build(edit self, id: PlotId, plot: Plot) {
-  @barn.pay(price_of(plot))
+// Returns the baskets that it paid.
+pub fn Challenge.pay_to_build(edit self, id: PlotId, plot: Plot) -> Size {
+  price = price_of(plot)
+  @barn.pay(price)
   @holes[id] = depth_of(plot)
+  price
 }
 
-pub fn Challenge.pay_for_depth(edit self, id: PlotId, depth: Depth) {
-  @barn.pay(@price_of_depth(id, depth))
+// Returns the baskets that it paid.
+pub fn Challenge.pay_for_depth(edit self, id: PlotId, depth: Depth) -> Size {
+  price = @price_of_depth(id, depth)
+  @barn.pay(price)
   @holes[id] = max(@holes[id], depth)
+  price
 }
 
 pub fn Challenge.lose_hole(edit self, id: PlotId) { @holes[id] = 0 }
+
+pub fn Challenge.take_back(edit self, id: PlotId, hole: Hole, price: Size) {
+  proved require price <= @barn.spent
+
+  @barn.refund(price)
+  @holes[id] = hole
+}

@@ -180,6 +180,15 @@ pub fn Island.build(edit self, id: PlotId, plot: Plot) {
   plots.rebuild(edit @plots, id, built)
 }
 
+// Unlike a new well, one that's put back keeps its pump's setting, and is shut just if it was.
+pub fn Island.put_back(edit self, id: PlotId, plot: Plot) {
+  proved require plot.is_shut_when_due(@rests[id])
+
+  if @plots[id] != :empty { return }
+  plots.rebuild(edit @plots, id, plot)
+  @plots[id] = plot
+}
+
 pub fn Island.sink_well(edit self, plot: PlotId, depth: Depth) {
   @build(plot, :well(Well(depth, 0)))
 }

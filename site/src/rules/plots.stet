@@ -20,11 +20,11 @@ pub type Rests = [Rest; plot_count]
 
 // Says that a well is shut if its plot is resting, or if it has just drawn water over the limit.
 pub spec fn are_shut_when_due(plots: Plots, rests: Rests) -> Bool {
-  every id, plot in plots {
-    if plot is :well(well) and (rests[id] > 0 or well.drawn.salt > 2 * well.drawn.litres) {
-      well.is_shut
-    }
-  }
+  every id, plot in plots { plot.is_shut_when_due(rests[id]) }
+}
+
+pub spec fn Plot.is_shut_when_due(self, rest: Int) -> Bool {
+  if self is :well(well) and (rest > 0 or well.drawn.salt > 2 * well.drawn.litres) { well.is_shut }
 }
 
 // Says that the same thing stands here, though a well's depth and pump may have been set.

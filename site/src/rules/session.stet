@@ -5,11 +5,13 @@ import ./challenge { Challenge, Mode, worth_of }
 import ./island { Island }
 import ./layout { PlotId }
 import ./lens
+import ./moves { Move }
 import ./plots { Plot, rest_days }
 import ./weather { days_a_year }
 import ./well { Depth, Rate }
 
-pub type Session { pub readonly island: Island, pub readonly mode: Mode }
+// `last` is the move that can still be undone.
+pub type Session { pub readonly island: Island, pub readonly mode: Mode, last: Move? = none }
   claim @mode.fits(@island.day, @island.harvests, @island.baskets, @island.plots)
   // Free play never turns into a challenge, and keeps any Record as it is.
   claim every method {
@@ -20,7 +22,7 @@ pub type Session { pub readonly island: Island, pub readonly mode: Mode }
     if old @is_over() { identical(self, old self) }
   }
   // In a challenge, each move pays for exactly what it builds and digs.
-  claim every method except [pass_day, carry_on] {
+  claim every method except [pass_day, carry_on, undo] {
     if old @mode is :challenge(was) {
       @mode is :challenge(now) and now.has_paid_for(@island.plots, was, old @island.plots)
     }
@@ -138,11 +140,13 @@ pub fn Session.build(edit self, id: PlotId, plot: Plot) {
   }
 
   if @is_over() { return }
-  if edit @mode is :challenge(playing) and @island.plots[id] == :empty {
-    playing.pay_to_build(id, plot)
+  var move = @move_on(id)
+  if edit @mode is :challenge(playing) and move.was == :empty {
+    move.price = playing.pay_to_build(id, plot)
   }
 
   @island.build(id, plot)
+  if move.was == :empty and plot != :empty { @last = move }
 }
 
 pub fn Session.set_depth(edit self, id: PlotId, depth: Depth) {
@@ -162,11 +166,13 @@ pub fn Session.set_depth(edit self, id: PlotId, depth: Depth) {
   }
 
   if @is_over() { return }
-  if edit @mode is :challenge(playing) and @island.plots[id] is :well(_) {
-    playing.pay_for_depth(id, depth)
+  var move = @move_on(id)
+  if edit @mode is :challenge(playing) and move.was is :well(_) {
+    move.price = playing.pay_for_depth(id, depth)
   }
 
   @island.set_depth(id, depth)
+  if move.was is :well(well) and well.depth != depth { @last = move }
 }
 
 pub fn Session.set_rate(edit self, id: PlotId, rate: Rate) {
@@ -179,8 +185,35 @@ pub fn Session.clear(edit self, id: PlotId) {
   claim if not old @is_over() { identical(@island, after(old @island, :clear(id))) }
 
   if @is_over() { return }
+  move = @move_on(id)
   if edit @mode is :challenge(playing) { playing.lose_hole(id) }
   @island.clear(id)
+  if move.was != :empty { @last = move }
+}
+
+// ## Undo
+
+// A move that's about to be made on this plot, and hasn't been paid for yet.
+fn Session.move_on(self, id: PlotId) -> Move {
+  hole = if @mode is :challenge(playing) { playing.holes[id] } else { 0 }
+  Move { plot: id, was: @island.plots[id], hole, price: 0, day: @island.day }
+}
+
+// The move that Undo would take back now.
+pub fn Session.undoable(self) -> Move? {
+  if @is_over() { none } else { @last }
+}
+
+pub fn Session.undo(edit self) {
+  move = @undoable() else return
+  if edit @mode is :challenge(playing) { playing.take_back(move.plot, move.hole, move.price) }
+  match (move.was, @island.plots[move.plot]) {
+    (:empty, _) => @island.clear(move.plot)
+    (:well(was), :well(_)) => @island.set_depth(move.plot, was.depth)
+    else => @island.put_back(move.plot, move.restored(@island.day))
+  }
+
+  @last = none
 }
 
 // ## Time
@@ -204,6 +237,7 @@ pub fn Session.pass_day(edit self) {
 
   if @is_over() { return }
   @island.pass_day()
+  if @last is some(move) and move.has_lapsed(@island.day) { @last = none }
   if edit @mode is :challenge(playing) {
     has_year_ended = @island.day % days_a_year == 0
     picked = if has_year_ended {

@@ -1,0 +1,170 @@
+// Tests of Undo, on the rules.
+import ./barn { Shortfall }
+import ./session { Kind, Session, barn_of, pass }
+import ./stores
+
+// The plots, by the gardens that they're beside.
+const east_of_melons = 1
+const west_of_taro = 4
+const west_of_maize = 6
+const east_of_maize = 7
+const west_of_papayas = 8
+
+fn well_on(played: Session, id: PlotId) -> Well {
+  :well(found) = played.island.plots[id] else panic("there's no well there")
+  found
+}
+
+fn baskets(played: Session) -> Int { barn_of(played).baskets }
+
+test "a well that's sunk goes, its baskets return, and the next pump follows its gardens" {
+  kind = each(Kind.challenge, Kind.free_play)
+  var played = Session(kind)
+  expect played.undoable() is none
+  played.build(west_of_maize, :well(Well(4, 0)))
+  expect well_on(played, west_of_papayas).rate == 1000
+  played.undo()
+  expect played == Session(kind)
+}
+
+test "a lowered well has its old depth and hole, whatever was set, refused or left alone since" {
+  var played = Session(:challenge)
+  played.set_depth(west_of_taro, 14)
+  played.set_rate(west_of_taro, 3000)
+  expect played.build(west_of_maize, :cistern) fails Shortfall { baskets: 3 }
+  expect played.set_depth(west_of_taro, 22) fails Shortfall { baskets: 1 }
+  played.set_depth(west_of_taro, 14)
+  played.set_depth(east_of_maize, 5)
+  played.build(east_of_maize, :pond)
+  played.build(west_of_maize, :empty)
+  played.clear(west_of_maize)
+  played.undo()
+  expect well_on(played, west_of_taro) == Well(11, 3000) and baskets(played) == 10
+  played.set_depth(west_of_taro, 14)
+  expect baskets(played) == 7
+}
+
+test "a removed well comes back with its depth, pump and hole, even if its pump was off" {
+  rate: well.Rate = each(8000, 4600, 0)
+  var played = Session(:challenge)
+  pass(edit played, 2)
+  played.set_rate(west_of_taro, rate)
+  played.set_depth(west_of_taro, 6)
+  before = played.to_save()
+  played.clear(west_of_taro)
+  expect well_on(played, west_of_papayas).rate == 7000
+  played.undo()
+  expect played.to_save() == before
+  played.set_depth(west_of_taro, 11)
+  expect baskets(played) == 10
+}
+
+test "baskets that return after some days don't count as spent in the Record" {
+  set_time_limit(300s)
+  var played = Session(:challenge)
+  played.build(west_of_maize, :well(Well(3, 0)))
+  pass(edit played, 24)
+  expect baskets(played) == 5
+  played.undo()
+  expect baskets(played) == 12
+  pass(edit played, 336)
+  expect barn_of(played).record.map(year => (year.picked, year.spent, year.left)) == [(28, 0, 8)]
+}
+
+test "Undo is gone once the 30th day has passed" {
+  var played = Session(:challenge)
+  played.build(west_of_maize, :well(Well(3, 0)))
+  pass(edit played, 29)
+  expect played.undoable() is not none
+  played.set_rate(west_of_taro, 8000)
+  played.set_depth(west_of_maize, 3)
+  played.pass_day()
+  lapsed = copy played
+  played.undo()
+  expect played.undoable() is none and played == lapsed and baskets(played) == 6
+}
+
+test "Undo goes back one move, once, and isn't saved" {
+  var played = Session(:challenge)
+  played.build(east_of_melons, :pond)
+  one_pond = played.to_save()
+  played.build(west_of_maize, :pond)
+  expect Session.from_save(played.to_save()) is some(back) and back.undoable() is none
+  for _ in 0..2 {
+    played.undo()
+    expect played.to_save() == one_pond and baskets(played) == 6
+  }
+}
+
+test "a feast ends Undo for a move that cost baskets, and for no other" {
+  set_time_limit(300s)
+  var paid = Session(:challenge), in_free_play = Session(:free_play)
+  pass(edit paid, 350)
+  var unpaid = copy paid
+  paid.set_depth(west_of_taro, 12)
+  pass(edit paid, 9)
+  expect paid.undoable() is not none
+  paid.pass_day()
+  expect paid.undoable() is none and barn_of(paid).record[0].spent == 1
+
+  unpaid.set_depth(west_of_taro, 10)
+  pass(edit unpaid, 29)
+  barn = barn_of(unpaid)
+  unpaid.undo()
+  expect well_on(unpaid, west_of_taro).depth == 11 and barn_of(unpaid) == barn
+
+  pass(edit in_free_play, 350)
+  in_free_play.build(west_of_maize, :cistern)
+  pass(edit in_free_play, 29)
+  in_free_play.undo()
+  expect in_free_play.island.plots[west_of_maize] == :empty
+}
+
+test "nothing is undone in a challenge that has ended, until it's carried on" {
+  set_time_limit(300s)
+  var played = Session(:challenge)
+  pass(edit played, 1799)
+  played.clear(east_of_maize)
+  played.pass_day()
+  ended = copy played
+  played.undo()
+  expect played.is_over() and played.undoable() is none and played == ended
+  played.carry_on()
+  played.undo()
+  expect played.island.plots[east_of_maize] == :cistern and barn_of(played) == barn_of(ended)
+}
+
+test "a removed cistern comes back empty, and one whose building is undone drains to the sea" {
+  var played = Session(:free_play)
+  pass(edit played, 20)
+  expect played.island.litres_on(east_of_maize) > 0
+  played.clear(east_of_maize)
+  ledger = copy played.island.ledger
+  played.undo()
+  expect played.island.plots[east_of_maize] == :cistern and played.island.ledger == ledger
+
+  played.build(east_of_melons, :cistern)
+  pass(edit played, 20)
+  held = played.island.litres_on(east_of_melons)
+  sea = played.island.ledger.held[stores.sea].litres
+  played.undo()
+  expect held > 0 and played.island.ledger.held[stores.sea].litres == sea + held
+}
+
+test "a shut well comes back shut, even after its rest, and opens on the day that it would have" {
+  set_time_limit(300s)
+  var played = Session(:free_play)
+
+  // Left alone, it shuts on day 154 and opens on day 229.
+  (removed_on, days_away) = each((154, 0), (154, 20), (220, 8), (220, 20))
+  pass(edit played, removed_on)
+  played.clear(west_of_taro)
+  pass(edit played, days_away)
+  played.undo()
+  expect well_on(played, west_of_taro).is_shut
+  expect (well_on(played, west_of_taro).drawn.litres > 0) == (days_away == 0)
+  while played.island.day < 228 { played.pass_day() }
+  expect well_on(played, west_of_taro).is_shut
+  played.pass_day()
+  expect not well_on(played, west_of_taro).is_shut
+}
