@@ -2,6 +2,7 @@
 import ./barn { Shortfall }
 import ./session { Kind, Session, barn_of, pass }
 import ./stores
+import ./well { Depth }
 
 // The plots, by the gardens that they're beside.
 const east_of_melons = 1
@@ -167,4 +168,118 @@ test "a shut well comes back shut, even after its rest, and opens on the day tha
   expect well_on(played, west_of_taro).is_shut
   played.pass_day()
   expect not well_on(played, west_of_taro).is_shut
+}
+
+test "a whole drag is one move, whose 30 days begin when it's let go" {
+  var played = Session(:free_play)
+  for depth in [20, 11, 5] {
+    played.drag(west_of_taro, depth)
+    expect well_on(played, west_of_taro).depth == depth
+  }
+
+  pass(edit played, 31)
+  played.let_go()
+  pass(edit played, 29)
+  var later = copy played
+  played.undo()
+  expect well_on(played, west_of_taro).depth == 11 and played.undoable() is none
+  later.pass_day()
+  expect later.undoable() is none
+}
+
+test "a drag that ends where it began leaves Undo as it was" {
+  var played = Session(:free_play)
+  played.build(west_of_maize, :pond)
+  for depth in [20, 5, 11] { played.drag(west_of_taro, depth) }
+  played.let_go()
+  played.undo()
+  expect played == Session(:free_play)
+}
+
+// ## A plain model
+
+type Site = Int where 3 <= it <= 5
+type Shallow = Int where 2 <= it <= 5
+
+type Action =
+  | sink(Site, Shallow)
+  | cistern(Site)
+  | pond(Site)
+  | depth(Site, Depth)
+  | drag(Site, Shallow, Depth)
+  | rate(Site, well.Rate)
+  | clear(Site)
+  | wait
+  | undo
+
+type Actions = List<Action> where it.size <= 24
+
+fn play(edit played: Session, step: Action) {
+  match step {
+    :sink(id, depth) => played.build(id, :well(Well(depth, 0)))
+    :cistern(id) => played.build(id, :cistern)
+    :pond(id) => played.build(id, :pond)
+    :depth(id, depth) => played.set_depth(id, depth)
+    :drag(id, through, depth) => {
+      played.drag(id, through)
+      played.drag(id, depth)
+      played.let_go()
+    }
+    :rate(id, rate) => played.set_rate(id, rate)
+    :clear(id) => played.clear(id)
+    :wait => pass(edit played, 10)
+    :undo => played.undo()
+  }
+}
+
+// What stands on each plot, with a well's depth and hole.
+fn works(played: Session) -> List<Text> {
+  List.filled_by(10, id => {
+    hole = if played.mode is :challenge(playing) { playing.holes[id] } else { 0 }
+    match played.island.plots[id] {
+      :well(well) => "{well.depth} m in {hole}"
+      :cistern => "cistern"
+      :pond => "pond"
+      :empty => "empty"
+    }
+  })
+}
+
+// The baskets in the barn, and those spent in all years.
+fn purse(played: Session) -> (Int, Int) {
+  barn = played.barn() else return (0, 0)
+  (barn.baskets, barn.spent + barn.record.sum(year => year.spent))
+}
+
+fn before_the_feast(kind: Kind) -> Session {
+  var played = Session(kind)
+  pass(edit played, 320)
+  played
+}
+
+// The model keeps all the works as they were before the latest step that changed them.
+test "Undo does what a plain model does, around a feast" (kind: Kind, steps: Actions) {
+  set_time_limit(600s)
+  var played = before_the_feast(kind)
+  var kept: (List<Text>, Int, Int)? = none
+  for step in steps + [Action.undo] {
+    (before, had) = (works(played), purse(played))
+    play(edit played, step) catch _ { expect (works(played), purse(played)) == (before, had) }
+    if step == :undo {
+      (earlier, cost, _) = kept.take() else (before, 0, 0)
+      expect works(played) == earlier and purse(played) == (had.0 + cost, had.1 - cost)
+    } else if works(played) != before {
+      kept = (before, had.0 - purse(played).0, played.island.day)
+    }
+
+    if kept is some((_, cost, day)) {
+      if played.island.day >= day + 30 or (cost > 0 and day < 360 <= played.island.day) {
+        kept = none
+      }
+    }
+
+    expect (played.undoable() is none) == (kept is none)
+  }
+
+  expect Session.from_save(played.to_save()) is some(back) and back.mode == played.mode
 }

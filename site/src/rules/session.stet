@@ -10,8 +10,14 @@ import ./plots { Plot, rest_days }
 import ./weather { days_a_year }
 import ./well { Depth, Rate }
 
-// `last` is the move that can still be undone.
-pub type Session { pub readonly island: Island, pub readonly mode: Mode, last: Move? = none }
+// `last` is the move that can still be undone. `held` is a drag that hasn't been let go, while its
+// well is away from where it began. It's kept apart, since the well may yet end up back there.
+pub type Session {
+  pub readonly island: Island,
+  pub readonly mode: Mode,
+  last: Move? = none,
+  held: Move? = none,
+}
   claim @mode.fits(@island.day, @island.harvests, @island.baskets, @island.plots)
   // Free play never turns into a challenge, and keeps any Record as it is.
   claim every method {
@@ -146,7 +152,7 @@ pub fn Session.build(edit self, id: PlotId, plot: Plot) {
   }
 
   @island.build(id, plot)
-  if move.was == :empty and plot != :empty { @last = move }
+  if move.was == :empty and plot != :empty { (@last, @held) = (move, none) }
 }
 
 pub fn Session.set_depth(edit self, id: PlotId, depth: Depth) {
@@ -172,7 +178,20 @@ pub fn Session.set_depth(edit self, id: PlotId, depth: Depth) {
   }
 
   @island.set_depth(id, depth)
-  if move.was is :well(well) and well.depth != depth { @last = move }
+  if move.was is :well(well) and well.depth != depth { (@last, @held) = (move, none) }
+}
+
+// In free play a well follows the hand at once, and it's all one move until it's let go.
+pub fn Session.drag(edit self, id: PlotId, depth: Depth) {
+  if @mode is :challenge(_) { return }
+  if @held?.plot != id { @let_go() }
+  move = @held else @move_on(id)
+  @island.set_depth(id, depth)
+  @held = if move.was is :well(well) and well.depth != depth { move } else { none }
+}
+
+pub fn Session.let_go(edit self) {
+  if @held.take() is some(move) { @last = Move { ..move, day: @island.day } }
 }
 
 pub fn Session.set_rate(edit self, id: PlotId, rate: Rate) {
@@ -188,7 +207,7 @@ pub fn Session.clear(edit self, id: PlotId) {
   move = @move_on(id)
   if edit @mode is :challenge(playing) { playing.lose_hole(id) }
   @island.clear(id)
-  if move.was != :empty { @last = move }
+  if move.was != :empty { (@last, @held) = (move, none) }
 }
 
 // ## Undo
@@ -201,7 +220,7 @@ fn Session.move_on(self, id: PlotId) -> Move {
 
 // The move that Undo would take back now.
 pub fn Session.undoable(self) -> Move? {
-  if @is_over() { none } else { @last }
+  if @is_over() { none } else { @held else @last }
 }
 
 pub fn Session.undo(edit self) {
@@ -213,7 +232,7 @@ pub fn Session.undo(edit self) {
     else => @island.put_back(move.plot, move.restored(@island.day))
   }
 
-  @last = none
+  (@last, @held) = (none, none)
 }
 
 // ## Time
