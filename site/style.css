@@ -57,6 +57,15 @@ button:has(> .badge-price) { position: relative; }
 .toolbox svg { width: 22px; height: 22px; }
 .toolbox button[aria-pressed="true"] { color: var(--night); background: var(--sweet); }
 
+/* Undo keeps one size whatever it says, so that nothing shifts after a move. */
+.undo { position: absolute; left: 0; bottom: 80px; width: 194px; height: 52px; padding: 0; }
+.undo button {
+  display: flex; flex-wrap: wrap; gap: 0 4px; place-content: center; align-items: center; width: 100%; height: 100%;
+  border-radius: inherit; font-size: 12px; line-height: 1.2; text-align: center;
+}
+.undo svg { width: 18px; height: 18px; }
+.undo small { flex-basis: 100%; font-size: 11px; color: var(--sun); }
+
 .inspector { flex: 0 1 560px; display: grid; gap: 2px; padding: 8px 14px 10px; font-size: 13px; }
 .inspector header { display: flex; align-items: center; }
 .inspector h2 { flex: 1; margin: 0; font-size: 16px; }
@@ -139,6 +148,8 @@ dialog.confirm { background: #151a40; }
   .toolbox { padding: 2px; }
   .toolbox button { gap: 0; width: 52px; padding: 3px 0; font-size: 11px; }
   .toolbox svg { width: 18px; height: 18px; }
+  .undo { position: static; flex: 0 1 194px; align-self: stretch; height: auto; }
+  .undo small { font-size: 10px; }
   .books { gap: 0; }
   .books button { width: auto; padding-inline: 3px; font-size: 10px; }
   .almanac { display: flex; flex-wrap: wrap; gap: 0 6px; align-items: center; justify-content: space-between; padding: 4px 8px; }
@@ -180,9 +191,18 @@ dialog.confirm { background: #151a40; }
   .standing { grid-area: 2 / 1; justify-self: start; }
   .dock { min-height: 0; }
   .dock .toolbox button { width: 38px; }
+  .undo { order: 1; flex-basis: 100%; height: 30px; }
+  .undo button { flex-wrap: nowrap; }
+  .undo small { flex-basis: auto; }
   .sliders { grid-template-columns: 1fr auto; gap: 2px 8px; }
   .sliders label + label { order: 1; grid-column: span 2; }
   .toasts { --toasts-inset: 36px 6px auto auto; max-width: 200px; --room: calc(100vh - 220px); }
+}
+
+@media (max-width: 560px) and (min-height: 481px) {
+  .dock .toolbox button { width: clamp(38px, 11vw, 52px); }
+  .undo { flex: 1 1 0; margin-inline: 2px; }
+  .undo small span { position: absolute; clip-path: inset(50%); }
 }
 
 @media (max-width: 480px) {

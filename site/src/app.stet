@@ -15,15 +15,16 @@ import ./controls/news { News }
 import ./controls/questions { Questions }
 import ./controls/standing { Standing }
 import ./controls/toolbox { Toolbox }
+import ./controls/undo { UndoButton }
 import ./game
 import ./rules/island { Island }
 import ./rules/ledger { Ledger }
 import ./rules/session { Session }
 import ./scene/scene { Scene }
 
-// Days pass only as the frames do, and only the Remove button's call clears a plot.
+// Days pass only as the frames do, and only Remove's and Undo's calls clear a plot.
 claim never uses Island.pass_day except [game.advance]
-claim never uses Island.clear except [game.clear]
+claim never uses Island.clear except [game.clear, game.undo]
 
 // No island or water is thrown away unless the player has said yes.
 claim before game.start_again(kind) {
@@ -32,6 +33,10 @@ claim before game.start_again(kind) {
 
 claim before game.clear(id) {
   Island.litres_on(plot: id) returned 0 or dialog.confirm returned true
+}
+
+claim before game.undo() {
+  Session.litres_at_stake returned 0 or dialog.confirm returned true
 }
 
 // An island is either the opening one, or the one that was found as the page opened.
@@ -109,6 +114,7 @@ view Page() {
     <div class="clearing"></div>
     <div class="dock">
       <Toolbox/>
+      <UndoButton/>
       <Inspector/>
       <div class="panel toolbox" role="group" aria-label="Time"><SpeedButtons/></div>
     </div>

@@ -133,6 +133,19 @@ pub fn set_depth(id: PlotId, depth: Depth) {
   save(@session)
 }
 
+pub fn drag(id: PlotId, depth: Depth) {
+  claim is_same_day(@session.island, old @session.island)
+
+  @session.drag(id, depth)
+  save(@session)
+}
+
+pub fn let_go() {
+  claim is_same_day(@session.island, old @session.island)
+
+  @session.let_go()
+}
+
 pub fn set_rate(id: PlotId, rate: Rate) {
   claim is_same_day(@session.island, old @session.island)
 
@@ -144,5 +157,12 @@ pub fn clear(id: PlotId) {
   claim is_same_day(@session.island, old @session.island)
 
   @session.clear(id)
+  save(@session)
+}
+
+pub fn undo() {
+  claim is_same_day(@session.island, old @session.island)
+
+  @session.undo()
   save(@session)
 }

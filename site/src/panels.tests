@@ -172,6 +172,7 @@ test "in any window, ten notices at once cover no label, and the newest can be r
     covered = tab.bounding_boxes(css("button.tag"))
       .count(label => label.overlaps(stack) and stack.overlaps(picture))
     expect (width, height, notices.size, covered) == (width, height, 10, 0)
+    expect (width, height, stack.overlaps(tab.bounding_box(css(".undo")))) == (width, height, false)
     expect stack.y <= notices[0].y and notices[0].y + notices[0].height <= stack.y + stack.height
   }
 }
@@ -198,4 +199,36 @@ fn hidden_wells(tab: BrowserTab, wells: [Text]) -> List<Text> {
   }
 
   hidden
+}
+
+test "in any window, Undo is in view with all its words, and a move doesn't shift the picture" {
+  set_time_limit(600s)
+
+  // These are the longest words that it has.
+  var left = session.Session(each(session.Kind.free_play, session.Kind.challenge))
+  left.build(9, :cistern)
+  tab = open_island(save: left.to_save())
+  for (width, height) in window_sizes() + [(560, 481), (561, 481), (640, 320)] {
+    tab.resize(width, height)
+    wait(250ms)
+    tab.press_in("Cistern east of the papayas", "enter")
+    clearing = tab.bounding_box(css(".clearing"))
+    tab.press_in("Remove", "enter")
+    tab.press_in("Well west of the taro", "enter")
+    (undo, words) = (tab.bounding_box(css(".undo")), tab.bounding_box(css(".undo small")))
+    window = BoundingBox { x: 0.0, y: 0.0, width: F64(width), height: F64(height) }
+    expect (width, height, is_inside(words, undo), is_inside(undo, window))
+      == (width, height, true, true)
+    others = tab.bounding_boxes(css(".panel:not(.undo), .clearing"))
+    expect (width, height, others.count(box => box.overlaps(undo))) == (width, height, 0)
+    expect tab.bounding_box(css(".clearing")) == clearing
+    tab.click(css(".undo button"))
+  }
+}
+
+fn is_inside(box: BoundingBox, outer: BoundingBox) -> Bool {
+  outer.x <= box.x
+    and box.x + box.width <= outer.x + outer.width
+    and outer.y <= box.y
+    and box.y + box.height <= outer.y + outer.height
 }

@@ -6,6 +6,7 @@ import ../game
 import ../rules/barn { challenge_years, feast, most_kept, opening_baskets }
 import ../rules/challenge { cistern_price, pond_price, well_price }
 import ../rules/island { full_harvest }
+import ../rules/moves { undo_days }
 import ../rules/plots { rest_days }
 import ../rules/water { salt_limit }
 import ./accounts { Accounts }
@@ -72,6 +73,10 @@ view Guide() {
     </li>
     <li>"Cisterns save rain so that pumps can ease off, and ponds soak it into the lens."</li>
     <li>"Watch the forecast. Dry years thin the lens, and storms wash salt over the west end."</li>
+    <li>
+      "Undo, or Ctrl+Z or Cmd+Z, takes back your latest building, removal or change of depth, for up to {undo_days} days. "
+      "It goes back one move only, and brings no water back from the sea."
+    </li>
   </ul>
   <h3>"The challenge"</h3>
   <p>
@@ -85,7 +90,10 @@ view Guide() {
     </li>
     <li>
       "Lowering a well costs 1 for each metre below the deepest that it has been, and you pay when you let go. "
-      "Raising, setting pumps and removing are free. Nothing is refunded, and a removed well's hole is lost."
+      "Raising, setting pumps and removing are free. A removed well's hole is lost."
+    </li>
+    <li>
+      "Undo is the only refund. A move that cost baskets can't be undone after the year's feast."
     </li>
     <li>
       "At each year's end the village eats {feast(1)} baskets in years 1 to 4, {feast(5)} in years 5 to 8, and {feast(9)} after that. "

@@ -9,6 +9,7 @@ import ../rules/well { Depth, Well, max_depth, min_depth }
 import ../scene/stage { metre }
 import ./news
 import ./prices
+import ./questions
 
 pub table Tool | label: Str | purpose: Str {
   well         | "Well"     | "Pumps from the lens to the nearest gardens"
@@ -75,7 +76,11 @@ pub fn fit(canvas: Rect, clearing: Rect) {
 
 pub fn pick_up(chosen: Tool) { @tool = chosen }
 
-fn select(id: PlotId?) { (@selected, @trial) = (id, none) }
+// A slider that goes away is never heard to be let go, though a drag in the picture carries on.
+fn select(id: PlotId?) {
+  (@selected, @trial) = (id, none)
+  if @grip is not :dragging(..) { game.let_go() }
+}
 
 pub fn deselect() { select(none) }
 
@@ -88,18 +93,30 @@ fn build(id: PlotId, plot: Plot) {
 }
 
 pub fn try_depth(id: PlotId, depth: Depth) {
-  if game.is_over { return }
-  if game.challenge is none { set_depth(id, depth) } else { @trial = (id, depth) }
+  // A slider that's held goes on sliding behind a question.
+  if game.is_over or questions.is_open { return }
+  if game.challenge is none { game.drag(id, depth) } else { @trial = (id, depth) }
 }
 
 pub fn let_go() {
-  if @trial.take() is some((id, depth)) { set_depth(id, depth) }
+  if @trial.take() is some((id, depth)) {
+    game.set_depth(id, depth) catch shortfall { refuse(shortfall) }
+  }
+
+  game.let_go()
 }
 
-pub fn drop_trial() { @trial = none }
+// Drops any preview. In free play the well has already moved, and stays where it is.
+pub fn drop_trial() {
+  @trial = none
+  game.let_go()
+}
 
-fn set_depth(id: PlotId, depth: Depth) {
-  game.set_depth(id, depth) catch shortfall { refuse(shortfall) }
+// Ends a drag or a press that's under way, so that lifting the pointer makes no move.
+pub fn loosen() {
+  drop_trial()
+  @pressed.clear()
+  @grip = :open
 }
 
 fn refuse(shortfall: Shortfall) {
@@ -153,7 +170,8 @@ pub fn leave(event: PointerEvent) {
 // Builds nothing, and puts back a well that was being dragged.
 fn give_up() {
   if @grip is :dragging(id, from, _) {
-    if game.challenge is none { set_depth(id, from) } else { drop_trial() }
+    if game.challenge is none { game.drag(id, from) }
+    drop_trial()
   }
 
   (@pointer, @grip) = (none, :open)

@@ -97,14 +97,16 @@ table button_height(plot: Plot) -> F32 {
   :pond    => 4
 }
 
-table kind_of(plot: Plot) -> Str {
+pub table kind_of(plot: Plot) -> Str {
   :empty   => "Empty plot"
   :well(_) => "Well"
   :cistern => "Cistern"
   :pond    => "Pond"
 }
 
-pub fn name_of(id: PlotId, plot: Plot) -> Text {
+pub fn place_of(id: PlotId) -> Text {
   side = if id % 2 == 0 { "west" } else { "east" }
-  "{kind_of(plot)} {side} of the {Crop.all[garden_beside(id)].label}"
+  "{side} of the {Crop.all[garden_beside(id)].label}"
 }
+
+pub fn name_of(id: PlotId, plot: Plot) -> Text { "{kind_of(plot)} {place_of(id)}" }

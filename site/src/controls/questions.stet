@@ -1,4 +1,4 @@
-// The moves that can't be undone ask first.
+// Whatever would lose water or an island for good asks first.
 import widgets/dialog
 import ../game
 import ../rules/barn { challenge_years }
@@ -6,7 +6,7 @@ import ../rules/layout { PlotId }
 import ../rules/session { Kind }
 import ./hand
 
-pub live is_open = remove.running or start_again.running or try_again.running
+pub live is_open = remove.running or undo.running or start_again.running or try_again.running
 
 type Choice = unasked | awaited | made(Kind?)
 
@@ -18,7 +18,7 @@ pub action remove(id: PlotId) {
   litres = game.session.island.litres_on(id)
   if litres != 0 {
     is_sure = await dialog.confirm(
-      "Remove this {if game.session.island.plots[id] == :pond { "pond" } else { "cistern" }}?",
+      "Remove this {tank_on(id)}?",
       detail: "Its {litres.with_commas()} L would go to the sea.",
       accept: "Remove it",
       is_destructive: true,
@@ -28,6 +28,30 @@ pub action remove(id: PlotId) {
 
   game.clear(id)
   hand.deselect()
+}
+
+pub action undo() {
+  skip if running
+
+  move = game.session.undoable() else return
+  hand.loosen()
+  litres = game.session.litres_at_stake()
+  if litres != 0 {
+    is_sure = await dialog.confirm(
+      "Undo building this {tank_on(move.plot)}?",
+      detail: "Its {litres.with_commas()} L would go to the sea.",
+      accept: "Undo it",
+      is_destructive: true,
+    )
+    if not is_sure { return }
+  }
+
+  game.undo()
+  if move.was == :empty and hand.selected == move.plot { hand.deselect() }
+}
+
+fn tank_on(id: PlotId) -> Str {
+  if game.session.island.plots[id] == :pond { "pond" } else { "cistern" }
 }
 
 pub action start_again() {

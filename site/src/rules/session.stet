@@ -223,6 +223,11 @@ pub fn Session.undoable(self) -> Move? {
   if @is_over() { none } else { @held else @last }
 }
 
+// The water that Undo would send to the sea, from a cistern or a pond that it takes away.
+pub fn Session.litres_at_stake(self) -> Int {
+  if @undoable() is some(move) { @island.litres_on(move.plot) } else { 0 }
+}
+
 pub fn Session.undo(edit self) {
   move = @undoable() else return
   if edit @mode is :challenge(playing) { playing.take_back(move.plot, move.hole, move.price) }
