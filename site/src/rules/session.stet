@@ -7,6 +7,7 @@ import ./layout { PlotId }
 import ./lens
 import ./moves { Move }
 import ./plots { Plot, rest_days }
+import ./stores
 import ./weather { days_a_year }
 import ./well { Depth, Rate }
 
@@ -19,6 +20,13 @@ pub type Session {
   held: Move? = none,
 }
   claim @mode.fits(@island.day, @island.harvests, @island.baskets, @island.plots)
+  claim if @last is some(move) { move.fits(@island.day, @island.plots, @island.rests, @mode) }
+  claim if @held is some(move) {
+    @mode is not :challenge(_)
+      and move.price == 0
+      and move.was is :well(_)
+      and @island.plots[move.plot] is :well(_)
+  }
   // Free play never turns into a challenge, and keeps any Record as it is.
   claim every method {
     if old @mode is not :challenge(_) { @mode == old @mode }
@@ -40,6 +48,7 @@ type Step =
   | set_depth(PlotId, Depth)
   | set_rate(PlotId, Rate)
   | clear(PlotId)
+  | put_back(PlotId, Plot)
   | day
 
 // An island after a step, with no challenge in sight. Each step that a session takes claims to give
@@ -51,6 +60,7 @@ spec fn after(before: Island, step: Step) -> Island {
     :set_depth(id, depth) => bare.set_depth(id, depth)
     :set_rate(id, rate) => bare.set_rate(id, rate)
     :clear(id) => bare.clear(id)
+    :put_back(id, plot) => if plot.is_shut_when_due(bare.rests[id]) { bare.put_back(id, plot) }
     :day => bare.pass_day()
   }
 
@@ -62,11 +72,30 @@ spec fn Session.lacks(self, price: Int) -> Int {
   if @mode is :challenge(playing) and not @is_over() { price - playing.barn.baskets } else { 0 }
 }
 
+spec fn Session.in_barn(self) -> Int {
+  if @mode is :challenge(playing) { playing.barn.baskets } else { 0 }
+}
+
+spec fn Session.has_same_undo(self, before: Session) -> Bool {
+  @last == before.last and @held == before.held
+}
+
+// Says that if this plot has changed, Undo now offers what it had before, and just the baskets that
+// have left the barn. Otherwise Undo is as it was.
+spec fn Session.remembers(self, id: PlotId, before: Session) -> Bool {
+  if @island.plots[id].is_built_like(before.island.plots[id]) { return @has_same_undo(before) }
+  @held is none
+    and @last is some(move)
+    and (move.plot, move.was, move.day) == (id, before.island.plots[id], @island.day)
+    and move.price == before.in_barn() - @in_barn()
+    and if before.mode is :challenge(was) { move.hole == was.holes[id] }
+}
+
 pub type Kind = free_play | challenge
 
 pub fn Session.new(kind: Kind) -> Session {
   claim (result.mode is :challenge(_)) == (kind == :challenge)
-  claim identical(result.island, opening_island())
+  claim identical(result.island, opening_island()) and result.undoable() is none
   claim if result.mode is :challenge(begun) {
     begun.barn.baskets == 10 and result.island.day == 0 and every id, plot in result.island.plots {
       if plot is :well(well) { begun.holes[id] == well.depth }
@@ -105,7 +134,7 @@ pub fn Session.barn(self) -> Barn? {
 }
 
 pub fn Session.carry_on(edit self) {
-  claim identical(@island, old @island)
+  claim identical(@island, old @island) and @has_same_undo(old self)
   claim if old @mode is :challenge(was) {
     @mode == (if old @is_over() { Mode.carried_on(was.barn) } else { old @mode })
   }
@@ -118,6 +147,8 @@ pub fn Session.carry_on(edit self) {
 pub fn Session.to_save(self) -> Text { @island.to_save(mode: @mode) }
 
 pub fn Session.from_save(text: Str) -> Session? {
+  claim if result is some(found) { found.undoable() is none }
+
   (found, mode) = try Island.from_save(text)
   Session { island: found, mode }
 }
@@ -145,6 +176,8 @@ pub fn Session.build(edit self, id: PlotId, plot: Plot) {
     identical(@island, after(old @island, :build(id, plot)))
   }
 
+  claim @remembers(id, old self)
+
   if @is_over() { return }
   var move = @move_on(id)
   if edit @mode is :challenge(playing) and move.was == :empty {
@@ -171,6 +204,8 @@ pub fn Session.set_depth(edit self, id: PlotId, depth: Depth) {
     identical(@island, after(old @island, :set_depth(id, depth)))
   }
 
+  claim @remembers(id, old self)
+
   if @is_over() { return }
   var move = @move_on(id)
   if edit @mode is :challenge(playing) and move.was is :well(_) {
@@ -183,6 +218,23 @@ pub fn Session.set_depth(edit self, id: PlotId, depth: Depth) {
 
 // In free play a well follows the hand at once, and it's all one move until it's let go.
 pub fn Session.drag(edit self, id: PlotId, depth: Depth) {
+  claim if old @mode is :challenge(_) {
+    identical(self, old self)
+  } else {
+    identical(@island, after(old @island, :set_depth(id, depth)))
+  }
+
+  // Undo offers the depth that the drag began at, or while the well is there, the move before.
+  spec began = if old @held is some(move) { move.was } else { old @island.plots[id] }
+  claim if old @held is none or (old @held)?.plot == id {
+    @last == old @last
+      and if @island.plots[id].is_built_like(began) {
+        @held is none
+      } else {
+        @held is some(move) and (move.plot, move.was) == (id, began)
+      }
+  }
+
   if @mode is :challenge(_) { return }
   if @held?.plot != id { @let_go() }
   move = @held else @move_on(id)
@@ -191,17 +243,23 @@ pub fn Session.drag(edit self, id: PlotId, depth: Depth) {
 }
 
 pub fn Session.let_go(edit self) {
+  claim identical(@island, old @island) and identical(@mode, old @mode) and @held is none
+  claim @last
+    == (if old @held is some(move) { some(Move { ..move, day: @island.day }) } else { old @last })
+
   if @held.take() is some(move) { @last = Move { ..move, day: @island.day } }
 }
 
 pub fn Session.set_rate(edit self, id: PlotId, rate: Rate) {
   claim if not old @is_over() { identical(@island, after(old @island, :set_rate(id, rate))) }
+  claim @has_same_undo(old self)
 
   if not @is_over() { @island.set_rate(id, rate) }
 }
 
 pub fn Session.clear(edit self, id: PlotId) {
   claim if not old @is_over() { identical(@island, after(old @island, :clear(id))) }
+  claim @remembers(id, old self)
 
   if @is_over() { return }
   move = @move_on(id)
@@ -229,6 +287,61 @@ pub fn Session.litres_at_stake(self) -> Int {
 }
 
 pub fn Session.undo(edit self) {
+  spec offered = old (if @is_over() { none } else { @held else @last })
+
+  // It takes back one move, once.
+  claim @undoable() is none
+  claim if offered is none { identical(self, old self) }
+  claim if offered is some(move) {
+    every id, plot in old @island.plots {
+      @island.plots[id].is_built_like(if id == move.plot { move.was } else { plot })
+    }
+  }
+
+  // A removed well has its old pump, and is shut if it was. One that was only moved keeps its pump.
+  claim if offered is some(move) and move.was is :well(was) {
+    meant = if (old @island.plots)[move.plot] is :well(moved) { moved } else { was }
+    @island.plots[move.plot] is :well(now)
+      and (now.rate, now.is_shut) == (meant.rate, meant.is_shut)
+  }
+
+  // The move's baskets return and don't count as spent, and its plot has its old hole.
+  claim if offered is some(move) and old @mode is :challenge(was) {
+    @mode is :challenge(now)
+      and now.barn.baskets == was.barn.baskets + move.price
+      and now.barn.spent == was.barn.spent - move.price
+      and now.barn.record == was.barn.record
+      and every id, hole in was.holes {
+        now.holes[id] == (if id == move.plot { move.hole } else { hole })
+      }
+  }
+
+  // Nobody gains by it: getting back to where they were would cost just what it has returned.
+  claim if old @mode is :challenge(was) {
+    @mode is :challenge(now) and was.has_paid_for(old @island.plots, now, @island.plots)
+  }
+
+  // What it does to the island is the same in both kinds of play.
+  claim if offered is some(move) {
+    step = if move.was == :empty {
+      Step.clear(move.plot)
+    } else if (old @island.plots)[move.plot] != :empty and move.was is :well(was) {
+      Step.set_depth(move.plot, was.depth)
+    } else {
+      Step.put_back(move.plot, move.restored(@island.day))
+    }
+
+    identical(@island, after(old @island, step))
+  }
+
+  // It cuts no rest short, and shuts or opens no standing well. The sea gains the water at stake.
+  claim @island.rests == old @island.rests and every id, plot in old @island.plots {
+    if plot is :well(was) and @island.plots[id] is :well(now) { now.is_adjusted_from(was) }
+  }
+
+  claim @island.ledger.held[stores.sea].litres
+    == old (@island.ledger.held[stores.sea].litres + @litres_at_stake())
+
   move = @undoable() else return
   if edit @mode is :challenge(playing) { playing.take_back(move.plot, move.hole, move.price) }
   match (move.was, @island.plots[move.plot]) {
@@ -257,6 +370,14 @@ pub fn Session.pass_day(edit self) {
       } else {
         now.barn.record == was.barn.record and now.barn.spent == was.barn.spent
       }
+  }
+
+  // Undo lasts until the 30th day has passed, or for a move that cost baskets, until a feast.
+  claim @held == old @held
+  claim if not old @is_over() {
+    has_lapsed = old @last is some(move)
+      and (@island.day == move.day + 30 or (move.price > 0 and @island.day % 360 == 0))
+    @last == (if has_lapsed { none } else { old @last })
   }
 
   if @is_over() { return }
