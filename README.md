@@ -44,7 +44,7 @@ Undo gives way to the older rules, in just these cases:
 - **A rest belongs to its plot.** When salt shuts a well, its plot rests for 75 days, whatever stands there. A well that's sunk meanwhile starts shut, with no new notice. An empty plot shows the days that it has left.
 - **The island is saved in the browser** after every move, on pausing, when the page is hidden or left, and every 30 days. It comes back paused, as it was saved, without its old notices. Each tab plays its own island, and saves only if that has changed. The latest save wins. A first visit counts as having loaded the opening island, so it saves nothing until a day has passed or a move is made.
 - **A save that can't be read, or that breaks a rule, isn't played.** That includes one whose baskets don't add up. A save from before there were challenges opens as free play. The page says so, and starts the opening island, whose first save replaces it. If the browser refuses to save, the game says so once, and plays on.
-- **Start again asks first,** and so does removing a cistern or a pond that holds any water. Time stands still until there's an answer.
+- **Start again asks first,** and so does taking away a cistern or a pond that holds any water, by Remove or by Undo. Time stands still until there's an answer.
 - **No panel covers a well's label or its foot,** and the Ledger fits across the screen. The picture shrinks to fit between the panels. A small window leaves out the title, and a low one has the controls at the side.
 - **A notice that's repeated replaces the earlier one,** and notices never cover a well's label.
 
@@ -78,17 +78,26 @@ These are **proved,** for calls that return. Each says where its proof stops.
 **The challenge**
 
 - **Baskets are counted exactly.** The first 10 and all that were picked equal those spent, eaten, spoiled and in the barn, which is never negative. The baskets that it counts as picked are the island's own harvests, on every day.
-- **Each move pays exactly the price of what it builds or digs,** going by what has changed on the plots, and a day builds and spends nothing. A move is refused just when the barn has too few, with the number lacking, and then it changes nothing. That the page shows the same price, and makes one move when a well is let go, is only tested.
-- **A challenge's water, salt, rests and harvests are free play's.** Both begin on the same island, and each day and each accepted move does to it just what it would with no challenge.
+- **Each move but Undo pays exactly the price of what it builds or digs,** going by what has changed on the plots, and a day builds and spends nothing. A move is refused just when the barn has too few, with the number lacking, and then it changes nothing. That the page shows the same price, and makes one move when a well is let go, is only tested.
+- **A challenge's water, salt, rests and harvests are free play's.** Both begin on the same island, and each day, each accepted move and each Undo does to it just what it would with no challenge.
 - Each finished year has had one feast, by the rules above, and its line in the Record never changes. That line's shut-offs and sweet water are only tested.
 - A challenge is lost just when it has three hungry years, and otherwise won after 13 feasts, with its stars. From that day no move changes it, and no day passes. Carrying on keeps the island and the Record, and nothing in free play changes that Record or makes it a challenge.
+
+**Undo**
+
+- **It takes back one move, once.** The latest building, removal or change of depth is the one on offer, its plot gets back what stood there at the depth that it had, no other plot's building or depth changes, and then nothing is on offer. A removed well has its old pump, and is shut just if it was. That other pumps follow their gardens is only tested.
+- **It returns exactly the baskets that left the barn for that move,** takes them off the year's spending, and puts back the plot's old hole. Making the move again would cost just as much, so nobody gains by it. The Record doesn't change.
+- The offer lasts until the 30th day has passed, or for a move that cost baskets, until a feast. Setting a pump, a refused move and a move that changes nothing leave it alone. A new island or one from a save has none.
+- In free play, a drag is one move until it's let go, and none if it ends where it began. That the page knows when a drag or a slide has ended is only tested.
+- It cuts no rest short, and opens or shuts no standing well. It takes nothing back from the ledger, and the page calls it only after finding that no water would go to the sea, or after a yes.
+- **Remembering a move changes nothing else.** Each move and each day still gives just the island and the prices above, so a game without Undo goes as it did.
 
 **The save**
 
 - **An island's own save is always accepted, and gives the same island:** its date, ledger, buildings, settings, rests, gardens and harvests, and any challenge's barn, holes and Record. The aquifer isn't saved, since it holds only the shape of the rock and the flows that the streaks are drawn from.
 - **Whatever a save says, an island that comes from it has water and salt that add up exactly.** Its tanks are within their sizes, its resting wells are shut, and it has a harvest for each year. A challenge's baskets add up too, year by year, and agree with those harvests. The reader tests those on every save, and refuses one that fails. It can't tell a save that has been edited within the rules.
 
-The compiler also checks that the page passes days only through `game.advance`, clears plots only through `game.clear`, and stores nothing but through `game.save`. It makes or reads an island only through the two functions that give the game its first, and `game.start_again`, which is proved to be called only after a yes to a new challenge, or with the kind of play that Start again's question returned. That this question returns the button that was pressed is only tested. Each other function that changes the island is proved to take nothing back from the ledger, and never to turn back the date, so once a day has passed, none can swap the island for a new one. A function that's added to game.stet needs the same claim, and nothing checks that it has one.
+The compiler also checks that the page passes days only through `game.advance`, clears plots only through `game.clear` and `game.undo`, and stores nothing but through `game.save`. It makes or reads an island only through the two functions that give the game its first, and `game.start_again`, which is proved to be called only after a yes to a new challenge, or with the kind of play that Start again's question returned. That this question returns the button that was pressed is only tested. Each other function that changes the island is proved to take nothing back from the ledger, and never to turn back the date, so once a day has passed, none can swap the island for a new one. A function that's added to game.stet needs the same claim, and nothing checks that it has one.
 
 These are **checked as it runs,** wherever the compiler hasn't proved them: that an index or a number is in its range, and that no sum overflows. A failure would be a panic, and no claim rules that out. A save that's forged to add up, with billions of litres or more in one place, can cause one.
 
@@ -102,7 +111,7 @@ These are **only tested,** besides what's named above:
 - A garden is crusted with salt when all of its wells are shut.
 - When the page saves, what two tabs do, which notices show, and that time stands still for a question.
 - An island that's brought back goes on exactly as it would have, with its aquifer rebuilt.
-- The panels leave every well's label and foot in view, and the Ledger and the Record fit, in 15 windows from 360 pixels wide and 320 high. Ten notices at once cover no label there, though they can cover a deep well's foot until they fade.
+- The panels leave every well's label and foot in view, and the Ledger and the Record fit, in 15 windows from 360 pixels wide and 320 high. Undo is in view there, with all that it says. Ten notices at once cover neither it nor a label, though they can cover a deep well's foot until they fade.
 - A save from before there were challenges opens as free play.
 - What the page shows. Its tests open it with a GPU, use the controls, read the text, and add up the Ledger's tables after a shut-off, in a storm and after removals. They look at pixels of the sky, rain, sea, soil, lens, cone, currents, storm, buildings, gardens, village, barn, feast, hunger and sea life. The pipes' shapes are tested, but not their pixels. Nothing looks for the rainbow or the birds, and of the crops' plants only the melons are looked at.
 
@@ -116,6 +125,7 @@ It has only been seen on Chromium's software GPU, so its frame rate on a real on
 - A pump that's set to just what its gardens want follows them when wells are added or removed. Any other setting stays.
 - A storm's seawater goes into the soil, and reaches the gardens only through their wells.
 - In a challenge, a + shows what it would cost, and as in free play it sinks a well of 4 m. So the keyboard can't buy a shallower one for less. An arrow key on the slider previews while it's held, and pays when it comes up. A drag that's interrupted costs nothing.
+- Undo in the middle of a drag in the picture ends that drag. In free play it takes the drag back, and in a challenge, where a drag is only a preview, it takes back the move before. On a phone the button leaves out which plot it means.
 - The result is at the top of the Record, which opens by itself at the end, and can be closed to look at the island. A new challenge asks first.
 - The village shows a feast or hunger for the first 60 days of the next year.
 - Notices keep to a small box, newest first, and any that don't fit scroll.
@@ -123,6 +133,6 @@ It has only been seen on Chromium's software GPU, so its frame rate on a real on
 
 ## The code
 
-It's all in site/src. **rules/** is the simulation, with no page in it: start with ledger.stet and well.stet, and then island.stet, whose claims are about whole days and moves. session.stet plays an island freely or as a challenge, with the prices in challenge.stet and the baskets in barn.stet. **scene/** draws it, starting from scene.stet, with no images or meshes. **controls/** has the panels and the pointer, and game.stet has the state that they change, and saves it. Outside it, proofs/found has the proofs that `stet prove` saved, and saved/ has the layout of a save, which `stet accept` records.
+It's all in site/src. **rules/** is the simulation, with no page in it: start with ledger.stet and well.stet, and then island.stet, whose claims are about whole days and moves. session.stet plays an island freely or as a challenge, with the prices in challenge.stet, the baskets in barn.stet, and what Undo remembers in moves.stet. **scene/** draws it, starting from scene.stet, with no images or meshes. **controls/** has the panels and the pointer, and game.stet has the state that they change, and saves it. Outside it, proofs/found has the proofs that `stet prove` saved, and saved/ has the layout of a save, which `stet accept` records.
 
 The controls use Stet's look, icons, dialog, toasts, tooltips, shortcuts and data_table. Stet has no part for charts, so the Record's is plain SVG. extra/zoomable was left out because it pans by dragging, and here a drag sets a well's depth. On a narrow screen, the island scrolls sideways instead. storage.slot was left out because it keeps one value the same in every tab, and here each tab has its own island.
