@@ -50,7 +50,12 @@ Undo gives way to the older rules, in just these cases:
 
 ## The rules that it keeps
 
-These are **proved,** for calls that return. Each says where its proof stops.
+These are **proved** of the game's rules, as long as nothing panics. Several of them share two gaps, which are only tested:
+
+- That the page turns a click, a drag or a key into just the move that was meant, and shows the right price and result. REVIEWS.md has two cases where it makes a move that wasn't meant.
+- What a building, a removal or its Undo does to the other wells' pumps.
+
+Any other gap is named beside its rule.
 
 **The ledger**
 
@@ -64,9 +69,9 @@ These are **proved,** for calls that return. Each says where its proof stops.
 
 - **An open well shuts off exactly when the water that it drew that day has over 2 grams of salt to the litre.** Nothing else in a day shuts it, and no move does.
 - **A shut-off gives its plot 75 days of rest, and no move changes them.** Each day takes one off, whatever stands there, and no well draws there before the day that they run out. A new well starts shut just when its plot is resting.
-- A shut well draws nothing. Once its plot's rest is over, it opens as soon as its two cells are down to half the limit. Setting its depth or its pump, or changing another plot, doesn't open it.
+- A shut well draws nothing. Once its plot's rest is over, it opens as soon as the salt in its two cells is down to half the limit. Setting its depth or its pump, or changing another plot, doesn't open it.
 - **A well never takes more than its two cells contain.** A day runs each well once, on the two cells at its foot in its own plot's column. What it draws is just what they lose to it, with their share of the salt, and pumping touches no other cell. Which column a plot has is only tested.
-- If each cell has its half, an open well draws what it's set to, less its part of its gardens' rainwater, up to 1,000 litres for each metre of depth after the first. It never draws more.
+- An open well draws what it's set to, less its part of its gardens' rainwater, up to 1,000 litres for each metre of depth after the first. It never draws more, and draws less only if one of its two cells holds under half of that.
 - A garden is piped to its nearest well. If two are equally near, each has half of its thirst and half of its rainwater as its part.
 - In the shares that are worked out for a day, a garden gets water only from its own wells, and no well has any to spare while one of its gardens lacks some. How a shortage is split, and that the pipes then carry just those shares, are only tested.
 
@@ -78,26 +83,30 @@ These are **proved,** for calls that return. Each says where its proof stops.
 **The challenge**
 
 - **Baskets are counted exactly.** The first 10 and all that were picked equal those spent, eaten, spoiled and in the barn, which is never negative. The baskets that it counts as picked are the island's own harvests, on every day.
-- **Each move but Undo pays exactly the price of what it builds or digs,** going by what has changed on the plots, and a day builds and spends nothing. A move is refused just when the barn has too few, with the number lacking, and then it changes nothing. That the page shows the same price, and makes one move when a well is let go, is only tested.
+- **Each move but Undo pays exactly the price of what it builds or digs,** going by what has changed on the plots, and a day builds and spends nothing. A move is refused just when the barn has too few, with the number lacking, and then it changes nothing.
 - **A challenge's water, salt, rests and harvests are free play's.** Both begin on the same island, and each day, each accepted move and each Undo does to it just what it would with no challenge.
 - Each finished year has had one feast, by the rules above, and its line in the Record never changes. That line's shut-offs and sweet water are only tested.
 - A challenge is lost just when it has three hungry years, and otherwise won after 13 feasts, with its stars. From that day no move changes it, and no day passes. Carrying on keeps the island and the Record, and nothing in free play changes that Record or makes it a challenge.
 
 **Undo**
 
-- **It takes back one move, once.** The latest building, removal or change of depth is the one on offer, its plot gets back what stood there at the depth that it had, no other plot's building or depth changes, and then nothing is on offer. A removed well has its old pump, and is shut just if it was. That other pumps follow their gardens is only tested.
-- **It returns exactly the baskets that left the barn for that move,** takes them off the year's spending, and puts back the plot's old hole. Making the move again would cost just as much, so nobody gains by it. The Record doesn't change.
+- **It takes back one move, once.** That's the latest building, removal or change of depth. Its plot gets back what stood there, at its old depth, and no other plot's building or depth changes. A removed well has its old pump, and is shut just if it was. After that there's nothing to undo.
+- **It returns exactly the baskets that left the barn for that move,** takes them off the year's spending, and puts back the plot's old hole. Making the move again would cost just as much, and the Record doesn't change. The player keeps whatever the move gave meanwhile, so a well that's undone in time has watered its gardens for nothing.
 - The offer lasts until the 30th day has passed, or for a move that cost baskets, until a feast. Setting a pump, a refused move and a move that changes nothing leave it alone. A new island or one from a save has none.
-- In free play, a drag is one move until it's let go, and none if it ends where it began. That the page knows when a drag or a slide has ended is only tested.
-- It cuts no rest short, and opens or shuts no standing well. It takes nothing back from the ledger, and the page calls it only after finding that no water would go to the sea, or after a yes.
-- **Remembering a move changes nothing else.** Each move and each day still gives just the island and the prices above, so a game without Undo goes as it did.
+- In free play, a drag is one move until it's let go, and none if it ends where it began.
+- It cuts no rest short, and opens or shuts no standing well. It takes nothing back from the ledger, and sends water to the sea only after a yes.
+- **Having a move to undo changes nothing else.** Each move and each day gives the same island, at the same price, with one or without. That a game without Undo goes just as it did before Undo was added is only tested.
 
 **The save**
 
 - **An island's own save is always accepted, and gives the same island:** its date, ledger, buildings, settings, rests, gardens and harvests, and any challenge's barn, holes and Record. The aquifer isn't saved, since it holds only the shape of the rock and the flows that the streaks are drawn from.
 - **Whatever a save says, an island that comes from it has water and salt that add up exactly.** Its tanks are within their sizes, its resting wells are shut, and it has a harvest for each year. A challenge's baskets add up too, year by year, and agree with those harvests. The reader tests those on every save, and refuses one that fails. It can't tell a save that has been edited within the rules.
 
-The compiler also checks that the page passes days only through `game.advance`, clears plots only through `game.clear` and `game.undo`, and stores nothing but through `game.save`. It makes or reads an island only through the two functions that give the game its first, and `game.start_again`, which is proved to be called only after a yes to a new challenge, or with the kind of play that Start again's question returned. That this question returns the button that was pressed is only tested. Each other function that changes the island is proved to take nothing back from the ledger, and never to turn back the date, so once a day has passed, none can swap the island for a new one. A function that's added to game.stet needs the same claim, and nothing checks that it has one.
+**The page**
+
+- **An island is replaced only when the player has said so,** by answering Start again or New challenge. That Start again's question reports the button that was pressed is only tested.
+- Nothing else that the page does turns back the date, or takes anything back from the ledger. That's claimed function by function in game.stet, so a new function there needs the same claim, and nothing checks that it has one.
+- Only the game's clock passes days, only Remove and Undo clear a plot, and only the save is stored in the browser.
 
 These are **checked as it runs,** wherever the compiler hasn't proved them: that an index or a number is in its range, and that no sum overflows. A failure would be a panic, and no claim rules that out. A save that's forged to add up, with billions of litres or more in one place, can cause one.
 
@@ -107,7 +116,7 @@ These are **only tested,** besides what's named above:
 - Runoff goes to its own holding's garden, cisterns and ponds, in that order.
 - Open wells that match their gardens, and are deep enough, leave no garden thirsty. That's tried for all 1,023 ways to place them. No well spills sweet water while one of its gardens is thirsty, or before it has given each its own part.
 - What a well's panel says. Its spills, shortages and easing are compared with a real day's pumping, and its advice to raise the well with what a shallower one would draw.
-- Only one finger, which is then lifted, builds or moves anything. Scrolling or pinching leaves the wells as they were.
+- Only one finger, which is then lifted, builds or moves anything. Scrolling or pinching leaves the wells as they were. The tests put no finger on a label or a panel, where a pinch breaks this rule (see REVIEWS.md).
 - A garden is crusted with salt when all of its wells are shut.
 - When the page saves, what two tabs do, which notices show, and that time stands still for a question.
 - An island that's brought back goes on exactly as it would have, with its aquifer rebuilt.
