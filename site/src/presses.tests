@@ -1,5 +1,6 @@
 // Tests that a click or a touch makes just the move that was meant. Places are in pixels from the
 // window's top left corner.
+import random
 import test_tabs { BrowserTab, css, wait }
 import ./rules/plots { Plot }
 import ./rules/session { Kind, Session }
@@ -10,7 +11,6 @@ with test_tabs
 type Place = (F64, F64)
 type Pointer = mouse | finger
 
-const whole_page = css("html")
 const undo_button = css(".undo button")
 const west_well = "Well west of the taro"
 const east_well = "Well west of the papayas"
@@ -30,13 +30,26 @@ fn open_game(width: Int, height: Int, kind: Kind = :challenge, days: Int = 0) ->
   tab
 }
 
+// A step takes a place within an element, which can't be behind a dialog.
+fn located(tab: BrowserTab, at: Place) -> (Text, F64, F64) {
+  if tab.count(css("dialog")) == 0 { return (css("html"), at.0, at.1) }
+  box = tab.bounding_box(css("dialog"))
+  (css("dialog"), at.0 - box.x, at.1 - box.y)
+}
+
 fn put_down(tab: BrowserTab, pointer: Pointer, at: Place) {
+  (target, x, y) = located(tab, at)
   if pointer == :finger {
-    tab.finger_down(whole_page, at.0, at.1)
+    tab.finger_down(target, x, y)
   } else {
-    tab.point_at(whole_page, at.0, at.1)
+    tab.point_at(target, x, y)
     tab.pointer_down()
   }
+}
+
+fn slide(tab: BrowserTab, pointer: Pointer, to: Place) {
+  (target, x, y) = located(tab, to)
+  if pointer == :finger { tab.finger_move(target, x, y) } else { tab.point_at(target, x, y) }
 }
 
 fn lift(tab: BrowserTab, pointer: Pointer) {
@@ -78,6 +91,30 @@ fn word_for(plot: Plot) -> Text {
 // The titles of the selected plot's panel and of any dialog.
 fn titles(tab: BrowserTab) -> List<Text> { tab.texts(css("h2")) }
 
+// Draws a place in the middle half of something.
+fn place_in(tab: BrowserTab, target: Str, edit luck: random.Rng) -> Place {
+  box = tab.bounding_box(target)
+  (
+    box.x + box.width * (0.25 + luck.float() / 2.0),
+    box.y + box.height * (0.25 + luck.float() / 2.0),
+  )
+}
+
+const panel_controls: List<Text> = ["Remove", "Deselect", "Pump", "Depth", "Match gardens"]
+
+// Draws a place on each control of a well's panel, and leaves the panel closed.
+fn places_on_panel(tab: BrowserTab, edit luck: random.Rng) -> List<Place> {
+  tab.press_in(west_well, "enter")
+  places = panel_controls.map(control => place_in(tab, control, edit luck))
+  tab.press("escape")
+  places
+}
+
+// Takes back any move, and closes any panel.
+fn tidy(tab: BrowserTab) {
+  for key in ["ctrl+z", "escape"] { tab.press(key) }
+}
+
 // ## One tap
 
 test "a tap that sinks a well doesn't press Remove in the panel that it opens" {
@@ -104,4 +141,64 @@ test "a tap under a well only selects it" {
     tab.click("Deselect")
     wait(1s)
   }
+}
+
+test "wherever a control is about to appear, a tap does just what a mouse's click does" {
+  set_time_limit(600s)
+  (width, height) = each((390, 844), (820, 1180))
+  tab = open_game(width, height, kind: :free_play)
+  var luck = random.new(width)
+  for at in places_on_panel(tab, edit luck) + places_on_panel(tab, edit luck) {
+    results = [Pointer.mouse, Pointer.finger].map(pointer => {
+      click(tab, pointer, at)
+      seen = (outcome(tab), titles(tab))
+      tidy(tab)
+      seen
+    })
+
+    expect (at, results[1]) == (at, results[0])
+  }
+}
+
+test "a control that comes under a pointer that's already down isn't pressed" {
+  set_time_limit(600s)
+  tab = open_game(1280, 720)
+  var luck = random.new(1)
+  tab.press_in(west_well, "enter")
+  for pointer in Pointer.all {
+    for control in panel_controls + ["Empty plot west of the melons"] {
+      at = place_in(tab, control, edit luck)
+      tab.press_in("Guide", "enter")
+      put_down(tab, pointer, at)
+      tab.press("escape")
+      lift(tab, pointer)
+      wait(1s)
+      expect (pointer, control, outcome(tab)) == (pointer, control, as_opened)
+    }
+  }
+}
+
+test "a click that slips sideways builds on the plot that it began on, and a drag where it ends" {
+  set_time_limit(600s)
+  tab = open_game(1120, 773, kind: :free_play)
+
+  // In this window, the empty plots on either side of the huts meet at 640.
+  for pointer in Pointer.all {
+    for (from, to, place) in [
+      (637.0, 643.0, "east of the taro"),
+      (643.0, 637.0, "west of the maize"),
+    ] {
+      put_down(tab, pointer, (from, 400.0))
+      slide(tab, pointer, (to, 400.0))
+      lift(tab, pointer)
+      expect (pointer, titles(tab)) == (pointer, ["Well {place}"])
+      tidy(tab)
+      wait(1s)
+    }
+  }
+
+  put_down(tab, :mouse, (615.0, 400.0))
+  slide(tab, :mouse, (665.0, 400.0))
+  lift(tab, :mouse)
+  expect titles(tab) == ["Well west of the maize"]
 }
