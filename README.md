@@ -39,6 +39,10 @@ Undo gives way to the older rules, in just these cases:
 - **No water comes back.** A cistern or a pond that stands again is empty. Undoing the building of one that now holds water asks first, as Remove does, and that water goes to the sea.
 - **No rest is cut short, and no well is opened.** One that was shut when it was removed comes back shut.
 
+## Clicks and touches
+
+- **A click or a tap acts only on what was under the pointer when it began,** even if a panel has opened there since, or it has slipped a little towards the next plot. So a tap does just what a mouse's click does.
+
 ## Rests, saves and questions
 
 - **A rest belongs to its plot.** When salt shuts a well, its plot rests for 75 days, whatever stands there. A well that's sunk meanwhile starts shut, with no new notice. An empty plot shows the days that it has left.

@@ -12,6 +12,7 @@ import ./controls/inspector { Inspector }
 import ./controls/keys
 import ./controls/markers { Markers }
 import ./controls/news { News }
+import ./controls/presses
 import ./controls/questions { Questions }
 import ./controls/standing { Standing }
 import ./controls/toolbox { Toolbox }
@@ -91,7 +92,12 @@ task frame_picture {
 }
 
 view Page() {
-  <main class="dark" class.priced={game.challenge is not none} on.keydown={keys.press(event)}>
+  <main
+    class="dark"
+    class.priced={game.challenge is not none}
+    on.mount={presses.listen()}
+    on.keydown={keys.press(event)}
+  >
     <div
       class="window"
       on.mount={element.scroll_left = F64(element.scroll_width - element.client_width) / 2.0}

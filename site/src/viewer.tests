@@ -2,7 +2,12 @@
 import test_tabs { BrowserTab, css, open_blank_tab, wait }
 
 // At the usual size, one of the picture's units is ten pixels.
-pub fn open_island(width: Int = 1120, height: Int = 773, save: Str? = none, has_touch_screen: Bool = false) -> BrowserTab {
+pub fn open_island(
+  width: Int = 1120,
+  height: Int = 773,
+  save: Str? = none,
+  has_touch_screen: Bool = false,
+) -> BrowserTab {
   tab = open_blank_tab()
   if save is some(text) { tab.store(:local, "island", text) }
   if has_touch_screen { tab.add_touch_screen() }

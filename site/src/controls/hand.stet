@@ -26,7 +26,10 @@ fn Tool.builds(self, depth: Depth) -> Plot {
 }
 
 // A well that's being dragged began at the depth `from`, with its foot `to_foot` below the pointer.
-type Grip = open | placing | dragging(well: PlotId, from: Depth, to_foot: F32)
+type Grip = open | placing(from: Vec2) | dragging(well: PlotId, from: Depth, to_foot: F32)
+
+// A click may slip sideways by this many columns, and still mean the plot that it began on.
+const slip = 2
 
 pub var tool = Tool.well
 pub var selected: PlotId? = none
@@ -59,7 +62,8 @@ pub live preview: (PlotId, Plot)? = if @trial is some((id, depth)) {
 // What would be built if the pointer were let go now.
 fn planned(pointer: Vec2?, tool: Tool, grip: Grip, built: [Plot]) -> (PlotId, Plot)? {
   at = try pointer
-  id = try stage.plot_near(at)
+  x = if grip is :placing(from) and (at.x - from.x).abs() < slip { from.x } else { at.x }
+  id = try stage.plot_near(vec2(x, at.y))
   if built[id] != :empty or grip is :dragging(..) { return none }
   (id, tool.builds(depth_at(at.y)))
 }
@@ -137,7 +141,7 @@ pub fn press(event: PointerEvent) {
   }
 
   at = place_of(event)
-  (@pointer, @grip) = (at, :placing)
+  (@pointer, @grip) = (at, :placing(at))
   select(stage.plot_near(at))
   if @selected is some(id) and game.session.island.plots[id] is :well(well) {
     @grip = :dragging(id, well.depth, F32(well.depth) * metre - at.y)
@@ -155,7 +159,7 @@ pub fn move(event: PointerEvent) {
 // Building waits until now, so that a finger that only scrolls the picture builds nothing.
 pub fn release(event: PointerEvent) {
   if not @pressed.swap_remove(event.id) { return }
-  if @grip == :placing and @plan is some((id, plot)) { build(id, plot) }
+  if @grip is :placing(_) and @plan is some((id, plot)) { build(id, plot) }
   if @grip is :dragging(..) { let_go() }
 
   @grip = :open
