@@ -63,6 +63,19 @@ fn click(tab: BrowserTab, pointer: Pointer, at: Place) {
   wait(1s)
 }
 
+// The second is `slip` pixels to the right and down, and a quarter of a second later.
+fn double_click(tab: BrowserTab, pointer: Pointer, at: Place, slip: Place = (0.0, 0.0)) {
+  put_down(tab, pointer, at)
+  lift(tab, pointer)
+  wait(250ms)
+  click(tab, pointer, (at.0 + slip.0, at.1 + slip.1))
+}
+
+fn middle_of(tab: BrowserTab, target: Str) -> Place {
+  box = tab.bounding_box(target)
+  (box.x + box.width / 2.0, box.y + box.height / 2.0)
+}
+
 // All that a move can change. `works` is from west to east, with a well's depth and its pump.
 data Outcome { works: Text, baskets: Int, offer: Text }
 
@@ -117,10 +130,15 @@ fn tidy(tab: BrowserTab) {
 
 // ## One tap
 
-test "a tap that sinks a well doesn't press Remove in the panel that it opens" {
+test "a tap or a double click that sinks a well doesn't press Remove in the panel that it opens" {
   set_time_limit(600s)
   tab = open_game(390, 844, days: 165)
-  click(tab, :finger, (285.0, 678.0))
+  if each(Pointer.finger, Pointer.mouse) == :finger {
+    click(tab, :finger, (285.0, 678.0))
+  } else {
+    double_click(tab, :mouse, (285.0, 678.0))
+  }
+
   expect titles(tab) == ["Well west of the maize"]
   expect outcome(tab) == Outcome {
     works: "_ _ pond _ 11/8000 _ 22/1400 cistern 3/1000 _",
@@ -201,4 +219,42 @@ test "a click that slips sideways builds on the plot that it began on, and a dra
   slide(tab, :mouse, (665.0, 400.0))
   lift(tab, :mouse)
   expect titles(tab) == ["Well west of the maize"]
+}
+
+// ## A double click
+
+test "a double click on a question's button builds nothing behind it, and a later click does" {
+  set_time_limit(600s)
+  tab = open_game(1280, 720, days: 120)
+  for target in ["Cistern east of the maize", "Remove"] {
+    tab.click(target)
+    wait(1s)
+  }
+
+  at = middle_of(tab, "Remove it")
+  tab.double_click("Remove it")
+  wait(1s)
+  expect outcome(tab) == Outcome {
+    works: "_ _ pond _ 11/8000 _ _ _ 3/2400 _",
+    baskets: 23,
+    offer: "Undo removing cistern east of the maize",
+  }
+
+  click(tab, :mouse, at)
+  expect outcome(tab) == Outcome {
+    works: "_ _ pond _ 11/8000 _ _ 11/1400 3/1000 _",
+    baskets: 8,
+    offer: "Undo sinking well east of the maize",
+  }
+}
+
+test "a double click or two taps on Remove only remove the well, so Undo brings it back" {
+  set_time_limit(600s)
+  (pointer, width, height) = each((Pointer.mouse, 1920, 950), (Pointer.finger, 390, 844))
+  tab = open_game(width, height, kind: :free_play)
+  click(tab, pointer, middle_of(tab, west_well))
+  double_click(tab, pointer, middle_of(tab, "Remove"))
+  expect tab.count(css(".vacant")) == 7
+  tab.click(undo_button)
+  expect outcome(tab) == Outcome { ..as_opened, baskets: 0 }
 }
