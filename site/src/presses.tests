@@ -30,6 +30,11 @@ fn open_game(width: Int, height: Int, kind: Kind = :challenge, days: Int = 0) ->
   tab
 }
 
+fn reopen(tab: BrowserTab, save: Text?) {
+  tab.store(:local, "island", save)
+  tab.reload()
+}
+
 // A step takes a place within an element, which can't be behind a dialog.
 fn located(tab: BrowserTab, at: Place) -> (Text, F64, F64) {
   if tab.count(css("dialog")) == 0 { return (css("html"), at.0, at.1) }
@@ -257,4 +262,89 @@ test "a double click or two taps on Remove only remove the well, so Undo brings 
   expect tab.count(css(".vacant")) == 7
   tab.click(undo_button)
   expect outcome(tab) == Outcome { ..as_opened, baskets: 0 }
+}
+
+// Each is the controls that are pressed by the keyboard first, and then the one to click.
+const scenes: List<(List<Text>, Text)> = [
+  ([], "Empty plot west of the maize"),
+  ([], "Ledger"),
+  (["Empty plot west of the maize"], undo_button),
+  ([west_well], "Remove"),
+  ([west_well], "Deselect"),
+  ([west_well], "Pump"),
+  ([west_well], "Depth"),
+  (["Cistern east of the maize"], "Remove"),
+  (["Cistern east of the maize", "Remove"], "Remove it"),
+  (["Guide"], "Close"),
+  (["Start again"], "Cancel"),
+  (["Start again"], "Challenge"),
+]
+
+test "on any control, a double click that slips a little does just what one click does" {
+  set_time_limit(600s)
+  (pointer, width, height) = each((Pointer.mouse, 1280, 720), (Pointer.finger, 390, 844))
+
+  // By now the cistern has water, so removing it asks first.
+  tab = open_game(width, height, kind: :free_play, days: 30)
+  save = tab.stored(:local, "island")
+  var luck = random.new(width)
+  for (before, target) in scenes {
+    slip = (luck.float() * 16.0 - 8.0, luck.float() * 16.0 - 8.0)
+    results = [false, true].map(is_double => {
+      reopen(tab, save)
+      for control in before { tab.press_in(control, "enter") }
+      at = middle_of(tab, target)
+      if is_double { double_click(tab, pointer, at, slip: slip) } else { click(tab, pointer, at) }
+      (outcome(tab), titles(tab))
+    })
+
+    expect (target, results[1]) == (target, results[0])
+  }
+}
+
+test "a double click on a well builds nothing if its second half slips to the next plot" {
+  set_time_limit(600s)
+  tab = open_game(1120, 773, kind: :free_play)
+
+  // In this window, the western well's plot ends at 560.
+  for pointer in Pointer.all {
+    double_click(tab, pointer, (557.0, 400.0), slip: (6.0, 0.0))
+    expect titles(tab) == [west_well] and outcome(tab) == Outcome { ..as_opened, baskets: 0 }
+  }
+}
+
+test "a second click counts once half a second has passed" {
+  set_time_limit(600s)
+  tab = open_game(390, 844, kind: :free_play)
+  save = tab.stored(:local, "island")
+  for pointer in Pointer.all {
+    for (pause, offer) in [
+      (499ms, "Undo removing well west of the taro"),
+      (501ms, "Undo sinking well west of the maize"),
+    ] {
+      reopen(tab, save)
+      tab.press_in(west_well, "enter")
+      at = middle_of(tab, "Remove")
+      put_down(tab, pointer, at)
+      lift(tab, pointer)
+      wait(pause)
+      click(tab, pointer, at)
+      expect (pointer, outcome(tab).offer) == (pointer, offer)
+    }
+  }
+}
+
+test "a quick second press counts if it's elsewhere, or if the first changed nothing there" {
+  set_time_limit(600s)
+  pointer = each(Pointer.all)
+  tab = open_game(1120, 773, kind: :free_play)
+  double_click(tab, pointer, (220.0, 400.0), slip: (40.0, 0.0))
+  expect tab.count(css(".vacant")) == 4
+
+  put_down(tab, pointer, (505.0, 400.0))
+  lift(tab, pointer)
+  put_down(tab, pointer, (505.0, 400.0))
+  slide(tab, pointer, (505.0, 442.0))
+  lift(tab, pointer)
+  expect titles(tab) == [west_well] and tab.value("Depth") == "14"
 }
