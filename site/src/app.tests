@@ -340,7 +340,7 @@ test "the ledger's totals agree after a shut-off, in a storm and after each remo
     ("Pond west of the bananas", "In ponds"),
   ] {
     (held, sea) = (audited_line(tab, name).0, audited_line(tab, "Gone to the sea"))
-    tab.click(plot)
+    tab.press_in(plot, "enter")
     tab.click("Remove")
     expect tab.is_visible("Its {held.with_commas()} L would go to the sea.")
     tab.click("Remove it")

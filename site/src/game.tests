@@ -220,7 +220,7 @@ test "removing a cistern that holds water asks first, while time stands still" {
   tab.click("Hurry")
   wait(2500ms)
   sea = audited_line(tab, "Gone to the sea")
-  tab.click("Cistern east of the maize")
+  tab.press_in("Cistern east of the maize", "enter")
   for is_by_key in [false, true] {
     tab.click("Remove")
     expect tab.is_visible("Its 151,820 L would go to the sea.")

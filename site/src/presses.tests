@@ -293,7 +293,10 @@ test "on any control, a double click that slips a little does just what one clic
     results = [false, true].map(is_double => {
       reopen(tab, save)
       for control in before { tab.press_in(control, "enter") }
-      at = middle_of(tab, target)
+
+      // This is off the middle, where a slider's knob may be, and a first click would do nothing.
+      box = tab.bounding_box(target)
+      at = (box.x + box.width * 0.3, box.y + box.height / 2.0)
       if is_double { double_click(tab, pointer, at, slip: slip) } else { click(tab, pointer, at) }
       (outcome(tab), titles(tab))
     })

@@ -127,10 +127,22 @@ fn refuse(shortfall: Shortfall) {
   news.warn("That can't be paid for. {prices.lack(shortfall.baskets)}")
 }
 
-fn place_of(event: PointerEvent) -> Vec2 {
-  across = vec2(F32(event.x / max(event.width, 1.0)), F32(event.y / max(event.height, 1.0)))
+// `x` and `y` are in pixels from the window's top left corner.
+fn place_at(x: F64, y: F64) -> Vec2 {
+  canvas = page.rect("canvas") else panic("the picture is always there")
+  across = vec2(
+    F32((x - canvas.x) / max(canvas.width, 1.0)),
+    F32((y - canvas.y) / max(canvas.height, 1.0)),
+  )
   @camera.top_left + across * @camera.size
 }
+
+fn place_of(event: PointerEvent) -> Vec2 { place_at(event.client_x, event.client_y) }
+
+// The part of the picture that a click is on.
+pub data Spot { plot: PlotId? }
+
+pub fn spot_at(x: F64, y: F64) -> Spot { Spot { plot: stage.plot_near(place_at(x, y)) } }
 
 pub fn press(event: PointerEvent) {
   if event.button != 0 { return }

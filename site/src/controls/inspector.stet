@@ -12,6 +12,7 @@ import ../rules/water { salt_limit }
 import ../rules/well { Depth, Well, max_depth, max_rate, min_depth }
 import ./hand { Tool }
 import ./markers
+import ./presses
 import ./prices
 import ./questions
 
@@ -87,7 +88,7 @@ view WellControls(id: PlotId, well: Well) {
     gardens_of(game.session.island.plots, id).map(garden => Crop.all[garden].label).join(", ")
   live depth = if hand.trial is some((tried, depth)) and tried == id { depth } else { well.depth }
 
-  <div class="sliders">
+  <div class="sliders" key={presses.fingers_ignored}>
     <label>
       <span>"Pump " <b>"{well.rate.with_commas()} L a day"</b></span>
       <input

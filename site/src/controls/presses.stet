@@ -1,11 +1,45 @@
 // Decides which presses of a mouse or a finger count, anywhere on the page.
 import browser
+import ../game
+import ../rules/plots { Plot }
+import ../rules/well { Well }
+import ./hand { Spot }
 
-// `control` is what was under the pointer when it came down.
-type Press { control: Element }
+const double_click_ms = 500.0
+
+// How many pixels a click may slip, or the two halves of a double click be apart.
+const mouse_reach = 12.0
+const finger_reach = 24.0
+
+// `control`, `spot` and `works` are what there was when it began. Only the picture has a `spot`.
+// `repeats` is the time of a click in the same place that began on something else.
+type Press {
+  x: F64,
+  y: F64,
+  is_finger: Bool,
+  control: Element,
+  spot: Spot?,
+  works: List<Plot>,
+  repeats: F64? = none,
+  is_ignored: Bool = false,
+}
+
+fn Press.is_near(self, x: F64, y: F64) -> Bool {
+  (x - @x).hypot(y - @y) <= (if @is_finger { finger_reach } else { mouse_reach })
+}
+
+fn Press.is_on_same_thing(self, other: Press) -> Bool {
+  @control.is_same_node(other.control) and @spot == other.spot and @works == other.works
+}
 
 // The latest press, until the browser has sent its click.
 var latest: Press? = none
+
+// The latest click or tap that counted, and when it was lifted.
+var last_click: (Press, F64)? = none
+
+// A slider follows any finger that lands on it, so the sliders are replaced whenever this changes.
+pub var fingers_ignored = 0
 
 // These listeners hear an event before any control does.
 pub fn listen() {
@@ -17,14 +51,59 @@ pub fn listen() {
   }, capture: true)
 }
 
-fn begin(event: browser.PointerEvent) { @latest = Press { control: control_of(event) } }
+fn begin(event: browser.PointerEvent) {
+  control = control_of(event)
+  spot = if control.matches("canvas") {
+    some(hand.spot_at(event.client_x, event.client_y))
+  } else {
+    none
+  }
+
+  var press = Press {
+    x: event.client_x,
+    y: event.client_y,
+    is_finger: event.pointer_type == "touch",
+    control,
+    spot,
+    works: game.session.island.plots.map(plot => as_set(plot)),
+  }
+
+  if @last_click is some((first, lifted)) and first.is_near(press.x, press.y) {
+    if not press.is_on_same_thing(first) { press.repeats = lifted }
+  }
+
+  @latest = press
+}
+
+// Whether the latest press counts. The first handler to hear of it gives it its time, since in a
+// test only a handler's events go by the page's clock.
+pub fn admit(event: PointerEvent) -> Bool {
+  if edit @latest is some(press) and press.repeats.take() is some(lifted) {
+    if event.time_stamp - lifted < double_click_ms { ignore() }
+  }
+
+  @latest?.is_ignored != true
+}
+
+// This is the first that the page's handlers hear of a press in a dialog.
+pub fn lift(event: PointerEvent) {
+  if admit(event) and @latest is some(press) and press.is_near(event.client_x, event.client_y) {
+    @last_click = (copy press, event.time_stamp)
+  }
+}
+
+fn ignore() {
+  if edit @latest is some(press) {
+    press.is_ignored = true
+    if press.is_finger { @fingers_ignored += 1 }
+  }
+}
 
 // A browser aims a tap's mouse events when the finger is lifted, at whatever is there by then. A
 // key's click has no `detail`, and belongs to no press.
 fn screen(event: MouseEvent) {
-  if event.detail > 0
-      and @latest is some(press)
-      and not press.control.is_same_node(control_of(event)) {
+  press = @latest else return
+  if event.detail > 0 and (press.is_ignored or not press.control.is_same_node(control_of(event))) {
     event.stop_propagation()
     event.prevent_default()
   }
@@ -33,4 +112,9 @@ fn screen(event: MouseEvent) {
 fn control_of(event: Event) -> Element {
   target = event.target_element else panic("a pointer is always over an element")
   target.closest("button") else target
+}
+
+// A plot without what a day may change.
+fn as_set(plot: Plot) -> Plot {
+  if plot is :well(well) { :well(Well(well.depth, well.rate)) } else { plot }
 }
