@@ -351,3 +351,56 @@ test "a quick second press counts if it's elsewhere, or if the first changed not
   lift(tab, pointer)
   expect titles(tab) == [west_well] and tab.value("Depth") == "14"
 }
+
+// ## Two fingers
+
+fn touch(tab: BrowserTab, finger: Int, at: Place) {
+  tab.finger_down(css("html"), at.0, at.1, finger: finger)
+}
+
+fn stroke(tab: BrowserTab, finger: Int, to: Place) {
+  tab.finger_move(css("html"), to.0, to.1, finger: finger)
+}
+
+// On a phone's screen, with the eastern well raised to 2 m so that there's something to undo.
+fn open_for_pinching(kind: Kind) -> BrowserTab {
+  tab = open_game(390, 844, kind: kind)
+  tab.press_in(east_well, "enter")
+  tab.press_in("Depth", "home")
+  tab.scroll_by(css(".window"), middle_of(tab, west_well).0 - 150.0, 0.0)
+  tab.press("escape")
+  tab
+}
+
+// The place that's 2 m down under a label or a +.
+fn under(tab: BrowserTab, label: Str) -> Place {
+  marks = tab.bounding_boxes(css(".depth-mark")).map(box => box.y + box.height / 2.0)
+  (middle_of(tab, label).0, marks[0] - (marks[1] - marks[0]) * 3.0 / 5.0)
+}
+
+test "a pinch with one finger on a label or a panel neither moves a well nor sinks one" {
+  set_time_limit(600s)
+  tab = open_for_pinching(:challenge)
+  raised = Outcome {
+    works: "_ _ pond _ 11/8000 _ _ cistern 2/2400 _",
+    baskets: 10,
+    offer: "Undo raising well west of the papayas",
+  }
+
+  (on_well, on_label) = (under(tab, west_well), middle_of(tab, west_well))
+  on_plot = under(tab, "Empty plot west of the maize")
+  for ((first, down), second) in [
+    ((on_well, 36.0), on_label),
+    ((on_label, -36.0), on_well),
+    ((on_plot, 36.0), on_label),
+    ((on_plot, 36.0), middle_of(tab, css(".inspector"))),
+  ] {
+    touch(tab, 1, first)
+    touch(tab, 2, second)
+    stroke(tab, 1, (first.0, first.1 + down))
+    stroke(tab, 2, (second.0, second.1 - down))
+    for finger in [1, 2] { tab.finger_up(finger: finger) }
+    wait(1s)
+    expect (first, second, outcome(tab)) == (first, second, raised)
+  }
+}
