@@ -404,3 +404,62 @@ test "a pinch with one finger on a label or a panel neither moves a well nor sin
     expect (first, second, outcome(tab)) == (first, second, raised)
   }
 }
+
+test "wherever its fingers land and go, a touch with more than one changes nothing" {
+  set_time_limit(600s)
+  kind = each(Kind.all)
+  tab = open_for_pinching(kind)
+  before = (outcome(tab), tab.stored(:local, "island"))
+  var luck = random.new(Int(kind))
+  controls = panel_controls + [undo_button, west_well, "Empty plot west of the maize"]
+  for first in 0..controls.size + 2 {
+    // The browser takes a finger that goes one way for scrolling, and leaves the other to the page.
+    for (right, down) in [(-30.0, 0.0), (0.0, 30.0)] {
+      tab.scroll_by(css(".window"), middle_of(tab, west_well).0 - 150.0, 0.0)
+      tab.press_in(west_well, "enter")
+      places = controls.map(control => place_in(tab, control, edit luck))
+        + [under(tab, west_well), under(tab, "Empty plot west of the maize")]
+      touch(tab, 1, places[first])
+      stroke(tab, 1, (places[first].0 + right, places[first].1 + down))
+
+      // Each new finger lands before the last is lifted, so the third is part of the same touch.
+      for finger in [2, 3] {
+        at = places[luck.below(places.size)]
+        touch(tab, finger, at)
+        expect (first, finger, outcome(tab)) == (first, finger, before.0)
+        tab.finger_up(finger: finger - 1)
+        stroke(tab, finger, (at.0 - 40.0 * luck.float(), at.1 - 40.0 * luck.float()))
+        expect tab.count(css(".planned")) == 0
+      }
+
+      tab.finger_up(finger: 3)
+      wait(1s)
+      expect (first, outcome(tab), tab.stored(:local, "island")) == (first, before.0, before.1)
+      if titles(tab) == [west_well] {
+        expect (tab.value("Pump"), tab.value("Depth")) == ("8000", "11")
+      }
+    }
+  }
+
+  // One finger works again afterwards.
+  tab.press_in(west_well, "enter")
+  tab.tap("Match gardens")
+  expect tab.value("Pump") == "4600"
+}
+
+test "one finger's slide that's interrupted is dropped in a challenge, and kept in free play" {
+  set_time_limit(600s)
+  (kind, depth) = each((Kind.challenge, "11"), (Kind.free_play, "12"))
+  tab = open_game(390, 844, kind: kind)
+  tab.press_in(west_well, "enter")
+  at = middle_of(tab, "Depth")
+  touch(tab, 1, (at.0 + 30.0, at.1))
+  stroke(tab, 1, at)
+  tab.cancel_touch()
+  expect tab.value("Depth") == depth
+
+  // It's over, so Undo's 30 days have begun.
+  tab.click("Hurry")
+  wait(6s)
+  expect tab.is_disabled(undo_button)
+}
