@@ -414,7 +414,7 @@ test "wherever its fingers land and go, a touch with more than one changes nothi
   controls = panel_controls + [undo_button, west_well, "Empty plot west of the maize"]
   for first in 0..controls.size + 2 {
     // The browser takes a finger that goes one way for scrolling, and leaves the other to the page.
-    for (right, down) in [(-30.0, 0.0), (0.0, 30.0)] {
+    for (right, down) in [(-30.0, 0.0), (0.0, -30.0)] {
       tab.scroll_by(css(".window"), middle_of(tab, west_well).0 - 150.0, 0.0)
       tab.press_in(west_well, "enter")
       places = controls.map(control => place_in(tab, control, edit luck))

@@ -43,6 +43,9 @@ pub var trial: (PlotId, Depth)? = none
 // The ids of the pointers that are down on the picture. Only one that's alone gets a grip.
 var pressed = Set<Int>()
 
+// If the latest press began on a slider, its well as it was then.
+var slid: (PlotId, Well)? = none
+
 // What a + builds.
 pub live usual = @tool.builds(4)
 
@@ -82,7 +85,7 @@ pub fn pick_up(chosen: Tool) { @tool = chosen }
 
 // A slider that goes away is never heard to be let go, though a drag in the picture carries on.
 fn select(id: PlotId?) {
-  (@selected, @trial) = (id, none)
+  (@selected, @trial, @slid) = (id, none, none)
   if @grip is not :dragging(..) { game.let_go() }
 }
 
@@ -116,11 +119,37 @@ pub fn drop_trial() {
   game.let_go()
 }
 
+// The browser has taken a slider's finger. In free play that move isn't over until it's lifted,
+// since a second finger may yet call it off.
+pub fn drop_preview() { @trial = none }
+
+pub fn note_press(is_on_slider: Bool) {
+  @slid = none
+  if is_on_slider and @selected is some(id) and game.session.island.plots[id] is :well(well) {
+    @slid = (id, well)
+  }
+}
+
+// Puts back any well or slider that the latest press has dragged, and leaves it nothing to build.
+pub fn call_off() {
+  if @slid.take() is some((id, was)) {
+    game.set_rate(id, was.rate)
+    put_back(id, was.depth)
+  }
+
+  give_up()
+}
+
+fn put_back(id: PlotId, depth: Depth) {
+  if game.challenge is none { game.drag(id, depth) }
+  drop_trial()
+}
+
 // Ends a drag or a press that's under way, so that lifting the pointer makes no move.
 pub fn loosen() {
   drop_trial()
   @pressed.clear()
-  @grip = :open
+  (@grip, @slid) = (:open, none)
 }
 
 fn refuse(shortfall: Shortfall) {
@@ -161,7 +190,12 @@ pub fn press(event: PointerEvent) {
 }
 
 pub fn move(event: PointerEvent) {
-  is_followed = if @grip == :open { @pressed.is_empty() } else { @pressed.has(event.id) }
+  is_followed = if @grip == :open {
+    @pressed.is_empty() and not event.touch
+  } else {
+    @pressed.has(event.id)
+  }
+
   if not is_followed { return }
   at = place_of(event)
   @pointer = at
@@ -185,11 +219,7 @@ pub fn leave(event: PointerEvent) {
 
 // Builds nothing, and puts back a well that was being dragged.
 fn give_up() {
-  if @grip is :dragging(id, from, _) {
-    if game.challenge is none { game.drag(id, from) }
-    drop_trial()
-  }
-
+  if @grip is :dragging(id, from, _) { put_back(id, from) }
   (@pointer, @grip) = (none, :open)
 }
 

@@ -142,7 +142,8 @@ view DepthSlider(id: PlotId, depth: Depth) {
       on.input={hand.try_depth(id, value)}
       on.change={if not @is_key_held { hand.let_go() }}
       on.pointerup={hand.let_go()}
-      on.pointercancel={hand.drop_trial()}
+      on.pointercancel={hand.drop_preview()}
+      on.touchcancel={hand.drop_trial()}
       on.keydown={if is_sliding(event.key) { @is_key_held = true }}
       on.keyup={
         if is_sliding(event.key) {

@@ -44,6 +44,12 @@ pub var fingers_ignored = 0
 // These listeners hear an event before any control does.
 pub fn listen() {
   window.on_pointerdown(event => begin(event), capture: true)
+
+  // Once the browser is scrolling or zooming, this is all that it says of a new finger.
+  window.on_touchstart(event => {
+    if event.touches.size > 1 { call_off() }
+  }, capture: true, passive: true)
+
   window.on_mousedown(event => screen(event), capture: true)
   window.on_click(event => {
     screen(event)
@@ -72,7 +78,16 @@ fn begin(event: browser.PointerEvent) {
     if not press.is_on_same_thing(first) { press.repeats = lifted }
   }
 
+  is_extra_finger = press.is_finger and not event.is_primary
+  if not is_extra_finger { hand.note_press(press.control.matches("input")) }
   @latest = press
+  if is_extra_finger { call_off() }
+}
+
+// A touch with more than one finger does nothing, and what its first has done is taken back.
+fn call_off() {
+  ignore()
+  hand.call_off()
 }
 
 // Whether the latest press counts. The first handler to hear of it gives it its time, since in a
@@ -93,10 +108,8 @@ pub fn lift(event: PointerEvent) {
 }
 
 fn ignore() {
-  if edit @latest is some(press) {
-    press.is_ignored = true
-    if press.is_finger { @fingers_ignored += 1 }
-  }
+  if edit @latest is some(press) { press.is_ignored = true }
+  if @latest?.is_finger != false { @fingers_ignored += 1 }
 }
 
 // A browser aims a tap's mouse events when the finger is lifted, at whatever is there by then. A
