@@ -463,3 +463,26 @@ test "one finger's slide that's interrupted is dropped in a challenge, and kept 
   wait(6s)
   expect tab.is_disabled(undo_button)
 }
+
+// ## Above the ground
+
+test "no tool builds on the barn or in the sky, but a tower is picked, and the sand is dug" {
+  set_time_limit(600s)
+  tab = open_game(1280, 720)
+  tab.point_at(css("html"), 660.0, 150.0)
+  expect tab.count(css(".planned")) == 0
+  for tool in ["3", "2", "1"] {
+    tab.press(tool)
+    for at in [(660.0, 150.0), (735.0, 150.0)] { click(tab, :mouse, at) }
+    expect outcome(tab) == as_opened and tab.is_disabled(undo_button)
+  }
+
+  click(tab, :mouse, (592.0, 170.0))
+  expect titles(tab) == [west_well]
+  click(tab, :mouse, (735.0, 240.0))
+  expect outcome(tab) == Outcome {
+    works: "_ _ pond _ 11/8000 _ 2/1400 cistern 3/1000 _",
+    baskets: 4,
+    offer: "Undo sinking well west of the maize",
+  }
+}
