@@ -4,6 +4,7 @@ import random
 import test_tabs { BrowserTab, css, wait }
 import ./rules/plots { Plot }
 import ./rules/session { Kind, Session }
+import ./scene/stage
 import ./viewer { open_island }
 
 with test_tabs
@@ -485,4 +486,58 @@ test "no tool builds on the barn or in the sky, but a tower is picked, and the s
     baskets: 4,
     offer: "Undo sinking well west of the maize",
   }
+}
+
+// In a window of 1120 by 793, the place in this column that's some pixels under the surface.
+fn below_surface(column: F64, pixels: F64) -> Place {
+  (40.0 + column * 10.0, 301.0 + F64(stage.surface(F32(column))) * 10.0 + pixels)
+}
+
+test "wherever a press begins, it shows a price and builds just if it ends in the ground" {
+  set_time_limit(600s)
+  pointer = each(Pointer.all)
+
+  // The barn can pay for anything.
+  tab = open_game(1120, 793, days: 165)
+  var luck = random.new(Int(pointer))
+  for round in 0..18 {
+    // There's one of these in each empty plot, clear of its +.
+    column = [17.5, 22.0, 38.0, 54.0, 65.5, 86.0][round % 6] + luck.float() * 0.5
+    (from, to) = ([-60.0, 25.0][luck.below(2)], [-70.0, -2.0, 2.0, 30.0][round % 4])
+    tab.press("{1 + round / 6}")
+    put_down(tab, pointer, below_surface(column, from))
+    slide(tab, pointer, below_surface(column, to))
+    prices = tab.count(css(".planned .cost"))
+    lift(tab, pointer)
+    built = 6 - tab.count(css(".vacant"))
+    meant = if to > 0.0 { 1 } else { 0 }
+    expect (column, from, to, prices, built) == (column, from, to, meant, meant)
+    tidy(tab)
+    wait(1s)
+  }
+
+  // A press that begins on a panel builds nothing.
+  put_down(tab, pointer, middle_of(tab, css(".inspector")))
+  slide(tab, pointer, below_surface(65.5, 30.0))
+  expect tab.count(css(".planned")) == 0
+}
+
+test "above the ground, a click picks just what stands there, and a well can be dragged" {
+  set_time_limit(600s)
+  tab = open_game(1120, 793)
+  picks: List<(F64, List<Text>)> = [
+    (33.0, ["Pond west of the bananas"]),
+    (54.0, []),
+    (70.5, ["Cistern east of the maize"]),
+    (46.5, [west_well]),
+  ]
+  for (column, picked) in picks {
+    click(tab, :mouse, below_surface(column, -60.0))
+    expect titles(tab) == picked and tab.count(css(".tag[aria-pressed=true]")) == picked.size
+  }
+
+  put_down(tab, :mouse, below_surface(46.5, -60.0))
+  slide(tab, :mouse, below_surface(46.5, -32.0))
+  lift(tab, :mouse)
+  expect outcome(tab).works == opening_works.replace("11/", "13/")
 }
