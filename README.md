@@ -44,6 +44,7 @@ Undo gives way to the older rules, in just these cases:
 - **A click or a tap acts only on what was under the pointer when it began,** even if a panel has opened there since, or it has slipped a little towards the next plot. So a tap does just what a mouse's click does.
 - **If a click or a tap changes what's under the pointer, a second one there within half a second does nothing.** That's so if the first made a move, or if the second is on another control or plot. "There" is within 12 pixels for a mouse, and 24 for a finger. The keyboard is never held back.
 - **Once two fingers are down anywhere on the page, the touch changes nothing until all are lifted.** A well or a slider that it was dragging goes back, and Undo offers what it did before.
+- **Above the ground's surface, only a + builds,** whatever the tool. That goes by where the pointer is let go, and no preview or price shows where nothing would be built. What stands on a plot can still be picked from above the ground, and a well dragged.
 
 ## Rests, saves and questions
 

@@ -65,6 +65,7 @@ pub live preview: (PlotId, Plot)? = if @trial is some((id, depth)) {
 // What would be built if the pointer were let go now.
 fn planned(pointer: Vec2?, tool: Tool, grip: Grip, built: [Plot]) -> (PlotId, Plot)? {
   at = try pointer
+  if not stage.is_in_ground(at) { return none }
   x = if grip is :placing(from) and (at.x - from.x).abs() < slip { from.x } else { at.x }
   id = try stage.plot_near(vec2(x, at.y))
   if built[id] != :empty or grip is :dragging(..) { return none }
@@ -149,6 +150,7 @@ fn put_back(id: PlotId, depth: Depth) {
 pub fn loosen() {
   drop_trial()
   @pressed.clear()
+  if @grip != :open { @pointer = none }
   (@grip, @slid) = (:open, none)
 }
 
@@ -169,9 +171,12 @@ fn place_at(x: F64, y: F64) -> Vec2 {
 fn place_of(event: PointerEvent) -> Vec2 { place_at(event.client_x, event.client_y) }
 
 // The part of the picture that a click is on.
-pub data Spot { plot: PlotId? }
+pub data Spot { plot: PlotId?, is_in_ground: Bool }
 
-pub fn spot_at(x: F64, y: F64) -> Spot { Spot { plot: stage.plot_near(place_at(x, y)) } }
+pub fn spot_at(x: F64, y: F64) -> Spot {
+  at = place_at(x, y)
+  Spot { plot: stage.plot_near(at), is_in_ground: stage.is_in_ground(at) }
+}
 
 pub fn press(event: PointerEvent) {
   if event.button != 0 { return }
@@ -183,20 +188,24 @@ pub fn press(event: PointerEvent) {
 
   at = place_of(event)
   (@pointer, @grip) = (at, :placing(at))
-  select(stage.plot_near(at))
+  near = stage.plot_near(at)
+  is_open_sky =
+    not stage.is_in_ground(at) and near is some(id) and game.session.island.plots[id] == :empty
+  select(if is_open_sky { none } else { near })
   if @selected is some(id) and game.session.island.plots[id] is :well(well) {
     @grip = :dragging(id, well.depth, F32(well.depth) * metre - at.y)
   }
 }
 
 pub fn move(event: PointerEvent) {
-  is_followed = if @grip == :open {
-    @pressed.is_empty() and not event.touch
-  } else {
-    @pressed.has(event.id)
+  // A pointer that's down without a grip will build nothing, so it gets no preview.
+  if @grip == :open {
+    is_hovering = @pressed.is_empty() and not event.touch and event.pressure == 0.0
+    @pointer = if is_hovering { place_of(event) } else { none }
+    return
   }
 
-  if not is_followed { return }
+  if not @pressed.has(event.id) { return }
   at = place_of(event)
   @pointer = at
   if @grip is :dragging(id, _, to_foot) { try_depth(id, depth_at(at.y + to_foot)) }
@@ -205,7 +214,11 @@ pub fn move(event: PointerEvent) {
 // Building waits until now, so that a finger that only scrolls the picture builds nothing.
 pub fn release(event: PointerEvent) {
   if not @pressed.swap_remove(event.id) { return }
-  if @grip is :placing(_) and @plan is some((id, plot)) { build(id, plot) }
+  if @grip is :placing(_) {
+    @pointer = place_of(event)
+    if @plan is some((id, plot)) { build(id, plot) }
+  }
+
   if @grip is :dragging(..) { let_go() }
 
   @grip = :open

@@ -43,6 +43,8 @@ pub fn surface(x: F32) -> F32 {
   -inland * (4.2 + 1.3 * smoothstep(0, -half_width, out) + 0.12 * sin(x * 0.4))
 }
 
+pub fn is_in_ground(at: Vec2) -> Bool { at.y >= surface(at.x) }
+
 pub fn ground_at(x: F32) -> Vec2 { vec2(x, surface(x)) }
 
 pub fn plot_place(plot: PlotId) -> Vec2 { ground_at(F32(plot_column(plot)) + 0.5) }
