@@ -250,6 +250,40 @@ test "a well that's sunk in a shut one's place is paid for afresh, and serves it
   expect barn(tab) == "15"
 }
 
+const brackish = "Its water is brackish. Ease the pump, or raise the well."
+
+fn advice(tab: BrowserTab) -> Text { tab.texts(css(".report"))[0] }
+
+test "while paused, the brackish warning follows the sliders, and the label stays as it was" {
+  set_time_limit(600s)
+  tab = open_challenge(saved: untouched(124))
+  tab.click(west_well)
+  always(
+    () => tab.texts(css(".tag[aria-pressed=true]")) == ["0.5 g/L"],
+    () => {
+      expect advice(tab) == brackish
+      tab.type("Pump", "0")
+      expect advice(tab) == "Its gardens are 4,600 L a day short in dry weather."
+      slide_to(tab, 2)
+      expect advice(tab) == "At this depth it can give only 1,000 L a day."
+      slide_to(tab, 3)
+      tab.click("Match gardens")
+      expect advice(tab) == "At this depth it can give only 2,000 L a day."
+      slide_to(tab, 11)
+      expect advice(tab) == brackish
+    },
+  )
+}
+
+test "a well that's lowered into brine is warned of before it has drawn any" {
+  set_time_limit(600s)
+  tab = open_challenge()
+  slide_to(tab, 21)
+  expect advice(tab) == brackish
+  tab.click(css(".undo button"))
+  expect advice(tab) == "It spills 3,400 L a day into the sea."
+}
+
 fn untouched(days: Int) -> Session {
   var left = Session(:challenge)
   session.pass(edit left, days)
