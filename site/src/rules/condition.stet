@@ -31,6 +31,17 @@ pub fn condition_of(
   ledger: Ledger,
   rations: Rations,
 ) -> Condition {
+  // It warns just when an open well would draw some water, and that at its foot is over 0.5 g/L.
+  spec foot = well.intake(ledger, plot_column(id))
+  claim (result is :brackish(_))
+    == (rest == 0
+      and not well.is_shut
+      and well.rate > pipes.rain_for(plots, id, rations)
+      and 2 * (foot.0.salt + foot.1.salt) > foot.0.litres + foot.1.litres)
+
+  // Nobody is told to ease a pump that's off.
+  claim if well.rate == 0 { result is not :brackish(_) }
+
   if rest > 0 { return :resting(rest) }
   if well.is_shut { return :shut(is_sweeter_above(well, id, ledger)) }
   if well.drawn.salinity() > 0.5 { return :brackish(is_sweeter_above(well, id, ledger)) }

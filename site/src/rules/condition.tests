@@ -83,3 +83,24 @@ test "raising a salty well is advised just when a shallower one would draw less 
   expect condition_of(salted, 0, 0, built, ledger, [Ration(); garden_count])
     == (if salted.is_shut { Condition.shut(would_help) } else { Condition.brackish(would_help) })
 }
+
+// Up to 57 litres of seawater in 1,000 leave a well open, and 15 make it brackish.
+type Seawater = Int where 0 <= it <= 57
+
+test "no advice depends on what a well drew before it was set" (
+  drew: Seawater,
+  now: [Seawater; max_depth],
+  depth: Depth,
+  rate: Rate,
+) {
+  var used = after_pumping(9, ground(_ => drew))
+  (used.depth, used.rate) = (depth, rate)
+  ledger = ground(row => now[row])
+  advice = [used, Well(depth, rate)].map(subject => {
+    var built = matched_wells([])
+    built[0] = :well(subject)
+    condition_of(subject, 0, 0, built, ledger, [Ration(); garden_count])
+  })
+
+  expect advice[0] == advice[1]
+}
