@@ -137,7 +137,7 @@ It has only been seen on Chromium's software GPU, so its frame rate on a real on
 
 - A pump's setting is eased by as much as rain and cisterns give its gardens, so one that's set far above what its depth can give doesn't slow down. Whatever it draws beyond their thirst spills into the sea.
 - Every well first gives each of its gardens its own part. Only then does one that has any left make up for another well that shares one of them.
-- A well's panel goes by how the wells are set now, with the latest day's rain, so it follows the sliders while time is stopped.
+- A well's panel goes by how the wells are set now, with the latest day's rain, so it follows the sliders while time is stopped. It warns of brackish water just when an open well would draw some, and the water now at its foot has over 0.5 g/L. So there's no warning while rain has eased the pump to nothing. The label shows what was last drawn.
 - A pump that's set to just what its gardens want follows them when wells are added or removed. Any other setting stays.
 - A storm's seawater goes into the soil, and reaches the gardens only through their wells.
 - In a challenge, a + shows what it would cost, and as in free play it sinks a well of 4 m. So the keyboard can't buy a shallower one for less. An arrow key on the slider previews while it's held, and pays when it comes up. A drag that's interrupted costs nothing.

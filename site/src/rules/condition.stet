@@ -21,8 +21,8 @@ pub type Condition =
 // Two wells may both draw a garden's odd litre, and a well shares at most two gardens.
 const odd_litres = 2
 
-// `well` and `rest` are this plot's, and `rations` is what each garden had on the latest day. The
-// amounts go by how the wells are set now, so they follow a slider even while time is stopped.
+// `well` and `rest` are this plot's, and `rations` is what each garden had on the latest day. It
+// all goes by how the wells are set now, so it follows a slider even while time is stopped.
 pub fn condition_of(
   well: Well,
   id: PlotId,
@@ -44,7 +44,11 @@ pub fn condition_of(
 
   if rest > 0 { return :resting(rest) }
   if well.is_shut { return :shut(is_sweeter_above(well, id, ledger)) }
-  if well.drawn.salinity() > 0.5 { return :brackish(is_sweeter_above(well, id, ledger)) }
+
+  drawn = well.would_draw(pipes.rain_for(plots, id, rations))
+  if drawn > 0 and well.water_at_foot(ledger, plot_column(id)).is_brackish() {
+    return :brackish(is_sweeter_above(well, id, ledger))
+  }
 
   spilled = pipes.forecast(plots, rations).spare[id]
   if spilled > odd_litres { return :spilling(spilled) }
@@ -56,8 +60,6 @@ pub fn condition_of(
   lacking = gardens_of(plots, id).sum(garden => dry_day.lacking[garden])
   if lacking > 0 { return :short(lacking) }
   if well.rate < demand { return :helped }
-
-  drawn = well.would_draw(pipes.rain_for(plots, id, rations))
   if drawn < well.would_draw(0) { :eased(drawn) } else { :enough }
 }
 

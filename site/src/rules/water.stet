@@ -22,6 +22,9 @@ pub fn Water.is_sweet(self) -> Bool {
   @salt <= salt_limit * @litres
 }
 
+// It has over half a gram to the litre, which is worth a warning.
+pub fn Water.is_brackish(self) -> Bool { 2 * @salt > @litres }
+
 // In grams to the litre.
 pub fn Water.salinity(self) -> F64 { F64(@salt) / F64(max(@litres, 1)) }
 
