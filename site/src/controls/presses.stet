@@ -86,30 +86,29 @@ fn begin(event: browser.PointerEvent) {
 
 // A touch with more than one finger does nothing, and what its first has done is taken back.
 fn call_off() {
-  ignore()
+  if edit @latest is some(press) { press.is_ignored = true }
+  @fingers_ignored += 1
   hand.call_off()
 }
 
-// Whether the latest press counts. The first handler to hear of it gives it its time, since in a
-// test only a handler's events go by the page's clock.
+// Whether the latest press counts. It's timed by its event, since a busy page hears of that late,
+// and by a handler's, since a listener's events don't follow a test's clock.
 pub fn admit(event: PointerEvent) -> Bool {
   if edit @latest is some(press) and press.repeats.take() is some(lifted) {
-    if event.time_stamp - lifted < double_click_ms { ignore() }
+    if event.time_stamp - lifted < double_click_ms {
+      press.is_ignored = true
+      if press.is_finger { @fingers_ignored += 1 }
+    }
   }
 
   @latest?.is_ignored != true
 }
 
-// This is the first that the page's handlers hear of a press in a dialog.
+// A dialog keeps its pointerdown from the page's handlers, so a press there is timed only now.
 pub fn lift(event: PointerEvent) {
   if admit(event) and @latest is some(press) and press.is_near(event.client_x, event.client_y) {
     @last_click = (copy press, event.time_stamp)
   }
-}
-
-fn ignore() {
-  if edit @latest is some(press) { press.is_ignored = true }
-  if @latest?.is_finger != false { @fingers_ignored += 1 }
 }
 
 // A browser aims a tap's mouse events when the finger is lifted, at whatever is there by then. A
