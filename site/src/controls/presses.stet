@@ -14,6 +14,7 @@ const finger_reach = 24.0
 // `control`, `spot` and `works` are what there was when it began. Only the picture has a `spot`.
 // `repeats` is the time of a click in the same place that began on something else.
 type Press {
+  began: F64,
   x: F64,
   y: F64,
   is_finger: Bool,
@@ -32,8 +33,9 @@ fn Press.is_on_same_thing(self, other: Press) -> Bool {
   @control.is_same_node(other.control) and @spot == other.spot and @works == other.works
 }
 
-// The latest press, until the browser has sent its click.
-var latest: Press? = none
+// The presses whose clicks may still come, oldest first. A busy page can hear of a tap's click
+// after the next tap.
+var pending = List<Press>()
 
 // The latest click or tap that counted, and when it was lifted.
 var last_click: (Press, F64)? = none
@@ -53,7 +55,7 @@ pub fn listen() {
   window.on_mousedown(event => screen(event), capture: true)
   window.on_click(event => {
     screen(event)
-    @latest = none
+    @pending.retain(press => press.began > event.time_stamp)
   }, capture: true)
 }
 
@@ -66,6 +68,7 @@ fn begin(event: browser.PointerEvent) {
   }
 
   var press = Press {
+    began: event.time_stamp,
     x: event.client_x,
     y: event.client_y,
     is_finger: event.pointer_type == "touch",
@@ -80,13 +83,13 @@ fn begin(event: browser.PointerEvent) {
 
   is_extra_finger = press.is_finger and not event.is_primary
   if not is_extra_finger { hand.note_press(press.control.matches("input")) }
-  @latest = press
+  @pending.push(press)
   if is_extra_finger { call_off() }
 }
 
 // A touch with more than one finger does nothing, and what its first has done is taken back.
 fn call_off() {
-  if edit @latest is some(press) { press.is_ignored = true }
+  if edit @pending.last() is some(press) { press.is_ignored = true }
   @fingers_ignored += 1
   hand.call_off()
 }
@@ -94,19 +97,21 @@ fn call_off() {
 // Whether the latest press counts. It's timed by its event, since a busy page hears of that late,
 // and by a handler's, since a listener's events don't follow a test's clock.
 pub fn admit(event: PointerEvent) -> Bool {
-  if edit @latest is some(press) and press.repeats.take() is some(lifted) {
+  if edit @pending.last() is some(press) and press.repeats.take() is some(lifted) {
     if event.time_stamp - lifted < double_click_ms {
       press.is_ignored = true
       if press.is_finger { @fingers_ignored += 1 }
     }
   }
 
-  @latest?.is_ignored != true
+  @pending.last()?.is_ignored != true
 }
 
 // A dialog keeps its pointerdown from the page's handlers, so a press there is timed only now.
 pub fn lift(event: PointerEvent) {
-  if admit(event) and @latest is some(press) and press.is_near(event.client_x, event.client_y) {
+  if admit(event)
+      and @pending.last() is some(press)
+      and press.is_near(event.client_x, event.client_y) {
     @last_click = (copy press, event.time_stamp)
   }
 }
@@ -114,7 +119,7 @@ pub fn lift(event: PointerEvent) {
 // A browser aims a tap's mouse events when the finger is lifted, at whatever is there by then. A
 // key's click has no `detail`, and belongs to no press.
 fn screen(event: MouseEvent) {
-  press = @latest else return
+  press = @pending.last_where(one => one.began <= event.time_stamp) else return
   if event.detail > 0 and (press.is_ignored or not press.control.is_same_node(control_of(event))) {
     event.stop_propagation()
     event.prevent_default()
