@@ -42,9 +42,10 @@ Undo gives way to the older rules, in just these cases:
 ## Clicks and touches
 
 - **A click or a tap acts only on what was under the pointer when it began,** even if a panel has opened there since, or it has slipped a little towards the next plot. So a tap does just what a mouse's click does.
-- **If a click or a tap changes what's under the pointer, a second one there within half a second does nothing.** That's so if the first made a move, or if the second is on another control or plot. "There" is within 12 pixels for a mouse, and 24 for a finger. The keyboard is never held back.
+- **If a click or a tap changes what's under the pointer, a second one there within half a second does nothing.** That's so if the first made a move, or if the second is on another control or plot. "There" is within 12 pixels for a mouse, and 24 for a finger. The half second runs from the first's lifting to the second's landing, or in a dialog, to its lifting. The keyboard is never held back.
 - **Once two fingers are down anywhere on the page, the touch changes nothing until all are lifted.** A well or a slider that it was dragging goes back, and Undo offers what it did before.
 - **Above the ground's surface, only a + builds,** whatever the tool. That goes by where the pointer is let go, and no preview or price shows where nothing would be built. What stands on a plot can still be picked from above the ground, and a well dragged.
+- **Escape doesn't cancel a drag in the picture.** Undo takes it back afterwards.
 
 ## Rests, saves and questions
 
@@ -52,14 +53,14 @@ Undo gives way to the older rules, in just these cases:
 - **The island is saved in the browser** after every move, on pausing, when the page is hidden or left, and every 30 days. It comes back paused, as it was saved, without its old notices. Each tab plays its own island, and saves only if that has changed. The latest save wins. A first visit counts as having loaded the opening island, so it saves nothing until a day has passed or a move is made.
 - **A save that can't be read, or that breaks a rule, isn't played.** That includes one whose baskets don't add up. A save from before there were challenges opens as free play. The page says so, and starts the opening island, whose first save replaces it. If the browser refuses to save, the game says so once, and plays on.
 - **Start again asks first,** and so does taking away a cistern or a pond that holds any water, by Remove or by Undo. Time stands still until there's an answer.
-- **No panel covers a well's label or its foot,** and the Ledger fits across the screen. The picture shrinks to fit between the panels. A small window leaves out the title, and a low one has the controls at the side.
+- **No panel covers a well's label or its foot,** and the Ledger fits across the screen. The picture shrinks to fit between the panels. A small window leaves out the title, and a low one has the controls at the side. Windows under 360 pixels wide aren't supported.
 - **A notice that's repeated replaces the earlier one,** and notices never cover a well's label.
 
 ## The rules that it keeps
 
 These are **proved** of the game's rules, as long as nothing panics. Several of them share two gaps, which are only tested:
 
-- That the page turns a click, a drag or a key into just the move that was meant, and shows the right price and result. REVIEWS.md has two cases where it makes a move that wasn't meant.
+- That the page turns a click, a drag or a key into just the move that was meant, and shows the right price and result.
 - What a building, a removal or its Undo does to the other wells' pumps.
 
 Any other gap is named beside its rule.
@@ -81,6 +82,7 @@ Any other gap is named beside its rule.
 - An open well draws what it's set to, less its part of its gardens' rainwater, up to 1,000 litres for each metre of depth after the first. It never draws more, and draws less only if one of its two cells holds under half of that.
 - A garden is piped to its nearest well. If two are equally near, each has half of its thirst and half of its rainwater as its part.
 - In the shares that are worked out for a day, a garden gets water only from its own wells, and no well has any to spare while one of its gardens lacks some. How a shortage is split, and that the pipes then carry just those shares, are only tested.
+- The advice for a well is that its water is brackish just when it's open, is set to more than its part of the latest day's rainwater, and has over 0.5 grams to the litre in its two cells. So that's never said of a pump that's off. That the panel shows this advice is only tested.
 
 **The gardens**
 
@@ -122,8 +124,9 @@ These are **only tested,** besides what's named above:
 - Where the water goes. The lens lies forty times as far below the sea as above it. Hard pumping lifts a cone, dry years thin the lens, cisterns and ponds leave more of it, and a storm's salt is flushed away. The flow, including how much seawater comes in, is worked out in floats, and only proposes moves to the ledger.
 - Runoff goes to its own holding's garden, cisterns and ponds, in that order.
 - Open wells that match their gardens, and are deep enough, leave no garden thirsty. That's tried for all 1,023 ways to place them. No well spills sweet water while one of its gardens is thirsty, or before it has given each its own part.
-- What a well's panel says. Its spills, shortages and easing are compared with a real day's pumping, and its advice to raise the well with what a shallower one would draw.
-- Only one finger, which is then lifted, builds or moves anything. Scrolling or pinching leaves the wells as they were. The tests put no finger on a label or a panel, where a pinch breaks this rule (see REVIEWS.md).
+- What a well's panel says. Its spills, shortages and easing are compared with a real day's pumping, and its advice to raise the well with what a shallower one would draw. None of it depends on what the well last drew.
+- All of the rules under "Clicks and touches", but for Escape's. A tap is compared with a mouse's click wherever a well's panel is about to open, and a double click with a single one on twelve controls. Touches with several fingers start on the ground, the labels, Undo and each control of a well's panel. A script taps the built page while it's too busy to answer. Touch is emulated in Chromium, and no real phone has been tried.
+- Scrolling leaves the wells as they were.
 - A garden is crusted with salt when all of its wells are shut.
 - When the page saves, what two tabs do, which notices show, and that time stands still for a question.
 - An island that's brought back goes on exactly as it would have, with its aquifer rebuilt.
@@ -140,7 +143,7 @@ It has only been seen on Chromium's software GPU, so its frame rate on a real on
 - A well's panel goes by how the wells are set now, with the latest day's rain, so it follows the sliders while time is stopped. It warns of brackish water just when an open well would draw some, and the water now at its foot has over 0.5 g/L. So there's no warning while rain has eased the pump to nothing. The label shows what was last drawn.
 - A pump that's set to just what its gardens want follows them when wells are added or removed. Any other setting stays.
 - A storm's seawater goes into the soil, and reaches the gardens only through their wells.
-- In a challenge, a + shows what it would cost, and as in free play it sinks a well of 4 m. So the keyboard can't buy a shallower one for less. An arrow key on the slider previews while it's held, and pays when it comes up. A drag that's interrupted costs nothing.
+- In a challenge, a + shows what it would cost, and as in free play it sinks a well of 4 m. So the keyboard can't buy a shallower one for less. An arrow key on the slider previews while it's held, and pays when it comes up. A drag that the browser or a second finger interrupts costs nothing.
 - Undo in the middle of a drag in the picture ends that drag. In free play it takes the drag back, and in a challenge, where a drag is only a preview, it takes back the move before. On a phone the button leaves out which plot it means.
 - The result is at the top of the Record, which opens by itself at the end, and can be closed to look at the island. A new challenge asks first.
 - The village shows a feast or hunger for the first 60 days of the next year.
@@ -149,6 +152,6 @@ It has only been seen on Chromium's software GPU, so its frame rate on a real on
 
 ## The code
 
-It's all in site/src. **rules/** is the simulation, with no page in it: start with ledger.stet and well.stet, and then island.stet, whose claims are about whole days and moves. session.stet plays an island freely or as a challenge, with the prices in challenge.stet, the baskets in barn.stet, and what Undo remembers in moves.stet. **scene/** draws it, starting from scene.stet, with no images or meshes. **controls/** has the panels and the pointer, and game.stet has the state that they change, and saves it. Outside it, proofs/found has the proofs that `stet prove` saved, and saved/ has the layout of a save, which `stet accept` records.
+It's all in site/src. **rules/** is the simulation, with no page in it: start with ledger.stet and well.stet, and then island.stet, whose claims are about whole days and moves. session.stet plays an island freely or as a challenge, with the prices in challenge.stet, the baskets in barn.stet, and what Undo remembers in moves.stet. **scene/** draws it, starting from scene.stet, with no images or meshes. **controls/** has the panels and the pointer, where presses.stet decides which presses count, and hand.stet what they do. game.stet has the state that they change, and saves it. Outside it, proofs/found has the proofs that `stet prove` saved, and saved/ has the layout of a save, which `stet accept` records. test/ has the script, which `stet test --scripts` runs.
 
 The controls use Stet's look, icons, dialog, toasts, tooltips, shortcuts and data_table. Stet has no part for charts, so the Record's is plain SVG. extra/zoomable was left out because it pans by dragging, and here a drag sets a well's depth. On a narrow screen, the island scrolls sideways instead. storage.slot was left out because it keeps one value the same in every tab, and here each tab has its own island.
