@@ -4,23 +4,24 @@
 // each of its steps waits for the page.
 import assert from "node:assert/strict";
 import { spawn } from "node:child_process";
+import { once } from "node:events";
 import fs from "node:fs";
 import http from "node:http";
 import os from "node:os";
 import path from "node:path";
 import { setTimeout as sleep } from "node:timers/promises";
 
-const { SITE, PORT, CHROME_PATH = "chromium" } = process.env;
+const { SITE, STET_NO_BROWSER_SANDBOX, CHROME_PATH = "chromium" } = process.env;
 const types = { ".html": "text/html", ".js": "text/javascript", ".css": "text/css" };
-http.createServer((request, response) => {
+const server = http.createServer((request, response) => {
   const file = path.join(SITE, request.url === "/" ? "index.html" : request.url);
   if (!fs.existsSync(file)) return response.writeHead(404).end();
   response.writeHead(200, { "content-type": types[path.extname(file)] ?? "text/plain" });
   response.end(fs.readFileSync(file));
-}).listen(PORT, "127.0.0.1");
+});
+await once(server.listen(0, "127.0.0.1"), "listening");
 
-// Chromium won't start as root with its sandbox.
-const flags = process.getuid() === 0 ? ["--no-sandbox"] : [];
+const flags = STET_NO_BROWSER_SANDBOX === "1" ? ["--no-sandbox"] : [];
 const profile = fs.mkdtempSync(path.join(os.tmpdir(), "busy-page-"));
 const browser = spawn(
   CHROME_PATH,
@@ -45,13 +46,13 @@ const send = (method, params) => new Promise(resolve => {
   browser.stdio[3].write(`${JSON.stringify({ id, method, params, sessionId })}\0`);
 });
 const evaluate = async expression =>
-  (await send("Runtime.evaluate", { expression, returnByValue: true })).result.value;
+  (await send("Runtime.evaluate", { expression, returnByValue: true }))?.result.value;
 
 const { targetId } = await send("Target.createTarget", { url: "about:blank" });
 ({ sessionId } = await send("Target.attachToTarget", { targetId, flatten: true }));
 await send("Emulation.setDeviceMetricsOverride", { width: 390, height: 844, deviceScaleFactor: 1, mobile: true });
 await send("Emulation.setTouchEmulationEnabled", { enabled: true });
-await send("Page.navigate", { url: `http://127.0.0.1:${PORT}/` });
+await send("Page.navigate", { url: `http://127.0.0.1:${server.address().port}/` });
 
 // The controls work with no GPU, once the notice of that is out of the way.
 while (!await evaluate(`!!document.querySelector(".no-gpu")`)) await sleep(100);
@@ -93,6 +94,6 @@ await tapWhileBusy([ground, ground], 1);
 assert.equal(await textOf(".undo"), "Undo removing well west of the maize");
 
 send("Browser.close");
-await new Promise(resolve => browser.on("exit", resolve));
+await once(browser, "exit");
 fs.rmSync(profile, { recursive: true, force: true, maxRetries: 5 });
 process.exit(0);
