@@ -250,6 +250,17 @@ test "a well that's sunk in a shut one's place is paid for afresh, and serves it
   expect barn(tab) == "15"
 }
 
+test "a resting plot's tip gives the price of the tool in hand, and then the rest" {
+  set_time_limit(600s)
+  tab = open_island(width: 1280, height: 720, save: untouched(165).to_save())
+  tab.click(west_well)
+  tab.click("Remove")
+  rest = "This plot is resting. A well here would stay shut for 64 more days."
+  expect tab.attribute(css(".resting"), "data-tip") == "A well of 4 m costs 8 baskets. {rest}"
+  tab.click("Pond")
+  expect tab.attribute(css(".resting"), "data-tip") == "A pond costs 4 baskets. {rest}"
+}
+
 const brackish = "Its water is brackish. Ease the pump, or raise the well."
 
 fn advice(tab: BrowserTab) -> Text { tab.texts(css(".report"))[0] }

@@ -167,6 +167,17 @@ test "a tap under a well only selects it" {
   }
 }
 
+test "a right click builds nothing, and a left one there does" {
+  set_time_limit(600s)
+  tab = open_game(1280, 720, kind: :free_play)
+  expect middle_of(tab, css("canvas")) == (640.0, 360.0)
+  tab.right_click(css("canvas"))
+  wait(1s)
+  expect outcome(tab).works == opening_works and tab.is_disabled(undo_button)
+  click(tab, :mouse, (640.0, 360.0))
+  expect titles(tab) == ["Well east of the taro"] and tab.value("Depth") == "7"
+}
+
 test "wherever a control is about to appear, a tap does just what a mouse's click does" {
   set_time_limit(600s)
   (width, height) = each((390, 844), (820, 1180))
@@ -353,6 +364,115 @@ test "a quick second press counts if it's elsewhere, or if the first changed not
   expect titles(tab) == [west_well] and tab.value("Depth") == "14"
 }
 
+test "a quick second touch doesn't slide the pump that has come under it, and a later tap sets it" {
+  set_time_limit(600s)
+  tab = open_game(820, 1180)
+  at = (346.0, 1050.0)
+  put_down(tab, :finger, at)
+  lift(tab, :finger)
+  wait(200ms)
+  put_down(tab, :finger, at)
+  slide(tab, :finger, (300.0, 1050.0))
+  lift(tab, :finger)
+  expect titles(tab) == [west_well] and outcome(tab) == as_opened and tab.value("Pump") == "8000"
+  wait(1s)
+  click(tab, :finger, at)
+  expect outcome(tab).works == opening_works.replace("8000", "6200") and tab.value("Pump") == "6200"
+}
+
+// ## Holding on
+
+test "a slide by a key that loses the focus is dropped in a challenge, and kept in free play" {
+  set_time_limit(600s)
+  kind = each(Kind.all)
+  tab = open_game(1280, 720, kind: kind)
+  tab.click(west_well)
+  tab.focus("Depth")
+  tab.key_down("right")
+  tab.key_repeat("right")
+  if kind == :challenge { expect tab.is_visible("Going to 13 m costs 2 baskets.") }
+  tab.focus("Pump")
+  tab.key_up("right")
+  if kind == :challenge {
+    expect outcome(tab) == as_opened and tab.is_disabled(undo_button)
+  } else {
+    expect outcome(tab).works == opening_works.replace("11/", "13/")
+    tab.click(undo_button)
+    expect outcome(tab).works == opening_works
+  }
+
+  expect tab.value("Depth") == "11"
+}
+
+test "a drag that raises a well is shown as free, and leaves its hole as deep as it was" {
+  set_time_limit(600s)
+  tab = open_game(1280, 720)
+  put_down(tab, :mouse, (592.0, 390.0))
+  slide(tab, :mouse, (592.0, 329.0))
+  expect tab.texts(css(".planned span")) == ["6 m", "Free"]
+  expect tab.is_visible("Going to 6 m is free.")
+  lift(tab, :mouse)
+  expect outcome(tab).works == opening_works.replace("11/", "6/") and outcome(tab).baskets == 10
+  expect tab.is_visible("Free down to 11 m, and 1 basket for each metre below.")
+}
+
+test "Undo ends a press that would build, unless there's nothing to undo" {
+  set_time_limit(600s)
+  tab = open_game(1280, 720)
+  tab.press("3")
+  tab.press_in("Empty plot west of the melons", "enter")
+  expect tab.is_visible("Pond west of the melons")
+  tab.press("1")
+  put_down(tab, :mouse, (735.0, 280.0))
+  expect tab.texts(css(".planned span")) == ["2 m", "6 baskets"]
+  tab.press("ctrl+z")
+  expect outcome(tab) == as_opened and tab.count(css(".planned")) == 0
+  lift(tab, :mouse)
+  expect outcome(tab) == as_opened
+
+  wait(1s)
+  put_down(tab, :mouse, (735.0, 280.0))
+  tab.press("ctrl+z")
+  lift(tab, :mouse)
+  expect outcome(tab) == Outcome {
+    works: "_ _ pond _ 11/8000 _ 2/1400 cistern 3/1000 _",
+    baskets: 4,
+    offer: "Undo sinking well west of the maize",
+  }
+}
+
+test "Undo leaves its preview to a mouse that's only pointing" {
+  set_time_limit(600s)
+  tab = open_game(1280, 720)
+  tab.press_in("Empty plot west of the melons", "enter")
+  slide(tab, :mouse, (735.0, 280.0))
+  tab.press("ctrl+z")
+  expect outcome(tab) == as_opened and tab.texts(css(".planned span")) == ["2 m", "6 baskets"]
+}
+
+test "a press builds with the tool that's in hand when it's let go" {
+  set_time_limit(600s)
+  tab = open_game(1280, 720)
+  put_down(tab, :mouse, (735.0, 280.0))
+  tab.press("3")
+  expect tab.texts(css(".planned span")) == ["4 baskets"]
+  lift(tab, :mouse)
+  expect titles(tab) == ["Pond west of the maize"] and outcome(tab).baskets == 6
+}
+
+test "Escape doesn't cancel a drag in the picture, which is still one move" {
+  set_time_limit(600s)
+  tab = open_game(1120, 773, kind: :free_play)
+  put_down(tab, :mouse, (505.0, 400.0))
+  slide(tab, :mouse, (505.0, 428.0))
+  tab.press("escape")
+  slide(tab, :mouse, (505.0, 442.0))
+  lift(tab, :mouse)
+  expect outcome(tab).works == opening_works.replace("11/", "14/")
+  tab.press("ctrl+z")
+  expect outcome(tab).works == opening_works
+}
+
 // ## Two fingers
 
 fn touch(tab: BrowserTab, finger: Int, at: Place) {
@@ -446,6 +566,19 @@ test "wherever its fingers land and go, a touch with more than one changes nothi
   tab.press_in(west_well, "enter")
   tab.tap("Match gardens")
   expect tab.value("Pump") == "4600"
+}
+
+test "a mouse and a finger that are both down on the picture change nothing" {
+  set_time_limit(600s)
+  (first, second) = each((Pointer.mouse, Pointer.finger), (Pointer.finger, Pointer.mouse))
+  tab = open_game(1120, 773, kind: :free_play)
+  put_down(tab, first, (505.0, 400.0))
+  slide(tab, first, (505.0, 442.0))
+  expect tab.value("Depth") == "14"
+  put_down(tab, second, (600.0, 400.0))
+  slide(tab, first, (505.0, 470.0))
+  for pointer in [first, second] { lift(tab, pointer) }
+  expect outcome(tab) == Outcome { ..as_opened, baskets: 0 }
 }
 
 test "one finger's slide that's interrupted is dropped in a challenge, and kept in free play" {

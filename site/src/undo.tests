@@ -261,6 +261,29 @@ test "undoing a cistern that has gathered water asks first, while time stands st
   expect (saved_in(tab).island.day, saved_in(tab).island.plots[5]) == (24, :empty)
 }
 
+test "Remove and Undo each name the pond that they ask about, and its water" {
+  set_time_limit(600s)
+  tab = open_island(width: 1280, height: 720, save: Session(:challenge).to_save())
+  tab.click("Pond")
+  tab.click("Empty plot east of the taro")
+  tab.click("Play")
+  wait(4s)
+  tab.click("Pause")
+  expect saved_in(tab).island.day == 24 and barn(tab) == "8"
+  for (control, question, answer) in [
+    (Text("Remove"), "Remove this pond?", "Cancel"),
+    (button, "Undo building this pond?", "Undo it"),
+  ] {
+    tab.click(control)
+    expect tab.is_visible(question) and tab.is_visible("Its 15,588 L would go to the sea.")
+    wait(1s)
+    tab.click(answer)
+    wait(1s)
+  }
+
+  expect tab.is_visible("Empty plot east of the taro") and barn(tab) == "12"
+}
+
 test "a well that's held when Undo asks its question makes no move behind it" {
   set_time_limit(600s)
   tab = open_with_full_cistern()
