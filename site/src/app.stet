@@ -96,7 +96,7 @@ view Page() {
     class="dark"
     class.priced={game.challenge is not none}
     on.mount={presses.listen()}
-    on.pointerdown={_ = presses.admit(event)}
+    on.pointerdown={presses.ignore_if_too_soon(event)}
     on.pointerup={presses.lift(event)}
     on.keydown={keys.press(event)}
   >
@@ -109,7 +109,7 @@ view Page() {
           role="img"
           aria-label="A cut through a low island, where a lens of fresh water floats on brine under five gardens."
           on.mount={@screen = element}
-          on.pointerdown={if presses.admit(event) { hand.press(event) }}
+          on.pointerdown={presses.press_picture(event)}
           on.pointermove={hand.move(event)}
           on.pointerup={hand.release(event)}
           on.pointercancel={hand.leave(event)}

@@ -1,4 +1,5 @@
-// What the player is holding, pointing at and has selected.
+// What the player is holding, pointing at and has selected. A gesture is a press in the picture or
+// a slide in a well's panel, and `Ending` lists the ways in which one ends.
 import page { Rect }
 import shading { Vec2, vec2 }
 import ../game
@@ -25,8 +26,8 @@ fn Tool.builds(self, depth: Depth) -> Plot {
   }
 }
 
-// A well that's being dragged began at the depth `from`, with its foot `to_foot` below the pointer.
-type Grip = open | placing(from: Vec2) | dragging(well: PlotId, from: Depth, to_foot: F32)
+// What a press in the picture is doing. A dragged well has its foot `to_foot` below the pointer.
+type Grip = open | placing(from: Vec2, at: Vec2) | dragging(well: PlotId, to_foot: F32)
 
 // A click may slip sideways by this many columns, and still mean the plot that it began on.
 const slip = 2
@@ -34,17 +35,20 @@ const slip = 2
 pub var tool = Tool.well
 pub var selected: PlotId? = none
 pub var camera = stage.camera(vec2(1280, 800), 0, 800)
-var pointer: Vec2? = none
 var grip = Grip.open
+
+// Where the pointer is while it has no grip.
+var hover: Vec2? = none
 
 // In a challenge, the depth that a well is being dragged or slid to. It's only a preview.
 pub var trial: (PlotId, Depth)? = none
 
-// The ids of the pointers that are down on the picture. Only one that's alone gets a grip.
-var pressed = Set<Int>()
+// The ids of the pointers that are down on the picture.
+pub var pressed = Set<Int>()
 
-// If the latest press began on a slider, its well as it was then.
-var slid: (PlotId, Well)? = none
+// The well that a press took hold of, as it was then. A mouse and a finger can each hold one, by
+// the `:grip` or by a `:slider`.
+var starts = Map<Part, (PlotId, Well)>()
 
 // What a + builds.
 pub live usual = @tool.builds(4)
@@ -52,7 +56,7 @@ pub live usual = @tool.builds(4)
 pub live plan = if game.is_over {
   none
 } else {
-  planned(@pointer, @tool, @grip, game.session.island.plots)
+  planned(@hover, @tool, @grip, game.session.island.plots)
 }
 
 // What's drawn faintly, with its depth and its price.
@@ -63,12 +67,13 @@ pub live preview: (PlotId, Plot)? = if @trial is some((id, depth)) {
 }
 
 // What would be built if the pointer were let go now.
-fn planned(pointer: Vec2?, tool: Tool, grip: Grip, built: [Plot]) -> (PlotId, Plot)? {
-  at = try pointer
+fn planned(hover: Vec2?, tool: Tool, grip: Grip, built: [Plot]) -> (PlotId, Plot)? {
+  if grip is :dragging(..) { return none }
+  at = if grip is :placing(_, now) { now } else { try hover }
   if not stage.is_in_ground(at) { return none }
-  x = if grip is :placing(from) and (at.x - from.x).abs() < slip { from.x } else { at.x }
+  x = if grip is :placing(from, _) and (at.x - from.x).abs() < slip { from.x } else { at.x }
   id = try stage.plot_near(vec2(x, at.y))
-  if built[id] != :empty or grip is :dragging(..) { return none }
+  if built[id] != :empty { return none }
   (id, tool.builds(depth_at(at.y)))
 }
 
@@ -84,10 +89,9 @@ pub fn fit(canvas: Rect, clearing: Rect) {
 
 pub fn pick_up(chosen: Tool) { @tool = chosen }
 
-// A slider that goes away is never heard to be let go, though a drag in the picture carries on.
 fn select(id: PlotId?) {
-  (@selected, @trial, @slid) = (id, none, none)
-  if @grip is not :dragging(..) { game.let_go() }
+  @selected = id
+  end(if @grip is :dragging(..) { :selected_mid_drag } else { :selected })
 }
 
 pub fn deselect() { select(none) }
@@ -106,57 +110,108 @@ pub fn try_depth(id: PlotId, depth: Depth) {
   if game.challenge is none { game.drag(id, depth) } else { @trial = (id, depth) }
 }
 
-pub fn let_go() {
-  if @trial.take() is some((id, depth)) {
-    game.set_depth(id, depth) catch shortfall { refuse(shortfall) }
-  }
-
-  game.let_go()
-}
-
-// Drops any preview. In free play the well has already moved, and stays where it is.
-pub fn drop_trial() {
-  @trial = none
-  game.let_go()
-}
-
-// The browser has taken a slider's finger. In free play that move isn't over until it's lifted,
-// since a second finger may yet call it off.
-pub fn drop_preview() { @trial = none }
-
+// A press has begun somewhere on the page.
 pub fn note_press(is_on_slider: Bool) {
-  @slid = none
+  _ = @starts.swap_remove(:slider)
   if is_on_slider and @selected is some(id) and game.session.island.plots[id] is :well(well) {
-    @slid = (id, well)
+    @starts[:slider] = (id, well)
   }
-}
-
-// Puts back any well or slider that the latest press has dragged, and leaves it nothing to build.
-pub fn call_off() {
-  if @slid.take() is some((id, was)) {
-    game.set_rate(id, was.rate)
-    put_back(id, was.depth)
-  }
-
-  give_up()
-}
-
-fn put_back(id: PlotId, depth: Depth) {
-  if game.challenge is none { game.drag(id, depth) }
-  drop_trial()
-}
-
-// Ends a drag or a press that's under way, so that lifting the pointer makes no move.
-pub fn loosen() {
-  drop_trial()
-  @pressed.clear()
-  if @grip != :open { @pointer = none }
-  (@grip, @slid) = (:open, none)
 }
 
 fn refuse(shortfall: Shortfall) {
   news.warn("That can't be paid for. {prices.lack(shortfall.baskets)}")
 }
+
+// ## How a gesture ends
+
+// What becomes of the move that's under way. A change of depth is still a preview in a challenge,
+// and in free play the well has already moved.
+pub type Fate =
+  | built      // What's planned is built.
+  | made       // The preview is paid for, and the move is over.
+  | stopped    // The preview goes, and the move is over, with the well wherever it is.
+  | suspended  // The preview goes, but the move isn't over yet.
+  | restored   // A well goes back to its start, if what was holding it is dropped.
+
+// What an ending can drop, so that it has no more effect.
+pub type Part =
+  | grip     // The press in the picture, with its plan or its well's start.
+  | slider   // The start of the well whose slider was pressed.
+  | hover    // The preview under a mouse that's only pointing.
+  | pressed  // The pointers that are down, since a dialog may keep their lifting from the picture.
+
+// An ending keeps whatever it doesn't drop.
+pub table Ending    | fate: Fate | drops: List<Part> {
+  press_let_go      | :built     | [:grip]
+  drag_let_go       | :made      | [:grip]
+  slider_let_go     | :made      | []
+
+  // The slider has lost the focus while a key was down, or its touch was canceled.
+  slider_left       | :stopped   | []
+
+  // The browser has taken a slider's finger to scroll, and a second finger may yet call it off.
+  slider_taken      | :suspended | []
+
+  // A slider that goes away with its panel is never heard to be let go, but a drag carries on.
+  selected          | :stopped   | [:slider]
+  selected_mid_drag | :suspended | [:slider]
+
+  // The picture has lost its pointer, or has more than one.
+  interrupted       | :restored  | [:grip, :hover]
+  second_finger     | :restored  | [:slider, :grip, :hover]
+  undo              | :stopped   | [:slider, :grip, :pressed]
+  challenge_over    | :stopped   | [:grip, :hover, :pressed]
+}
+
+pub fn end(ending: Ending) {
+  match ending.fate {
+    :built => if @plan is some((id, plot)) { build(id, plot) }
+    :made => make_move()
+    :stopped => stop_move()
+    :suspended => @trial = none
+    :restored => for part in ending.drops { restore(part) }
+  }
+
+  for part in ending.drops { drop(part) }
+}
+
+fn make_move() {
+  if @trial is some((id, depth)) {
+    game.set_depth(id, depth) catch shortfall { refuse(shortfall) }
+  }
+
+  stop_move()
+}
+
+fn stop_move() {
+  @trial = none
+  game.let_go()
+}
+
+fn restore(holder: Part) {
+  (id, start) = copy @starts.get(holder) else return
+  if holder == :slider { game.set_rate(id, start.rate) }
+  if game.challenge is none { game.drag(id, start.depth) }
+  stop_move()
+}
+
+fn drop(part: Part) {
+  _ = @starts.swap_remove(part)
+  match part {
+    :grip => @grip = :open
+    :slider => {}
+    :hover => @hover = none
+    :pressed => @pressed.clear()
+  }
+}
+
+task end_with_challenge {
+  run while game.is_over
+
+  end(:challenge_over)
+}
+
+// ## The pointer in the picture
 
 // `x` and `y` are in pixels from the window's top left corner.
 fn place_at(x: F64, y: F64) -> Vec2 {
@@ -178,22 +233,20 @@ pub fn spot_at(x: F64, y: F64) -> Spot {
   Spot { plot: stage.plot_near(at), is_in_ground: stage.is_in_ground(at) }
 }
 
-pub fn press(event: PointerEvent) {
-  if event.button != 0 { return }
-  @pressed.add(event.id)
-  if @pressed.size > 1 {
-    give_up()
-    return
-  }
+pub fn note_pointer(id: Int) { @pressed.add(id) }
 
+pub fn press(event: PointerEvent) {
+  // The last press may never have been heard to end.
+  drop(:grip)
   at = place_of(event)
-  (@pointer, @grip) = (at, :placing(at))
+  (@grip, @hover) = (:placing(at, at), none)
   near = stage.plot_near(at)
   is_open_sky =
     not stage.is_in_ground(at) and near is some(id) and game.session.island.plots[id] == :empty
   select(if is_open_sky { none } else { near })
   if @selected is some(id) and game.session.island.plots[id] is :well(well) {
-    @grip = :dragging(id, well.depth, F32(well.depth) * metre - at.y)
+    @grip = :dragging(id, F32(well.depth) * metre - at.y)
+    @starts[:grip] = (id, well)
   }
 }
 
@@ -201,45 +254,32 @@ pub fn move(event: PointerEvent) {
   // A pointer that's down without a grip will build nothing, so it gets no preview.
   if @grip == :open {
     is_hovering = @pressed.is_empty() and not event.touch and event.pressure == 0.0
-    @pointer = if is_hovering { place_of(event) } else { none }
+    @hover = if is_hovering { place_of(event) } else { none }
     return
   }
 
   if not @pressed.has(event.id) { return }
   at = place_of(event)
-  @pointer = at
-  if @grip is :dragging(id, _, to_foot) { try_depth(id, depth_at(at.y + to_foot)) }
+  if @grip is :placing(from, _) { @grip = :placing(from, at) }
+  if @grip is :dragging(id, to_foot) { try_depth(id, depth_at(at.y + to_foot)) }
 }
 
 // Building waits until now, so that a finger that only scrolls the picture builds nothing.
 pub fn release(event: PointerEvent) {
-  if not @pressed.swap_remove(event.id) { return }
-  if @grip is :placing(_) {
-    @pointer = place_of(event)
-    if @plan is some((id, plot)) { build(id, plot) }
+  if not @pressed.swap_remove(event.id) or @grip == :open { return }
+  at = place_of(event)
+  if @grip is :placing(from, _) {
+    @grip = :placing(from, at)
+    end(:press_let_go)
+  } else {
+    end(:drag_let_go)
   }
 
-  if @grip is :dragging(..) { let_go() }
-
-  @grip = :open
+  @hover = at
 }
 
 // The pointer has left the picture, or the browser has taken it, as it does to scroll.
 pub fn leave(event: PointerEvent) {
   _ = @pressed.swap_remove(event.id)
-  if @pressed.is_empty() { give_up() }
-}
-
-// Builds nothing, and puts back a well that was being dragged.
-fn give_up() {
-  if @grip is :dragging(id, from, _) { put_back(id, from) }
-  (@pointer, @grip) = (none, :open)
-}
-
-// The result opens over the picture, which may then never hear that the pointer was lifted.
-task drop_all_at_the_end {
-  run while game.is_over
-
-  @pressed.clear()
-  (@pointer, @grip, @trial) = (none, :open, none)
+  if @pressed.is_empty() { end(:interrupted) }
 }

@@ -88,7 +88,7 @@ view WellControls(id: PlotId, well: Well) {
     gardens_of(game.session.island.plots, id).map(garden => Crop.all[garden].label).join(", ")
   live depth = if hand.trial is some((tried, depth)) and tried == id { depth } else { well.depth }
 
-  <div class="sliders" key={presses.fingers_ignored}>
+  <div class="sliders" key={presses.sliders_key}>
     <label>
       <span>"Pump " <b>"{well.rate.with_commas()} L a day"</b></span>
       <input
@@ -140,18 +140,18 @@ view DepthSlider(id: PlotId, depth: Depth) {
       max="{max_depth}"
       value={depth}
       on.input={hand.try_depth(id, value)}
-      on.change={if not @is_key_held { hand.let_go() }}
-      on.pointerup={hand.let_go()}
-      on.pointercancel={hand.drop_preview()}
-      on.touchcancel={hand.drop_trial()}
+      on.change={if not @is_key_held { hand.end(:slider_let_go) }}
+      on.pointerup={hand.end(:slider_let_go)}
+      on.pointercancel={hand.end(:slider_taken)}
+      on.touchcancel={hand.end(:slider_left)}
       on.keydown={if is_sliding(event.key) { @is_key_held = true }}
       on.keyup={
         if is_sliding(event.key) {
           @is_key_held = false
-          hand.let_go()
+          hand.end(:slider_let_go)
         }
       }
-      on.blur={if replace(edit @is_key_held, false) { hand.drop_trial() }}
+      on.blur={if replace(edit @is_key_held, false) { hand.end(:slider_left) }}
     />
   </label>
 }

@@ -40,8 +40,9 @@ var pending = List<Press>()
 // The latest click or tap that counted, and when it was lifted.
 var last_click: (Press, F64)? = none
 
-// A slider follows any finger that lands on it, so the sliders are replaced whenever this changes.
-pub var fingers_ignored = 0
+// A slider follows any finger that lands on it, even one that's ignored. Changing this key rebuilds
+// the sliders, which shakes that finger off.
+pub var sliders_key = 0
 
 // These listeners hear an event before any control does.
 pub fn listen() {
@@ -49,12 +50,12 @@ pub fn listen() {
 
   // Once the browser is scrolling or zooming, this is all that it says of a new finger.
   window.on_touchstart(event => {
-    if event.touches.size > 1 { call_off() }
+    if event.touches.size > 1 { call_off_touch() }
   }, capture: true, passive: true)
 
-  window.on_mousedown(event => screen(event), capture: true)
+  window.on_mousedown(event => block_if_stray(event), capture: true)
   window.on_click(event => {
-    screen(event)
+    block_if_stray(event)
     @pending.retain(press => press.began > event.time_stamp)
   }, capture: true)
 }
@@ -84,33 +85,43 @@ fn begin(event: browser.PointerEvent) {
   is_extra_finger = press.is_finger and not event.is_primary
   if not is_extra_finger { hand.note_press(press.control.matches("input")) }
   @pending.push(press)
-  if is_extra_finger { call_off() }
+  if is_extra_finger { call_off_touch() }
 }
 
 // A touch with more than one finger does nothing, and what its first has done is taken back.
-fn call_off() {
+fn call_off_touch() {
   if edit @pending.last() is some(press) { press.is_ignored = true }
-  @fingers_ignored += 1
-  hand.call_off()
+  @sliders_key += 1
+  hand.end(:second_finger)
 }
 
-// Whether the latest press counts. It's timed by its event, since a busy page hears of that late,
-// and by a handler's, since a listener's events don't follow a test's clock.
-pub fn admit(event: PointerEvent) -> Bool {
+// A second finger is already ignored by now, but a mouse and a finger can still meet here.
+pub fn press_picture(event: PointerEvent) {
+  ignore_if_too_soon(event)
+  if is_latest_ignored() or event.button != 0 { return }
+  hand.note_pointer(event.id)
+  if hand.pressed.size == 1 { hand.press(event) } else { hand.end(:interrupted) }
+}
+
+// Ignores the latest press if it's the second half of a double click that has changed what's there.
+// It's timed by its event, since a busy page hears of that late, and by a handler's, since a
+// listener's events don't follow a test's clock.
+pub fn ignore_if_too_soon(event: PointerEvent) {
   if edit @pending.last() is some(press) and press.repeats.take() is some(lifted) {
     if event.time_stamp - lifted < double_click_ms {
       press.is_ignored = true
-      if press.is_finger { @fingers_ignored += 1 }
+      if press.is_finger { @sliders_key += 1 }
     }
   }
-
-  @pending.last()?.is_ignored != true
 }
 
-// A dialog keeps its pointerdown from the page's handlers, so a press there is timed only now.
+fn is_latest_ignored() -> Bool { @pending.last()?.is_ignored == true }
+
 pub fn lift(event: PointerEvent) {
-  if admit(event)
-      and @pending.last() is some(press)
+  // A dialog keeps its pointerdown from the page's handlers, so a press there is timed only now.
+  ignore_if_too_soon(event)
+  if @pending.last() is some(press)
+      and not press.is_ignored
       and press.is_near(event.client_x, event.client_y) {
     @last_click = (copy press, event.time_stamp)
   }
@@ -118,7 +129,7 @@ pub fn lift(event: PointerEvent) {
 
 // A browser aims a tap's mouse events when the finger is lifted, at whatever is there by then. A
 // key's click has no `detail`, and belongs to no press.
-fn screen(event: MouseEvent) {
+fn block_if_stray(event: MouseEvent) {
   press = @pending.last_where(one => one.began <= event.time_stamp) else return
   if event.detail > 0 and (press.is_ignored or not press.control.is_same_node(control_of(event))) {
     event.stop_propagation()

@@ -34,7 +34,7 @@ pub action undo() {
   skip if running
 
   move = game.session.undoable() else return
-  hand.loosen()
+  hand.end(:undo)
   litres = game.session.litres_at_stake()
   if litres != 0 {
     is_sure = await dialog.confirm(
