@@ -1,5 +1,6 @@
 // Tests of the challenge, as it's played on the page.
 import test_tabs { BrowserTab, css, wait }
+import ./rules/playing { pass }
 import ./rules/session { Session }
 import ./viewer { brightness_at, click_at, draw, open_island, point_at }
 
@@ -297,7 +298,7 @@ test "a well that's lowered into brine is warned of before it has drawn any" {
 
 fn untouched(days: Int) -> Session {
   var left = Session(:challenge)
-  session.pass(edit left, days)
+  pass(edit left, days)
   left
 }
 
@@ -312,7 +313,7 @@ test "the year's notice and the Record tell of the feast, and of what spoiled" {
   left.set_depth(4, 6)
   left.set_rate(4, 4600)
   left.build(0, :pond)
-  session.pass(edit left, 359)
+  pass(edit left, 359)
   tab = open_challenge(saved: left)
   tab.click("Record")
   expect tab.has_text(css(".book"), "No year has ended yet.")
@@ -428,7 +429,7 @@ test "a well that's still held when the challenge ends is dropped" {
 test "the last feast wins its stars, and a new challenge asks first" {
   set_time_limit(600s)
   var left = session.eased()
-  session.pass(edit left, 13 * 360 - 1)
+  pass(edit left, 13 * 360 - 1)
   tab = open_challenge(saved: left)
   tab.click("Play")
   wait(500ms)

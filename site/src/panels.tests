@@ -2,6 +2,7 @@
 import random
 import test_tabs { BoundingBox, BrowserTab, css, wait }
 import ./rules/island { Island }
+import ./rules/playing { pass }
 import ./rules/session
 import ./rules/well { Well }
 import ./viewer { open_island }
@@ -117,7 +118,7 @@ test "in any window, no panel covers any well's label or foot, and the Ledger fi
 // In year 13, with a long Record and a hungry year's notice.
 fn open_last_year() -> BrowserTab {
   var left = session.eased()
-  session.pass(edit left, 12 * 360 - 1)
+  pass(edit left, 12 * 360 - 1)
   tab = open_island(save: left.to_save())
   tab.click("Play")
   wait(250ms)

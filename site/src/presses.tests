@@ -3,6 +3,7 @@
 import random
 import test_tabs { BrowserTab, css, wait }
 import ./rules/plots { Plot }
+import ./rules/playing { pass }
 import ./rules/session { Kind, Session }
 import ./scene/stage
 import ./viewer { open_island }
@@ -19,7 +20,7 @@ const east_well = "Well west of the papayas"
 // The opening island, paused after this many untouched days.
 fn open_game(width: Int, height: Int, kind: Kind = :challenge, days: Int = 0) -> BrowserTab {
   var left = Session(kind)
-  session.pass(edit left, days)
+  pass(edit left, days)
   tab = open_island(
     width: width,
     height: height,

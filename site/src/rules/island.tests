@@ -1,3 +1,6 @@
+import ./playing { Action, ScatteredSteps, play }
+import ./session { free_play_on }
+
 fn Island.run_to(edit self, day: Int) {
   while @day < day { @pass_day() }
 }
@@ -85,34 +88,27 @@ test "a storm salts the top of the lens in the west, and the rain flushes it awa
   expect lens.sweet_depth(island.ledger, 27) > 5
 }
 
-type Move = sink(PlotId, Depth, Rate) | cistern(PlotId) | pond(PlotId) | clear(PlotId) | wait
-type Moves = List<Move> where it.size <= 20
-
-fn Island.play(edit self, move: Move) {
-  match move {
-    :sink(id, depth, rate) => @build(id, :well(Well(depth, rate)))
-    :cistern(id) => @build(id, :cistern)
-    :pond(id) => @build(id, :pond)
-    :clear(id) => @clear(id)
-    :wait => @run_to(@day + 10)
-  }
-}
-
 test "whatever the player does, all of the rain is counted and the spouts are left empty" (
-  moves: Moves,
+  steps: ScatteredSteps,
 ) {
   set_time_limit(240s)
 
   // It's pouring on day 30, and dry three weeks later.
-  var island = Island { ..Island(), day: 30 }, fallen = island.ledger.rain
-  for move in moves {
-    if move == :wait { island.day += 10 } else { island.play(move) }
+  var played = free_play_on(Island { ..Island(), day: 30 }), fallen = played.island.ledger.rain
+  for (plot, step) in steps {
+    if step == :wait {
+      played = free_play_on(Island { ..played.island, day: played.island.day + 10 })
+    } else {
+      play(edit played, plot, step)
+    }
 
     // The land is 320 metres by 10.
-    fallen += weather.rainfall(island.day) * 3200
-    island.pass_day()
-    expect island.ledger.rain == fallen
-    for id in 0..plot_count { expect island.ledger.held[stores.spout(id)].litres == 0 }
+    fallen += weather.rainfall(played.island.day) * 3200
+    played.pass_day()
+    expect played.island.ledger.rain == fallen
+    for id in 0..plot_count {
+      expect played.island.ledger.held[stores.spout(id)].litres == 0
+    }
   }
 }
 
@@ -245,19 +241,22 @@ test "rain soaks evenly into the land, and into nothing beyond its shores" {
 }
 
 test "an island that's saved and brought back goes on exactly as it would have" (
-  before: Moves,
-  after: Moves,
+  before: ScatteredSteps,
+  after: ScatteredSteps,
 ) {
   set_time_limit(600s)
-  var island = Island { ..Island(), day: 350 }
-  for move in before { island.play(move) }
-  var back = (Island.from_save(island.to_save()) else panic("its own save was refused")).0
-  for move in after + [Move.wait] {
-    island.play(move)
-    back.play(move)
+  var earlier = free_play_on(Island { ..Island(), day: 350 })
+  for (plot, step) in before { play(edit earlier, plot, step) }
+  found = Island.from_save(earlier.island.to_save()) else panic("its own save was refused")
+
+  // Undo isn't saved, so neither of these begins with any.
+  var kept = free_play_on(earlier.island), back = free_play_on(found.0)
+  for (plot, step) in after + [(PlotId(0), Action.wait)] {
+    play(edit kept, plot, step)
+    play(edit back, plot, step)
   }
 
-  expect back == island
+  expect back == kept
 }
 
 // On day 361, with a well on plot 4 that shut on day 360, and a pond and a cistern that hold water.

@@ -1,15 +1,11 @@
 // Tests of Undo, on the rules.
 import ./barn { Shortfall }
-import ./session { Kind, Session, barn_of, pass }
+import ./playing {
+  Action, CrowdedSteps, Site, barn_of, east_of_maize, east_of_melons, pass, play, untouched,
+  west_of_maize, west_of_papayas, west_of_taro,
+}
+import ./session { Kind, Session }
 import ./stores
-import ./well { Depth }
-
-// The plots, by the gardens that they're beside.
-const east_of_melons = 1
-const west_of_taro = 4
-const west_of_maize = 6
-const east_of_maize = 7
-const west_of_papayas = 8
 
 fn well_on(played: Session, id: PlotId) -> Well {
   :well(found) = played.island.plots[id] else panic("there's no well there")
@@ -47,8 +43,7 @@ test "a lowered well has its old depth and hole, whatever was set, refused or le
 
 test "a removed well comes back with its depth, pump and hole, even if its pump was off" {
   rate: well.Rate = each(8000, 4600, 0)
-  var played = Session(:challenge)
-  pass(edit played, 2)
+  var played = untouched(:challenge, 2)
   played.set_rate(west_of_taro, rate)
   played.set_depth(west_of_taro, 6)
   before = played.to_save()
@@ -123,8 +118,7 @@ test "a feast ends Undo for a move that cost baskets, and for no other" {
 
 test "nothing is undone in a challenge that has ended, until it's carried on" {
   set_time_limit(300s)
-  var played = Session(:challenge)
-  pass(edit played, 1799)
+  var played = untouched(:challenge, 1799)
   played.clear(east_of_maize)
   played.pass_day()
   ended = copy played
@@ -136,8 +130,7 @@ test "nothing is undone in a challenge that has ended, until it's carried on" {
 }
 
 test "a removed cistern comes back empty, and one whose building is undone drains to the sea" {
-  var played = Session(:free_play)
-  pass(edit played, 20)
+  var played = untouched(:free_play, 20)
   expect played.island.litres_on(east_of_maize) > 0
   played.clear(east_of_maize)
   ledger = copy played.island.ledger
@@ -198,40 +191,6 @@ test "a drag that ends where it began leaves Undo as it was" {
 
 // ## A plain model
 
-type Site = Int where 3 <= it <= 5
-type Shallow = Int where 2 <= it <= 5
-
-type Action =
-  | sink(Site, Shallow)
-  | cistern(Site)
-  | pond(Site)
-  | depth(Site, Depth)
-  | drag(Site, Shallow, Depth)
-  | rate(Site, well.Rate)
-  | clear(Site)
-  | wait
-  | undo
-
-type Actions = List<Action> where it.size <= 24
-
-fn play(edit played: Session, step: Action) {
-  match step {
-    :sink(id, depth) => played.build(id, :well(Well(depth, 0)))
-    :cistern(id) => played.build(id, :cistern)
-    :pond(id) => played.build(id, :pond)
-    :depth(id, depth) => played.set_depth(id, depth)
-    :drag(id, through, depth) => {
-      played.drag(id, through)
-      played.drag(id, depth)
-      played.let_go()
-    }
-    :rate(id, rate) => played.set_rate(id, rate)
-    :clear(id) => played.clear(id)
-    :wait => pass(edit played, 10)
-    :undo => played.undo()
-  }
-}
-
 // What stands on each plot, with a well's depth and hole.
 fn works(played: Session) -> List<Text> {
   List.filled_by(10, id => {
@@ -251,20 +210,14 @@ fn purse(played: Session) -> (Int, Int) {
   (barn.baskets, barn.spent + barn.record.sum(year => year.spent))
 }
 
-fn before_the_feast(kind: Kind) -> Session {
-  var played = Session(kind)
-  pass(edit played, 320)
-  played
-}
-
 // The model keeps all the works as they were before the latest step that changed them.
-test "Undo does what a plain model does, around a feast" (kind: Kind, steps: Actions) {
+test "Undo does what a plain model does, around a feast" (kind: Kind, steps: CrowdedSteps) {
   set_time_limit(600s)
-  var played = before_the_feast(kind)
+  var played = untouched(kind, 320)
   var kept: (List<Text>, Int, Int)? = none
-  for step in steps + [Action.undo] {
+  for (site, step) in steps + [(Site(3), Action.undo)] {
     (before, had) = (works(played), purse(played))
-    play(edit played, step) catch _ { expect (works(played), purse(played)) == (before, had) }
+    play(edit played, site, step) catch _ { expect (works(played), purse(played)) == (before, had) }
     if step == :undo {
       (earlier, cost, _) = kept.take() else (before, 0, 0)
       expect works(played) == earlier and purse(played) == (had.0 + cost, had.1 - cost)

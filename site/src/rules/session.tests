@@ -1,21 +1,13 @@
 import codec
 import sha256
+import ./playing {
+  Action, CrowdedSteps, Site, barn_of, east_of_bananas, east_of_melons, east_of_papayas,
+  east_of_taro, pass, play, untouched, west_of_maize, west_of_melons, west_of_taro,
+}
 import ./well { Well }
 
-// The plots, by the gardens that they're beside.
-const west_of_melons = 0
-const east_of_melons = 1
-const east_of_bananas = 3
-const west_of_taro = 4
-const east_of_taro = 5
-const west_of_maize = 6
-const east_of_papayas = 9
-
-pub fn barn_of(session: Session) -> Barn { session.barn() else panic("this is free play") }
-
-pub fn pass(edit session: Session, days: Int) {
-  for _ in 0..days { session.pass_day() }
-}
+// Free play on any island, with nothing to undo.
+pub fn free_play_on(take island: Island) -> Session { Session { island, mode: :free } }
 
 fn play_until(edit session: Session, year: Int) {
   pass(edit session, (year - 1) * 360 - session.island.day)
@@ -23,8 +15,7 @@ fn play_until(edit session: Session, year: Int) {
 
 test "an untouched challenge is lost after 1,800 days, and can be carried on in free play" {
   set_time_limit(300s)
-  var session = Session(:challenge)
-  pass(edit session, 1799)
+  var session = untouched(:challenge, 1799)
   session.carry_on()
   expect not session.is_over() and session.mode is :challenge(_)
   session.pass_day()
@@ -77,8 +68,7 @@ test "only the metres below the deepest that a well has been are paid for" {
 }
 
 test "a removed well's hole is lost, and its rest isn't" {
-  var session = Session(:challenge)
-  pass(edit session, 165)
+  var session = untouched(:challenge, 165)
   expect barn_of(session).baskets == 27
   session.clear(west_of_taro)
   session.build(west_of_taro, :well(Well(6, 0)))
@@ -167,8 +157,7 @@ test "a challenge that's saved goes on as it would have, to its end and beyond" 
 
 test "a save whose baskets don't add up, or aren't its island's, is refused" {
   set_time_limit(300s)
-  var session = Session(:challenge)
-  pass(edit session, 720)
+  var session = untouched(:challenge, 720)
   (water, some(barn)) = session.to_save().cut_text(`"mode":`) else panic("there's no mode")
   expect Session.from_save("{water}\"mode\":{barn}") is not none
   for (was, now) in [
@@ -193,9 +182,7 @@ test "a save whose baskets don't add up, or aren't its island's, is refused" {
 
 // The hash is of the save that the program made before it had challenges.
 pub fn old_save() -> Text {
-  var session = Session(:free_play)
-  pass(edit session, 120)
-  save = session.to_save()
+  save = untouched(:free_play, 120).to_save()
   expect codec.hex(sha256.sha256(save.bytes))
     == "305bf9efa8c23a91e14d2292695e2ebf336390a7fa8333e477d9ab677a271252"
   save
@@ -205,59 +192,40 @@ test "a save from before there were challenges is free play" {
   expect Session.from_save(old_save()) is some(found) and found.mode == :free
 }
 
-type Site = Int where 3 <= it <= 5
-
-type Action =
-  | sink(Site, Depth)
-  | cistern(Site)
-  | pond(Site)
-  | depth(Site, Depth)
-  | rate(Site, Rate)
-  | clear(Site)
-  | wait
-
-type Actions = List<Action> where it.size <= 24
-
-fn play(edit session: Session, step: Action) {
-  match step {
-    :sink(id, depth) => session.build(id, :well(Well(depth, 0)))
-    :cistern(id) => session.build(id, :cistern)
-    :pond(id) => session.build(id, :pond)
-    :depth(id, depth) => session.set_depth(id, depth)
-    :rate(id, rate) => session.set_rate(id, rate)
-    :clear(id) => session.clear(id)
-    :wait => pass(edit session, 30)
-  }
-}
-
 // `depths` has each depth that this plot's well has been set to.
-fn plain_price(step: Action, built: [Plot], depths: [List<Int>]) -> Int {
+fn plain_price(id: PlotId, step: Action, built: [Plot], depths: [List<Int>]) -> Int {
   match step {
-    :sink(id, depth) if built[id] == :empty => 4 + depth
-    :cistern(id) if built[id] == :empty => 10
-    :pond(id) if built[id] == :empty => 4
-    :depth(id, depth) if built[id] is :well(_) =>
+    :sink(depth, _) if built[id] == :empty => 4 + depth
+    :sink_shallow(depth) if built[id] == :empty => 4 + depth
+    :cistern if built[id] == :empty => 10
+    :pond if built[id] == :empty => 4
+    :depth(depth) if built[id] is :well(_) =>
       List.filled_by(depth, at => at + 1).count(metre => depths[id].all(was => was < metre))
     else => 0
   }
 }
 
-test "a challenge charges what a plain count does, and its island is free play's" (steps: Actions) {
+test "a challenge charges what a plain count does, and its island is free play's" (
+  steps: CrowdedSteps,
+) {
   set_time_limit(300s)
   var session = Session(:challenge), free = Session(:free_play), spent = 0
   var depths: List<List<Int>> = [[], [], [], [], [11], []]
-  for step in [Action.wait, Action.wait] + steps {
+  for (site, step) in [(Site(3), Action.wait), (Site(3), Action.wait)] + steps {
     if session.is_over() { break }
-    (before, price) = (copy session, plain_price(step, free.island.plots, depths))
+
+    // A challenge takes no drag, and Undo has its own model in moves.tests.
+    if step is :drag(..) | :undo { continue }
+    (before, price) = (copy session, plain_price(site, step, free.island.plots, depths))
     lacking = price - barn_of(session).baskets
     if lacking > 0 {
-      expect play(edit session, step) fails Shortfall { baskets: lacking }
+      expect play(edit session, site, step, days_a_wait: 30) fails Shortfall { baskets: lacking }
       expect session == before
       continue
     }
 
-    play(edit session, step)
-    play(edit free, step)
+    play(edit session, site, step, days_a_wait: 30)
+    play(edit free, site, step, days_a_wait: 30)
     spent += price
     for id in 3..=5 {
       if free.island.plots[id] is :well(well) {
