@@ -12,13 +12,22 @@ pub fn rests_of(built: Plots) -> Rests {
   rests
 }
 
+const no_rain = [0, 0, 0, 0, 0]
+
+// Runs the wells for a day, after the gardens have had this much rainwater.
+fn pump_for_a_day(edit ledger: Ledger, edit built: Plots, rainwater: [Int]) -> Rations {
+  var rations: Rations = [Ration(); garden_count]
+  for id, litres in rainwater { rations[id].rainwater = litres }
+  run_wells(edit ledger, edit built, rests_of(built), edit rations)
+  rations
+}
+
 // What one well in the middle gives to each garden, and what it spills.
 fn deliveries(rate: Rate, rain_on_taro: Int = 0) -> (List<Int>, Int) {
   var ledger = lens.opening_ledger()
-  var built: Plots = [Plot.empty; plot_count], rations: Rations = [Ration(); garden_count]
+  var built: Plots = [Plot.empty; plot_count]
   built[4] = :well(Well(10, rate))
-  rations[2].rainwater = rain_on_taro
-  run_wells(edit ledger, edit built, rests_of(built), edit rations)
+  rations = pump_for_a_day(edit ledger, edit built, [0, 0, rain_on_taro, 0, 0])
   for id, ration in rations { expect ledger.held[stores.garden(id)] == ration.pumped }
   (rations.map(ration => ration.pumped.litres), ledger.held[stores.sea].litres)
 }
@@ -46,11 +55,10 @@ pub fn matched_wells(ids: [layout.PlotId]) -> Plots {
 pub data Flows { drawn: List<Int>, given: List<Int>, spilled: Int }
 
 // A day's pumping from ground that has no salt, after the gardens have had this much rainwater.
-pub fn flows(take built: Plots, rainwater: [Int] = [0, 0, 0, 0, 0]) -> Flows {
-  var ledger = Ledger(), rations: Rations = [Ration(); garden_count]
+pub fn flows(take built: Plots, rainwater: [Int] = no_rain) -> Flows {
+  var ledger = Ledger()
   for id in 0..layout.cell_count { ledger.rain_on(id, 6000) }
-  for id, litres in rainwater { rations[id].rainwater = litres }
-  run_wells(edit ledger, edit built, rests_of(built), edit rations)
+  rations = pump_for_a_day(edit ledger, edit built, rainwater)
   Flows {
     drawn: built.filter_map(plot => if plot is :well(found) { found.drawn.litres } else { none }),
     given: rations.map(ration => ration.pumped.litres),
@@ -102,12 +110,11 @@ test "a garden is cut off only if it has a well, and all of its wells are shut" 
 
   // The wells are on either side of the taro. At 22 metres there's only brine, and 0 is no well.
   var ledger = lens.opening_ledger(), built = matched_wells([])
-  var rations: Rations = [Ration(); garden_count]
   for side, depth in depths {
     if depth > 0 { built[4 + side] = :well(Well(depth, 1000)) }
   }
 
-  run_wells(edit ledger, edit built, rests_of(built), edit rations)
+  rations = pump_for_a_day(edit ledger, edit built, no_rain)
   expect rations.map(ration => ration.is_cut_off) == expected
 }
 
@@ -141,8 +148,8 @@ test "however the pumps are set, no well spills water while one of its gardens i
 pub data Traced { given: List<Int>, spilled: Int }
 
 // Follows one well's water for a day. Only its ground has any salt, at just a gram to the litre.
-pub fn traced(take built: Plots, well: PlotId, rainwater: [Int] = [0, 0, 0, 0, 0]) -> Traced {
-  var ledger = Ledger(), rations: Rations = [Ration(); garden_count]
+pub fn traced(take built: Plots, well: PlotId, rainwater: [Int] = no_rain) -> Traced {
+  var ledger = Ledger()
   for id in 0..plot_count {
     for row in 0..layout.rows {
       ledger.rain_on(layout.cell(plot_column(id), row), 6800)
@@ -150,8 +157,7 @@ pub fn traced(take built: Plots, well: PlotId, rainwater: [Int] = [0, 0, 0, 0, 0
     }
   }
 
-  for id, litres in rainwater { rations[id].rainwater = litres }
-  run_wells(edit ledger, edit built, rests_of(built), edit rations)
+  rations = pump_for_a_day(edit ledger, edit built, rainwater)
   Traced { given: rations.map(ration => ration.pumped.salt), spilled: ledger.held[stores.sea].salt }
 }
 
