@@ -1,8 +1,7 @@
 import random
 import test_tabs { becomes_true, css, open_tab, wait }
-import ./viewer {
-  audited_line, brightness_at, click_at, draw, hue_at, ledger_line, open_island, point_at,
-}
+import ./player { click_at, east_well, point_at, west_well }
+import ./viewer { audited_line, brightness_at, draw, hue_at, ledger_line, open_island }
 
 with test_tabs
 
@@ -54,7 +53,7 @@ test "a cone of brine rises under the deep well, shuts it, and crusts only its o
   expect brightness_at(tab, 71.02, 8.42) > 200
 
   expect tab.is_visible("Well west of the taro shut off by salt.")
-  tab.click("Well west of the taro")
+  tab.click(west_well)
   expect tab.texts(css(".salty")) == ["Salt!", "Shut off by salt. It rests for 70 more days."]
 
   // The melons, which were green at first, have turned brown.
@@ -143,7 +142,7 @@ test "each tool builds its own thing, and nothing is built in the sky or the sea
 test "a well's panel sets its pump and depth, and says what's wrong" {
   set_time_limit(600s)
   tab = open_island()
-  tab.click("Well west of the taro")
+  tab.click(west_well)
   expect tab.texts(css(".sliders b")) == ["8,000 L a day", "11 m"]
   expect tab.is_visible("Its gardens (melons, bananas, taro) want 4,600 L a day.")
   expect tab.is_visible("It spills 3,400 L a day into the sea.")
@@ -156,7 +155,7 @@ test "a well's panel sets its pump and depth, and says what's wrong" {
   expect tab.is_visible("At this depth it can give only 2,000 L a day.")
 
   tab.click("Remove")
-  tab.click("Well west of the papayas")
+  tab.click(east_well)
   expect tab.texts(css(".sliders b")) == ["7,000 L a day", "3 m"]
   tab.click("Cistern east of the maize")
   expect tab.is_visible("It holds 0 of 240,000 L.")
@@ -213,7 +212,7 @@ test "a shut well keeps its rest when it's dragged or set, and the ledger stays 
   tab.click("Hurry")
   wait(7s)
   tab.click("Pause")
-  tab.click("Well west of the taro")
+  tab.click(west_well)
   (warnings, total) = (tab.texts(css(".salty")), audited_line(tab, "Total"))
   expect warnings[1].starts_with("Shut off by salt. It rests for ")
 
@@ -233,7 +232,7 @@ test "a shut well keeps its rest when it's dragged or set, and the ledger stays 
 test "a well that's sunk during a rest starts shut, with no notice, and its neighbour starts open" {
   set_time_limit(600s)
   tab = open_island()
-  tab.click("Well west of the taro")
+  tab.click(west_well)
   tab.type("Depth", "22")
   wait(500ms)
   expect tab.is_visible("Well west of the taro shut off by salt.")
@@ -251,7 +250,7 @@ test "a well that's sunk during a rest starts shut, with no notice, and its neig
 test "an empty plot shows its days of rest until they're over" {
   set_time_limit(600s)
   tab = open_island()
-  tab.click("Well west of the taro")
+  tab.click(west_well)
   tab.type("Depth", "22")
   wait(2s)
   tab.click("Remove")
@@ -275,7 +274,7 @@ test "time can be stopped and hurried, and the almanac follows it" {
   expect tab.texts(css(".score dd")) == ["7.1 million L", "0 of 40"]
 
   // With the deep well mended, the first year's harvest is a full one.
-  tab.click("Well west of the taro")
+  tab.click(west_well)
   tab.click("Match gardens")
   tab.type("Depth", "6")
   tab.click("Hurry")
@@ -349,7 +348,7 @@ test "the ledger's totals agree after a shut-off, in a storm and after each remo
   }
 
   rock = audited_line(tab, "In the rock")
-  tab.click("Well west of the taro")
+  tab.click(west_well)
   tab.click("Remove")
   expect audited_line(tab, "In the rock") == rock
 }
@@ -390,7 +389,7 @@ fn open_phone() -> test_tabs.BrowserTab {
 
 // How many plots are empty, and how deep the deep well is.
 fn works(tab: test_tabs.BrowserTab) -> (Int, Text) {
-  tab.click("Well west of the taro")
+  tab.click(west_well)
   depth = tab.value("Depth")
   tab.click("Deselect")
   (tab.count(css(".vacant")), depth)

@@ -1,28 +1,15 @@
 // Tests of the challenge, as it's played on the page.
 import test_tabs { BrowserTab, css, wait }
-import ./rules/playing { pass }
+import ./player { click_at, drag_through, east_well, point_at, slide_to, undo_button, west_well }
+import ./rules/playing { pass, untouched }
 import ./rules/session { Session }
-import ./viewer { brightness_at, click_at, draw, open_island, point_at }
+import ./viewer {
+  barn, brightness_at, draw, notices, open_game, open_island, saved_in, speed_of, standing,
+}
 
 with test_tabs
 
 const invitation = "Take the challenge: feed the village for 13 years"
-
-// The dock is a line taller in a challenge, so this window puts the picture in its usual place.
-fn open_challenge(saved: Session = Session(:challenge)) -> BrowserTab {
-  open_island(height: 793, save: saved.to_save())
-}
-
-fn standing(tab: BrowserTab) -> List<Text> { tab.texts(css(".standing p")) }
-
-fn saved_in(tab: BrowserTab) -> Session {
-  text = tab.stored(:local, "island") else panic("nothing is saved")
-  Session.from_save(text) else panic("the save is unusable")
-}
-
-fn notices(tab: BrowserTab) -> List<Text> { tab.texts(css(".toast > span")) }
-
-fn speed_of(tab: BrowserTab) -> Text { tab.texts(css("[aria-label=Time] [aria-pressed=true]"))[0] }
 
 test "a first visit's invitation leads to the question, and a challenge begins paused" {
   set_time_limit(600s)
@@ -77,16 +64,14 @@ test "a save from before there were challenges opens as free play, as it was" {
   expect saved_in(tab).island.plots.count(plot => plot == :cistern) == 5
 }
 
-fn barn(tab: BrowserTab) -> Text { tab.texts(css(".standing b"))[1] }
-
 fn price(tab: BrowserTab) -> Text { tab.texts(css(".price"))[0] }
 
 test "what the barn can't pay for is refused, with what's lacking, and nothing is refunded" {
   set_time_limit(600s)
-  tab = open_challenge()
+  tab = open_game(Session(:challenge))
   for _ in 0..2 { click_at(tab, 58.5, 9.8) }
   expect notices(tab) == ["That can't be paid for. The barn lacks 1 basket."]
-  tab.click("Well west of the papayas")
+  tab.click(east_well)
   expect tab.texts(css(".sliders b")) == ["2,400 L a day", "3 m"]
   expect tab.stored(:local, "island") == Session(:challenge).to_save()
 
@@ -103,7 +88,7 @@ test "what the barn can't pay for is refused, with what's lacking, and nothing i
 
 test "a building's price shows first, to a mouse, a finger and the keyboard" {
   set_time_limit(600s)
-  tab = open_challenge()
+  tab = open_game(Session(:challenge))
   expect tab.texts(css(".toolbox .badge-price")) == ["4+1/m", "10", "4"]
   point_at(tab, 58.5, 9.8)
   expect tab.texts(css(".planned span")) == ["7 m", "11 baskets"]
@@ -125,29 +110,14 @@ test "a building's price shows first, to a mouse, a finger and the keyboard" {
   expect tab.value("Depth") == "5" and barn(tab) == "1"
 }
 
-const west_well = "Well west of the taro"
-
 fn depth_in(tab: BrowserTab) -> Int {
   :well(well) = saved_in(tab).island.plots[4] else panic("the western well has gone")
   well.depth
 }
 
-// Takes hold of the western well, and drags it through these depths.
-fn drag_through(tab: BrowserTab, depths: [Int]) {
-  point_at(tab, 46.5, F64(depth_in(tab)) * 1.4)
-  tab.pointer_down()
-  for depth in depths { point_at(tab, 46.5, F64(depth) * 1.4) }
-}
-
-fn slide_to(tab: BrowserTab, depth: Int) {
-  tab.press_in(west_well, "enter")
-  tab.type("Depth", "{depth}")
-  tab.focus("Pump")
-}
-
 test "only new depth is paid for, when the well is let go" {
   set_time_limit(600s)
-  tab = open_challenge()
+  tab = open_game(Session(:challenge))
   for (depth, left) in [(6, "10"), (11, "10"), (14, "7"), (5, "7")] {
     slide_to(tab, depth)
     expect (depth_in(tab), barn(tab)) == (depth, left)
@@ -158,7 +128,7 @@ test "only new depth is paid for, when the well is let go" {
   expect (depth_in(tab), barn(tab)) == (14, "7")
   expect price(tab) == "Free down to 14 m, and 1 basket for each metre below."
 
-  drag_through(tab, [22])
+  drag_through(tab, [14, 22])
   expect tab.texts(css(".planned span")) == ["22 m", "8 baskets"]
   expect price(tab) == "Going to 22 m costs 8 baskets. The barn lacks 1 basket."
   point_at(tab, 46.5, 15.0 * 1.4)
@@ -166,7 +136,7 @@ test "only new depth is paid for, when the well is let go" {
   tab.pointer_up()
   expect (depth_in(tab), barn(tab), notices(tab)) == (15, "6", [])
 
-  drag_through(tab, [22])
+  drag_through(tab, [15, 22])
   tab.pointer_up()
   expect notices(tab) == ["That can't be paid for. The barn lacks 1 basket."]
   expect (depth_in(tab), barn(tab), tab.value("Depth")) == (15, "6", "15")
@@ -174,17 +144,18 @@ test "only new depth is paid for, when the well is let go" {
 
 test "a well that's held in the brine goes on pumping at its old depth" {
   set_time_limit(600s)
-  tab = open_challenge()
-  drag_through(tab, [21])
+  tab = open_game(Session(:challenge))
+  drag_through(tab, [11, 21])
   tab.press("p")
   wait(1s)
   tab.press("p")
-  expect tab.value("Depth") == "21" and saved_in(tab).to_save() == untouched(6).to_save()
+  expect tab.value("Depth") == "21"
+    and saved_in(tab).to_save() == untouched(:challenge, 6).to_save()
 }
 
 test "the slider previews under a mouse, a key or a finger, and pays once when that's let go" {
   set_time_limit(600s)
-  tab = open_challenge()
+  tab = open_game(Session(:challenge))
   tab.click(west_well)
   slider = tab.bounding_box("Depth")
   (middle, level) = (slider.width / 2.0, slider.height / 2.0)
@@ -224,7 +195,7 @@ test "the slider previews under a mouse, a key or a finger, and pays once when t
 
 test "a drag that's interrupted costs nothing" {
   set_time_limit(600s)
-  tab = open_challenge()
+  tab = open_game(Session(:challenge))
   tab.finger_down(css("canvas"), 505.0, 400.0)
   tab.finger_move(css("canvas"), 505.0, 442.0)
   expect price(tab) == "Going to 14 m costs 3 baskets."
@@ -241,7 +212,7 @@ test "a drag that's interrupted costs nothing" {
 
 test "a well that's sunk in a shut one's place is paid for afresh, and serves its rest" {
   set_time_limit(600s)
-  tab = open_challenge(saved: untouched(165))
+  tab = open_game(untouched(:challenge, 165))
   expect barn(tab) == "27"
   tab.click(west_well)
   tab.click("Remove")
@@ -253,7 +224,7 @@ test "a well that's sunk in a shut one's place is paid for afresh, and serves it
 
 test "a resting plot's tip gives the price of the tool in hand, and then the rest" {
   set_time_limit(600s)
-  tab = open_island(width: 1280, height: 720, save: untouched(165).to_save())
+  tab = open_island(width: 1280, height: 720, save: untouched(:challenge, 165).to_save())
   tab.click(west_well)
   tab.click("Remove")
   rest = "This plot is resting. A well here would stay shut for 64 more days."
@@ -268,7 +239,7 @@ fn advice(tab: BrowserTab) -> Text { tab.texts(css(".report"))[0] }
 
 test "while paused, the brackish warning follows the sliders, and the label stays as it was" {
   set_time_limit(600s)
-  tab = open_challenge(saved: untouched(124))
+  tab = open_game(untouched(:challenge, 124))
   tab.click(west_well)
   always(
     () => tab.texts(css(".tag[aria-pressed=true]")) == ["0.5 g/L"],
@@ -289,17 +260,11 @@ test "while paused, the brackish warning follows the sliders, and the label stay
 
 test "a well that's lowered into brine is warned of before it has drawn any" {
   set_time_limit(600s)
-  tab = open_challenge()
+  tab = open_game(Session(:challenge))
   slide_to(tab, 21)
   expect advice(tab) == brackish
-  tab.click(css(".undo button"))
+  tab.click(undo_button)
   expect advice(tab) == "It spills 3,400 L a day into the sea."
-}
-
-fn untouched(days: Int) -> Session {
-  var left = Session(:challenge)
-  pass(edit left, days)
-  left
 }
 
 // The cells of each row of one of the Record's tables.
@@ -314,7 +279,7 @@ test "the year's notice and the Record tell of the feast, and of what spoiled" {
   left.set_rate(4, 4600)
   left.build(0, :pond)
   pass(edit left, 359)
-  tab = open_challenge(saved: left)
+  tab = open_game(left)
   tab.click("Record")
   expect tab.has_text(css(".book"), "No year has ended yet.")
   tab.click("Close")
@@ -333,7 +298,7 @@ test "the year's notice and the Record tell of the feast, and of what spoiled" {
 
 test "a hungry year is told as one, and the feast grows in year 5" {
   set_time_limit(600s)
-  tab = open_challenge(saved: untouched(4 * 360 - 1))
+  tab = open_game(untouched(:challenge, 4 * 360 - 1))
   expect standing(tab)[0] == "Year 4 of 13" and standing(tab)[1].ends_with(", feast 30")
   tab.click("Play")
   wait(250ms)
@@ -354,10 +319,10 @@ test "an untouched challenge stops on day 1,800 in Hurry, shows its result, and 
   set_time_limit(600s)
 
   // Six days pass in each frame, so none would end on the last day.
-  tab = open_challenge(saved: untouched(1791))
+  tab = open_game(untouched(:challenge, 1791))
   tab.click("Hurry")
   wait(1s)
-  ended = untouched(1800).to_save()
+  ended = untouched(:challenge, 1800).to_save()
   for _ in 0..2 {
     expect tab.stored(:local, "island") == ended
     expect tab.texts(css(".result :is(h3, p)"))
@@ -381,7 +346,7 @@ test "an untouched challenge stops on day 1,800 in Hurry, shows its result, and 
   expect tab.texts(css(".date")) == ["Year 5, rainy season"]
   lines = ledger(tab)
   tab.press("h")
-  drag_through(tab, [5])
+  drag_through(tab, [11, 5])
   tab.pointer_up()
   click_at(tab, 58.5, 4.0)
   tab.click(west_well)
@@ -408,10 +373,10 @@ test "an untouched challenge stops on day 1,800 in Hurry, shows its result, and 
 
 test "a well that's still held when the challenge ends is dropped" {
   set_time_limit(600s)
-  tab = open_challenge(saved: untouched(1799))
+  tab = open_game(untouched(:challenge, 1799))
   tab.click("Play")
   if each(false, true) {
-    drag_through(tab, [14])
+    drag_through(tab, [11, 14])
   } else {
     tab.click(west_well)
     tab.focus("Depth")
@@ -430,7 +395,7 @@ test "the last feast wins its stars, and a new challenge asks first" {
   set_time_limit(600s)
   var left = session.eased()
   pass(edit left, 13 * 360 - 1)
-  tab = open_challenge(saved: left)
+  tab = open_game(left)
   tab.click("Play")
   wait(500ms)
   expect tab.texts(css(".result :is(h3, p)"))
@@ -458,7 +423,7 @@ fn shelved(tab: BrowserTab, places: [Int]) -> List<Bool> {
 test "the barn is seen to fill and to empty, and the village to feast and to go hungry" {
   set_time_limit(600s)
   (day, had, left, is_hungry) = each((359, 38, 8, false), (1079, 23, 0, true))
-  tab = open_challenge(saved: untouched(day))
+  tab = open_game(untouched(:challenge, day))
 
   // These are in a flag over the huts, and in the bubble of the gardener of the papayas.
   draw(tab)
@@ -475,7 +440,7 @@ test "the barn is seen to fill and to empty, and the village to feast and to go 
 
 test "the Guide explains the challenge" {
   set_time_limit(600s)
-  tab = open_challenge()
+  tab = open_game(Session(:challenge))
   tab.click("Guide")
   for words in [
     "begins with 10 baskets",

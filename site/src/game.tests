@@ -1,26 +1,11 @@
-import test_tabs { BrowserTab, css, wait }
+import test_tabs { css, wait }
+import ./player { west_well }
+import ./rules/playing { pass, untouched }
 import ./rules/session { opening_island }
-import ./viewer { audited_line, open_island }
+import ./rules/well { Well }
+import ./viewer { audited_line, notices, open_island, saved_in, speed_of }
 
 with test_tabs
-
-const west_well = "Well west of the taro"
-
-// The opening island, left alone until this day.
-fn untouched(day: Int) -> Island {
-  var left = opening_island()
-  for _ in 0..day { left.pass_day() }
-  left
-}
-
-fn saved_in(tab: BrowserTab) -> Island {
-  text = tab.stored(:local, "island") else panic("nothing is saved")
-  (Island.from_save(text) else panic("the save is unusable")).0
-}
-
-fn speed_of(tab: BrowserTab) -> Text { tab.texts(css("[aria-label=Time] [aria-pressed=true]"))[0] }
-
-fn notices(tab: BrowserTab) -> List<Text> { tab.texts(css(".toast > span")) }
 
 test "a reload brings the island back paused, and it goes on as it would have" {
   set_time_limit(600s)
@@ -47,7 +32,7 @@ test "a reload brings the island back paused, and it goes on as it would have" {
   }
 
   tab.click("Pause")
-  expect saved_in(tab).to_save() == untouched(229).to_save()
+  expect saved_in(tab).to_save() == untouched(:free_play, 229).to_save()
 }
 
 test "each kind of move is saved at once" {
@@ -55,47 +40,47 @@ test "each kind of move is saved at once" {
   tab = open_island()
   tab.click(west_well)
   tab.type("Depth", "7")
-  expect saved_in(tab).plots[4] is :well(raised) and raised.depth == 7
+  expect saved_in(tab).island.plots[4] is :well(raised) and raised.depth == 7
   tab.type("Pump", "300")
-  expect saved_in(tab).plots[4] is :well(eased) and eased.rate == 300
+  expect saved_in(tab).island.plots[4] is :well(eased) and eased.rate == 300
   tab.click("Remove")
-  expect saved_in(tab).plots[4] == :empty
+  expect saved_in(tab).island.plots[4] == :empty
   tab.click("Pond")
   tab.click("Empty plot west of the taro")
-  expect saved_in(tab).plots[4] == :pond
+  expect saved_in(tab).island.plots[4] == :pond
 }
 
 test "it's saved every 30 days, on pausing, and when the page is hidden or left" {
   set_time_limit(600s)
-  tab = open_island(save: untouched(1).to_save())
+  tab = open_island(save: untouched(:free_play, 1).to_save())
 
   // Six days pass in each frame, so none ends on the 30th.
   tab.click("Hurry")
   wait(1500ms)
-  expect saved_in(tab).day == 30
+  expect saved_in(tab).island.day == 30
   tab.press("p")
-  expect saved_in(tab).day == 37
+  expect saved_in(tab).island.day == 37
   tab.click("Play")
   wait(500ms)
   tab.hide()
-  expect saved_in(tab).day == 40
+  expect saved_in(tab).island.day == 40
   tab.show()
   wait(500ms)
   tab.reload()
-  expect saved_in(tab).day == 43
+  expect saved_in(tab).island.day == 43
   tab.click("Play")
   wait(500ms)
   tab.close()
-  expect saved_in(open_island()).day == 46
+  expect saved_in(open_island()).island.day == 46
 }
 
 test "a plot's rest goes on under a pond, and outlasts a reload" {
   set_time_limit(600s)
-  var left = untouched(165)
-  expect left.rests[4] == 64
+  var left = untouched(:free_play, 165)
+  expect left.island.rests[4] == 64
   left.clear(4)
   left.build(4, :pond)
-  for _ in 0..20 { left.pass_day() }
+  pass(edit left, 20)
   tab = open_island(save: left.to_save())
   tab.click("Pond west of the taro")
   tab.click("Remove")
@@ -107,21 +92,22 @@ test "a plot's rest goes on under a pond, and outlasts a reload" {
   tab.click("Play")
   expect test_tabs.becomes_true(10s, () => tab.count(css(".resting")) == 0)
   tab.click("Empty plot west of the taro")
-  expect saved_in(tab).day == 185 + 44 and tab.texts(css(".tag[aria-pressed=true]")) == ["Idle"]
+  expect saved_in(tab).island.day == 185 + 44
+    and tab.texts(css(".tag[aria-pressed=true]")) == ["Idle"]
 }
 
 test "old notices aren't shown again, and new ones are" {
   set_time_limit(600s)
-  var left = untouched(716)
-  left.sink_well(0, 22)
+  var left = untouched(:free_play, 716)
+  left.build(0, :well(Well(22, 0)))
   left.set_rate(0, 8000)
   left.pass_day()
   tab = open_island(save: left.to_save())
   wait(500ms)
-  expect left.rests[0] == 75 and notices(tab) == []
+  expect left.island.rests[0] == 75 and notices(tab) == []
   tab.click("Play")
   wait(500ms)
-  expect notices(tab) == ["Year 2 gave {saved_in(tab).harvests[1]} of 40 baskets."]
+  expect notices(tab) == ["Year 2 gave {saved_in(tab).island.harvests[1]} of 40 baskets."]
 }
 
 test "in Hurry, a well's second shut-off notice replaces its first, and has its own five seconds" {
@@ -138,7 +124,7 @@ test "in Hurry, a well's second shut-off notice replaces its first, and has its 
   tab.type("Depth", "22")
   wait(250ms)
   tab.click("Pause")
-  expect saved_in(tab).rests[4] == 70
+  expect saved_in(tab).island.rests[4] == 70
   for time in [0s, 4s] {
     wait(time)
     expect notices(tab) == ["{west_well} shut off by salt."]
@@ -150,7 +136,7 @@ test "in Hurry, a well's second shut-off notice replaces its first, and has its 
 
 test "a save with a litre too many, or that's cut off, gives way to the opening island" {
   set_time_limit(600s)
-  text = untouched(400).to_save()
+  text = untouched(:free_play, 400).to_save()
   (before, some(after)) = text.cut_text(`"litres":6000,`) else panic("no cell is just full")
   is_cut_off = each(false, true)
   tab = open_island(
@@ -163,7 +149,7 @@ test "a save with a litre too many, or that's cut off, gives way to the opening 
   expect notices(tab) == ["Your saved island couldn't be used, so this is a new one."]
   wait(500ms)
   tab.reload()
-  expect saved_in(tab).to_save() == untouched(3).to_save() and notices(tab) == []
+  expect saved_in(tab).to_save() == untouched(:free_play, 3).to_save() and notices(tab) == []
 }
 
 test "if the browser refuses to save, the game says so once, plays on, and saves when it can" {
@@ -179,7 +165,7 @@ test "if the browser refuses to save, the game says so once, plays on, and saves
   expect notices(tab) == [] and tab.stored(:local, "island") is none
   tab.set_storage_full(false)
   tab.hide()
-  expect saved_in(tab).day == 72
+  expect saved_in(tab).island.day == 72
 }
 
 test "a second tab that's left paused doesn't undo what was built in the first" {
@@ -211,7 +197,7 @@ test "when two tabs both play, the latest save wins, whole" {
   second.click("Pause")
   second.close()
   first.close()
-  expect saved_in(open_island()).to_save() == untouched(9).to_save()
+  expect saved_in(open_island()).to_save() == untouched(:free_play, 9).to_save()
 }
 
 test "removing a cistern that holds water asks first, while time stands still" {
@@ -233,10 +219,10 @@ test "removing a cistern that holds water asks first, while time stands still" {
   tab.click("Remove")
   tab.click("Remove it")
   expect audited_line(tab, "Gone to the sea") == (sea.0 + 151_820, sea.1)
-  expect (saved_in(tab).day, saved_in(tab).plots[7]) == (60, :empty)
+  expect (saved_in(tab).island.day, saved_in(tab).island.plots[7]) == (60, :empty)
   wait(250ms)
   tab.click("Pause")
-  expect saved_in(tab).day == 66
+  expect saved_in(tab).island.day == 66
 }
 
 test "a well, or an empty cistern or pond, goes with no question" {
@@ -251,8 +237,8 @@ test "a well, or an empty cistern or pond, goes with no question" {
 
 test "Start again asks first, and then the opening island plays in place of the saved one" {
   set_time_limit(600s)
-  var left = untouched(900)
-  left.sink_well(0, 22)
+  var left = untouched(:free_play, 900)
+  left.build(0, :well(Well(22, 0)))
   left.pass_day()
   tab = open_island(save: left.to_save())
   tab.click("Hurry")
@@ -261,26 +247,26 @@ test "Start again asks first, and then the opening island plays in place of the 
   tab.click("Cancel")
   expect speed_of(tab) == "Hurry"
   tab.click("Pause")
-  expect left.rests[0] == 75 and tab.stored(:local, "island") == left.to_save()
+  expect left.island.rests[0] == 75 and tab.stored(:local, "island") == left.to_save()
   expect tab.texts(css(".date")) == ["Year 3, dry season"]
 
   tab.click("Start again")
   tab.click("Free play")
-  expect saved_in(tab) == opening_island() and speed_of(tab) == "Play"
+  expect saved_in(tab).island == opening_island() and speed_of(tab) == "Play"
   viewer.draw(tab)
   expect [20.0, 26.5, 29.5].map(y => viewer.hue_at(tab, 62.0, y)) == [:aqua, :pink, :violet]
   expect notices(tab) == []
   tab.reload()
   expect tab.texts(css(".date")) == ["Year 1, rainy season"]
     and tab.count(css(".salty, .resting")) == 0
-  expect saved_in(tab).to_save() == untouched(3).to_save()
+  expect saved_in(tab).to_save() == untouched(:free_play, 3).to_save()
 }
 
 test "Start again replaces another tab's save, even from an island that hasn't changed" {
   set_time_limit(600s)
   tab = open_island()
-  tab.store(:local, "island", untouched(40).to_save())
+  tab.store(:local, "island", untouched(:free_play, 40).to_save())
   tab.click("Start again")
   tab.click("Free play")
-  expect saved_in(tab) == opening_island()
+  expect saved_in(tab).island == opening_island()
 }

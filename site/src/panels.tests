@@ -1,15 +1,14 @@
 // Tests that the panels leave the wells in view.
 import random
 import test_tabs { BoundingBox, BrowserTab, css, wait }
+import ./player { east_well, undo_button, west_well }
 import ./rules/island { Island }
 import ./rules/playing { pass }
 import ./rules/session
 import ./rules/well { Well }
-import ./viewer { open_island }
+import ./viewer { middle, open_island }
 
 with test_tabs
-
-fn middle(box: BoundingBox) -> (F64, F64) { (box.x + box.width / 2.0, box.y + box.height / 2.0) }
 
 // Where a well's foot is, going by its label and the scale of depth.
 fn foot(tab: BrowserTab, label: BoundingBox, depth: F64) -> BoundingBox {
@@ -32,7 +31,7 @@ test "the western well's label and foot can both be seen when it's set to 22 m" 
   tab = open_island(width: width, height: height)
   tab.click("Pause")
   wait(250ms)
-  tab.press_in("Well west of the taro", "enter")
+  tab.press_in(west_well, "enter")
   tab.type("Depth", "22")
   label = tab.bounding_box(css(".tag[aria-pressed=true]"))
   place = foot(tab, label, 22.0)
@@ -72,11 +71,7 @@ fn window_sizes() -> List<(Int, Int)> {
 test "in any window, no panel covers any well's label or foot, and the Ledger fits across" {
   set_time_limit(600s)
   tab = open_island(width: 667, height: 480)
-  for name in [
-    "Well west of the papayas",
-    "Cistern east of the maize",
-    "Pond west of the bananas",
-  ] {
+  for name in [east_well, "Cistern east of the maize", "Pond west of the bananas"] {
     tab.press_in(name, "enter")
     tab.press_in("Remove", "enter")
   }
@@ -132,7 +127,7 @@ test "in any window, a challenge's panels leave the wells in view, and the Recor
   expect tab.has_text(css(".toast"), "A hungry year")
 
   // A lone well has the most gardens for its panel to list.
-  tab.press_in("Well west of the papayas", "enter")
+  tab.press_in(east_well, "enter")
   tab.press_in("Remove", "enter")
   for (width, height) in window_sizes() {
     tab.resize(width, height)
@@ -215,7 +210,7 @@ test "in any window, Undo is in view with all its words, and a move doesn't shif
     tab.press_in("Cistern east of the papayas", "enter")
     clearing = tab.bounding_box(css(".clearing"))
     tab.press_in("Remove", "enter")
-    tab.press_in("Well west of the taro", "enter")
+    tab.press_in(west_well, "enter")
     (undo, words) = (tab.bounding_box(css(".undo")), tab.bounding_box(css(".undo small")))
     window = BoundingBox { x: 0.0, y: 0.0, width: F64(width), height: F64(height) }
     expect (width, height, is_inside(words, undo), is_inside(undo, window))
@@ -223,7 +218,7 @@ test "in any window, Undo is in view with all its words, and a move doesn't shif
     others = tab.bounding_boxes(css(".panel:not(.undo), .clearing"))
     expect (width, height, others.count(box => box.overlaps(undo))) == (width, height, 0)
     expect tab.bounding_box(css(".clearing")) == clearing
-    tab.click(css(".undo button"))
+    tab.click(undo_button)
   }
 }
 

@@ -2,29 +2,24 @@
 // window's top left corner.
 import random
 import test_tabs { BrowserTab, css, wait }
+import ./player { east_well, undo_button, west_well }
+import ./rules/playing { untouched }
 import ./rules/plots { Plot }
-import ./rules/playing { pass }
-import ./rules/session { Kind, Session }
+import ./rules/session { Kind }
 import ./scene/stage
-import ./viewer { open_island }
+import ./viewer { middle, open_island, saved_in }
 
 with test_tabs
 
 type Place = (F64, F64)
 type Pointer = mouse | finger
 
-const undo_button = css(".undo button")
-const west_well = "Well west of the taro"
-const east_well = "Well west of the papayas"
-
-// The opening island, paused after this many untouched days.
-fn open_game(width: Int, height: Int, kind: Kind = :challenge, days: Int = 0) -> BrowserTab {
-  var left = Session(kind)
-  pass(edit left, days)
+// The opening island, paused after this many untouched days. A narrow window has a touch screen.
+fn open_window(width: Int, height: Int, kind: Kind = :challenge, days: Int = 0) -> BrowserTab {
   tab = open_island(
     width: width,
     height: height,
-    save: left.to_save(),
+    save: untouched(kind, days).to_save(),
     has_touch_screen: width <= 820,
   )
   tab.set_frame_rate(1)
@@ -78,10 +73,7 @@ fn double_click(tab: BrowserTab, pointer: Pointer, at: Place, slip: Place = (0.0
   click(tab, pointer, (at.0 + slip.0, at.1 + slip.1))
 }
 
-fn middle_of(tab: BrowserTab, target: Str) -> Place {
-  box = tab.bounding_box(target)
-  (box.x + box.width / 2.0, box.y + box.height / 2.0)
-}
+fn middle_of(tab: BrowserTab, target: Str) -> Place { middle(tab.bounding_box(target)) }
 
 // All that a move can change. `works` is from west to east, with a well's depth and its pump.
 data Outcome { works: Text, baskets: Int, offer: Text }
@@ -90,8 +82,7 @@ const opening_works = "_ _ pond _ 11/8000 _ _ cistern 3/2400 _"
 const as_opened = Outcome { works: opening_works, baskets: 10, offer: "Undo" }
 
 fn outcome(tab: BrowserTab) -> Outcome {
-  text = tab.stored(:local, "island") else panic("nothing is saved")
-  saved = Session.from_save(text) else panic("the save is unusable")
+  saved = saved_in(tab)
   Outcome {
     works: saved.island.plots.map(plot => word_for(plot)).join(" "),
     baskets: saved.barn()?.baskets else 0,
@@ -139,7 +130,7 @@ fn tidy(tab: BrowserTab) {
 
 test "a tap or a double click that sinks a well doesn't press Remove in the panel that it opens" {
   set_time_limit(600s)
-  tab = open_game(390, 844, days: 165)
+  tab = open_window(390, 844, days: 165)
   if each(Pointer.finger, Pointer.mouse) == :finger {
     click(tab, :finger, (285.0, 678.0))
   } else {
@@ -159,7 +150,7 @@ test "a tap or a double click that sinks a well doesn't press Remove in the pane
 
 test "a tap under a well only selects it" {
   set_time_limit(600s)
-  tab = open_game(820, 1180)
+  tab = open_window(820, 1180)
   for (at, well) in [((717.0, 1015.0), east_well), ((346.0, 1050.0), west_well)] {
     click(tab, :finger, at)
     expect titles(tab) == [well] and outcome(tab) == as_opened and tab.is_disabled(undo_button)
@@ -170,7 +161,7 @@ test "a tap under a well only selects it" {
 
 test "a right click builds nothing, and a left one there does" {
   set_time_limit(600s)
-  tab = open_game(1280, 720, kind: :free_play)
+  tab = open_window(1280, 720, kind: :free_play)
   expect middle_of(tab, css("canvas")) == (640.0, 360.0)
   tab.right_click(css("canvas"))
   wait(1s)
@@ -182,7 +173,7 @@ test "a right click builds nothing, and a left one there does" {
 test "wherever a control is about to appear, a tap does just what a mouse's click does" {
   set_time_limit(600s)
   (width, height) = each((390, 844), (820, 1180))
-  tab = open_game(width, height, kind: :free_play)
+  tab = open_window(width, height, kind: :free_play)
   var luck = random.new(width)
   for at in places_on_panel(tab, edit luck) + places_on_panel(tab, edit luck) {
     results = [Pointer.mouse, Pointer.finger].map(pointer => {
@@ -198,7 +189,7 @@ test "wherever a control is about to appear, a tap does just what a mouse's clic
 
 test "a control that comes under a pointer that's already down isn't pressed" {
   set_time_limit(600s)
-  tab = open_game(1280, 720)
+  tab = open_window(1280, 720)
   var luck = random.new(1)
   tab.press_in(west_well, "enter")
   for pointer in Pointer.all {
@@ -216,7 +207,7 @@ test "a control that comes under a pointer that's already down isn't pressed" {
 
 test "a click that slips sideways builds on the plot that it began on, and a drag where it ends" {
   set_time_limit(600s)
-  tab = open_game(1120, 773, kind: :free_play)
+  tab = open_window(1120, 773, kind: :free_play)
 
   // In this window, the empty plots on either side of the huts meet at 640.
   for pointer in Pointer.all {
@@ -243,7 +234,7 @@ test "a click that slips sideways builds on the plot that it began on, and a dra
 
 test "a double click on a question's button builds nothing behind it, and a later click does" {
   set_time_limit(600s)
-  tab = open_game(1280, 720, days: 120)
+  tab = open_window(1280, 720, days: 120)
   for target in ["Cistern east of the maize", "Remove"] {
     tab.click(target)
     wait(1s)
@@ -269,7 +260,7 @@ test "a double click on a question's button builds nothing behind it, and a late
 test "a double click or two taps on Remove only remove the well, so Undo brings it back" {
   set_time_limit(600s)
   (pointer, width, height) = each((Pointer.mouse, 1920, 950), (Pointer.finger, 390, 844))
-  tab = open_game(width, height, kind: :free_play)
+  tab = open_window(width, height, kind: :free_play)
   click(tab, pointer, middle_of(tab, west_well))
   double_click(tab, pointer, middle_of(tab, "Remove"))
   expect tab.count(css(".vacant")) == 7
@@ -298,7 +289,7 @@ test "on any control, a double click that slips a little does just what one clic
   (pointer, width, height) = each((Pointer.mouse, 1280, 720), (Pointer.finger, 390, 844))
 
   // By now the cistern has water, so removing it asks first.
-  tab = open_game(width, height, kind: :free_play, days: 30)
+  tab = open_window(width, height, kind: :free_play, days: 30)
   save = tab.stored(:local, "island")
   var luck = random.new(width)
   for (before, target) in scenes {
@@ -320,7 +311,7 @@ test "on any control, a double click that slips a little does just what one clic
 
 test "a double click on a well builds nothing if its second half slips to the next plot" {
   set_time_limit(600s)
-  tab = open_game(1120, 773, kind: :free_play)
+  tab = open_window(1120, 773, kind: :free_play)
 
   // In this window, the western well's plot ends at 560.
   for pointer in Pointer.all {
@@ -331,7 +322,7 @@ test "a double click on a well builds nothing if its second half slips to the ne
 
 test "a second click counts once half a second has passed" {
   set_time_limit(600s)
-  tab = open_game(390, 844, kind: :free_play)
+  tab = open_window(390, 844, kind: :free_play)
   save = tab.stored(:local, "island")
   for pointer in Pointer.all {
     for (pause, offer) in [
@@ -353,7 +344,7 @@ test "a second click counts once half a second has passed" {
 test "a quick second press counts if it's elsewhere, or if the first changed nothing there" {
   set_time_limit(600s)
   pointer = each(Pointer.all)
-  tab = open_game(1120, 773, kind: :free_play)
+  tab = open_window(1120, 773, kind: :free_play)
   double_click(tab, pointer, (220.0, 400.0), slip: (40.0, 0.0))
   expect tab.count(css(".vacant")) == 4
 
@@ -367,7 +358,7 @@ test "a quick second press counts if it's elsewhere, or if the first changed not
 
 test "a quick second touch doesn't slide the pump that has come under it, and a later tap sets it" {
   set_time_limit(600s)
-  tab = open_game(820, 1180)
+  tab = open_window(820, 1180)
   at = (346.0, 1050.0)
   put_down(tab, :finger, at)
   lift(tab, :finger)
@@ -386,7 +377,7 @@ test "a quick second touch doesn't slide the pump that has come under it, and a 
 test "a slide by a key that loses the focus is dropped in a challenge, and kept in free play" {
   set_time_limit(600s)
   kind = each(Kind.all)
-  tab = open_game(1280, 720, kind: kind)
+  tab = open_window(1280, 720, kind: kind)
   tab.click(west_well)
   tab.focus("Depth")
   tab.key_down("right")
@@ -407,7 +398,7 @@ test "a slide by a key that loses the focus is dropped in a challenge, and kept 
 
 test "a drag that raises a well is shown as free, and leaves its hole as deep as it was" {
   set_time_limit(600s)
-  tab = open_game(1280, 720)
+  tab = open_window(1280, 720)
   put_down(tab, :mouse, (592.0, 390.0))
   slide(tab, :mouse, (592.0, 329.0))
   expect tab.texts(css(".planned span")) == ["6 m", "Free"]
@@ -419,7 +410,7 @@ test "a drag that raises a well is shown as free, and leaves its hole as deep as
 
 test "Undo ends a press that would build, unless there's nothing to undo" {
   set_time_limit(600s)
-  tab = open_game(1280, 720)
+  tab = open_window(1280, 720)
   tab.press("3")
   tab.press_in("Empty plot west of the melons", "enter")
   expect tab.is_visible("Pond west of the melons")
@@ -444,7 +435,7 @@ test "Undo ends a press that would build, unless there's nothing to undo" {
 
 test "Undo leaves its preview to a mouse that's only pointing" {
   set_time_limit(600s)
-  tab = open_game(1280, 720)
+  tab = open_window(1280, 720)
   tab.press_in("Empty plot west of the melons", "enter")
   slide(tab, :mouse, (735.0, 280.0))
   tab.press("ctrl+z")
@@ -453,7 +444,7 @@ test "Undo leaves its preview to a mouse that's only pointing" {
 
 test "a press builds with the tool that's in hand when it's let go" {
   set_time_limit(600s)
-  tab = open_game(1280, 720)
+  tab = open_window(1280, 720)
   put_down(tab, :mouse, (735.0, 280.0))
   tab.press("3")
   expect tab.texts(css(".planned span")) == ["4 baskets"]
@@ -463,7 +454,7 @@ test "a press builds with the tool that's in hand when it's let go" {
 
 test "Escape doesn't cancel a drag in the picture, which is still one move" {
   set_time_limit(600s)
-  tab = open_game(1120, 773, kind: :free_play)
+  tab = open_window(1120, 773, kind: :free_play)
   put_down(tab, :mouse, (505.0, 400.0))
   slide(tab, :mouse, (505.0, 428.0))
   tab.press("escape")
@@ -486,7 +477,7 @@ fn stroke(tab: BrowserTab, finger: Int, to: Place) {
 
 // On a phone's screen, with the eastern well raised to 2 m so that there's something to undo.
 fn open_for_pinching(kind: Kind) -> BrowserTab {
-  tab = open_game(390, 844, kind: kind)
+  tab = open_window(390, 844, kind: kind)
   tab.press_in(east_well, "enter")
   tab.press_in("Depth", "home")
   tab.scroll_by(css(".window"), middle_of(tab, west_well).0 - 150.0, 0.0)
@@ -572,7 +563,7 @@ test "wherever its fingers land and go, a touch with more than one changes nothi
 test "a mouse and a finger that are both down on the picture change nothing" {
   set_time_limit(600s)
   (first, second) = each((Pointer.mouse, Pointer.finger), (Pointer.finger, Pointer.mouse))
-  tab = open_game(1120, 773, kind: :free_play)
+  tab = open_window(1120, 773, kind: :free_play)
   put_down(tab, first, (505.0, 400.0))
   slide(tab, first, (505.0, 442.0))
   expect tab.value("Depth") == "14"
@@ -585,7 +576,7 @@ test "a mouse and a finger that are both down on the picture change nothing" {
 test "one finger's slide that's interrupted is dropped in a challenge, and kept in free play" {
   set_time_limit(600s)
   (kind, depth) = each((Kind.challenge, "11"), (Kind.free_play, "12"))
-  tab = open_game(390, 844, kind: kind)
+  tab = open_window(390, 844, kind: kind)
   tab.press_in(west_well, "enter")
   at = middle_of(tab, "Depth")
   touch(tab, 1, (at.0 + 30.0, at.1))
@@ -603,7 +594,7 @@ test "one finger's slide that's interrupted is dropped in a challenge, and kept 
 
 test "no tool builds on the barn or in the sky, but a tower is picked, and the sand is dug" {
   set_time_limit(600s)
-  tab = open_game(1280, 720)
+  tab = open_window(1280, 720)
   tab.point_at(css("html"), 660.0, 150.0)
   expect tab.count(css(".planned")) == 0
   for tool in ["3", "2", "1"] {
@@ -632,7 +623,7 @@ test "wherever a press begins, it shows a price and builds just if it ends in th
   pointer = each(Pointer.all)
 
   // The barn can pay for anything.
-  tab = open_game(1120, 793, days: 165)
+  tab = open_window(1120, 793, days: 165)
   var luck = random.new(Int(pointer))
   for round in 0..18 {
     // There's one of these in each empty plot, clear of its +.
@@ -658,7 +649,7 @@ test "wherever a press begins, it shows a price and builds just if it ends in th
 
 test "above the ground, a click picks just what stands there, and a well can be dragged" {
   set_time_limit(600s)
-  tab = open_game(1120, 793)
+  tab = open_window(1120, 793)
   picks: List<(F64, List<Text>)> = [
     (33.0, ["Pond west of the bananas"]),
     (54.0, []),

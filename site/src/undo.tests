@@ -1,40 +1,19 @@
 // Tests of Undo, as it's used on the page.
 import test_tabs { BrowserTab, css, wait }
+import ./player { click_at, drag_through, east_well, point_at, slide_to, undo_button, west_well }
 import ./rules/session { Kind, Session }
-import ./viewer { audited_line, click_at, open_island, point_at }
+import ./viewer { audited_line, barn, open_game, open_island, saved_in }
 
 with test_tabs
 
-const button = css(".undo button")
-const west_well = "Well west of the taro"
-const east_well = "Well west of the papayas"
-
-// It's paused. The dock is a line taller in a challenge, so the window is too.
-fn open_game(saved: Session) -> BrowserTab {
-  open_island(height: if saved.mode is :challenge(_) { 793 } else { 773 }, save: saved.to_save())
-}
-
 // What the button says, if it's enabled.
 fn offer(tab: BrowserTab) -> Text? {
-  if tab.is_disabled(button) { none } else { tab.name_of(button) }
+  if tab.is_disabled(undo_button) { none } else { tab.name_of(undo_button) }
 }
-
-fn barn(tab: BrowserTab) -> Text { tab.texts(css(".standing b"))[1] }
 
 fn settings(tab: BrowserTab, well: Str) -> List<Text> {
   tab.press_in(well, "enter")
   tab.texts(css(".sliders b"))
-}
-
-fn slide_to(tab: BrowserTab, depth: Int) {
-  tab.press_in(west_well, "enter")
-  tab.type("Depth", "{depth}")
-  tab.focus("Pump")
-}
-
-fn saved_in(tab: BrowserTab) -> Session {
-  text = tab.stored(:local, "island") else panic("nothing is saved")
-  Session.from_save(text) else panic("the save is unusable")
 }
 
 // Plays until this day, and pauses.
@@ -58,7 +37,7 @@ test "Undo takes back a well that was sunk, by its button or either shortcut" {
     tab.click("Empty plot west of the maize")
     expect barn(tab) == "2" and offer(tab) == "Undo sinking well west of the maize"
     expect settings(tab, east_well)[0] == "1,000 L a day"
-    if key == "" { tab.click(button) } else { tab.press(key) }
+    if key == "" { tab.click(undo_button) } else { tab.press(key) }
     expect barn(tab) == "10" and offer(tab) is none and saved_in(tab) == Session(:challenge)
     expect tab.texts(css(".sliders b"))[0] == "2,400 L a day"
   }
@@ -73,7 +52,7 @@ test "Undo takes back a lowering, and leaves a pump that was set since" {
   tab.click("Empty plot west of the maize")
   expect tab.is_visible("That can't be paid for. The barn lacks 3 baskets.")
   expect barn(tab) == "7" and offer(tab) == "Undo lowering well west of the taro"
-  tab.click(button)
+  tab.click(undo_button)
   expect settings(tab, west_well) == ["3,000 L a day", "11 m"] and barn(tab) == "10"
   slide_to(tab, 14)
   expect barn(tab) == "7"
@@ -87,7 +66,7 @@ test "Undo puts back a removed well, with its depth, pump and hole" {
   tab.click("Remove")
   expect settings(tab, east_well)[0] == "7,000 L a day"
   expect offer(tab) == "Undo removing well west of the taro"
-  tab.click(button)
+  tab.click(undo_button)
 
   // The keys still work, though the button that had the focus is disabled.
   tab.press("3")
@@ -105,7 +84,7 @@ test "Undo works while time runs, and the Record doesn't count the baskets as sp
   tab.click("Play")
   wait(4s)
   expect barn(tab) == "5"
-  tab.click(button)
+  tab.click(undo_button)
   expect barn(tab) == "12" and saved_in(tab).island.day == 24
   tab.click("Hurry")
   wait(14s)
@@ -146,14 +125,6 @@ test "Undo goes back one move only, and a reload or starting again forgets it" {
   expect offer(tab) is none
 }
 
-// Takes hold of the western well at the first of these depths, and drags it through the rest.
-fn drag_through(tab: BrowserTab, depths: [Int]) {
-  for at, depth in depths {
-    point_at(tab, 46.5, F64(depth) * 1.4)
-    if at == 0 { tab.pointer_down() }
-  }
-}
-
 test "in free play a whole drag is one change, and a click on the well is none" {
   set_time_limit(600s)
   tab = open_game(Session(:free_play))
@@ -161,7 +132,7 @@ test "in free play a whole drag is one change, and a click on the well is none" 
   tab.pointer_up()
   click_at(tab, 46.5, 5.0 * 1.4)
   expect tab.value("Depth") == "5" and offer(tab) == "Undo raising well west of the taro"
-  tab.click(button)
+  tab.click(undo_button)
   expect tab.value("Depth") == "11" and offer(tab) is none
 
   for depths in [[11, 20], [20, 5]] {
@@ -169,7 +140,7 @@ test "in free play a whole drag is one change, and a click on the well is none" 
     tab.pointer_up()
   }
 
-  tab.click(button)
+  tab.click(undo_button)
   expect tab.value("Depth") == "20"
 }
 
@@ -254,7 +225,7 @@ test "undoing a cistern that has gathered water asks first, while time stands st
 
   tab.click("Pause")
   held = saved_in(tab).island.litres_on(5)
-  tab.click(button)
+  tab.click(undo_button)
   expect held > 0 and tab.is_visible("Its {held.with_commas()} L would go to the sea.")
   tab.click("Undo it")
   expect barn(tab) == "12" and audited_line(tab, "Gone to the sea").0 == sea + held
@@ -272,7 +243,7 @@ test "Remove and Undo each name the pond that they ask about, and its water" {
   expect saved_in(tab).island.day == 24 and barn(tab) == "8"
   for (control, question, answer) in [
     (Text("Remove"), "Remove this pond?", "Cancel"),
-    (button, "Undo building this pond?", "Undo it"),
+    (undo_button, "Undo building this pond?", "Undo it"),
   ] {
     tab.click(control)
     expect tab.is_visible(question) and tab.is_visible("Its 15,588 L would go to the sea.")

@@ -1,5 +1,6 @@
-// Helpers for tests that open the page and look at it.
-import test_tabs { BrowserTab, css, open_blank_tab, wait }
+// Helpers for tests that open the page and read it. player.tests has those that play on it.
+import test_tabs { BoundingBox, BrowserTab, css, open_blank_tab, wait }
+import ./rules/session { Session }
 
 // At the usual size, one of the picture's units is ten pixels.
 pub fn open_island(
@@ -19,7 +20,36 @@ pub fn open_island(
   tab
 }
 
-fn pixel(x: F64, y: F64) -> (F64, F64) { (40.0 + x * 10.0, 301.0 + y * 10.0) }
+// It's paused. The dock is a line taller in a challenge, so the window is too, which keeps the
+// picture in its usual place.
+pub fn open_game(saved: Session) -> BrowserTab {
+  open_island(height: if saved.mode is :challenge(_) { 793 } else { 773 }, save: saved.to_save())
+}
+
+pub fn saved_in(tab: BrowserTab) -> Session {
+  text = tab.stored(:local, "island") else panic("nothing is saved")
+  Session.from_save(text) else panic("the save is unusable")
+}
+
+// ## The panels
+
+pub fn barn(tab: BrowserTab) -> Text { tab.texts(css(".standing b"))[1] }
+
+pub fn standing(tab: BrowserTab) -> List<Text> { tab.texts(css(".standing p")) }
+
+pub fn notices(tab: BrowserTab) -> List<Text> { tab.texts(css(".toast > span")) }
+
+pub fn speed_of(tab: BrowserTab) -> Text {
+  tab.texts(css("[aria-label=Time] [aria-pressed=true]"))[0]
+}
+
+pub fn middle(box: BoundingBox) -> (F64, F64) {
+  (box.x + box.width / 2.0, box.y + box.height / 2.0)
+}
+
+// ## The picture
+
+pub fn pixel(x: F64, y: F64) -> (F64, F64) { (40.0 + x * 10.0, 301.0 + y * 10.0) }
 
 // Drawing in software is slow, so it's only done when there's something to look at.
 pub fn draw(tab: BrowserTab) {
@@ -65,15 +95,7 @@ pub fn brightness_at(tab: BrowserTab, x: F64, y: F64) -> Int {
   (Int(color.r) + color.g + color.b) / 3
 }
 
-pub fn point_at(tab: BrowserTab, x: F64, y: F64) {
-  tab.point_at(css("canvas"), pixel(x, y).0, pixel(x, y).1)
-}
-
-pub fn click_at(tab: BrowserTab, x: F64, y: F64) {
-  point_at(tab, x, y)
-  tab.pointer_down()
-  tab.pointer_up()
-}
+// ## The ledger
 
 // Opens the ledger, checks that both its tables add up to one total, and returns one of its lines.
 pub fn audited_line(tab: BrowserTab, name: Str) -> (Int, Int) {
