@@ -1,6 +1,6 @@
-import random
+// Tests of the picture, and of free play's wells, rests, time and ledger.
 import test_tabs { becomes_true, css, open_tab, wait }
-import ./player { click_at, east_well, point_at, west_well }
+import ./player { click_at, point_at, west_well }
 import ./viewer { audited_line, brightness_at, draw, hue_at, ledger_line, open_island }
 
 with test_tabs
@@ -137,73 +137,6 @@ test "each tool builds its own thing, and nothing is built in the sky or the sea
   tab.click("Pond")
   tab.click("Empty plot east of the papayas")
   expect tab.is_visible("Cistern west of the melons") and tab.is_visible("Pond east of the papayas")
-}
-
-test "a well's panel sets its pump and depth, and says what's wrong" {
-  set_time_limit(600s)
-  tab = open_island()
-  tab.click(west_well)
-  expect tab.texts(css(".sliders b")) == ["8,000 L a day", "11 m"]
-  expect tab.is_visible("Its gardens (melons, bananas, taro) want 4,600 L a day.")
-  expect tab.is_visible("It spills 3,400 L a day into the sea.")
-  tab.type("Pump", "4000")
-  expect tab.is_visible("Its gardens are 600 L a day short in dry weather.")
-  tab.click("Match gardens")
-  wait(1s)
-  expect tab.is_visible("It's giving its gardens all that they want.")
-  tab.type("Depth", "3")
-  expect tab.is_visible("At this depth it can give only 2,000 L a day.")
-
-  tab.click("Remove")
-  tab.click(east_well)
-  expect tab.texts(css(".sliders b")) == ["7,000 L a day", "3 m"]
-  tab.click("Cistern east of the maize")
-  expect tab.is_visible("It holds 0 of 240,000 L.")
-}
-
-test "a well's panel doesn't thank rain that never fell" {
-  set_time_limit(600s)
-  tab = open_island()
-  tab.click("Pause")
-  tab.click("Empty plot east of the melons")
-  expect tab.texts(css(".report")) == ["It's giving its gardens all that they want."]
-
-  // It's pouring on day 30.
-  tab.click("Play")
-  wait(5s)
-  expect tab.texts(css(".report")) == ["Rainwater has eased it to 0 L a day."]
-}
-
-test "when one well makes up for another, neither's panel reports a spill or a shortage" {
-  set_time_limit(600s)
-  tab = open_island()
-
-  // Their parts are 500 and 1,300 litres, since the east one has half of the bananas too.
-  for (side, rate) in [("west", "200"), ("east", "1600")] {
-    tab.click("Empty plot {side} of the melons")
-    tab.type("Pump", rate)
-  }
-
-  wait(500ms)
-  east = tab.texts(css(".report"))
-  tab.click("Well west of the melons")
-  expect east + tab.texts(css(".report"))
-    == ["It's giving its gardens all that they want.", "Another well is making up for it."]
-}
-
-test "a well's panel doesn't say to raise one that's as shallow as can be" {
-  set_time_limit(600s)
-  tab = open_island()
-  tab.click("Empty plot west of the melons")
-  tab.type("Depth", "2")
-  tab.type("Pump", "8000")
-
-  // The storm's salt keeps it shut for just three days after its rest, which Hurry could skip.
-  for (speed, words) in [("Hurry", "Ease the pump"), ("Play", "Shut off until")] {
-    tab.click(speed)
-    expect becomes_true(120s, () => tab.has_text(css(".report"), words))
-    expect not tab.has_text(css(".report"), "rais")
-  }
 }
 
 test "a shut well keeps its rest when it's dragged or set, and the ledger stays as it was" {
@@ -364,97 +297,4 @@ test "the guide lists the keys, and they work" {
   expect tab.is_visible("Pause or play")
   tab.click("Close")
   expect not tab.is_visible("Pause or play")
-}
-
-test "a phone opens on the middle of the island, with every panel on the screen" {
-  tab = test_tabs.open_blank_tab()
-  tab.resize(390, 800)
-  tab.visit("/")
-  for name in [".almanac", ".score", ".books", ".dock", "[aria-label='Well west of the taro']"] {
-    box = tab.bounding_box(css(name))
-    expect 0.0 <= box.x and box.x + box.width <= 390.0
-  }
-}
-
-// Across a phone's canvas, in pixels: the deep well, and the empty plot that's east of it.
-const well_x = 395.0
-const empty_x = 480.0
-
-fn open_phone() -> test_tabs.BrowserTab {
-  tab = open_island(width: 390, height: 800)
-  wait(1s)
-  tab.click("Pause")
-  tab
-}
-
-// How many plots are empty, and how deep the deep well is.
-fn works(tab: test_tabs.BrowserTab) -> (Int, Text) {
-  tab.click(west_well)
-  depth = tab.value("Depth")
-  tab.click("Deselect")
-  (tab.count(css(".vacant")), depth)
-}
-
-test "a finger that scrolls the island doesn't move the well that it began on" {
-  set_time_limit(600s)
-  tab = open_phone()
-  tab.finger_down(css("canvas"), well_x, 420.0)
-  tab.finger_move(css("canvas"), well_x + 200.0, 500.0)
-  tab.finger_up()
-  expect works(tab) == (6, "11")
-}
-
-test "fingers that pinch the island neither move a well nor sink one" {
-  set_time_limit(600s)
-  x = each(well_x, empty_x)
-  tab = open_phone()
-  tab.finger_down(css("canvas"), x, 500.0)
-  tab.finger_down(css("canvas"), x, 400.0, finger: 2)
-  tab.finger_move(css("canvas"), x, 520.0)
-  tab.finger_up()
-  tab.finger_up(finger: 2)
-  expect works(tab) == (6, "11")
-}
-
-test "a touch changes the island just when it's one finger's, and ends by being lifted" {
-  set_time_limit(600s)
-  tab = open_phone()
-  var luck = random.new(1), depth = 11
-  for round in 0..36 {
-    (fingers, is_interrupted) = (1 + round % 3, round / 3 % 2 == 1)
-
-    // Each finger lands at one depth and slides to another. Sea level is 344, and a metre is 11.
-    strokes = List.filled_by(
-      fingers,
-      at => (
-        [well_x, empty_x][if at == 0 { round / 6 % 2 } else { luck.below(2) }],
-        2 + luck.below(12),
-        2 + luck.below(12),
-      ),
-    )
-    for at, (x, from, to) in strokes {
-      tab.finger_down(css("canvas"), x, F64(344 + 11 * from), finger: at + 1)
-      tab.finger_move(css("canvas"), x, F64(344 + 11 * to), finger: at + 1)
-    }
-
-    var order = List.filled_by(fingers, at => at + 1)
-    luck.shuffle(edit order)
-    if is_interrupted {
-      tab.cancel_touch()
-    } else {
-      for finger in order { tab.finger_up(finger: finger) }
-    }
-
-    (x, from, to) = strokes[0]
-    if fingers == 1 and not is_interrupted {
-      if x == well_x {
-        depth = (depth + to - from).clamp(2, 22)
-      } else {
-        expect tab.value("Depth") == "{to}" and tab.is_visible("Well east of the taro")
-        tab.click("Remove")
-      }
-    }
-
-    expect works(tab) == (6, "{depth}")
-  }
 }

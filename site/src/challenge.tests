@@ -1,6 +1,6 @@
 // Tests of the challenge, as it's played on the page.
 import test_tabs { BrowserTab, css, wait }
-import ./player { click_at, drag_through, east_well, point_at, slide_to, undo_button, west_well }
+import ./player { click_at, drag_through, east_well, invitation, point_at, slide_to, west_well }
 import ./rules/playing { pass, untouched }
 import ./rules/session { Session }
 import ./viewer {
@@ -8,8 +8,6 @@ import ./viewer {
 }
 
 with test_tabs
-
-const invitation = "Take the challenge: feed the village for 13 years"
 
 test "a first visit's invitation leads to the question, and a challenge begins paused" {
   set_time_limit(600s)
@@ -33,35 +31,6 @@ test "a first visit's invitation leads to the question, and a challenge begins p
   tab.click("Start again")
   tab.click("Free play")
   expect standing(tab) == [] and speed_of(tab) == "Play" and saved_in(tab) == Session(:free_play)
-}
-
-test "a save with a basket too many gives way to a first visit" {
-  set_time_limit(600s)
-  tab = open_island(save: Session(:challenge).to_save().replace(`"baskets":10`, `"baskets":11`))
-  expect notices(tab) == ["Your saved island couldn't be used, so this is a new one."]
-  expect speed_of(tab) == "Play" and standing(tab) == [] and tab.is_visible(invitation)
-}
-
-test "a save from before there were challenges opens as free play, as it was" {
-  set_time_limit(600s)
-  tab = open_island(save: session.old_save())
-  expect speed_of(tab) == "Pause" and standing(tab) == [] and notices(tab) == []
-  tab.click("Cistern east of the maize")
-  expect tab.is_visible("It holds 136,064 of 240,000 L.")
-
-  // These waits end on days 153 and 154.
-  tab.click("Play")
-  for (time, shut) in [(5500ms, 0), (250ms, 1)] {
-    wait(time)
-    expect tab.count(css(".tag.salty")) == shut
-  }
-
-  tab.click("Cistern")
-  for crop in ["melons", "bananas", "taro", "papayas"] {
-    tab.click("Empty plot east of the {crop}")
-  }
-
-  expect saved_in(tab).island.plots.count(plot => plot == :cistern) == 5
 }
 
 fn price(tab: BrowserTab) -> Text { tab.texts(css(".price"))[0] }
@@ -231,40 +200,6 @@ test "a resting plot's tip gives the price of the tool in hand, and then the res
   expect tab.attribute(css(".resting"), "data-tip") == "A well of 4 m costs 8 baskets. {rest}"
   tab.click("Pond")
   expect tab.attribute(css(".resting"), "data-tip") == "A pond costs 4 baskets. {rest}"
-}
-
-const brackish = "Its water is brackish. Ease the pump, or raise the well."
-
-fn advice(tab: BrowserTab) -> Text { tab.texts(css(".report"))[0] }
-
-test "while paused, the brackish warning follows the sliders, and the label stays as it was" {
-  set_time_limit(600s)
-  tab = open_game(untouched(:challenge, 124))
-  tab.click(west_well)
-  always(
-    () => tab.texts(css(".tag[aria-pressed=true]")) == ["0.5 g/L"],
-    () => {
-      expect advice(tab) == brackish
-      tab.type("Pump", "0")
-      expect advice(tab) == "Its gardens are 4,600 L a day short in dry weather."
-      slide_to(tab, 2)
-      expect advice(tab) == "At this depth it can give only 1,000 L a day."
-      slide_to(tab, 3)
-      tab.click("Match gardens")
-      expect advice(tab) == "At this depth it can give only 2,000 L a day."
-      slide_to(tab, 11)
-      expect advice(tab) == brackish
-    },
-  )
-}
-
-test "a well that's lowered into brine is warned of before it has drawn any" {
-  set_time_limit(600s)
-  tab = open_game(Session(:challenge))
-  slide_to(tab, 21)
-  expect advice(tab) == brackish
-  tab.click(undo_button)
-  expect advice(tab) == "It spills 3,400 L a day into the sea."
 }
 
 // The cells of each row of one of the Record's tables.

@@ -1,9 +1,10 @@
+// Tests of the save, and of the questions that come before anything is lost.
 import test_tabs { css, wait }
-import ./player { west_well }
+import ./player { invitation, west_well }
 import ./rules/playing { pass, untouched }
-import ./rules/session { opening_island }
+import ./rules/session { old_save, opening_island }
 import ./rules/well { Well }
-import ./viewer { audited_line, notices, open_island, saved_in, speed_of }
+import ./viewer { audited_line, notices, open_island, saved_in, speed_of, standing }
 
 with test_tabs
 
@@ -150,6 +151,35 @@ test "a save with a litre too many, or that's cut off, gives way to the opening 
   wait(500ms)
   tab.reload()
   expect saved_in(tab).to_save() == untouched(:free_play, 3).to_save() and notices(tab) == []
+}
+
+test "a save with a basket too many gives way to a first visit" {
+  set_time_limit(600s)
+  tab = open_island(save: Session(:challenge).to_save().replace(`"baskets":10`, `"baskets":11`))
+  expect notices(tab) == ["Your saved island couldn't be used, so this is a new one."]
+  expect speed_of(tab) == "Play" and standing(tab) == [] and tab.is_visible(invitation)
+}
+
+test "a save from before there were challenges opens as free play, as it was" {
+  set_time_limit(600s)
+  tab = open_island(save: old_save())
+  expect speed_of(tab) == "Pause" and standing(tab) == [] and notices(tab) == []
+  tab.click("Cistern east of the maize")
+  expect tab.is_visible("It holds 136,064 of 240,000 L.")
+
+  // These waits end on days 153 and 154.
+  tab.click("Play")
+  for (time, shut) in [(5500ms, 0), (250ms, 1)] {
+    wait(time)
+    expect tab.count(css(".tag.salty")) == shut
+  }
+
+  tab.click("Cistern")
+  for crop in ["melons", "bananas", "taro", "papayas"] {
+    tab.click("Empty plot east of the {crop}")
+  }
+
+  expect saved_in(tab).island.plots.count(plot => plot == :cistern) == 5
 }
 
 test "if the browser refuses to save, the game says so once, plays on, and saves when it can" {

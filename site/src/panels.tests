@@ -47,6 +47,16 @@ test "the western well's label and foot can both be seen when it's set to 22 m" 
   expect color.r > 180 and color.r > color.b
 }
 
+test "a phone opens on the middle of the island, with every panel on the screen" {
+  tab = test_tabs.open_blank_tab()
+  tab.resize(390, 800)
+  tab.visit("/")
+  for name in [".almanac", ".score", ".books", ".dock", "[aria-label='Well west of the taro']"] {
+    box = tab.bounding_box(css(name))
+    expect 0.0 <= box.x and box.x + box.width <= 390.0
+  }
+}
+
 test "the Ledger fits across a small phone" {
   set_time_limit(600s)
   tab = open_island(width: 375, height: 553)

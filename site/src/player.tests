@@ -4,6 +4,7 @@ import ./viewer { pixel }
 
 pub const west_well = "Well west of the taro"
 pub const east_well = "Well west of the papayas"
+pub const invitation = "Take the challenge: feed the village for 13 years"
 pub const undo_button = css(".undo button")
 
 // This is in column x, at y units below the sea, in a window of the usual size.

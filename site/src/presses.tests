@@ -590,6 +590,91 @@ test "one finger's slide that's interrupted is dropped in a challenge, and kept 
   expect tab.is_disabled(undo_button)
 }
 
+// ## Scrolling and pinching the picture
+
+// Across a phone's canvas, in pixels: the western well, and the empty plot that's east of it.
+const well_x = 395.0
+const empty_x = 480.0
+
+fn open_phone() -> BrowserTab {
+  tab = open_island(width: 390, height: 800)
+  wait(1s)
+  tab.click("Pause")
+  tab
+}
+
+// How many plots are empty, and how deep the western well is.
+fn vacancies_and_depth(tab: BrowserTab) -> (Int, Text) {
+  tab.click(west_well)
+  depth = tab.value("Depth")
+  tab.click("Deselect")
+  (tab.count(css(".vacant")), depth)
+}
+
+test "a finger that scrolls the island doesn't move the well that it began on" {
+  set_time_limit(600s)
+  tab = open_phone()
+  tab.finger_down(css("canvas"), well_x, 420.0)
+  tab.finger_move(css("canvas"), well_x + 200.0, 500.0)
+  tab.finger_up()
+  expect vacancies_and_depth(tab) == (6, "11")
+}
+
+test "fingers that pinch the island neither move a well nor sink one" {
+  set_time_limit(600s)
+  x = each(well_x, empty_x)
+  tab = open_phone()
+  tab.finger_down(css("canvas"), x, 500.0)
+  tab.finger_down(css("canvas"), x, 400.0, finger: 2)
+  tab.finger_move(css("canvas"), x, 520.0)
+  tab.finger_up()
+  tab.finger_up(finger: 2)
+  expect vacancies_and_depth(tab) == (6, "11")
+}
+
+test "a touch changes the island just when it's one finger's, and ends by being lifted" {
+  set_time_limit(600s)
+  tab = open_phone()
+  var luck = random.new(1), depth = 11
+  for round in 0..36 {
+    (fingers, is_interrupted) = (1 + round % 3, round / 3 % 2 == 1)
+
+    // Each finger lands at one depth and slides to another. Sea level is 344, and a metre is 11.
+    strokes = List.filled_by(
+      fingers,
+      at => (
+        [well_x, empty_x][if at == 0 { round / 6 % 2 } else { luck.below(2) }],
+        2 + luck.below(12),
+        2 + luck.below(12),
+      ),
+    )
+    for at, (x, from, to) in strokes {
+      tab.finger_down(css("canvas"), x, F64(344 + 11 * from), finger: at + 1)
+      tab.finger_move(css("canvas"), x, F64(344 + 11 * to), finger: at + 1)
+    }
+
+    var order = List.filled_by(fingers, at => at + 1)
+    luck.shuffle(edit order)
+    if is_interrupted {
+      tab.cancel_touch()
+    } else {
+      for finger in order { tab.finger_up(finger: finger) }
+    }
+
+    (x, from, to) = strokes[0]
+    if fingers == 1 and not is_interrupted {
+      if x == well_x {
+        depth = (depth + to - from).clamp(2, 22)
+      } else {
+        expect tab.value("Depth") == "{to}" and tab.is_visible("Well east of the taro")
+        tab.click("Remove")
+      }
+    }
+
+    expect vacancies_and_depth(tab) == (6, "{depth}")
+  }
+}
+
 // ## Above the ground
 
 test "no tool builds on the barn or in the sky, but a tower is picked, and the sand is dug" {
