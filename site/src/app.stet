@@ -77,7 +77,8 @@ task play {
     if not questions.is_open { game.advance(seconds) }
     scene.follow(game.session.island, game.today(), seconds)
     graphics.resize_to_display(canvas, most_pixels: 3_000_000)
-    scene.draw(canvas, hand.camera, game.session.island, game.challenge?.barn, hand.preview)
+    preview = hand.preview.map(shown => (shown.id, shown.plot))
+    scene.draw(canvas, hand.camera, game.session.island, game.challenge?.barn, preview)
   }
 }
 

@@ -4,6 +4,7 @@ import page { Rect }
 import shading { Vec2, vec2 }
 import ../game
 import ../rules/barn { Shortfall }
+import ../rules/challenge { price_of }
 import ../rules/layout { PlotId }
 import ../rules/plots { Plot }
 import ../rules/well { Depth, Well, max_depth, min_depth }
@@ -59,11 +60,16 @@ pub live plan = if game.is_over {
   planned(@hover, @tool, @grip, game.session.island.plots)
 }
 
-// What's drawn faintly, with its depth and its price.
-pub live preview: (PlotId, Plot)? = if @trial is some((id, depth)) {
-  (id, :well(Well(depth, 0)))
+// What's drawn faintly: a well at the depth that it's being tried at, or else the plan. Only a
+// challenge has a `price`.
+pub data Preview { id: PlotId, plot: Plot, price: Size? }
+
+pub live preview: Preview? = if @trial is some((id, depth)) {
+  Preview { id, plot: :well(Well(depth, 0)), price: game.challenge?.price_of_depth(id, depth) }
+} else if @plan is some((id, plot)) {
+  Preview { id, plot, price: game.challenge.map(_ => price_of(plot)) }
 } else {
-  @plan
+  none
 }
 
 // What would be built if the pointer were let go now.
@@ -223,7 +229,7 @@ fn place_at(x: F64, y: F64) -> Vec2 {
   @camera.top_left + across * @camera.size
 }
 
-fn place_of(event: PointerEvent) -> Vec2 { place_at(event.client_x, event.client_y) }
+fn pointed_at(event: PointerEvent) -> Vec2 { place_at(event.client_x, event.client_y) }
 
 // The part of the picture that a click is on.
 pub data Spot { plot: PlotId?, is_in_ground: Bool }
@@ -238,7 +244,7 @@ pub fn note_pointer(id: Int) { @pressed.add(id) }
 pub fn press(event: PointerEvent) {
   // The last press may never have been heard to end.
   drop(:grip)
-  at = place_of(event)
+  at = pointed_at(event)
   (@grip, @hover) = (:placing(at, at), none)
   near = stage.plot_near(at)
   is_open_sky =
@@ -254,12 +260,12 @@ pub fn move(event: PointerEvent) {
   // A pointer that's down without a grip will build nothing, so it gets no preview.
   if @grip == :open {
     is_hovering = @pressed.is_empty() and not event.touch and event.pressure == 0.0
-    @hover = if is_hovering { place_of(event) } else { none }
+    @hover = if is_hovering { pointed_at(event) } else { none }
     return
   }
 
   if not @pressed.has(event.id) { return }
-  at = place_of(event)
+  at = pointed_at(event)
   if @grip is :placing(from, _) { @grip = :placing(from, at) }
   if @grip is :dragging(id, to_foot) { try_depth(id, depth_at(at.y + to_foot)) }
 }
@@ -267,7 +273,7 @@ pub fn move(event: PointerEvent) {
 // Building waits until now, so that a finger that only scrolls the picture builds nothing.
 pub fn release(event: PointerEvent) {
   if not @pressed.swap_remove(event.id) or @grip == :open { return }
-  at = place_of(event)
+  at = pointed_at(event)
   if @grip is :placing(from, _) {
     @grip = :placing(from, at)
     end(:press_let_go)

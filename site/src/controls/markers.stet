@@ -7,7 +7,7 @@ import ../rules/garden { Crop }
 import ../rules/layout { PlotId, garden_beside, plot_count }
 import ../rules/plots { Plot, Rest }
 import ../scene/stage { metre }
-import ./hand
+import ./hand { Preview }
 import ./prices
 
 pub view Markers() {
@@ -15,21 +15,17 @@ pub view Markers() {
     <Pinned at={vec2(6, F32(depth) * metre)}><span class="depth-mark">"{depth} m"</span></Pinned>
   }
   for id in 0..plot_count { <PlotButton id={id}/> }
-  if hand.preview is some((id, plot)) { <PlanTag id={id} plot={plot}/> }
+  if hand.preview is some(preview) { <PreviewTag preview={preview}/> }
 }
 
-view PlanTag(id: PlotId, plot: Plot) {
-  live price = game.challenge.map(playing => {
-    if hand.trial is some((_, depth)) { playing.price_of_depth(id, depth) } else { price_of(plot) }
-  })
+view PreviewTag(preview: Preview) {
+  live y = if preview.plot is :well(well) { F32(well.depth) * metre - 1 } else { 1 }
 
-  live y = if plot is :well(well) { F32(well.depth) * metre - 1 } else { 1 }
-
-  if plot is :well(_) or @price is not none {
-    <Pinned at={vec2(stage.plot_place(id).x + 3.2, @y)}>
+  if preview.plot is :well(_) or preview.price is not none {
+    <Pinned at={vec2(stage.plot_place(preview.id).x + 3.2, @y)}>
       <span class="tag planned">
-        if plot is :well(well) { <span>"{well.depth} m"</span> }
-        if @price is some(price) {
+        if preview.plot is :well(well) { <span>"{well.depth} m"</span> }
+        if preview.price is some(price) {
           <span class="cost">
             {if price == 0 { "Free" } else { prices.baskets(price) }}
           </span>

@@ -46,19 +46,20 @@ pub fn Scene.follow(edit self, island: Island, day: F32, seconds: F64) {
   }
 }
 
-// `plan` is what a click would build, which is drawn faintly. Only a challenge has a `barn`.
+// `preview` is drawn faintly. It's what a click would build, or a well at the depth that it's being
+// dragged or slid to. Only a challenge has a `barn`.
 pub fn Scene.draw(
   self,
   canvas: HTMLCanvasElement,
   camera: Camera2d,
   island: Island,
   barn: Barn?,
-  plan: (PlotId, Plot)?,
+  preview: (PlotId, Plot)?,
 ) {
   frame = graphics.Frame.new(canvas)
   air = Air(@day, F32(@time), camera.size.y / F32(frame.height))
   field = @field.upload()
-  sketch = @sketch(island, barn, plan, air)
+  sketch = @sketch(island, barn, preview, air)
   frame.render_to_screen(black, (edit pass) => {
     pass.camera = camera
     pass.fill(pixel => backdrop(pixel.position_2d(), field, air))
@@ -69,7 +70,7 @@ pub fn Scene.draw(
   })
 }
 
-fn Scene.sketch(self, island: Island, barn: Barn?, plan: (PlotId, Plot)?, air: Air) -> Sketch {
+fn Scene.sketch(self, island: Island, barn: Barn?, preview: (PlotId, Plot)?, air: Air) -> Sketch {
   var sketch = Sketch()
   @currents.sketch_all(edit sketch)
   wildlife.sketch_all(edit sketch, air)
@@ -79,7 +80,7 @@ fn Scene.sketch(self, island: Island, barn: Barn?, plan: (PlotId, Plot)?, air: A
   crops.sketch_all(edit sketch, island.gardens, air)
   works.sketch_all(edit sketch, island, @turns, air)
   village.sketch_gardeners(edit sketch, island.gardens, mood, air)
-  if plan is some((id, plot)) {
+  if preview is some((id, plot)) {
     sketch.opacity = 0.45
     works.sketch_plot(edit sketch, id, plot, island.ledger, 0, air)
   }
