@@ -6,7 +6,7 @@ import ../rules/layout { PlotId }
 import ../rules/session { Kind }
 import ./hand
 
-pub live is_open = remove.running or undo.running or start_again.running or try_again.running
+pub live is_open = remove.running or undo.running or start_again.running or new_challenge.running
 
 type Choice = unasked | awaited | made(Kind?)
 
@@ -62,7 +62,7 @@ pub action start_again() {
   hand.deselect()
 }
 
-pub action try_again() {
+pub action new_challenge() {
   skip if running
 
   is_sure = await dialog.confirm(

@@ -1,7 +1,7 @@
 // How a challenge ended, and the two ways to go on from there.
 import icons { Icon }
 import ../game
-import ../rules/barn { Barn, challenge_years, hungry_limit }
+import ../rules/barn { Barn, challenge_years, most_stars }
 import ./questions
 
 pub view Result(barn: Barn) {
@@ -15,7 +15,7 @@ pub view Result(barn: Barn) {
       }
       :won(stars) => {
         <div class="stars">
-          for star in 0..hungry_limit {
+          for star in 0..most_stars {
             <span class.earned={star < stars}><Icon name={icons.star}/></span>
           }
         </div>
@@ -27,7 +27,7 @@ pub view Result(barn: Barn) {
     }
     if game.is_over {
       <div class="row">
-        <button class="primary" on.click={questions.try_again()}>"New challenge"</button>
+        <button class="primary" on.click={questions.new_challenge()}>"New challenge"</button>
         <button on.click={game.carry_on()}>"Carry on in free play"</button>
       </div>
     }

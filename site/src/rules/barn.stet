@@ -7,8 +7,11 @@ pub const opening_baskets = 10
 // After a feast, any baskets over this many spoil.
 pub const most_kept = 12
 
-// This many hungry years lose. It's also the stars for a win that had none.
+// This many hungry years lose.
 pub const hungry_limit = 3
+
+// A win has this many stars, less one for each hungry year.
+pub const most_stars = 3
 
 // The baskets that the village wants at the end of a year, which is counted from 1.
 pub fn feast(year: Int) -> Int {
@@ -83,7 +86,7 @@ pub fn Barn.outcome(self) -> Outcome? {
 
   if @hungry_years() >= hungry_limit { return :lost }
   if @record.size < challenge_years { return none }
-  :won(hungry_limit - @hungry_years())
+  :won(most_stars - @hungry_years())
 }
 
 // The year that's being played, or the one in which the challenge ended.

@@ -11,17 +11,17 @@ import ./stores
 import ./weather { days_a_year }
 import ./well { Depth, Rate }
 
-// `last` is the move that can still be undone. `held` is a drag that hasn't been let go, while its
-// well is away from where it began. It's kept apart, since the well may yet end up back there.
+// `last` is the move that can still be undone. `dragged` is a drag that hasn't been let go, while
+// its well is away from where it began. It's kept apart, since the well may yet end up back there.
 pub type Session {
   pub readonly island: Island,
   pub readonly mode: Mode,
   last: Move? = none,
-  held: Move? = none,
+  dragged: Move? = none,
 }
   claim @mode.fits(@island.day, @island.harvests, @island.baskets, @island.plots)
   claim if @last is some(move) { move.fits(@island.day, @island.plots, @island.rests, @mode) }
-  claim if @held is some(move) {
+  claim if @dragged is some(move) {
     @mode is not :challenge(_)
       and move.price == 0
       and move.was is :well(_)
@@ -77,14 +77,14 @@ spec fn Session.in_barn(self) -> Int {
 }
 
 spec fn Session.has_same_undo(self, before: Session) -> Bool {
-  @last == before.last and @held == before.held
+  @last == before.last and @dragged == before.dragged
 }
 
 // Says that if this plot has changed, Undo now offers what it had before, and just the baskets that
 // have left the barn. Otherwise Undo is as it was.
 spec fn Session.remembers(self, id: PlotId, before: Session) -> Bool {
   if @island.plots[id].is_built_like(before.island.plots[id]) { return @has_same_undo(before) }
-  @held is none
+  @dragged is none
     and @last is some(move)
     and (move.plot, move.was, move.day) == (id, before.island.plots[id], @island.day)
     and move.price == before.in_barn() - @in_barn()
@@ -185,7 +185,7 @@ pub fn Session.build(edit self, id: PlotId, plot: Plot) {
   }
 
   @island.build(id, plot)
-  if move.was == :empty and plot != :empty { (@last, @held) = (move, none) }
+  if move.was == :empty and plot != :empty { (@last, @dragged) = (move, none) }
 }
 
 pub fn Session.set_depth(edit self, id: PlotId, depth: Depth) {
@@ -213,7 +213,7 @@ pub fn Session.set_depth(edit self, id: PlotId, depth: Depth) {
   }
 
   @island.set_depth(id, depth)
-  if move.was is :well(well) and well.depth != depth { (@last, @held) = (move, none) }
+  if move.was is :well(well) and well.depth != depth { (@last, @dragged) = (move, none) }
 }
 
 // In free play a well follows the hand at once, and it's all one move until it's let go.
@@ -225,29 +225,33 @@ pub fn Session.drag(edit self, id: PlotId, depth: Depth) {
   }
 
   // Undo offers the depth that the drag began at, or while the well is there, the move before.
-  spec began = if old @held is some(move) { move.was } else { old @island.plots[id] }
-  claim if old @held is none or (old @held)?.plot == id {
+  spec began = if old @dragged is some(move) { move.was } else { old @island.plots[id] }
+  claim if old @dragged is none or (old @dragged)?.plot == id {
     @last == old @last
       and if @island.plots[id].is_built_like(began) {
-        @held is none
+        @dragged is none
       } else {
-        @held is some(move) and (move.plot, move.was) == (id, began)
+        @dragged is some(move) and (move.plot, move.was) == (id, began)
       }
   }
 
   if @mode is :challenge(_) { return }
-  if @held?.plot != id { @let_go() }
-  move = @held else @move_on(id)
+  if @dragged?.plot != id { @let_go() }
+  move = @dragged else @move_on(id)
   @island.set_depth(id, depth)
-  @held = if move.was is :well(well) and well.depth != depth { move } else { none }
+  @dragged = if move.was is :well(well) and well.depth != depth { move } else { none }
 }
 
 pub fn Session.let_go(edit self) {
-  claim identical(@island, old @island) and identical(@mode, old @mode) and @held is none
+  claim identical(@island, old @island) and identical(@mode, old @mode) and @dragged is none
   claim @last
-    == (if old @held is some(move) { some(Move { ..move, day: @island.day }) } else { old @last })
+    == (if old @dragged is some(move) {
+      some(Move { ..move, day: @island.day })
+    } else {
+      old @last
+    })
 
-  if @held.take() is some(move) { @last = Move { ..move, day: @island.day } }
+  if @dragged.take() is some(move) { @last = Move { ..move, day: @island.day } }
 }
 
 pub fn Session.set_rate(edit self, id: PlotId, rate: Rate) {
@@ -265,7 +269,7 @@ pub fn Session.clear(edit self, id: PlotId) {
   move = @move_on(id)
   if edit @mode is :challenge(playing) { playing.lose_hole(id) }
   @island.clear(id)
-  if move.was != :empty { (@last, @held) = (move, none) }
+  if move.was != :empty { (@last, @dragged) = (move, none) }
 }
 
 // ## Undo
@@ -278,7 +282,7 @@ fn Session.move_on(self, id: PlotId) -> Move {
 
 // The move that Undo would take back now.
 pub fn Session.undoable(self) -> Move? {
-  if @is_over() { none } else { @held else @last }
+  if @is_over() { none } else { @dragged else @last }
 }
 
 // The water that Undo would send to the sea, from a cistern or a pond that it takes away.
@@ -287,7 +291,7 @@ pub fn Session.litres_at_stake(self) -> Int {
 }
 
 pub fn Session.undo(edit self) {
-  spec offered = old (if @is_over() { none } else { @held else @last })
+  spec offered = old (if @is_over() { none } else { @dragged else @last })
 
   // It takes back one move, once.
   claim @undoable() is none
@@ -316,7 +320,8 @@ pub fn Session.undo(edit self) {
       }
   }
 
-  // Nobody gains by it: getting back to where they were would cost just what it has returned.
+  // Making the move again would cost just what has been returned. The player keeps whatever it gave
+  // meanwhile, so a well that's undone in time has watered its gardens for nothing.
   claim if old @mode is :challenge(was) {
     @mode is :challenge(now) and was.has_paid_for(old @island.plots, now, @island.plots)
   }
@@ -350,7 +355,7 @@ pub fn Session.undo(edit self) {
     else => @island.put_back(move.plot, move.restored(@island.day))
   }
 
-  (@last, @held) = (none, none)
+  (@last, @dragged) = (none, none)
 }
 
 // ## Time
@@ -373,7 +378,7 @@ pub fn Session.pass_day(edit self) {
   }
 
   // Undo lasts until the 30th day has passed, or for a move that cost baskets, until a feast.
-  claim @held == old @held
+  claim @dragged == old @dragged
   claim if not old @is_over() {
     has_lapsed = old @last is some(move)
       and (@island.day == move.day + 30 or (move.price > 0 and @island.day % 360 == 0))
