@@ -11,7 +11,7 @@ import ../rules/stores { Store }
 import ../rules/water { salt_limit }
 import ../rules/well { Depth, Well, max_depth, max_rate, min_depth }
 import ./hand { Tool }
-import ./markers
+import ./names
 import ./presses
 import ./prices
 import ./questions
@@ -51,7 +51,7 @@ view Details(id: PlotId) {
   live plot = game.session.island.plots[id]
 
   <header>
-    <h2>{markers.name_of(id, @plot)}</h2>
+    <h2>{names.name_of(id, @plot)}</h2>
     <button class="ghost small" disabled={game.is_over} on.click={questions.remove(id)}>
       "Remove"
     </button>

@@ -3,11 +3,11 @@ import icons { Icon }
 import shading { Vec2, vec2 }
 import ../game
 import ../rules/challenge { price_of }
-import ../rules/garden { Crop }
-import ../rules/layout { PlotId, garden_beside, plot_count }
+import ../rules/layout { PlotId, plot_count }
 import ../rules/plots { Plot, Rest }
 import ../scene/stage { metre }
 import ./hand { Preview }
+import ./names
 import ./prices
 
 pub view Markers() {
@@ -63,7 +63,7 @@ view PlotButton(id: PlotId) {
       class.resting={@shows_rest}
       class.salty={@plot is :well(well) and well.is_shut}
       disabled={game.is_over and @plot == :empty}
-      aria-label={name_of(id, @plot)}
+      aria-label={names.name_of(id, @plot)}
       aria-pressed={hand.selected == id}
       data-tip={if @tips.is_empty() { none } else { @tips.join(" ") }}
       on.click={hand.use_on(id)}
@@ -88,21 +88,7 @@ fn rest_warning(rest: Rest) -> Text {
 
 table button_height(plot: Plot) -> F32 {
   :empty   => 1.6
-  :well(_) => 11.2
+  :well(_) => stage.label_height
   :cistern => 6.6
   :pond    => 4
 }
-
-pub table kind_of(plot: Plot) -> Str {
-  :empty   => "Empty plot"
-  :well(_) => "Well"
-  :cistern => "Cistern"
-  :pond    => "Pond"
-}
-
-pub fn place_of(id: PlotId) -> Text {
-  side = if id % 2 == 0 { "west" } else { "east" }
-  "{side} of the {Crop.all[garden_beside(id)].label}"
-}
-
-pub fn name_of(id: PlotId, plot: Plot) -> Text { "{kind_of(plot)} {place_of(id)}" }

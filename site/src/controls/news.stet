@@ -3,7 +3,7 @@ import widgets/toasts
 import ../game
 import ../rules/barn { Entry, feast }
 import ../rules/island { full_harvest }
-import ./markers
+import ./names
 import ./prices
 
 live rests = game.session.island.rests
@@ -26,7 +26,7 @@ task report_wells {
   restart on @rests
 
   for id, plot in game.session.island.plots {
-    if @rests[id] > @known_rests[id] { warn("{markers.name_of(id, plot)} shut off by salt.") }
+    if @rests[id] > @known_rests[id] { warn("{names.name_of(id, plot)} shut off by salt.") }
   }
 
   @known_rests = @rests

@@ -2,6 +2,7 @@
 import ../rules/barn { Barn }
 import ../rules/challenge { price_of }
 import ../rules/plots { Plot }
+import ./names
 
 pub fn baskets(count: Int) -> Text { count.with_noun("basket", "baskets") }
 
@@ -13,12 +14,6 @@ pub fn quote(what: Str, price: Int, barn: Barn) -> Text {
 }
 
 pub fn quote_building(plot: Plot, barn: Barn) -> Text {
-  what = match plot {
-    :well(well) => "A well of {well.depth} m"
-    :cistern => "A cistern"
-    :pond => "A pond"
-    :empty => "Nothing"
-  }
-
-  quote(what, price_of(plot), barn)
+  depth = if plot is :well(well) { " of {well.depth} m" } else { "" }
+  quote("A {names.noun_for(plot)}{depth}", price_of(plot), barn)
 }

@@ -5,6 +5,7 @@ import ../rules/barn { challenge_years }
 import ../rules/layout { PlotId }
 import ../rules/session { Kind }
 import ./hand
+import ./names
 
 pub live is_open = remove.running or undo.running or start_again.running or new_challenge.running
 
@@ -16,16 +17,7 @@ pub action remove(id: PlotId) {
   skip if running
 
   litres = game.session.island.litres_on(id)
-  if litres != 0 {
-    is_sure = await dialog.confirm(
-      "Remove this {tank_on(id)}?",
-      detail: "Its {litres.with_commas()} L would go to the sea.",
-      accept: "Remove it",
-      is_destructive: true,
-    )
-    if not is_sure { return }
-  }
-
+  if litres != 0 and not await agrees_to_spill(litres, id, "Remove", "Remove it") { return }
   game.clear(id)
   hand.deselect()
 }
@@ -36,22 +28,22 @@ pub action undo() {
   move = game.session.undoable() else return
   hand.end(:undo)
   litres = game.session.litres_at_stake()
-  if litres != 0 {
-    is_sure = await dialog.confirm(
-      "Undo building this {tank_on(move.plot)}?",
-      detail: "Its {litres.with_commas()} L would go to the sea.",
-      accept: "Undo it",
-      is_destructive: true,
-    )
-    if not is_sure { return }
+  if litres != 0 and not await agrees_to_spill(litres, move.plot, "Undo building", "Undo it") {
+    return
   }
 
   game.undo()
   if move.was == :empty and hand.selected == move.plot { hand.deselect() }
 }
 
-fn tank_on(id: PlotId) -> Str {
-  if game.session.island.plots[id] == :pond { "pond" } else { "cistern" }
+// Asks before a `deed` that takes away the cistern or the pond on this plot.
+fn agrees_to_spill(litres: Int, id: PlotId, deed: Str, accept: Str) -> Bool {
+  await dialog.confirm(
+    "{deed} this {names.noun_for(game.session.island.plots[id])}?",
+    detail: "Its {litres.with_commas()} L would go to the sea.",
+    accept: accept,
+    is_destructive: true,
+  )
 }
 
 pub action start_again() {

@@ -2,13 +2,13 @@
 import icons { Icon }
 import ../game
 import ../rules/plots { Plot }
-import ./markers
+import ./names
 import ./questions
 
 pub view UndoButton() {
   // What was done, and where.
   live deed = game.session.undoable().map(move => {
-    (deed_of(move.was, game.session.island.plots[move.plot]), markers.place_of(move.plot))
+    (deed_of(move.was, game.session.island.plots[move.plot]), names.whereabouts(move.plot))
   })
 
   <div class="panel undo">
@@ -29,7 +29,7 @@ fn deed_of(was: Plot, now: Plot) -> Text {
   match (was, now) {
     (:well(from), :well(to)) => if to.depth > from.depth { "lowering well" } else { "raising well" }
     (:empty, :well(_)) => "sinking well"
-    (:empty, _) => "building {markers.kind_of(now).lower_ascii()}"
-    else => "removing {markers.kind_of(was).lower_ascii()}"
+    (:empty, _) => "building {names.noun_for(now)}"
+    else => "removing {names.noun_for(was)}"
   }
 }
