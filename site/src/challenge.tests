@@ -33,6 +33,26 @@ test "a first visit's invitation leads to the question, and a challenge begins p
   expect standing(tab) == [] and speed_of(tab) == "Play" and saved_in(tab) == Session(:free_play)
 }
 
+test "the first year in README.md goes as it says" {
+  set_time_limit(600s)
+  tab = open_island()
+  tab.click("Start again")
+  tab.click("Challenge")
+  expect speed_of(tab) == "Pause" and barn(tab) == "10"
+  tab.click(west_well)
+  expect tab.is_visible("It spills 3,400 L a day into the sea.")
+  tab.click("Match gardens")
+  slide_to(tab, 6)
+  expect tab.texts(css(".sliders b")) == ["4,600 L a day", "6 m"]
+  tab.click("Pond")
+  tab.click("Empty plot west of the melons")
+  expect barn(tab) == "6"
+  tab.click("Hurry")
+  wait(15250ms)
+  expect notices(tab)
+    == ["Year 1 gave 40 baskets. The village feasted on 30, 4 spoiled, and the barn has 12."]
+}
+
 fn price(tab: BrowserTab) -> Text { tab.texts(css(".price"))[0] }
 
 test "what the barn can't pay for is refused, with what's lacking, and nothing is refunded" {
